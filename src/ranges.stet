@@ -1,0 +1,120 @@
+// Tracks how far each key has got, as ranges that cover every possible key. A row that's inserted
+// during the migration therefore already has a range, wherever its key falls.
+
+must only panic explicitly
+
+// A row's primary key.
+pub type Key = Int
+
+pub const min_key = Int.min_value()
+pub const max_key = Int.max_value()
+
+// How far a range of keys has got.
+pub type State =
+  // Waits for its first copy.
+  | uncopied
+  // Waits to be compared.
+  | copied
+  // Was written during a copy or a comparison, and waits to be copied again.
+  | raced
+  // Differed between the tables with no write to explain it, and waits to be copied again.
+  | differs
+  // Was the same in both tables. The change log keeps it so.
+  | verified
+
+// The keys from `first` to `last`, including both.
+pub data Range { first: Key, last: Key, state: State }
+
+pub type Ranges { pub readonly list: List<Range> }
+  claim tiles(@list)
+
+// The ranges are in order, and reach from the lowest key to the highest with no gap or overlap.
+pub spec fn tiles(list: [Range]) -> Bool {
+  list.size > 0
+    and list[0].first == min_key
+    and list[list.size - 1].last == max_key
+    and (every range in list { range.first <= range.last })
+    and (every i in 1..list.size { list[i - 1].last + 1 == list[i].first })
+    and (every i in 0..list.size {
+      every j in i + 1..list.size { list[i].last < list[j].first }
+    })
+}
+
+pub fn Ranges.new() -> Ranges {
+  claim every key: Key { result.state_of(key) == :uncopied }
+
+  Ranges { list: [Range { first: min_key, last: max_key, state: :uncopied }] }
+}
+
+// Returns the position in `list` of the range that holds a key.
+pub fn Ranges.index_of(self, key: Key) -> Size {
+  claim result < @list.size and @list[result].first <= key <= @list[result].last
+
+  var low = 0, high = @list.size - 1
+  while low < high {
+    invariant 0 <= low <= high < @list.size and @list[low].first <= key <= @list[high].last
+    decreases high - low
+
+    middle = (low + high) / 2
+    if key <= @list[middle].last { high = middle } else { low = middle + 1 }
+  }
+
+  low
+}
+
+pub fn Ranges.state_of(self, key: Key) -> State { @list[@index_of(key)].state }
+
+pub fn Ranges.are_verified(self) -> Bool {
+  claim if result {
+    every key: Key { @state_of(key) == :verified }
+  }
+
+  @list.all(range => range.state == :verified)
+}
+
+// Gives a state to the keys from `first` to `last`. Neighbors in the same state are joined, so the
+// list grows with the work that's outstanding and not with the table.
+pub fn Ranges.mark(edit self, first: Key, last: Key, state: State) {
+  proved require first <= last
+  claim every key: Key {
+    @state_of(key) == if first <= key <= last { state } else { (old self).state_of(key) }
+  }
+
+  @start_range_at(first)
+  if last < max_key { @start_range_at(last + 1) }
+
+  at = @index_of(first)
+  @replace(at, @index_of(last), state)
+  if at + 1 < @list.size and @list[at + 1].state == state { @replace(at, at + 1, state) }
+  if at > 0 and @list[at - 1].state == state { @replace(at - 1, at, state) }
+}
+
+// Splits the range that holds a key, unless it starts there already.
+fn Ranges.start_range_at(edit self, start: Key) {
+  claim every key: Key { @state_of(key) == (old self).state_of(key) }
+  claim @list[@index_of(start)].first == start
+  claim every key: Key {
+    if old @list[(old self).index_of(key)].first == key { @list[@index_of(key)].first == key }
+  }
+
+  at = @index_of(start)
+  range = @list[at]
+  if range.first == start { return }
+
+  @list[at].last = start - 1
+  @list.insert(at + 1, Range { ..range, first: start })
+}
+
+// Replaces the ranges at positions `low` to `high` with a single one.
+fn Ranges.replace(edit self, low: Size, high: Size, state: State) {
+  proved require low <= high < @list.size
+  spec first = (old @list)[low].first
+  spec last = (old @list)[high].last
+  claim @list == old @list[..low] + [Range { first, last, state }] + old @list[high + 1..]
+  claim every key: Key {
+    @state_of(key) == if first <= key <= last { state } else { (old self).state_of(key) }
+  }
+
+  @list[low] = Range { first: @list[low].first, last: @list[high].last, state }
+  @list.remove_range(low + 1, high + 1)
+}
