@@ -89,6 +89,22 @@ pub fn Ranges.mark(edit self, first: Key, last: Key, state: State) {
   if at > 0 and @list[at - 1].state == state { @replace(at - 1, at, state) }
 }
 
+pub fn Ranges.mark_each(edit self, keys: [Key], state: State) {
+  claim every key: Key {
+    @state_of(key) == if keys.has(key) { state } else { (old self).state_of(key) }
+  }
+
+  // In rising order, no split has to shift the ranges that the earlier ones made.
+  sorted = keys.sorted()
+  for at, next in sorted {
+    invariant every key: Key {
+      @state_of(key) == if sorted[..at].has(key) { state } else { (old self).state_of(key) }
+    }
+
+    @mark(next, next, state)
+  }
+}
+
 // Splits the range that holds a key, unless it starts there already.
 fn Ranges.start_range_at(edit self, start: Key) {
   claim every key: Key { @state_of(key) == (old self).state_of(key) }

@@ -1,4 +1,5 @@
 import ./change_log { Position }
+import ./ranges { Key }
 
 // Why a report was turned down. A refused report changes nothing.
 pub type Refusal =
@@ -8,6 +9,12 @@ pub type Refusal =
   | malformed_batch
   // Changes can't be applied beyond this position, since no later ones have been reported.
   | reported_only_to(Position)
+  // No job of that id and kind is open. It may have been reported already.
+  | no_such_job
+  // This key is outside what the job covered.
+  | key_outside_job(Key)
+  // The old table has to be read at this position or later. The job stays open.
+  | snapshot_before(Position)
 
 Refusal is Shown {
   fn text(self) -> Text {
@@ -15,6 +22,9 @@ Refusal is Shown {
       :batch_must_follow(position) => "the next batch has to follow position {position}"
       :malformed_batch => "the batch's positions contradict each other"
       :reported_only_to(position) => "changes have only been reported up to position {position}"
+      :no_such_job => "no such job is open"
+      :key_outside_job(key) => "key {key} is outside the job"
+      :snapshot_before(position) => "the job read the old table from before position {position}"
     }
   }
 }

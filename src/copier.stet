@@ -1,0 +1,188 @@
+// Hands out one job at a time, and judges each report by the writes that were made meanwhile.
+//
+// A copy reads a row and writes it later. If a change to that row is applied in between, the copy
+// puts the old value back. The tool reports each change before it applies it, so every change that
+// could have done this is known by the time that the copy is reported.
+
+must only panic explicitly
+
+import ./change_log { Change, Position }
+import ./ranges { Key, Ranges, State, max_key, min_key }
+import ./refusal { Refusal }
+
+pub type JobId = Int
+pub type RowCount = Int where it >= 1
+
+// A chunk of the table: the old table's first `max_rows` rows with keys from `first` to `last`.
+pub data Job {
+  id: JobId,
+  first: Key,
+  last: Key,
+  max_rows: RowCount,
+  // Read the old table at this position or later. On the primary, that's always so.
+  not_before: Position,
+}
+
+// What a finished job covered.
+pub data Coverage {
+  job: JobId,
+  // The last row's key if the job stopped at `max_rows`, and otherwise the job's own `last`.
+  last: Key,
+  // The rows that were read from the old table had every change up to this position.
+  snapshot: Position,
+}
+
+pub type Task = copying | comparing
+
+pub data OpenJob {
+  job: Job,
+  task: Task,
+  // The latest change to each of the job's keys that has been reported since it was ordered.
+  writes: Map<Key, Position>,
+}
+
+pub type Copier {
+  pub readonly ranges: Ranges,
+  pub readonly open: OpenJob? = none,
+  // Jobs sweep upward from here and then wrap around, so a troublesome key can't starve the rest.
+  cursor: Key = min_key,
+  last_id: JobId = 0,
+}
+  // Only copied keys are compared, and no copy overwrites a key that's copied or verified.
+  claim if @open is some(open) {
+    open.job.first <= open.job.last and every key: Key {
+      if open.job.first <= key <= open.job.last { task_for(@ranges.state_of(key)) == open.task }
+    }
+  }
+
+pub table task_for(state: State) -> Task? {
+  :uncopied or :raced or :differs => :copying
+  :copied                         => :comparing
+  :verified                       => none
+}
+
+// The key was written after the job read it.
+pub spec fn OpenJob.missed_write(self, key: Key, snapshot: Position) -> Bool {
+  @writes.get(key) is some(position) and position > snapshot
+}
+
+pub fn Copier.new() -> Copier { Copier { ranges: Ranges.new() } }
+
+// Opens a job on the next range that needs one. Returns none if all of them are verified.
+pub fn Copier.start_job(edit self, max_rows: RowCount, not_before: Position) -> OpenJob? {
+  proved require @open is none
+  claim @ranges == old @ranges and identical(@open, result)
+  claim (result is none) == @ranges.are_verified()
+  claim if result is some(open) { open.job.not_before == not_before }
+
+  at = @ranges.index_of(@cursor)
+  range = @ranges.list[at..].first_where(range => range.state != :verified)
+    else try @ranges.list.first_where(range => range.state != :verified)
+  first = if range.first <= @cursor <= range.last { @cursor } else { range.first }
+
+  @last_id += 1
+  job = Job { id: @last_id, first, last: range.last, max_rows, not_before }
+  @open = OpenJob { job, task: try task_for(range.state), writes: Map() }
+  @open
+}
+
+pub fn Copier.note_writes(edit self, changes: [Change]) {
+  claim @ranges == old @ranges and (@open is none) == (old @open is none)
+  claim if old @open is some(before) {
+    @open is some(after)
+      and after.job == before.job
+      and after.task == before.task
+      and (every key, position in before.writes {
+        after.writes.get(key) is some(p) and p >= position
+      })
+      and (every change in changes {
+        if before.job.first <= change.key <= before.job.last {
+          after.writes.get(change.key) is some(p) and p >= change.position
+        }
+      })
+  }
+
+  edit open = @open else return
+  for change in changes {
+    if open.job.first <= change.key <= open.job.last {
+      open.writes[change.key] = max(change.position, open.writes.get(change.key) else 0)
+    }
+  }
+}
+
+pub fn Copier.finish_copy(edit self, coverage: Coverage) fails Refusal {
+  claim succeeds == (old @open is some(open) and open.task == :copying and open.accepts(coverage))
+  claim if fails { identical(self, old self) } else { @open is none }
+  claim if succeeds and old @open is some(open) {
+    every key: Key {
+      @ranges.state_of(key)
+        == if not open.job.first <= key <= coverage.last {
+          (old @ranges).state_of(key)
+        } else if open.missed_write(key, coverage.snapshot) {
+          :raced
+        } else {
+          :copied
+        }
+    }
+  }
+
+  open = @reported_job(coverage, :copying)
+  raced = open.raced_keys(coverage)
+
+  @open = none
+  @ranges.mark(open.job.first, coverage.last, :copied)
+  @ranges.mark_each(raced, :raced)
+  @move_cursor(open.job.first, coverage.last)
+}
+
+// Gives up on the open job. Whatever it wrote is in keys that still wait for a copy.
+pub fn Copier.abandon_job(edit self, id: JobId) fails Refusal {
+  claim succeeds == (old @open is some(open) and open.job.id == id)
+  claim if fails { identical(self, old self) } else { @open is none and @ranges == old @ranges }
+
+  open = @open else fail :no_such_job
+  if open.job.id != id { fail :no_such_job }
+  @cursor = key_after(open.job.last)
+  @open = none
+}
+
+pub spec fn OpenJob.accepts(self, coverage: Coverage) -> Bool {
+  coverage.job == @job.id
+    and @job.first <= coverage.last <= @job.last
+    and coverage.snapshot >= @job.not_before
+}
+
+fn Copier.reported_job(self, coverage: Coverage, task: Task) -> OpenJob fails Refusal {
+  open = @open else fail :no_such_job
+  if open.job.id != coverage.job or open.task != task { fail :no_such_job }
+  if not open.job.first <= coverage.last <= open.job.last { fail :key_outside_job(coverage.last) }
+
+  // An older snapshot may lack changes from before the job, whose keys weren't kept.
+  if coverage.snapshot < open.job.not_before { fail :snapshot_before(open.job.not_before) }
+  open
+}
+
+fn OpenJob.raced_keys(self, coverage: Coverage) -> List<Key> {
+  claim every key: Key {
+    result.has(key)
+      == (@job.first <= key <= coverage.last and @missed_write(key, coverage.snapshot))
+  }
+
+  var keys = List<Key>()
+  for key, position in @writes {
+    if @job.first <= key <= coverage.last and position > coverage.snapshot { keys.push(key) }
+  }
+
+  keys
+}
+
+// Stays where a job went well, so that a copy is compared straight away. Otherwise it skips the
+// keys that went badly until the next sweep.
+fn Copier.move_cursor(edit self, first: Key, last: Key) {
+  range = @ranges.list[@ranges.index_of(first)]
+  @cursor = if range.state is :raced | :differs { key_after(min(range.last, last)) } else { first }
+}
+
+fn key_after(key: Key) -> Key {
+  if key == max_key { min_key } else { key + 1 }
+}

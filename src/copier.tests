@@ -1,0 +1,63 @@
+import ./ranges { Range }
+
+// Starts the next job, which may read the old table from position 100 on.
+fn Copier.next_job(edit self) -> Job { (@start_job(10, 100) else panic("no job")).job }
+
+fn Copier.write(edit self, key: Key, position: Position) {
+  @note_writes([Change { position, key }])
+}
+
+fn Copier.states(self, keys: [Key]) -> List<State> { keys.map(key => @ranges.state_of(key)) }
+
+test "a copy covers the keys up to the last that it reports" {
+  var copier = Copier.new()
+  job = copier.next_job()
+  expect job == Job { id: 1, first: min_key, last: max_key, max_rows: 10, not_before: 100 }
+  copier.finish_copy(Coverage { job: job.id, last: 50, snapshot: 100 })
+  expect copier.ranges.list == [
+    Range { first: min_key, last: 50, state: :copied },
+    Range { first: 51, last: max_key, state: :uncopied },
+  ]
+}
+
+test "a key races with a copy only if it was covered, and written after the snapshot" {
+  var copier = Copier.new()
+  job = copier.next_job()
+  copier.write(10, 105)
+  copier.write(20, 106)
+  copier.write(20, 101)
+  copier.write(50, 107)
+  copier.write(51, 108)
+  copier.finish_copy(Coverage { job: job.id, last: 50, snapshot: 105 })
+  expect copier.states([10, 19, 20, 21, 50, 51])
+    == [:copied, :copied, :raced, :copied, :raced, :uncopied]
+}
+
+test "a bad report is refused, and leaves the job open" {
+  var copier = Copier.new()
+  copier.ranges = {
+    var ranges = Ranges.new()
+    ranges.mark(51, max_key, :verified)
+    ranges
+  }
+
+  id = copier.next_job().id
+  expect copier.finish_copy(Coverage { job: id + 1, last: 50, snapshot: 100 }) fails :no_such_job
+  expect copier.finish_copy(Coverage { job: id, last: 51, snapshot: 100 }) fails :key_outside_job(
+    51
+  )
+  expect copier.finish_copy(Coverage { job: id, last: 50, snapshot: 99 }) fails :snapshot_before(
+    100
+  )
+  expect copier.abandon_job(id + 1) fails :no_such_job
+
+  copier.finish_copy(Coverage { job: id, last: 50, snapshot: 100 })
+  expect copier.finish_copy(Coverage { job: id, last: 50, snapshot: 100 }) fails :no_such_job
+}
+
+test "an abandoned job is ordered again under a new id" {
+  var copier = Copier.new()
+  job = copier.next_job()
+  copier.abandon_job(job.id)
+  expect copier.next_job() == Job { ..job, id: job.id + 1 }
+}
