@@ -135,6 +135,53 @@ pub fn Copier.finish_copy(edit self, coverage: Coverage) fails Refusal {
   @move_cursor(open.job.first, coverage.last)
 }
 
+// Returns whether a row really differs, with no write to explain it. `applied` is how far the
+// change log has been applied to the new table.
+pub fn Copier.finish_comparison(
+  edit self,
+  coverage: Coverage,
+  differing: [Key],
+  applied: Position,
+) -> Bool fails Refusal {
+  claim succeeds
+    == (old @open is some(open)
+      and open.task == :comparing
+      and open.accepts(coverage)
+      and coverage.snapshot <= applied
+      and every key in differing { open.job.first <= key <= coverage.last })
+  claim if fails { identical(self, old self) } else { @open is none }
+  claim if succeeds and old @open is some(open) {
+    every key: Key {
+      @ranges.state_of(key)
+        == if not open.job.first <= key <= coverage.last {
+          (old @ranges).state_of(key)
+        } else if open.missed_write(key, coverage.snapshot) {
+          :raced
+        } else if differing.has(key) {
+          :differs
+        } else {
+          :verified
+        }
+    }
+  }
+
+  open = @reported_job(coverage, :comparing)
+  if differing.first_where(key => not open.job.first <= key <= coverage.last) is some(key) {
+    fail :key_outside_job(key)
+  }
+
+  // Otherwise a row could differ just because its change was still on the way.
+  if coverage.snapshot > applied { fail :applied_only_to(applied) }
+  raced = open.raced_keys(coverage)
+
+  @open = none
+  @ranges.mark(open.job.first, coverage.last, :verified)
+  @ranges.mark_each(differing, :differs)
+  @ranges.mark_each(raced, :raced)
+  @move_cursor(open.job.first, coverage.last)
+  differing.any(key => @ranges.state_of(key) == :differs)
+}
+
 // Gives up on the open job. Whatever it wrote is in keys that still wait for a copy.
 pub fn Copier.abandon_job(edit self, id: JobId) fails Refusal {
   claim succeeds == (old @open is some(open) and open.job.id == id)

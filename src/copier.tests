@@ -61,3 +61,62 @@ test "an abandoned job is ordered again under a new id" {
   copier.abandon_job(job.id)
   expect copier.next_job() == Job { ..job, id: job.id + 1 }
 }
+
+// Has copied the keys up to 50, and opened job 2 to compare them.
+fn comparing_to_50() -> Copier {
+  var copier = Copier.new()
+  copier.finish_copy(Coverage { job: copier.next_job().id, last: 50, snapshot: 100 }) catch _ {
+    panic("refused")
+  }
+
+  _ = copier.next_job()
+  copier
+}
+
+test "a comparison verifies only the keys that matched and weren't written meanwhile" {
+  var copier = comparing_to_50()
+  copier.write(10, 106)
+  copier.write(20, 106)
+  copier.write(35, 105)
+  expect copier.finish_comparison(Coverage { job: 2, last: 40, snapshot: 105 }, [30, 20], 106)
+  expect copier.states([9, 10, 20, 30, 35, 40, 41, 51])
+    == [:verified, :raced, :raced, :differs, :verified, :verified, :copied, :uncopied]
+}
+
+test "a difference that a write explains isn't a real one" {
+  var copier = comparing_to_50()
+  copier.write(20, 106)
+  expect not copier.finish_comparison(Coverage { job: 2, last: 50, snapshot: 105 }, [20], 106)
+}
+
+test "a comparison is refused if it's ahead of the applied changes, or strays from its job" {
+  var copier = comparing_to_50()
+  coverage = Coverage { job: 2, last: 40, snapshot: 105 }
+  expect copier.finish_comparison(coverage, [], 104) fails :applied_only_to(104)
+  expect copier.finish_comparison(coverage, [41], 105) fails :key_outside_job(41)
+  expect copier.finish_copy(coverage) fails :no_such_job
+}
+
+test "a copy can't be passed off as a comparison" {
+  var copier = Copier.new()
+  coverage = Coverage { job: copier.next_job().id, last: 50, snapshot: 100 }
+  expect copier.finish_comparison(coverage, [], 100) fails :no_such_job
+}
+
+test "a key that keeps racing is put off until the sweep comes round again" {
+  var copier = comparing_to_50()
+  copier.write(50, 101)
+  _ = copier.finish_comparison(Coverage { job: 2, last: 50, snapshot: 100 }, [], 101)
+
+  retry = copier.next_job()
+  expect (retry.first, retry.last) == (50, 50)
+  copier.write(50, 102)
+  copier.finish_copy(Coverage { job: retry.id, last: 50, snapshot: 101 })
+
+  rest = copier.next_job()
+  expect (rest.first, rest.last) == (51, max_key)
+  copier.finish_copy(Coverage { job: rest.id, last: max_key, snapshot: 102 })
+  coverage = Coverage { job: copier.next_job().id, last: max_key, snapshot: 102 }
+  _ = copier.finish_comparison(coverage, [], 102)
+  expect copier.next_job().first == 50
+}

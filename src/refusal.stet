@@ -15,6 +15,8 @@ pub type Refusal =
   | key_outside_job(Key)
   // The old table has to be read at this position or later. The job stays open.
   | snapshot_before(Position)
+  // The comparison's snapshot is ahead of the applied changes, which end here. The job stays open.
+  | applied_only_to(Position)
 
 Refusal is Shown {
   fn text(self) -> Text {
@@ -25,6 +27,7 @@ Refusal is Shown {
       :no_such_job => "no such job is open"
       :key_outside_job(key) => "key {key} is outside the job"
       :snapshot_before(position) => "the job read the old table from before position {position}"
+      :applied_only_to(position) => "changes have only been applied up to position {position}"
     }
   }
 }
