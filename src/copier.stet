@@ -44,6 +44,8 @@ pub data OpenJob {
 pub type Copier {
   pub readonly ranges: Ranges,
   pub readonly open: OpenJob? = none,
+  // Every key that has ever differed with no write to explain it.
+  differed: Set<Key> = Set(),
   // Jobs sweep upward from here and then wrap around, so a troublesome key can't starve the rest.
   cursor: Key = min_key,
   last_id: JobId = 0,
@@ -135,14 +137,14 @@ pub fn Copier.finish_copy(edit self, coverage: Coverage) fails Refusal {
   @move_cursor(open.job.first, coverage.last)
 }
 
-// Returns whether a row really differs, with no write to explain it. `applied` is how far the
-// change log has been applied to the new table.
+// Returns a key that differs again although it was recopied, if there is one. `applied` is how far
+// the change log has been applied to the new table.
 pub fn Copier.finish_comparison(
   edit self,
   coverage: Coverage,
   differing: [Key],
   applied: Position,
-) -> Bool fails Refusal {
+) -> Key? fails Refusal {
   claim succeeds
     == (old @open is some(open)
       and open.task == :comparing
@@ -179,7 +181,22 @@ pub fn Copier.finish_comparison(
   @ranges.mark_each(differing, :differs)
   @ranges.mark_each(raced, :raced)
   @move_cursor(open.job.first, coverage.last)
-  differing.any(key => @ranges.state_of(key) == :differs)
+
+  unexplained = differing.filter(key => @ranges.state_of(key) == :differs)
+  repeated = unexplained.first_where(key => @differed.has(key))
+  @differed.extend(unexplained)
+  repeated
+}
+
+// The keys that have differed, and haven't matched since.
+pub fn Copier.mismatched_keys(self) -> List<Key> {
+  @differed.keys().filter(key => @ranges.state_of(key) != :verified)
+}
+
+// Whether a freeze could finish what's left. It helps a key that's written too often to get through
+// a copy and a comparison, but not one that differs for some other reason.
+pub fn Copier.is_nearly_done(self, max_keys: Size) -> Bool {
+  @ranges.has_few_unverified(max_keys) and @mismatched_keys().is_empty()
 }
 
 // Gives up on the open job. Whatever it wrote is in keys that still wait for a copy.

@@ -78,7 +78,8 @@ test "a comparison verifies only the keys that matched and weren't written meanw
   copier.write(10, 106)
   copier.write(20, 106)
   copier.write(35, 105)
-  expect copier.finish_comparison(Coverage { job: 2, last: 40, snapshot: 105 }, [30, 20], 106)
+  _ = copier.finish_comparison(Coverage { job: 2, last: 40, snapshot: 105 }, [30, 20], 106)
+  expect copier.mismatched_keys() == [30]
   expect copier.states([9, 10, 20, 30, 35, 40, 41, 51])
     == [:verified, :raced, :raced, :differs, :verified, :verified, :copied, :uncopied]
 }
@@ -86,7 +87,8 @@ test "a comparison verifies only the keys that matched and weren't written meanw
 test "a difference that a write explains isn't a real one" {
   var copier = comparing_to_50()
   copier.write(20, 106)
-  expect not copier.finish_comparison(Coverage { job: 2, last: 50, snapshot: 105 }, [20], 106)
+  _ = copier.finish_comparison(Coverage { job: 2, last: 50, snapshot: 105 }, [20], 106)
+  expect copier.mismatched_keys().is_empty()
 }
 
 test "a comparison is refused if it's ahead of the applied changes, or strays from its job" {
@@ -119,4 +121,23 @@ test "a key that keeps racing is put off until the sweep comes round again" {
   coverage = Coverage { job: copier.next_job().id, last: max_key, snapshot: 102 }
   _ = copier.finish_comparison(coverage, [], 102)
   expect copier.next_job().first == 50
+}
+
+// Copies all of the next range, and compares it.
+fn Copier.copy_and_compare(edit self, differing: [Key]) -> Key? {
+  job = @next_job()
+  @finish_copy(Coverage { job: job.id, last: job.last, snapshot: 100 })
+  coverage = Coverage { job: @next_job().id, last: job.last, snapshot: 100 }
+  @finish_comparison(coverage, differing, 100)
+}
+
+test "a key that differed isn't left for the freeze, and is named if it differs again" {
+  var copier = Copier.new()
+  expect copier.copy_and_compare([7, 7]) is none
+  expect not copier.is_nearly_done(10)
+  expect copier.copy_and_compare([7]) == 7
+  expect copier.mismatched_keys() == [7]
+
+  expect copier.copy_and_compare([]) is none
+  expect copier.mismatched_keys().is_empty() and copier.is_nearly_done(0)
 }

@@ -72,6 +72,17 @@ pub fn Ranges.are_verified(self) -> Bool {
   @list.all(range => range.state == :verified)
 }
 
+// Whether at most `max_keys` keys aren't verified. Every key counts, even if it has no row.
+pub fn Ranges.has_few_unverified(self, max_keys: Size) -> Bool {
+  var keys: i128 = 0
+  for range in @list {
+    if range.state != :verified { keys += i128(range.last) - range.first + 1 }
+    if keys > max_keys { return false }
+  }
+
+  true
+}
+
 // Gives a state to the keys from `first` to `last`. Neighbors in the same state are joined, so the
 // list grows with the work that's outstanding and not with the table.
 pub fn Ranges.mark(edit self, first: Key, last: Key, state: State) {

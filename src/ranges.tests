@@ -38,3 +38,12 @@ test "each key is in one range, which has the key's latest mark" (
     for i in 1..ranges.list.size { expect ranges.list[i - 1].state != ranges.list[i].state }
   }
 }
+
+test "unverified keys are counted across ranges, even when there are 2^64" {
+  var ranges = Ranges.new()
+  expect not ranges.has_few_unverified(1 << 56)
+  ranges.mark(min_key, max_key, :verified)
+  ranges.mark(1, 3, :raced)
+  ranges.mark(max_key, max_key, :copied)
+  expect ranges.has_few_unverified(4) and not ranges.has_few_unverified(3)
+}
