@@ -1,0 +1,99 @@
+// Sizes each chunk by how long the last one took, and holds work back while the replicas lag.
+
+must only panic explicitly
+
+import ./change_log { Position }
+import ./copier { RowCount, Task }
+import ./order { Time, Wait }
+import ./policy { Pacing }
+import ./ranges { Key }
+
+// A reading of how the database is doing.
+pub data Health {
+  measured_at: Time,
+  // The lag of the slowest replica, or zero if there are none.
+  replica_lag: Duration,
+  // Where the database's change log ends.
+  log_end: Position,
+}
+
+pub data Pause { until: Time, reason: Wait }
+
+pub type Pacer {
+  pub readonly pacing: Pacing,
+  // The latest reading.
+  pub readonly health: Health? = none,
+  pub readonly pause: Pause? = none,
+  // Copying a row and comparing it cost different amounts, so each has its own size.
+  copy_rows: RowCount,
+  compare_rows: RowCount,
+  job_started_at: Time = 0s,
+}
+  claim @pacing.min_rows <= @copy_rows <= @pacing.max_rows
+  claim @pacing.min_rows <= @compare_rows <= @pacing.max_rows
+
+pub fn Pacer.new(pacing: Pacing) -> Pacer {
+  Pacer { pacing, copy_rows: pacing.min_rows, compare_rows: pacing.min_rows }
+}
+
+pub fn Pacer.chunk_rows(self, task: Task) -> RowCount {
+  match task {
+    :copying => @copy_rows
+    :comparing => @compare_rows
+  }
+}
+
+pub fn Pacer.note_health(edit self, health: Health) { @health = health }
+
+// Returns why the database should be left alone for now, or none if it can take more.
+pub fn Pacer.reason_to_wait(self, now: Time) -> Wait? {
+  health = @health else return :health_unknown
+
+  // A reading that's dated far ahead would otherwise be trusted for ever.
+  if (now - health.measured_at).abs() > @pacing.max_health_age { return :health_unknown }
+  if health.replica_lag > @pacing.max_lag { return :replicas_lagging }
+  if @pause is some(pause) and now < pause.until { return pause.reason }
+  none
+}
+
+pub fn Pacer.job_started(edit self, now: Time) { @job_started_at = now }
+
+// `was_full` says that the job stopped at its `max_rows`.
+pub fn Pacer.job_finished(edit self, task: Task, was_full: Bool, now: Time) {
+  took = now - @job_started_at
+  rows = @chunk_rows(task)
+
+  // A short chunk that was quick says nothing about a larger one.
+  ceiling = if was_full { i128(rows) * 2 } else { i128(rows) }
+  wanted = min(ceiling, rows_in(@pacing.chunk_time, rows, took))
+
+  if @health is some(health) and health.replica_lag > @pacing.slow_lag {
+    @resize(task, min(wanted, i128(rows / 2)))
+    @pause = Pause { until: now + took, reason: :resting }
+  } else {
+    @resize(task, wanted)
+  }
+}
+
+pub fn Pacer.job_failed(edit self, task: Task, now: Time) {
+  @resize(task, @chunk_rows(task) / 2)
+  @pause = Pause { until: now + @pacing.retry_pause, reason: :job_failed }
+}
+
+// Recopying this row didn't help, so there's no point in trying again at full speed.
+pub fn Pacer.row_keeps_differing(edit self, key: Key, now: Time) {
+  @pause = Pause { until: now + @pacing.retry_pause, reason: :row_keeps_differing(key) }
+}
+
+// How many rows would take `target`, at the rate of a job that may have been too quick to measure.
+fn rows_in(target: Duration, rows: RowCount, took: Duration) -> i128 {
+  i128(rows) * target.micros() / max(took.micros(), 1)
+}
+
+fn Pacer.resize(edit self, task: Task, wanted: i128) {
+  rows = Int(max(i128(@pacing.min_rows), min(wanted, i128(@pacing.max_rows))))
+  match task {
+    :copying => @copy_rows = rows
+    :comparing => @compare_rows = rows
+  }
+}
