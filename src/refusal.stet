@@ -17,6 +17,8 @@ pub type Refusal =
   | snapshot_before(Position)
   // The comparison's snapshot is ahead of the applied changes, which end here. The job stays open.
   | applied_only_to(Position)
+  // No such order is waiting to be confirmed. It may have been replaced, or confirmed already.
+  | no_such_order
 
 Refusal is Shown {
   fn text(self) -> Text {
@@ -28,6 +30,7 @@ Refusal is Shown {
       :key_outside_job(key) => "key {key} is outside the job"
       :snapshot_before(position) => "the job read the old table from before position {position}"
       :applied_only_to(position) => "changes have only been applied up to position {position}"
+      :no_such_order => "no such order is waiting to be confirmed"
     }
   }
 }

@@ -1,0 +1,109 @@
+// Passes the application's writes from the old table to the new one, or back if that goes wrong.
+//
+// A table counts as open from the moment that its opening is ordered, and as closed only once the
+// tool confirms it. A slow or lost order can therefore never leave both open.
+
+must only panic explicitly
+
+import ./change_log { Position }
+import ./order { Time }
+import ./policy { Interval }
+import ./refusal { Refusal }
+
+// Numbers the freezes from 1, so that a late report about one isn't taken for the next.
+pub type FreezeId = Int
+
+// Why a freeze was given up.
+pub type Setback =
+  // It reached its deadline.
+  | out_of_time
+  // The old table was written after the position where it was said to be frozen.
+  | write_after_freeze
+
+// How far the cutover has got. `frozen_at` is where the change log ended once writes had stopped.
+pub type Phase =
+  // The application writes to the old table.
+  | live
+  // The freeze has been ordered.
+  | freezing
+  // Neither table accepts writes, and the remaining work is being finished.
+  | draining(frozen_at: Position)
+  // The switch has been ordered, so the new table may be open.
+  | switching(frozen_at: Position)
+  // The switch is being called off, but the new table may be open already.
+  | canceling(frozen_at: Position, cause: Setback)
+  // The old table has been ordered open again.
+  | reopening(cause: Setback)
+  // The application writes to the new table.
+  | switched(frozen_at: Position)
+
+pub type Handover {
+  pub readonly phase: Phase = :live,
+  // These three describe the latest freeze.
+  pub readonly freeze: FreezeId = 0,
+  pub readonly began_at: Time = 0s,
+  pub readonly deadline: Time = 0s,
+  // When the old table was last reopened.
+  pub readonly reopened_at: Time? = none,
+}
+
+pub fn Handover.new() -> Handover { Handover {} }
+
+pub fn Handover.begin_freeze(edit self, now: Time, max_freeze: Interval) {
+  proved require @phase is :live
+
+  @phase = :freezing
+  @freeze += 1
+  @began_at = now
+  @deadline = now + max_freeze
+}
+
+pub fn Handover.begin_switch(edit self) {
+  proved require @phase is :draining(_)
+
+  :draining(frozen_at) = @phase else never
+  @phase = :switching(frozen_at)
+}
+
+// Gives up the freeze if it has run out of time, or hasn't held.
+pub fn Handover.review(edit self, now: Time, last_change: Position) {
+  cause = @setback(now, last_change) else return
+  match @phase {
+    :freezing | :draining(_) => @phase = :reopening(cause)
+    :switching(frozen_at) => @phase = :canceling(frozen_at, cause)
+    :live | :canceling(_, _) | :reopening(_) | :switched(_) => {}
+  }
+}
+
+fn Handover.setback(self, now: Time, last_change: Position) -> Setback? {
+  if @phase is :draining(frozen_at) | :switching(frozen_at) and last_change > frozen_at {
+    return :write_after_freeze
+  }
+
+  // If the clock has gone back past the freeze's start, there's no telling how long it has lasted.
+  if @began_at <= now < @deadline { none } else { :out_of_time }
+}
+
+pub fn Handover.confirm_frozen(edit self, freeze: FreezeId, frozen_at: Position) fails Refusal {
+  if freeze != @freeze or @phase is not :freezing { fail :no_such_order }
+  @phase = :draining(frozen_at)
+}
+
+// A switch may turn out to have happened although it was being canceled.
+pub fn Handover.confirm_switched(edit self, freeze: FreezeId) fails Refusal {
+  if freeze != @freeze { fail :no_such_order }
+  :switching(frozen_at) | :canceling(frozen_at, _) = @phase else fail :no_such_order
+  @phase = :switched(frozen_at)
+}
+
+pub fn Handover.confirm_canceled(edit self, freeze: FreezeId) fails Refusal {
+  if freeze != @freeze { fail :no_such_order }
+  :canceling(_, cause) = @phase else fail :no_such_order
+  @phase = :reopening(cause)
+}
+
+pub fn Handover.confirm_reopened(edit self, freeze: FreezeId, now: Time) fails Refusal {
+  if freeze != @freeze or @phase is not :reopening(_) { fail :no_such_order }
+  @phase = :live
+  @reopened_at = now
+}
