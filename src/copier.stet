@@ -71,7 +71,11 @@ pub spec fn OpenJob.missed_write(self, key: Key, snapshot: Position) -> Bool {
 pub fn Copier.new() -> Copier { Copier { ranges: Ranges.new() } }
 
 // Opens a job on the next range that needs one. Returns none if all of them are verified.
-pub fn Copier.start_job(edit self, max_rows: RowCount, not_before: Position) -> OpenJob? {
+pub fn Copier.start_job(
+  edit self,
+  chunk_rows: pure fn(Task) -> RowCount,
+  not_before: Position,
+) -> OpenJob? {
   proved require @open is none
   claim @ranges == old @ranges and identical(@open, result)
   claim (result is none) == @ranges.are_verified()
@@ -81,10 +85,11 @@ pub fn Copier.start_job(edit self, max_rows: RowCount, not_before: Position) -> 
   range = @ranges.list[at..].first_where(range => range.state != :verified)
     else try @ranges.list.first_where(range => range.state != :verified)
   first = if range.first <= @cursor <= range.last { @cursor } else { range.first }
+  task = try task_for(range.state)
 
   @last_id += 1
-  job = Job { id: @last_id, first, last: range.last, max_rows, not_before }
-  @open = OpenJob { job, task: try task_for(range.state), writes: Map() }
+  job = Job { id: @last_id, first, last: range.last, max_rows: chunk_rows(task), not_before }
+  @open = OpenJob { job, task, writes: Map() }
   @open
 }
 

@@ -1,7 +1,7 @@
 import ./ranges { Range }
 
 // Starts the next job, which may read the old table from position 100 on.
-fn Copier.next_job(edit self) -> Job { (@start_job(10, 100) else panic("no job")).job }
+fn Copier.next_job(edit self) -> Job { (@start_job(_ => 10, 100) else panic("no job")).job }
 
 fn Copier.write(edit self, key: Key, position: Position) {
   @note_writes([Change { position, key }])
