@@ -8,48 +8,114 @@ must only panic explicitly
 
 import ./src/change_log { ChangeLog }
 import ./src/copier { Copier }
+import ./src/handover { Handover }
 import ./src/order
 import ./src/pacer { Pacer }
 import ./src/policy
 import ./src/ranges
 import ./src/refusal
 
-pub type State = ranges.State
-
-pub type Interval = policy.Interval
-
-pub type Wait = order.Wait
-
-pub type RowCount = copier.RowCount
-
 pub type Batch = change_log.Batch
+
 pub type Change = change_log.Change
+
 pub type Coverage = copier.Coverage
+
+pub type FreezeId = handover.FreezeId
+
+pub type FreezeLimits = policy.FreezeLimits
 pub type Health = pacer.Health
+pub type Interval = policy.Interval
 pub type Job = copier.Job
 pub type JobId = copier.JobId
 pub type Key = ranges.Key
 pub type Order = order.Order
 pub type Pacing = policy.Pacing
+pub type Phase = handover.Phase
 pub type Position = change_log.Position
 pub type Range = ranges.Range
 pub type Refusal = refusal.Refusal
+pub type RowCount = copier.RowCount
+pub type Setback = handover.Setback
+pub type State = ranges.State
 pub type Time = order.Time
+pub type Wait = order.Wait
 
 // One migration of one table.
-pub type Director { log: ChangeLog, copier: Copier, pacer: Pacer }
+pub type Director {
+  limits: FreezeLimits,
+  log: ChangeLog,
+  copier: Copier,
+  pacer: Pacer,
+  handover: Handover,
+}
 
 // Begins a migration. The old table has to be open to the application, and the new one closed.
 // `start` is where the change log ends now, and the tool follows it from there.
-export fn Director.new(start: Position, pacing: Pacing) -> Director {
-  Director { log: ChangeLog.new(start), copier: Copier.new(), pacer: Pacer.new(pacing) }
+export fn Director.new(start: Position, pacing: Pacing, limits: FreezeLimits) -> Director {
+  Director {
+    limits,
+    log: ChangeLog.new(start),
+    copier: Copier.new(),
+    pacer: Pacer.new(pacing),
+    handover: Handover.new(),
+  }
 }
 
-// Says what to do next.
+// Says what to do next. Keep calling it while a job runs, since it's also what notices that a
+// freeze has reached its deadline.
 export fn Director.next_order(edit self, now: Time) -> Order {
+  @handover.review(now, @log.last_change)
+
+  match @handover.phase {
+    :live => @order_while_live(now)
+    :freezing => :freeze(@handover.freeze, @handover.deadline)
+    :draining(frozen_at) => @order_while_draining(frozen_at, now)
+    :switching(_) => :switch(@handover.freeze, @handover.deadline)
+    :canceling(_, _) => :cancel_switch(@handover.freeze)
+    :reopening(cause) => :reopen(@handover.freeze, cause)
+    :switched(frozen_at) if @log.last_change > frozen_at => :diverged(frozen_at)
+    :switched(_) => :done
+  }
+}
+
+fn Director.order_while_live(edit self, now: Time) -> Order {
+  proved require @handover.phase is :live
+
   if @copier.open is not none { return :wait(:job_running) }
   if @pacer.reason_to_wait(now) is some(reason) { return :wait(reason) }
-  @start_job(now) else :wait(:catching_up)
+  if @reason_not_to_freeze(now) is some(reason) { return @start_job(now) else :wait(reason) }
+  if not @copier.is_nearly_done(@limits.max_leftover_keys) and @start_job(now) is some(job) {
+    return job
+  }
+
+  @handover.begin_freeze(now, @limits.max_freeze)
+  :freeze(@handover.freeze, @handover.deadline)
+}
+
+fn Director.reason_not_to_freeze(self, now: Time) -> Wait? {
+  if @handover.reopened_at is some(reopened_at) and now < reopened_at + @limits.cooldown {
+    return :cooling_down
+  }
+
+  // The tool may be far behind in reading the log, as well as in applying it.
+  health = @pacer.health else return :health_unknown
+  backlog = max(health.log_end, @log.reported) - @log.applied
+  if backlog > @limits.max_backlog { :catching_up } else { none }
+}
+
+// The application is waiting, so this doesn't pause for the replicas.
+fn Director.order_while_draining(edit self, frozen_at: Position, now: Time) -> Order {
+  proved require @handover.phase == :draining(frozen_at)
+
+  if @copier.open is not none { return :wait(:job_running) }
+
+  // The changes go first, so that none is left to race with the last jobs.
+  if @log.applied < frozen_at { return :wait(:catching_up) }
+  if @start_job(now) is some(job) { return job }
+
+  @handover.begin_switch()
+  :switch(@handover.freeze, @handover.deadline)
 }
 
 // Returns none if every range is verified.
@@ -101,6 +167,28 @@ export fn Director.report_job_failed(edit self, job: JobId, now: Time) fails Ref
   @copier.abandon_job(job)
   @pacer.job_failed(task, now)
 }
+
+// Confirms a freeze. `frozen_at` is where the change log ended once the last write had finished.
+export fn Director.report_frozen(edit self, freeze: FreezeId, frozen_at: Position) fails Refusal {
+  @handover.confirm_frozen(freeze, frozen_at)
+}
+
+// Confirms that the new table is open to the application.
+export fn Director.report_switched(edit self, freeze: FreezeId) fails Refusal {
+  @handover.confirm_switched(freeze)
+}
+
+// Confirms that the new table never opened, and that no earlier order can still open it.
+export fn Director.report_switch_canceled(edit self, freeze: FreezeId) fails Refusal {
+  @handover.confirm_canceled(freeze)
+}
+
+// Confirms that the old table is open again, and that no earlier order can still close it.
+export fn Director.report_reopened(edit self, freeze: FreezeId, now: Time) fails Refusal {
+  @handover.confirm_reopened(freeze, now)
+}
+
+export fn Director.phase(self) -> Phase { @handover.phase }
 
 // The tracked ranges, in key order.
 export fn Director.ranges(self) -> List<Range> { @copier.ranges.list }

@@ -2,7 +2,11 @@ import ./src/ranges { max_key, min_key }
 
 // The change log starts at 100.
 fn started() -> Director {
-  var director = Director.new(100, Pacing {})
+  var director = Director.new(
+    100,
+    Pacing {},
+    FreezeLimits { max_freeze: 2s, max_backlog: 10, max_leftover_keys: 2 },
+  )
   director.measure(0s, 0s)
   director
 }
@@ -49,7 +53,7 @@ test "a chunk is copied and then compared, one job at a time, and the next is la
 test "a row that's written during its copy is copied again, from a later snapshot" {
   var director = started()
   job = director.next_copy(0s)
-  director.write([7])
+  director.write([7, 20, 30])
   director.report_applied(101)
   director.report_copied(all_of(job), 0s)
   director.report_compared(all_of(director.next_comparison(0s)), [], 0s)
@@ -85,4 +89,123 @@ test "a row that a recopy doesn't mend is named, and retried slowly" {
   expect director.next_order(999ms) == :wait(:row_keeps_differing(7))
   expect director.mismatched_keys() == [7]
   expect director.next_copy(1s).first == 7
+}
+
+// Has verified all but some keys, which were written at position 101.
+fn verified_except(hot_keys: [Key]) -> Director {
+  var director = started()
+  director.report_copied(all_of(director.next_copy(0s)), 0s)
+  job = director.next_comparison(0s)
+  director.write(hot_keys)
+  director.report_compared(all_of(job), [], 0s)
+  director
+}
+
+// The freeze runs from 1s to 3s, and position 101 is still to be applied.
+fn frozen(hot_keys: [Key]) -> Director {
+  var director = verified_except(hot_keys)
+  _ = director.next_order(1s)
+  director.report_frozen(1, 101)
+  director
+}
+
+test "the switch waits for the freeze, and for changes that haven't even been read yet" {
+  var director = verified_except([])
+  expect director.next_order(1s) == :freeze(1, 3s)
+  expect director.next_order(2s) == :freeze(1, 3s)
+  director.report_frozen(1, 102)
+  director.report_applied(101)
+  expect director.next_order(2s) == :wait(:catching_up)
+  director.write([7])
+  expect director.next_order(2s) == :wait(:catching_up)
+  expect director.report_switched(1) fails :no_such_order
+
+  director.report_applied(102)
+  expect director.next_order(2s) == :switch(1, 3s)
+  expect director.next_order(2.5s) == :switch(1, 3s)
+  director.report_switched(1)
+  expect director.next_order(1h) == :done
+}
+
+test "a few hot keys are finished during the freeze, however the replicas lag" {
+  var director = frozen([7, 20])
+  director.report_applied(101)
+  director.measure(1m, 1s)
+  for key in [7, 20] {
+    job = director.next_copy(2s)
+    expect (job.first, job.last) == (key, key)
+    director.report_copied(all_of(job), 2s)
+    comparison = director.next_comparison(2s)
+    expect director.next_order(2s) == :wait(:job_running)
+    director.report_compared(all_of(comparison), [], 2s)
+  }
+
+  expect director.next_order(2s) == :switch(1, 3s)
+}
+
+test "there's no freeze with too many keys left, lagging replicas or a long backlog" {
+  var director = verified_except([7, 8, 20])
+  expect director.next_order(0s) is :copy_rows(_)
+
+  director = verified_except([])
+  director.measure(6s, 0s)
+  expect director.next_order(0s) == :wait(:replicas_lagging)
+  director.report_health(Health { measured_at: 0s, replica_lag: 0s, log_end: 111 })
+  expect director.next_order(0s) == :wait(:catching_up)
+
+  // Here the backlog has grown since the reading.
+  director.report_changes(Batch { after: 101, through: 120, changes: [] })
+  director.report_applied(109)
+  expect director.next_order(0s) == :wait(:catching_up)
+  director.report_applied(110)
+  expect director.next_order(0s) == :freeze(1, 2s)
+}
+
+test "a stuck job doesn't hold a freeze, and the next freeze waits for the cooldown" {
+  var director = frozen([7])
+  director.report_applied(101)
+  job = director.next_copy(2s)
+  expect director.next_order(3s) == :reopen(1, :out_of_time)
+  expect director.next_order(4s) == :reopen(1, :out_of_time)
+  director.report_reopened(1, 4s)
+
+  director.report_copied(all_of(job), 4s)
+  director.report_compared(all_of(director.next_comparison(4s)), [], 4s)
+  director.measure(0s, 33s)
+  expect director.next_order(33.999s) == :wait(:cooling_down)
+  expect director.next_order(34s) == :freeze(2, 36s)
+}
+
+test "the deadline wins a tie with the switch" {
+  var director = frozen([])
+  director.report_applied(101)
+  expect director.next_order(3s) == :reopen(1, :out_of_time)
+}
+
+test "a switch that isn't confirmed in time is canceled, and then the old table reopens" {
+  var director = frozen([])
+  director.report_applied(101)
+  expect director.next_order(2s) == :switch(1, 3s)
+  expect director.next_order(3s) == :cancel_switch(1)
+  expect director.next_order(1h) == :cancel_switch(1)
+  director.report_switch_canceled(1)
+  expect director.next_order(1h) == :reopen(1, :out_of_time)
+}
+
+test "a write that gets past the freeze stops the switch" {
+  var director = frozen([])
+  director.write([7])
+  director.report_applied(102)
+  expect director.next_order(2s) == :reopen(1, :write_after_freeze)
+}
+
+test "a write that's only seen after the switch is reported, but other tables' are ignored" {
+  var director = frozen([])
+  director.write([])
+  director.report_applied(102)
+  expect director.next_order(2s) == :switch(1, 3s)
+  director.report_switched(1)
+  expect director.next_order(2s) == :done
+  director.write([7])
+  expect director.next_order(2s) == :diverged(101)
 }

@@ -1,12 +1,15 @@
 // What the director tells the tool.
 
 import ./copier { Job }
+import ./change_log { Position }
+import ./handover { FreezeId, Setback }
 import ./ranges { Key }
 
 // How long the tool has been running, by a clock that never goes back, such as Rust's `Instant`.
 pub type Time = Duration where it >= 0s
 
-// What the tool should do next. A job is ordered once.
+// What the tool should do next. A job is ordered once. An order that opens or closes a table is
+// repeated until it's confirmed, and those have to take effect in the order that they were given.
 pub type Order =
   // Read the job's rows from the old table. Then make the new table hold just those rows for the
   // keys that were covered, deleting any others, and call `report_copied`.
@@ -14,8 +17,23 @@ pub type Order =
   // Read the job's rows from the old table, and wait until the changes up to that snapshot are
   // applied. Then read the same keys from the new table, and call `report_compared`.
   | compare_rows(Job)
+  // Close the old table to the application, and let the writes that are under way finish. Then
+  // call `report_frozen`.
+  | freeze(freeze: FreezeId, deadline: Time)
+  // Open the new table to the application, and call `report_switched`.
+  | switch(freeze: FreezeId, deadline: Time)
+  // Make sure that the switch can no longer take effect, and call `report_switch_canceled`. If it
+  // already has, call `report_switched`.
+  | cancel_switch(FreezeId)
+  // Open the old table to the application again, and call `report_reopened`.
+  | reopen(freeze: FreezeId, cause: Setback)
   // Go on reporting changes and health, and ask again shortly.
   | wait(Wait)
+  // The migration is complete.
+  | done
+  // The switch was made, but the old table was written after it was said to be frozen. The changes
+  // after that position need a person's attention.
+  | diverged(frozen_at: Position)
 
 // Why there's nothing to do just now.
 pub type Wait =
@@ -23,6 +41,8 @@ pub type Wait =
   | job_running
   // More of the change log has to be applied first.
   | catching_up
+  // The last freeze was given up, and its `cooldown` isn't over.
+  | cooling_down
   // There's no recent health reading.
   | health_unknown
   // The replica lag is over `max_lag`.

@@ -23,3 +23,16 @@ pub data Pacing {
 }
   where min_rows <= max_rows, "min_rows can't be more than max_rows",
     slow_lag <= max_lag, "slow_lag can't be more than max_lag"
+
+// When writes may be frozen, and for how long.
+pub data FreezeLimits {
+  // A freeze is given up this long after it was ordered.
+  max_freeze: Duration,
+  // A freeze starts only when the applied changes are within this many positions of the log's end.
+  max_backlog: u64,
+  // A freeze may start with this many keys unverified, so that rows which are written all the time
+  // can be finished in it. Each may need a copy and a comparison before `max_freeze` is over.
+  max_leftover_keys: Size = 16,
+  // How long the application is left alone after a freeze has been given up.
+  cooldown: Interval = 30s,
+} where max_freeze > 0s, "max_freeze has to be more than zero"
