@@ -60,7 +60,8 @@ pub fn Pacer.job_started(edit self, now: Time) { @job_started_at = now }
 
 // `was_full` says that the job stopped at its `max_rows`.
 pub fn Pacer.job_finished(edit self, task: Task, was_full: Bool, now: Time) {
-  took = now - @job_started_at
+  // If the clock has gone back, the job's time is unknown, and is assumed to be on target.
+  took: Duration = if now >= @job_started_at { now - @job_started_at } else { @pacing.chunk_time }
   rows = @chunk_rows(task)
 
   // A short chunk that was quick says nothing about a larger one.

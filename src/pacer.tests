@@ -73,3 +73,11 @@ test "a failed job halves the chunk, and is followed by a pause" {
   expect pacer.reason_to_wait(11.999s) == :job_failed
   expect pacer.reason_to_wait(12s) is none
 }
+
+test "a job that seems to end before it began still gets its rest" {
+  var pacer = working()
+  pacer.measure(2s, 1s)
+  pacer.job_finished(:copying, true, 1s)
+  expect pacer.reason_to_wait(1.499s) == :resting
+  expect pacer.reason_to_wait(1.5s) is none
+}
