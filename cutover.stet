@@ -49,6 +49,61 @@ pub type Director {
   pacer: Pacer,
   handover: Handover,
 }
+  // Whenever the new table may be open, it's complete, and no job can still write to it.
+  claim if @handover.phase is :switching(frozen_at)
+      | :canceling(frozen_at, _)
+      | :switched(frozen_at) {
+        @is_complete_to(frozen_at)
+      }
+  claim @handover.deadline <= @handover.began_at + @limits.max_freeze
+  // Nothing restarts the clock of a freeze that's under way.
+  claim every pub method {
+    @limits == old @limits
+      and (old @handover.phase is :live or @handover.began_at == old @handover.began_at)
+  }
+  // Only a comparison verifies a key, and only the tool's word applies a change.
+  claim every pub method except [report_compared] {
+    every key: Key { @is_verified(key) == (old self).is_verified(key) }
+  }
+  claim every pub method except [report_applied] { @log.applied == old @log.applied }
+  // A write is remembered until its job ends, and only a copy clears a race.
+  claim every pub method {
+    every key: Key {
+      every snapshot: Position {
+        if (old self).job_missed(key, snapshot) {
+          @job_missed(key, snapshot) or @copier.open is none
+        }
+      }
+    }
+  }
+  claim every pub method except [report_copied] {
+    every key: Key {
+      if (old self).has_raced(key) { @has_raced(key) }
+    }
+  }
+
+spec fn Director.is_verified(self, key: Key) -> Bool { @copier.ranges.state_of(key) == :verified }
+
+spec fn Director.has_raced(self, key: Key) -> Bool { @copier.ranges.state_of(key) == :raced }
+
+// One of the open job's keys is known to have been written after a snapshot.
+spec fn Director.job_missed(self, key: Key, snapshot: Position) -> Bool {
+  @copier.open is some(open)
+    and open.job.first <= key <= open.job.last
+    and open.missed_write(key, snapshot)
+}
+
+spec fn Director.has_marked_races(self, before: Director, coverage: Coverage) -> Bool {
+  every key: Key {
+    if key <= coverage.last and before.job_missed(key, coverage.snapshot) { @has_raced(key) }
+  }
+}
+
+spec fn Director.is_complete_to(self, frozen_at: Position) -> Bool {
+  (every range in @ranges() { range.state == :verified })
+    and @log.applied >= frozen_at
+    and @copier.open is none
+}
 
 // Begins a migration. The old table has to be open to the application, and the new one closed.
 // `start` is where the change log ends now, and the tool follows it from there.
@@ -65,6 +120,43 @@ export fn Director.new(start: Position, pacing: Pacing, limits: FreezeLimits) ->
 // Says what to do next. Keep calling it while a job runs, since it's also what notices that a
 // freeze has reached its deadline.
 export fn Director.next_order(edit self, now: Time) -> Order {
+  // The switch is ordered only when it's safe, and as soon as it is.
+  claim if result is :switch(_, _) {
+    old @handover.phase is :draining(frozen_at) | :switching(frozen_at)
+      and @is_complete_to(frozen_at)
+      and @log.last_change <= frozen_at
+  }
+
+  claim if old @handover.phase is :draining(frozen_at)
+      and (old self).is_complete_to(frozen_at)
+      and @log.last_change <= frozen_at
+      and @handover.began_at <= now < @handover.deadline {
+    result is :switch(_, _)
+  }
+
+  // A freeze is timed from its first order, and an overlong one is given up.
+  spec is_overlong = now >= old (@handover.began_at + @limits.max_freeze)
+  claim match old @handover.phase {
+    :live => @handover.phase is :live or (result is :freeze(_, _) and @handover.began_at == now)
+    :freezing | :draining(_) => not is_overlong or result is :reopen(_, _)
+    :switching(_) => not is_overlong or result is :cancel_switch(_)
+    :canceling(_, _) => result is :cancel_switch(_)
+    :reopening(_) => result is :reopen(_, _)
+    :switched(_) => result is :done | :diverged(_)
+  }
+
+  // While the application writes, it takes a recent reading of low lag to order anything.
+  claim if old @handover.phase is :live and result is not :wait(_) {
+    @pacer.health is some(health)
+      and health.replica_lag <= @pacer.pacing.max_lag
+      and now - health.measured_at <= @pacer.pacing.max_health_age
+  }
+
+  // A job's snapshot has to include every write that was reported before it.
+  claim if result is :copy_rows(job) | :compare_rows(job) {
+    @copier.open?.job == job and job.not_before >= @log.last_change
+  }
+
   @handover.review(now, @log.last_change)
 
   match @handover.phase {
@@ -84,24 +176,22 @@ fn Director.order_while_live(edit self, now: Time) -> Order {
 
   if @copier.open is not none { return :wait(:job_running) }
   if @pacer.reason_to_wait(now) is some(reason) { return :wait(reason) }
-  if @reason_not_to_freeze(now) is some(reason) { return @start_job(now) else :wait(reason) }
-  if not @copier.is_nearly_done(@limits.max_leftover_keys) and @start_job(now) is some(job) {
-    return job
+
+  is_cooling_down = @handover.reopened_at is some(at) and now < at + @limits.cooldown
+  if not is_cooling_down
+      and @has_caught_up()
+      and @copier.is_nearly_done(@limits.max_leftover_keys) {
+    @handover.begin_freeze(now, @limits.max_freeze)
+    return :freeze(@handover.freeze, @handover.deadline)
   }
 
-  @handover.begin_freeze(now, @limits.max_freeze)
-  :freeze(@handover.freeze, @handover.deadline)
+  @start_job(now) else :wait(if is_cooling_down { :cooling_down } else { :catching_up })
 }
 
-fn Director.reason_not_to_freeze(self, now: Time) -> Wait? {
-  if @handover.reopened_at is some(reopened_at) and now < reopened_at + @limits.cooldown {
-    return :cooling_down
-  }
-
-  // The tool may be far behind in reading the log, as well as in applying it.
-  health = @pacer.health else return :health_unknown
-  backlog = max(health.log_end, @log.reported) - @log.applied
-  if backlog > @limits.max_backlog { :catching_up } else { none }
+// The tool may be behind in reading the log, as well as in applying it.
+fn Director.has_caught_up(self) -> Bool {
+  @pacer.health is some(health)
+    and max(health.log_end, @log.reported) - @log.applied <= @limits.max_backlog
 }
 
 // The application is waiting, so this doesn't pause for the replicas.
@@ -133,12 +223,22 @@ fn Director.start_job(edit self, now: Time) -> Order? {
 // Reports the next stretch of the change log. Call this before applying any of it to the new
 // table, or a copy that overwrites one of its changes could go unnoticed.
 export fn Director.report_changes(edit self, batch: Batch) fails Refusal {
+  claim if succeeds and @copier.open is some(open) {
+    every change in batch.changes {
+      if open.job.first <= change.key <= open.job.last {
+        @job_missed(change.key, change.position - 1)
+      }
+    }
+  }
+
   @log.report(batch)
   @copier.note_writes(batch.changes)
 }
 
 // Reports that every change up to a position has been applied to the new table, in order.
 export fn Director.report_applied(edit self, through: Position) fails Refusal {
+  claim @log.applied <= max(old @log.applied, through)
+
   @log.acknowledge(through)
 }
 
@@ -147,6 +247,8 @@ export fn Director.report_health(edit self, health: Health) { @pacer.note_health
 
 // Reports that a copy has been committed to the new table.
 export fn Director.report_copied(edit self, coverage: Coverage, now: Time) fails Refusal {
+  claim if succeeds { @has_marked_races(old self, coverage) }
+
   was_full = @copier.open is some(open) and coverage.last < open.job.last
   @copier.finish_copy(coverage)
   @pacer.job_finished(:copying, was_full, now)
@@ -155,6 +257,11 @@ export fn Director.report_copied(edit self, coverage: Coverage, now: Time) fails
 // Reports a comparison, with the keys of the rows that differ or are in only one table.
 export fn Director.report_compared(edit self, coverage: Coverage, differing: [Key], now: Time)
     fails Refusal {
+  claim if succeeds { @has_marked_races(old self, coverage) }
+  claim if succeeds {
+    every key in differing { not @is_verified(key) }
+  }
+
   was_full = @copier.open is some(open) and coverage.last < open.job.last
   repeated = @copier.finish_comparison(coverage, differing, @log.applied)
   @pacer.job_finished(:comparing, was_full, now)
@@ -170,6 +277,8 @@ export fn Director.report_job_failed(edit self, job: JobId, now: Time) fails Ref
 
 // Confirms a freeze. `frozen_at` is where the change log ended once the last write had finished.
 export fn Director.report_frozen(edit self, freeze: FreezeId, frozen_at: Position) fails Refusal {
+  claim if succeeds { @phase() == :draining(frozen_at) }
+
   @handover.confirm_frozen(freeze, frozen_at)
 }
 
@@ -180,6 +289,10 @@ export fn Director.report_switched(edit self, freeze: FreezeId) fails Refusal {
 
 // Confirms that the new table never opened, and that no earlier order can still open it.
 export fn Director.report_switch_canceled(edit self, freeze: FreezeId) fails Refusal {
+  claim if old @handover.phase is :canceling(_, _) and freeze == @handover.freeze {
+    succeeds and @phase() is :reopening(_)
+  }
+
   @handover.confirm_canceled(freeze)
 }
 
@@ -191,7 +304,22 @@ export fn Director.report_reopened(edit self, freeze: FreezeId, now: Time) fails
 export fn Director.phase(self) -> Phase { @handover.phase }
 
 // The tracked ranges, in key order.
-export fn Director.ranges(self) -> List<Range> { @copier.ranges.list }
+export fn Director.ranges(self) -> List<Range> {
+  // Every key is in some range, and no two ranges overlap.
+  claim every key: Key {
+    any range in result { range.first <= key <= range.last }
+  }
+
+  claim every i in 0..result.size {
+    every j in i + 1..result.size { result[i].last < result[j].first }
+  }
+
+  prove every key: Key {
+    @copier.ranges.list[@copier.ranges.index_of(key)].first <= key
+  }
+
+  @copier.ranges.list
+}
 
 // The keys whose rows differed with no write to explain it, and haven't matched since.
 export fn Director.mismatched_keys(self) -> List<Key> { @copier.mismatched_keys() }
