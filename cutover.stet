@@ -303,6 +303,9 @@ export fn Director.report_reopened(edit self, freeze: FreezeId, now: Time) fails
 
 export fn Director.phase(self) -> Phase { @handover.phase }
 
+// How many freezes have been ordered, which is also the id of the latest.
+export fn Director.freezes(self) -> Int { @handover.freeze }
+
 // The tracked ranges, in key order.
 export fn Director.ranges(self) -> List<Range> {
   // Every key is in some range, and no two ranges overlap.
