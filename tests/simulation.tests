@@ -1,0 +1,239 @@
+// Runs whole migrations of a small, very busy table. The application, the log follower, the job
+// worker and the table switch take small steps in a random order, so they all overlap.
+
+import cutover {
+  Batch, Change, Coverage, Director, FreezeLimits, Health, Job, Key, Order, Pacing, Position, Time,
+}
+import random
+
+type Rows = Map<Key, Int>
+
+const keys: List<Key> = [Int.min_value(), -40, -1, 0, 1, 2, 3, 9, 10, 500, 501, Int.max_value()]
+
+type Worker =
+  | idle
+  | ordered(job: Job, is_copy: Bool)
+  | has_read(job: Job, is_copy: Bool, coverage: Coverage)
+  | has_copied(Coverage)
+  | has_compared(coverage: Coverage, differing: List<Key>)
+
+type World {
+  director: Director,
+  rng: random.Rng,
+  now: Time = 0s,
+  // The old table at each position, and the key whose write led to each but the first.
+  history: List<Rows>,
+  written: List<Key> = [],
+  new_rows: Rows,
+  reported: Size = 0,
+  applied: Size = 0,
+  worker: Worker = :idle,
+  // An order to open or close a table that hasn't been carried out yet.
+  pending: Order? = none,
+  freeze_began_at: Time? = none,
+  is_old_open: Bool = true,
+  is_new_open: Bool = false,
+  is_done: Bool = false,
+  // While this is set, time jumps, replicas lag, jobs fail and orders are slow.
+  is_troubled: Bool = true,
+  corrupts_copies: Bool,
+  // What has happened, so that a test can check that the hard cases come up.
+  seen: Set<Event> = Set(),
+}
+
+type Event = race | mismatch | frozen_job | reopened | switch_canceled | switch_beat_cancel
+
+const max_freeze = 2s
+
+fn World.new(seed: Int, corrupts_copies: Bool) -> World {
+  limits = FreezeLimits { max_freeze, max_backlog: 3, max_leftover_keys: 3, cooldown: 20ms }
+  World {
+    director: Director.new(0, Pacing { min_rows: 1, max_rows: 4, retry_pause: 10ms }, limits),
+    rng: random.new(seed),
+    history: [Map.of(keys, key => (key, 0))],
+    // An earlier attempt left this row behind.
+    new_rows: Map.of_pairs([(77, 0)]),
+    corrupts_copies,
+  }
+}
+
+fn World.log_end(self) -> Position { u64(@written.size) }
+
+fn World.has_trouble(edit self, one_in: Int) -> Bool { @is_troubled and @rng.below(one_in) == 0 }
+
+fn World.step_application(edit self) {
+  if not @is_old_open { return }
+
+  // Key 1 gets half of the writes.
+  key = if @rng.below(2) == 0 { 1 } else { keys[@rng.below(keys.size)] }
+  var rows = copy @history[@written.size]
+  @written.push(key)
+  if @rng.below(4) == 0 { _ = rows.swap_remove(key) } else { rows[key] = @written.size }
+  @history.push(rows)
+}
+
+fn World.step_follower(edit self) {
+  if @applied < @reported {
+    key = @written[@applied]
+    @applied += 1
+    overwrite(edit @new_rows, @history[@applied], key, key)
+    @director.report_applied(u64(@applied))
+  } else {
+    var changes = List<Change>()
+    for at in @reported..@written.size {
+      changes.push(Change { position: u64(at + 1), key: @written[at] })
+    }
+
+    @director.report_changes(Batch { after: u64(@reported), through: @log_end(), changes })
+    @reported = @written.size
+  }
+}
+
+fn overwrite(edit target: Rows, source: Rows, first: Key, last: Key) {
+  target.retain((key, _) => not first <= key <= last)
+  for key, value in source {
+    if first <= key <= last { target[key] = value }
+  }
+}
+
+fn World.step_worker(edit self) {
+  @worker = match @worker {
+    :idle => :idle
+    :ordered(job, is_copy) => :has_read(job, is_copy, @read_chunk(job))
+    :has_read(job, true, coverage) => {
+      overwrite(edit @new_rows, @history[Int(coverage.snapshot)], job.first, coverage.last)
+      if @corrupts_copies and @has_trouble(4) { @new_rows[coverage.last] = -1 }
+      :has_copied(coverage)
+    }
+    :has_read(job, false, coverage) => {
+      if @applied < coverage.snapshot { return }
+      old_rows = @history[Int(coverage.snapshot)]
+      differing = (old_rows.keys() + @new_rows.keys()).filter(
+        key => job.first <= key <= coverage.last and old_rows.get(key) != @new_rows.get(key)
+      )
+      :has_compared(coverage, differing)
+    }
+    :has_copied(coverage) => {
+      if @has_trouble(8) {
+        @director.report_job_failed(coverage.job, @now)
+      } else {
+        @director.report_copied(coverage, @now)
+      }
+
+      :idle
+    }
+    :has_compared(coverage, differing) => {
+      @director.report_compared(coverage, differing, @now)
+      :idle
+    }
+  }
+}
+
+// Reads from a replica, which may be as far behind as the job allows.
+fn World.read_chunk(edit self, job: Job) -> Coverage {
+  snapshot = Int(job.not_before) + @rng.below(Int(@log_end() - job.not_before) + 1)
+  found = @history[snapshot].keys().filter(key => job.first <= key <= job.last).sorted()
+  Coverage { job: job.id, last: found.get(job.max_rows - 1) else job.last, snapshot: u64(snapshot) }
+}
+
+fn World.step_director(edit self) {
+  replica_lag = if @has_trouble(10) { @rng.below(10) * 1s } else { 0s }
+  @director.report_health(Health { measured_at: @now, replica_lag, log_end: @log_end() })
+  order = @director.next_order(@now)
+
+  if @freeze_began_at is some(began_at) {
+    if @now >= began_at + max_freeze { expect order is :reopen(_, _) | :cancel_switch(_) | :done }
+    if order is :copy_rows(_) { @seen.add(:frozen_job) }
+  } else {
+    if replica_lag > 5s { expect order is :wait(_) }
+    if order is :freeze(_, _) { @freeze_began_at = @now }
+  }
+
+  match order {
+    :copy_rows(job) | :compare_rows(job) => {
+      expect @worker is :idle
+      @worker = :ordered(job, order is :copy_rows(_))
+    }
+    :freeze(_, _) | :switch(_, _) | :cancel_switch(_) | :reopen(_, _) => @pending = order
+    :wait(_) => {}
+    :done => @is_done = true
+    :diverged(_) => panic("no write gets past a freeze here")
+  }
+
+  if order is :switch(_, _) {
+    expect @new_rows == @history[@written.size] and @worker is :idle
+  }
+}
+
+fn World.step_tables(edit self) {
+  if @has_trouble(2) { return }
+  order = @pending.take() else return
+  match order {
+    :freeze(_, _) => @is_old_open = false
+    :switch(_, _) => @is_new_open = true
+    :reopen(_, _) => @is_old_open = true
+    else => {}
+  }
+
+  // The order took effect, but its answer may be lost.
+  if @has_trouble(2) { return }
+  match order {
+    :freeze(freeze, _) => @director.report_frozen(freeze, @log_end())
+    :switch(freeze, _) => @director.report_switched(freeze)
+    :cancel_switch(freeze) if @is_new_open => {
+      @director.report_switched(freeze)
+      @seen.add(:switch_beat_cancel)
+    }
+    :cancel_switch(freeze) => {
+      @director.report_switch_canceled(freeze)
+      @seen.add(:switch_canceled)
+    }
+    :reopen(freeze, _) => {
+      @director.report_reopened(freeze, @now)
+      @freeze_began_at = none
+      @seen.add(:reopened)
+    }
+    else => panic("not an order about a table")
+  }
+}
+
+// The trouble stops after a while, but the writes go on, and the migration then has to finish.
+fn migrate(seed: Int, corrupts_copies: Bool) -> Set<Event> {
+  var world = World.new(seed, corrupts_copies)
+  for step in 0..20_000 {
+    world.is_troubled = step < 2000
+    world.now += if world.has_trouble(30) { 1s } else { 1ms }
+    match world.rng.below(10) {
+      0 => world.step_application()
+      1..=3 => world.step_follower()
+      4 | 5 => world.step_worker()
+      6 | 7 => world.step_director()
+      else => world.step_tables()
+    }
+
+    expect not (world.is_old_open and world.is_new_open)
+    if world.director.ranges().any(range => range.state == :raced) { world.seen.add(:race) }
+    if not world.director.mismatched_keys().is_empty() { world.seen.add(:mismatch) }
+    if world.is_done { break }
+  }
+
+  expect world.is_done and world.is_new_open
+  expect world.new_rows == world.history[world.written.size]
+  world.seen
+}
+
+test "a migration finishes with every write, and notices each race before it causes a mismatch" (
+  seed: Int,
+) {
+  expect not migrate(seed, corrupts_copies: false).has(:mismatch)
+}
+
+test "a migration finishes with every write, even if copies are corrupted" (seed: Int) {
+  _ = migrate(seed, corrupts_copies: true)
+}
+
+test "the simulation reaches every hard case" {
+  var seen = Set<Event>()
+  for seed in 0..200 { seen.add_all(migrate(seed, corrupts_copies: true)) }
+  expect seen == Set.of(Event.all)
+}
