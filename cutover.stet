@@ -301,6 +301,10 @@ export fn Director.report_reopened(edit self, freeze: FreezeId, now: Time) fails
   @handover.confirm_reopened(freeze, now)
 }
 
+// The position that `report_applied` has reached. A comparison waits for it to reach its snapshot.
+export fn Director.applied(self) -> Position { @log.applied }
+
+// How far the cutover has got.
 export fn Director.phase(self) -> Phase { @handover.phase }
 
 // How many freezes have been ordered, which is also the id of the latest.
