@@ -1,0 +1,59 @@
+//! Moves a busy merchant table through lag, a failed copy and a stalled freeze, and prints the orders.
+
+use migrator::application::{merchants, write_during};
+use migrator::database::{Database, Faults};
+use stet_cutover::stet::Micros;
+use stet_cutover::{FreezeLimits, Job, Order, Pacing, Wait};
+
+fn main() -> migrator::Result<()> {
+    let faults =
+        Faults { lagging_readings: 20, failed_copies: 1, stalled_freezes: 1, ..Faults::default() };
+    let database = Database::new(merchants(20_000), faults);
+    let pause = Micros::from_millis(100);
+    let pacing = Pacing { min_rows: 2000, retry_pause: pause, ..Pacing::default() };
+    let limits = FreezeLimits {
+        cooldown: pause,
+        ..FreezeLimits::with_defaults(Micros::from_millis(500), 100)
+    };
+
+    let mut previous = None;
+    let (outcome, expected) = write_during(&database, || {
+        migrator::migrate(&database, &pacing, &limits, |order| {
+            if *order != Order::Wait(Wait::JobRunning) && previous.as_ref() != Some(order) {
+                println!("{}", describe(order));
+                previous = Some(order.clone());
+            }
+        })
+    });
+    outcome?;
+
+    let tables = database.tables();
+    if tables.new != expected {
+        return Err("the new table isn't what the application wrote".into());
+    }
+    println!("Moved {} rows during {} writes, and lost none.", tables.new.len(), tables.log.len());
+    Ok(())
+}
+
+fn describe(order: &Order) -> String {
+    match order {
+        Order::CopyRows(job) => format!("copy     {}", describe_job(job)),
+        Order::CompareRows(job) => format!("compare  {}", describe_job(job)),
+        Order::Freeze { freeze, .. } => format!("FREEZE   attempt {freeze}"),
+        Order::Switch { .. } => "SWITCH".into(),
+        Order::CancelSwitch(_) => "CANCEL".into(),
+        Order::Reopen { cause, .. } => format!("REOPEN   {cause:?}"),
+        Order::Wait(reason) => format!("wait     {reason:?}"),
+        Order::Done => "done".into(),
+        Order::Diverged { frozen_at } => format!("DIVERGED after position {frozen_at}"),
+    }
+}
+
+fn describe_job(job: &Job) -> String {
+    match (job.first, job.last) {
+        (first, last) if first == last => format!("key {first}"),
+        (i64::MIN, _) => format!("up to {} rows from the start", job.max_rows),
+        (first, i64::MAX) => format!("up to {} rows from key {first}", job.max_rows),
+        (first, last) => format!("up to {} rows from key {first} to {last}", job.max_rows),
+    }
+}
