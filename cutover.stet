@@ -177,15 +177,17 @@ fn Director.order_while_live(edit self, now: Time) -> Order {
   if @copier.open is not none { return :wait(:job_running) }
   if @pacer.reason_to_wait(now) is some(reason) { return :wait(reason) }
 
+  is_nearly_done = @copier.is_nearly_done(@limits.max_leftover_keys)
   is_cooling_down = @handover.reopened_at is some(at) and now < at + @limits.cooldown
-  if not is_cooling_down
-      and @has_caught_up()
-      and @copier.is_nearly_done(@limits.max_leftover_keys) {
+  if is_nearly_done and not is_cooling_down and @has_caught_up() {
     @handover.begin_freeze(now, @limits.max_freeze)
     return :freeze(@handover.freeze, @handover.deadline)
   }
 
-  @start_job(now) else :wait(if is_cooling_down { :cooling_down } else { :catching_up })
+  // The last few keys are likely to be the busiest rows, so they aren't retried at full speed.
+  wait = Order.wait(if is_cooling_down { :cooling_down } else { :catching_up })
+  if is_nearly_done and not @pacer.is_retry_due(now) { return wait }
+  @start_job(now) else wait
 }
 
 // The tool may be behind in reading the log, as well as in applying it.

@@ -209,3 +209,14 @@ test "a write that's only seen after the switch is reported, but other tables' a
   director.write([7])
   expect director.next_order(2s) == :diverged(101)
 }
+
+test "a hot key that's waiting for the freeze is retried slowly, but doesn't delay it" {
+  var director = verified_except([7])
+  director.report_health(Health { measured_at: 0s, replica_lag: 0s, log_end: 200 })
+  job = director.next_copy(1s)
+  director.write([7])
+  director.report_copied(all_of(job), 1s)
+  expect director.next_order(1.999s) == :wait(:catching_up)
+  director.measure(0s, 1.999s)
+  expect director.next_order(1.999s) is :freeze(_, _)
+}

@@ -56,6 +56,8 @@ pub fn Pacer.reason_to_wait(self, now: Time) -> Wait? {
   none
 }
 
+pub fn Pacer.is_retry_due(self, now: Time) -> Bool { now >= @job_started_at + @pacing.retry_pause }
+
 pub fn Pacer.job_started(edit self, now: Time) { @job_started_at = now }
 
 // `was_full` says that the job stopped at its `max_rows`.

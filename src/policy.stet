@@ -18,7 +18,8 @@ pub data Pacing {
   max_lag: Interval = 5s,
   // A health reading is trusted for this long.
   max_health_age: Interval = 5s,
-  // How long to wait after a job fails, or a row still differs although it was recopied.
+  // How long to wait after a job fails, or a row still differs although it was recopied. It also
+  // spaces out the jobs on leftover keys while they wait for a freeze.
   retry_pause: Interval = 1s,
 }
   where min_rows <= max_rows, "min_rows can't be more than max_rows",
