@@ -56,10 +56,13 @@ pub type Director {
         @is_complete_to(frozen_at)
       }
   claim @handover.deadline <= @handover.began_at + @limits.max_freeze
+  claim every pub method {
+    @limits == old @limits and @pacer.pacing == old @pacer.pacing
+  }
+  claim every pub method except [report_health] { @pacer.health == old @pacer.health }
   // Nothing restarts the clock of a freeze that's under way.
   claim every pub method {
-    @limits == old @limits
-      and (old @handover.phase is :live or @handover.began_at == old @handover.began_at)
+    old @handover.phase is :live or @handover.began_at == old @handover.began_at
   }
   // Only a comparison verifies a key, and only the tool's word applies a change.
   claim every pub method except [report_compared] {
@@ -108,6 +111,9 @@ spec fn Director.is_complete_to(self, frozen_at: Position) -> Bool {
 // Begins a migration. The old table has to be open to the application, and the new one closed.
 // `start` is where the change log ends now, and the tool follows it from there.
 export fn Director.new(start: Position, pacing: Pacing, limits: FreezeLimits) -> Director {
+  claim every key: Key { not result.is_verified(key) }
+  claim result.log.applied == start and result.limits == limits and result.pacer.pacing == pacing
+
   Director {
     limits,
     log: ChangeLog.new(start),
@@ -239,13 +245,18 @@ export fn Director.report_changes(edit self, batch: Batch) fails Refusal {
 
 // Reports that every change up to a position has been applied to the new table, in order.
 export fn Director.report_applied(edit self, through: Position) fails Refusal {
-  claim @log.applied <= max(old @log.applied, through)
+  claim succeeds == (through <= @log.reported)
+  claim @log.applied == if succeeds { max(old @log.applied, through) } else { old @log.applied }
 
   @log.acknowledge(through)
 }
 
 // Reports a health reading, which replaces the last one.
-export fn Director.report_health(edit self, health: Health) { @pacer.note_health(health) }
+export fn Director.report_health(edit self, health: Health) {
+  claim @pacer.health == health
+
+  @pacer.note_health(health)
+}
 
 // Reports that a copy has been committed to the new table.
 export fn Director.report_copied(edit self, coverage: Coverage, now: Time) fails Refusal {
@@ -262,6 +273,14 @@ export fn Director.report_compared(edit self, coverage: Coverage, differing: [Ke
   claim if succeeds { @has_marked_races(old self, coverage) }
   claim if succeeds {
     every key in differing { not @is_verified(key) }
+  }
+
+  claim every key: Key {
+    if @is_verified(key) and not (old self).is_verified(key) {
+      old @copier.open is some(open)
+        and open.task == :comparing
+        and open.job.first <= key <= coverage.last
+    }
   }
 
   was_full = @copier.open is some(open) and coverage.last < open.job.last
@@ -321,10 +340,6 @@ export fn Director.ranges(self) -> List<Range> {
 
   claim every i in 0..result.size {
     every j in i + 1..result.size { result[i].last < result[j].first }
-  }
-
-  prove every key: Key {
-    @copier.ranges.list[@copier.ranges.index_of(key)].first <= key
   }
 
   @copier.ranges.list

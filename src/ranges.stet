@@ -52,6 +52,7 @@ pub fn Ranges.index_of(self, key: Key) -> Size {
 
   var low = 0, high = @list.size - 1
   while low < high {
+    // The key's range is always one of those from `low` to `high`.
     invariant 0 <= low <= high < @list.size and @list[low].first <= key <= @list[high].last
     decreases high - low
 
@@ -62,7 +63,13 @@ pub fn Ranges.index_of(self, key: Key) -> Size {
   low
 }
 
-pub fn Ranges.state_of(self, key: Key) -> State { @list[@index_of(key)].state }
+pub fn Ranges.state_of(self, key: Key) -> State {
+  claim every range in @list {
+    if range.first <= key <= range.last { result == range.state }
+  }
+
+  @list[@index_of(key)].state
+}
 
 pub fn Ranges.are_verified(self) -> Bool {
   claim if result {
