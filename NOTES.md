@@ -5,6 +5,9 @@
   table" and "never together" then pull apart, since the new table may be open already. "Never
   together" wins: the tool is told to cancel the switch, and the old table reopens only once the
   tool confirms that the new one never opened. Until the tool answers, writes stay frozen.
+- **May the freeze start before every range is verified?** Taken as yes, for up to
+  `max_leftover_keys` keys, or a row that's written all the time would hold the migration up for
+  ever. They're verified in the freeze, before the switch. Setting it to 0 turns this off.
 - **Does a later write undo a range's verification?** Taken as no, or a busy table would never be
   verified. From then on the range relies on the tool applying each change correctly.
 - **What is a key?** Taken as a signed 64-bit integer. A table with another primary key needs an
@@ -20,3 +23,19 @@
 4. The two tables never accept application writes together.
 5. An overlong freeze reopens the old table.
 6. While the application is writing, a lagging database is given no new work and is not frozen.
+
+## Other rules
+- One job runs at a time, and a chunk is compared straight after it's copied.
+- Only the keys that raced or differed are recopied, and not their whole chunk. Each run of adjacent
+  keys takes its own copy and comparison.
+- A chunk shrinks in proportion when it's slow, and halves when its job fails. It grows only after a
+  full chunk, and at most doubles. Copies and comparisons are sized separately.
+- Lag and pauses are ignored during a freeze, since the application is waiting.
+- There's no freeze while a row that differed hasn't matched since.
+- There's no freeze while more than `max_leftover_keys` keys keep racing. They're retried until
+  enough get through.
+- A freeze is timed from when it's first ordered. At the deadline exactly, it's given up.
+- A freeze is also given up if the old table is written after it, or the clock goes back past its
+  start.
+- The director never gives up on a migration. Jobs and freezes are retried without limit, and what
+  was verified stays verified.

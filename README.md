@@ -1,3 +1,92 @@
 # Live Table Migration Director
-A library for a Rust tool that moves a busy table without closing it. SPEC.md says what it's for,
-and NOTES.md lists its rules.
+A library for a Rust tool that moves a busy table without closing it. It sizes each chunk, recopies
+the rows that raced with a write, slows down for replica lag, and decides when to freeze writes,
+drain what's left and switch over. Your tool keeps the connections, the rows and the clock.
+
+## Try it
+```sh
+stet build --lib rust cutover.stet -o dist/rust
+cargo run --manifest-path hosts/rust/Cargo.toml
+```
+The demo moves 20,000 merchants in memory while another thread writes to them, and prints the orders
+as it gets through replica lag, a failed copy and a stalled freeze.
+[hosts/rust/src/lib.rs](hosts/rust/src/lib.rs) is the whole tool, and a good place to start yours.
+
+## Use it
+Add `stet_cutover = { path = "dist/rust" }` to your dependencies. Then ask for an order every few
+milliseconds, carry it out, and report back. This is a whole migration of a small, quiet table:
+```rust
+use stet_cutover::{stet::Micros, *};
+
+fn main() -> Result<(), Box<dyn std::error::Error>> {
+    let started = std::time::Instant::now();
+    let now = || Micros::from(started.elapsed());
+    let log_end = 500;
+
+    // Freeze for at most 2 s, once the applied changes are within 100 positions of the log's end.
+    let limits = FreezeLimits::with_defaults(Micros::from_secs(2), 100);
+    let mut director = Director::new(log_end, &Pacing::default(), &limits)?;
+    let all_of = |job: Job| Coverage { job: job.id, last: job.last, snapshot: log_end };
+
+    loop {
+        director.report_health(&Health { measured_at: now(), replica_lag: Micros(0), log_end })?;
+        match director.next_order(now())? {
+            Order::CopyRows(job) => director.report_copied(&all_of(job), now())?,
+            Order::CompareRows(job) => director.report_compared(&all_of(job), &[], now())?,
+            Order::Freeze { freeze, .. } => director.report_frozen(freeze, log_end)?,
+            Order::Switch { freeze, .. } => director.report_switched(freeze)?,
+            Order::Done => return Ok(()),
+            other => todo!("a real tool also handles {other:?}"),
+        }
+    }
+}
+```
+
+| Order | What your tool does | Then it calls |
+|-|-|-|
+| `CopyRows` | Reads the chunk, and makes the new table hold just those rows for those keys | `report_copied` or `report_job_failed` |
+| `CompareRows` | Reads the chunk, waits for `applied()` to reach its snapshot, and lists the keys that differ in the new table | `report_compared` or `report_job_failed` |
+| `Freeze` | Closes the old table, lets its last writes finish, and reads where the log ends | `report_frozen` |
+| `Switch` | Opens the new table | `report_switched` |
+| `CancelSwitch` | Makes sure that the switch can no longer happen | `report_switch_canceled`, or `report_switched` if it already has |
+| `Reopen` | Opens the old table again | `report_reopened` |
+| `Wait` | Asks again shortly. `RowKeepsDiffering` needs a person | |
+| `Done` | Stops | |
+| `Diverged` | Calls a person: a write got past the freeze, and the switch had been made | |
+
+All the while, your tool has to:
+- **Follow the change log.** Call `report_changes` *before* applying a batch, and `report_applied`
+  after. Apply changes in order, as whole-row upserts and deletes, even to keys that aren't copied
+  yet. Report empty batches too, when only other tables have moved the log on.
+- **Call `report_health`.** Nothing starts without a recent reading.
+- **Keep calling `next_order`,** even while a job runs. Only that call notices a freeze's deadline.
+- **Carry out the orders that open or close a table one at a time.** Each is repeated until it's
+  confirmed, so make it safe to repeat.
+
+[src/policy.stet](src/policy.stet) explains the settings, as does `cargo doc`. `ranges()`, `phase()`
+and `mismatched_keys()` show the progress.
+
+Nothing is saved. If your tool dies, first stop any switch that's under way. If the new table is
+open, the migration is over. Otherwise reopen the old one, and start again with a new director.
+
+## What's proved
+These hold for any sequence of calls. They rely on your tool obeying orders and reporting truthfully.
+- Every key belongs to exactly one tracked range.
+- A key with a reported write that its copy or comparison missed can't be verified until it has been
+  copied again. Only a comparison that covered a key, and didn't list it as differing, verifies it.
+- The switch is ordered only when all ranges are verified, every change up to the freeze is applied,
+  no later one has been reported, and no job is running.
+- The two tables never accept application writes together, even if confirmations are late, repeated
+  or lost ([proved.stet](proved.stet)).
+- Once a freeze has lasted `max_freeze`, the next order reopens the old table. If the switch had been
+  ordered but not confirmed, the next order cancels it, and the reopening follows the confirmed
+  cancellation.
+- Outside a freeze, no job or freeze is ordered unless the latest reading is recent, with a lag
+  within `max_lag`.
+
+## What's only tested
+Chunk sizes, pauses and the choice of when to freeze are only tested. So is that a migration finishes,
+with every write in the new table, which tests/simulation.tests checks under racing writes, corrupted
+copies, stalls and lost answers. The Rust tool is tested on real threads, but with no real database.
+
+Settings, times and reports are checked on every call. A bad one is an error, and changes nothing.
