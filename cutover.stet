@@ -60,10 +60,20 @@ pub type Director {
     @limits == old @limits and @pacer.pacing == old @pacer.pacing
   }
   claim every pub method except [report_health] { @pacer.health == old @pacer.health }
-  // Nothing restarts the clock of a freeze that's under way.
+  // Nothing restarts the clock of a freeze that's under way, or gives it another id.
   claim every pub method {
-    old @handover.phase is :live or @handover.began_at == old @handover.began_at
+    old @handover.phase is :live
+      or (@handover.began_at == old @handover.began_at and @handover.freeze == old @handover.freeze)
   }
+  claim every pub method { may_follow(old @handover.phase, @handover.phase) }
+  // Only an order or its confirmation moves the cutover on.
+  claim every pub method except [
+    next_order,
+    report_frozen,
+    report_switched,
+    report_switch_canceled,
+    report_reopened,
+  ] { @handover == old @handover }
   // Only a comparison verifies a key, and only the tool's word applies a change.
   claim every pub method except [report_compared] {
     every key: Key { @is_verified(key) == (old self).is_verified(key) }
@@ -84,6 +94,19 @@ pub type Director {
       if (old self).has_raced(key) { @has_raced(key) }
     }
   }
+
+// A freeze ends only by a switch or an ordered reopening, and its `frozen_at` never moves.
+spec fn may_follow(before: Phase, after: Phase) -> Bool {
+  after == before or match before {
+    :live => after is :freezing
+    :freezing => after is :draining(_) | :reopening(_)
+    :draining(frozen_at) => after == :switching(frozen_at) or after is :reopening(_)
+    :switching(frozen_at) => after is :switched(at) | :canceling(at, _) and at == frozen_at
+    :canceling(frozen_at, cause) => after == :switched(frozen_at) or after == :reopening(cause)
+    :reopening(_) => after is :live
+    :switched(_) => false
+  }
+}
 
 spec fn Director.is_verified(self, key: Key) -> Bool { @copier.ranges.state_of(key) == :verified }
 
@@ -112,6 +135,7 @@ spec fn Director.is_complete_to(self, frozen_at: Position) -> Bool {
 // `start` is where the change log ends now, and the tool follows it from there.
 export fn Director.new(start: Position, pacing: Pacing, limits: FreezeLimits) -> Director {
   claim every key: Key { not result.is_verified(key) }
+  claim result.handover.phase is :live
   claim result.log.applied == start and result.limits == limits and result.pacer.pacing == pacing
 
   Director {
@@ -150,6 +174,21 @@ export fn Director.next_order(edit self, now: Time) -> Order {
     :reopening(_) => result is :reopen(_, _)
     :switched(_) => result is :done | :diverged(_)
   }
+
+  // The tool is always told what the phase is waiting for, with the id that confirms it.
+  claim match @handover.phase {
+    :live | :draining(_) => result is :copy_rows(_) | :compare_rows(_) | :wait(_)
+    :freezing => result == :freeze(@handover.freeze, @handover.deadline)
+    :switching(_) => result == :switch(@handover.freeze, @handover.deadline)
+    :canceling(_, _) => result == :cancel_switch(@handover.freeze)
+    :reopening(cause) => result == :reopen(@handover.freeze, cause)
+    :switched(frozen_at) if @log.last_change > frozen_at => result == :diverged(frozen_at)
+    :switched(_) => result is :done
+  }
+
+  // Each freeze has a new id, so a late confirmation can't be taken for the next one's.
+  spec begins_freeze = old @handover.phase is :live and result is :freeze(_, _)
+  claim @handover.freeze == old @handover.freeze + if begins_freeze { 1 } else { 0 }
 
   // While the application writes, it takes a recent reading of low lag to order anything.
   claim if old @handover.phase is :live and result is not :wait(_) {
@@ -298,6 +337,7 @@ export fn Director.report_job_failed(edit self, job: JobId, now: Time) fails Ref
 
 // Confirms a freeze. `frozen_at` is where the change log ended once the last write had finished.
 export fn Director.report_frozen(edit self, freeze: FreezeId, frozen_at: Position) fails Refusal {
+  claim succeeds == old (@handover.phase is :freezing and freeze == @handover.freeze)
   claim if succeeds { @phase() == :draining(frozen_at) }
 
   @handover.confirm_frozen(freeze, frozen_at)
@@ -305,20 +345,26 @@ export fn Director.report_frozen(edit self, freeze: FreezeId, frozen_at: Positio
 
 // Confirms that the new table is open to the application.
 export fn Director.report_switched(edit self, freeze: FreezeId) fails Refusal {
+  claim succeeds
+    == old (@handover.phase is :switching(_) | :canceling(_, _) and freeze == @handover.freeze)
+  claim if succeeds { @phase() is :switched(_) }
+
   @handover.confirm_switched(freeze)
 }
 
 // Confirms that the new table never opened, and that no earlier order can still open it.
 export fn Director.report_switch_canceled(edit self, freeze: FreezeId) fails Refusal {
-  claim if old @handover.phase is :canceling(_, _) and freeze == @handover.freeze {
-    succeeds and @phase() is :reopening(_)
-  }
+  claim succeeds == old (@handover.phase is :canceling(_, _) and freeze == @handover.freeze)
+  claim if succeeds { @phase() is :reopening(_) }
 
   @handover.confirm_canceled(freeze)
 }
 
 // Confirms that the old table is open again, and that no earlier order can still close it.
 export fn Director.report_reopened(edit self, freeze: FreezeId, now: Time) fails Refusal {
+  claim succeeds == old (@handover.phase is :reopening(_) and freeze == @handover.freeze)
+  claim if succeeds { @phase() is :live and @handover.reopened_at == now }
+
   @handover.confirm_reopened(freeze, now)
 }
 

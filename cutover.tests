@@ -220,3 +220,25 @@ test "a hot key that's waiting for the freeze is retried slowly, but doesn't del
   director.measure(0s, 1.999s)
   expect director.next_order(1.999s) is :freeze(_, _)
 }
+
+test "a reopening that wasn't ordered is refused, and the freeze keeps its deadline" {
+  var director = verified_except([])
+  expect director.next_order(1s) == :freeze(1, 3s)
+  if each(false, true) { director.report_frozen(1, 101) }
+  expect director.report_reopened(1, 2s) fails :no_such_order
+  expect director.next_order(3s) == :reopen(1, :out_of_time)
+}
+
+test "a second confirmation of a freeze can't hide a write that got past it" {
+  var director = frozen([])
+  director.write([7])
+  director.report_applied(102)
+  expect director.report_frozen(1, 102) fails :no_such_order
+  expect director.next_order(2s) == :reopen(1, :write_after_freeze)
+}
+
+test "a second confirmation of a freeze can't cut the drain short" {
+  var director = frozen([])
+  expect director.report_frozen(1, 100) fails :no_such_order
+  expect director.next_order(2s) == :wait(:catching_up)
+}
