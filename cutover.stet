@@ -56,6 +56,8 @@ pub type Director {
         @is_complete_to(frozen_at)
       }
   claim @handover.deadline <= @handover.began_at + @limits.max_freeze
+  // A refused report changes nothing.
+  claim every pub method { succeeds or identical(self, old self) }
   claim every pub method {
     @limits == old @limits and @pacer.pacing == old @pacer.pacing
   }
@@ -79,6 +81,9 @@ pub type Director {
     every key: Key { @is_verified(key) == (old self).is_verified(key) }
   }
   claim every pub method except [report_applied] { @log.applied == old @log.applied }
+  claim every pub method except [report_changes] {
+    @log.reported == old @log.reported and @log.last_change == old @log.last_change
+  }
   // A write is remembered until its job ends, and only a copy clears a race.
   claim every pub method {
     every key: Key {
@@ -270,6 +275,18 @@ fn Director.start_job(edit self, now: Time) -> Order? {
 // Reports the next stretch of the change log. Call this before applying any of it to the new
 // table, or a copy that overwrites one of its changes could go unnoticed.
 export fn Director.report_changes(edit self, batch: Batch) fails Refusal {
+  claim succeeds
+    == (batch.after == old @log.reported
+      and batch.after <= batch.through
+      and every change in batch.changes { batch.after < change.position <= batch.through })
+  claim if succeeds {
+    @log.reported == batch.through
+      and every change in batch.changes { change.position <= @log.last_change }
+  }
+
+  // Other tables' writes can't spoil a freeze.
+  claim @log.last_change == old @log.last_change
+    or any change in batch.changes { change.position == @log.last_change }
   claim if succeeds and @copier.open is some(open) {
     every change in batch.changes {
       if open.job.first <= change.key <= open.job.last {
@@ -299,6 +316,8 @@ export fn Director.report_health(edit self, health: Health) {
 
 // Reports that a copy has been committed to the new table.
 export fn Director.report_copied(edit self, coverage: Coverage, now: Time) fails Refusal {
+  claim succeeds
+    == (old @copier.open is some(open) and open.task == :copying and open.accepts(coverage))
   claim if succeeds { @has_marked_races(old self, coverage) }
 
   was_full = @copier.open is some(open) and coverage.last < open.job.last
@@ -309,6 +328,12 @@ export fn Director.report_copied(edit self, coverage: Coverage, now: Time) fails
 // Reports a comparison, with the keys of the rows that differ or are in only one table.
 export fn Director.report_compared(edit self, coverage: Coverage, differing: [Key], now: Time)
     fails Refusal {
+  claim succeeds
+    == (old @copier.open is some(open)
+      and open.task == :comparing
+      and open.accepts(coverage)
+      and coverage.snapshot <= @log.applied
+      and every key in differing { open.job.first <= key <= coverage.last })
   claim if succeeds { @has_marked_races(old self, coverage) }
   claim if succeeds {
     every key in differing { not @is_verified(key) }
@@ -330,6 +355,8 @@ export fn Director.report_compared(edit self, coverage: Coverage, differing: [Ke
 
 // Reports that a job failed, and can no longer write anything. Its keys get another job later.
 export fn Director.report_job_failed(edit self, job: JobId, now: Time) fails Refusal {
+  claim succeeds == (old @copier.open is some(open) and open.job.id == job)
+
   task = @copier.open?.task else fail :no_such_job
   @copier.abandon_job(job)
   @pacer.job_failed(task, now)

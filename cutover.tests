@@ -242,3 +242,17 @@ test "a second confirmation of a freeze can't cut the drain short" {
   expect director.report_frozen(1, 100) fails :no_such_order
   expect director.next_order(2s) == :wait(:catching_up)
 }
+
+test "refused reports don't pause the work, or resize its chunks" {
+  var director = started()
+  job = director.next_copy(0s)
+  full = Coverage { ..all_of(job), last: 500 }
+  expect director.report_job_failed(job.id + 1, 0s) fails :no_such_job
+  expect director.report_copied(Coverage { ..full, snapshot: 99 }, 0s) fails :snapshot_before(100)
+  expect director.report_compared(full, [], 0s) fails :no_such_job
+  director.report_copied(full, 500ms)
+
+  comparison = director.next_comparison(500ms)
+  director.report_compared(all_of(comparison), [], 1s)
+  expect comparison.max_rows == 100 and director.next_copy(1s).max_rows == 100
+}
