@@ -30,6 +30,10 @@
   keys takes its own copy and comparison.
 - A chunk shrinks in proportion when it's slow, and halves when its job fails. It grows only after a
   full chunk, and at most doubles. Copies and comparisons are sized separately.
+- The health reading that counts is the one measured last. Of two measured at the same time, it's
+  the one reported last.
+- A reading dated more than `max_health_age` ahead of `next_order`'s clock is dropped, and work waits
+  for one measured from then on. A date that's less far ahead is believed.
 - Lag and pauses are ignored during a freeze, since the application is waiting.
 - There's no freeze while a row that differed hasn't matched since.
 - There's no freeze while more than `max_leftover_keys` keys keep racing. They're retried until

@@ -77,12 +77,12 @@ These hold for any sequence of calls. They rely on your tool obeying orders and 
 - The switch is ordered only when all ranges are verified, every change up to the freeze is applied,
   no later one has been reported, and no job is running.
 - The two tables never accept application writes together, even if confirmations are late, repeated
-  or lost ([proved.stet](proved.stet)).
+  or lost ([proved/tables.stet](proved/tables.stet)).
 - Once a freeze has lasted `max_freeze`, the next order reopens the old table. If the switch had been
   ordered but not confirmed, the next order cancels it, and the reopening follows the confirmed
   cancellation.
-- Outside a freeze, no job or freeze is ordered unless the latest reading is recent, with a lag
-  within `max_lag`.
+- Outside a freeze, no job or freeze is ordered without a recent reading of a lag within `max_lag`,
+  and none of a higher lag that was measured after it ([proved/lag.stet](proved/lag.stet)).
 
 ## What's only tested
 Chunk sizes, pauses and the choice of when to freeze are only tested. So is that a migration finishes,

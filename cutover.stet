@@ -43,11 +43,12 @@ pub type Wait = order.Wait
 
 // One migration of one table.
 pub type Director {
-  limits: FreezeLimits,
-  log: ChangeLog,
-  copier: Copier,
-  pacer: Pacer,
-  handover: Handover,
+  // The proofs in proved.stet read these.
+  internal readonly limits: FreezeLimits,
+  internal readonly log: ChangeLog,
+  internal readonly copier: Copier,
+  internal readonly pacer: Pacer,
+  internal readonly handover: Handover,
 }
   // Whenever the new table may be open, it's complete, and no job can still write to it.
   claim if @handover.phase is :switching(frozen_at)
@@ -61,7 +62,9 @@ pub type Director {
   claim every pub method {
     @limits == old @limits and @pacer.pacing == old @pacer.pacing
   }
-  claim every pub method except [report_health] { @pacer.health == old @pacer.health }
+  claim every pub method except [report_health, next_order] {
+    @pacer.health == old @pacer.health and @pacer.readings_from == old @pacer.readings_from
+  }
   // Nothing restarts the clock of a freeze that's under way, or gives it another id.
   claim every pub method {
     old @handover.phase is :live
@@ -199,7 +202,15 @@ export fn Director.next_order(edit self, now: Time) -> Order {
   claim if old @handover.phase is :live and result is not :wait(_) {
     @pacer.health is some(health)
       and health.replica_lag <= @pacer.pacing.max_lag
-      and now - health.measured_at <= @pacer.pacing.max_health_age
+      and old @pacer.health == health
+      and (now - health.measured_at).abs() <= @pacer.pacing.max_health_age
+  }
+
+  // Only a reading that's dated far ahead is dropped, and then any new measurement is accepted.
+  claim if old @pacer.readings_from - now > @pacer.pacing.max_health_age {
+    @pacer.health is none and @pacer.readings_from == now
+  } else {
+    @pacer.health == old @pacer.health and @pacer.readings_from == old @pacer.readings_from
   }
 
   // A job's snapshot has to include every write that was reported before it.
@@ -207,6 +218,7 @@ export fn Director.next_order(edit self, now: Time) -> Order {
     @copier.open?.job == job and job.not_before >= @log.last_change
   }
 
+  @pacer.drop_misdated_health(now)
   @handover.review(now, @log.last_change)
 
   match @handover.phase {
@@ -307,9 +319,10 @@ export fn Director.report_applied(edit self, through: Position) fails Refusal {
   @log.acknowledge(through)
 }
 
-// Reports a health reading, which replaces the last one.
+// Reports a health reading. It's ignored if one that was measured later has been reported already.
 export fn Director.report_health(edit self, health: Health) {
-  claim @pacer.health == health
+  spec is_newest = health.measured_at >= old @pacer.readings_from
+  claim @pacer.health == if is_newest { health } else { old @pacer.health }
 
   @pacer.note_health(health)
 }

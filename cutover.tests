@@ -256,3 +256,43 @@ test "refused reports don't pause the work, or resize its chunks" {
   director.report_compared(all_of(comparison), [], 1s)
   expect comparison.max_rows == 100 and director.next_copy(1s).max_rows == 100
 }
+
+test "a delayed reading doesn't hide the lag that was measured after it" {
+  var director = started()
+  director.measure(1m, 10s)
+  director.measure(0s, 6s)
+  expect director.next_order(10s) == :wait(:replicas_lagging)
+  director.measure(0s, 11s)
+  director.measure(1m, 10.5s)
+  expect director.next_order(11s) is :copy_rows(_)
+}
+
+test "a delayed reading doesn't bring on a freeze" {
+  var director = verified_except([])
+  director.measure(1m, 10s)
+  director.measure(0s, 6s)
+  expect director.next_order(10s) == :wait(:replicas_lagging)
+  director.report_health(Health { measured_at: 11s, replica_lag: 0s, log_end: 900 })
+  director.measure(0s, 10.5s)
+  expect director.next_order(11s) == :wait(:catching_up)
+}
+
+test "a reading that's dated far ahead neither shuts out new ones, nor lets in old ones" {
+  var director = started()
+  director.measure(1m, 9s)
+  director.measure(each(0s, 1m), 1000h)
+  expect director.next_order(10s) == :wait(:health_unknown)
+  director.measure(0s, 8s)
+  expect director.next_order(10s) == :wait(:health_unknown)
+  director.measure(0s, 10s)
+  expect director.next_order(10s) is :copy_rows(_)
+}
+
+test "work resumes however often the clock goes back" {
+  var director = started()
+  director.measure(0s, 2h)
+  expect director.next_order(1h) == :wait(:health_unknown)
+  expect director.next_order(10s) == :wait(:health_unknown)
+  director.measure(0s, 11s)
+  expect director.next_order(11s) is :copy_rows(_)
+}

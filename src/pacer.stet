@@ -21,14 +21,17 @@ pub data Pause { until: Time, reason: Wait }
 
 pub type Pacer {
   pub readonly pacing: Pacing,
-  // The latest reading.
+  // The reading that was measured last, which may not be the one that was reported last.
   pub readonly health: Health? = none,
+  // A reading that was measured before this is ignored.
+  pub readonly readings_from: Time = 0s,
   pub readonly pause: Pause? = none,
   // Copying a row and comparing it cost different amounts, so each has its own size.
   copy_rows: RowCount,
   compare_rows: RowCount,
   job_started_at: Time = 0s,
 }
+  claim if @health is some(health) { health.measured_at == @readings_from }
   claim @pacing.min_rows <= @copy_rows <= @pacing.max_rows
   claim @pacing.min_rows <= @compare_rows <= @pacing.max_rows
 
@@ -43,13 +46,23 @@ pub fn Pacer.chunk_rows(self, task: Task) -> RowCount {
   }
 }
 
-pub fn Pacer.note_health(edit self, health: Health) { @health = health }
+pub fn Pacer.note_health(edit self, health: Health) {
+  if health.measured_at < @readings_from { return }
+  @health = health
+  @readings_from = health.measured_at
+}
+
+// A reading that's dated far ahead would otherwise be trusted for ever, and shut out every later
+// one. It may have hidden a reading of lag already, so only a new measurement can take its place.
+pub fn Pacer.drop_misdated_health(edit self, now: Time) {
+  if @readings_from - now <= @pacing.max_health_age { return }
+  @health = none
+  @readings_from = now
+}
 
 // Returns why the database should be left alone for now, or none if it can take more.
 pub fn Pacer.reason_to_wait(self, now: Time) -> Wait? {
   health = @health else return :health_unknown
-
-  // A reading that's dated far ahead would otherwise be trusted for ever.
   if (now - health.measured_at).abs() > @pacing.max_health_age { return :health_unknown }
   if health.replica_lag > @pacing.max_lag { return :replicas_lagging }
   if @pause is some(pause) and now < pause.until { return pause.reason }

@@ -76,6 +76,7 @@ test "a failed job halves the chunk, and is followed by a pause" {
 
 test "a job that seems to end before it began still gets its rest" {
   var pacer = working()
+  pacer.drop_misdated_health(1s)
   pacer.measure(2s, 1s)
   pacer.job_finished(:copying, true, 1s)
   expect pacer.reason_to_wait(1.499s) == :resting
