@@ -21,7 +21,7 @@
 3. The switch is ordered only when all ranges are verified and every change up to the freeze is
    applied.
 4. The two tables never accept application writes together.
-5. An overlong freeze reopens the old table.
+5. An overlong freeze reopens the old table. A freeze ends only by a switch or an ordered reopening.
 6. While the application is writing, a lagging database is given no new work and is not frozen.
 
 ## Other rules
@@ -41,5 +41,6 @@
 - A freeze is timed from when it's first ordered. At the deadline exactly, it's given up.
 - A freeze is also given up if the old table is written after it, or the clock goes back past its
   start.
+- A confirmation is accepted once, and only after its order. A repeat is refused.
 - The director never gives up on a migration. Jobs and freezes are retried without limit, and what
   was verified stays verified.

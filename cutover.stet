@@ -189,7 +189,7 @@ export fn Director.next_order(edit self, now: Time) -> Order {
     :freezing => result == :freeze(@handover.freeze, @handover.deadline)
     :switching(_) => result == :switch(@handover.freeze, @handover.deadline)
     :canceling(_, _) => result == :cancel_switch(@handover.freeze)
-    :reopening(cause) => result == :reopen(@handover.freeze, cause)
+    :reopening(cause) => result == :reopen(@handover.freeze, cause) and not @handover.owes_reopening
     :switched(frozen_at) if @log.last_change > frozen_at => result == :diverged(frozen_at)
     :switched(_) => result is :done
   }
@@ -395,14 +395,15 @@ export fn Director.report_switched(edit self, freeze: FreezeId) fails Refusal {
 // Confirms that the new table never opened, and that no earlier order can still open it.
 export fn Director.report_switch_canceled(edit self, freeze: FreezeId) fails Refusal {
   claim succeeds == old (@handover.phase is :canceling(_, _) and freeze == @handover.freeze)
-  claim if succeeds { @phase() is :reopening(_) }
+  claim if succeeds { @phase() is :reopening(_) and @handover.owes_reopening }
 
   @handover.confirm_canceled(freeze)
 }
 
 // Confirms that the old table is open again, and that no earlier order can still close it.
 export fn Director.report_reopened(edit self, freeze: FreezeId, now: Time) fails Refusal {
-  claim succeeds == old (@handover.phase is :reopening(_) and freeze == @handover.freeze)
+  spec is_ordered = old (@handover.phase is :reopening(_) and not @handover.owes_reopening)
+  claim succeeds == (is_ordered and freeze == @handover.freeze)
   claim if succeeds { @phase() is :live and @handover.reopened_at == now }
 
   @handover.confirm_reopened(freeze, now)

@@ -189,7 +189,10 @@ test "a switch that isn't confirmed in time is canceled, and then the old table 
   expect director.next_order(3s) == :cancel_switch(1)
   expect director.next_order(1h) == :cancel_switch(1)
   director.report_switch_canceled(1)
+  expect director.report_reopened(1, 1h) fails :no_such_order
   expect director.next_order(1h) == :reopen(1, :out_of_time)
+  director.report_reopened(1, 1h)
+  expect director.phase() == :live and director.freezes() == 1
 }
 
 test "a write that gets past the freeze stops the switch" {

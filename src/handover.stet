@@ -32,7 +32,7 @@ pub type Phase =
   | switching(frozen_at: Position)
   // The switch is being called off, but the new table may be open already.
   | canceling(frozen_at: Position, cause: Setback)
-  // The old table has been ordered open again.
+  // The old table is being ordered open again.
   | reopening(cause: Setback)
   // The application writes to the new table.
   | switched(frozen_at: Position)
@@ -43,9 +43,12 @@ pub type Handover {
   pub readonly freeze: FreezeId = 0,
   pub readonly began_at: Time = 0s,
   pub readonly deadline: Time = 0s,
+  // A switch has been canceled, and the reopening is still to be ordered.
+  pub readonly owes_reopening: Bool = false,
   // When the old table was last reopened.
   pub readonly reopened_at: Time? = none,
 }
+  claim if @owes_reopening { @phase is :reopening(_) }
 
 pub fn Handover.new() -> Handover { Handover {} }
 
@@ -65,8 +68,10 @@ pub fn Handover.begin_switch(edit self) {
   @phase = :switching(frozen_at)
 }
 
-// Gives up the freeze if it has run out of time, or hasn't held.
+// Gives up the freeze if it has run out of time, or hasn't held. The tool then has to be given the
+// order that the phase is waiting for.
 pub fn Handover.review(edit self, now: Time, last_change: Position) {
+  @owes_reopening = false
   cause = @setback(now, last_change) else return
   match @phase {
     :freezing | :draining(_) => @phase = :reopening(cause)
@@ -100,10 +105,11 @@ pub fn Handover.confirm_canceled(edit self, freeze: FreezeId) fails Refusal {
   if freeze != @freeze { fail :no_such_order }
   :canceling(_, cause) = @phase else fail :no_such_order
   @phase = :reopening(cause)
+  @owes_reopening = true
 }
 
 pub fn Handover.confirm_reopened(edit self, freeze: FreezeId, now: Time) fails Refusal {
-  if freeze != @freeze or @phase is not :reopening(_) { fail :no_such_order }
+  if freeze != @freeze or @phase is not :reopening(_) or @owes_reopening { fail :no_such_order }
   @phase = :live
   @reopened_at = now
 }

@@ -76,5 +76,6 @@ test "a report about an earlier freeze is refused" {
   handover.review(22s, 200)
   expect handover.confirm_canceled(1) fails :no_such_order
   handover.confirm_canceled(2)
+  handover.review(22s, 200)
   expect handover.confirm_reopened(1, 22s) fails :no_such_order
 }
