@@ -76,11 +76,14 @@ These hold for any sequence of calls. They rely on your tool obeying orders and 
   copied again. Only a comparison that covered a key, and didn't list it as differing, verifies it.
 - The switch is ordered only when all ranges are verified, every change up to the freeze is applied,
   no later one has been reported, and no job is running.
+- No write is lost: whenever the order is `Switch` or `Done`, the migration has left each row of the
+  new table as the old one had it at the freeze, even if copies were corrupted
+  ([proved/rows.stet](proved/rows.stet)).
 - The two tables never accept application writes together, even if confirmations are late, repeated
   or lost ([proved/tables.stet](proved/tables.stet)).
 - Once a freeze has lasted `max_freeze`, the next order reopens the old table. If the switch had been
   ordered but not confirmed, the next order cancels it, and the reopening follows the confirmed
-  cancellation.
+  cancellation. A freeze ends in no other way, short of a confirmed switch.
 - Outside a freeze, no job or freeze is ordered without a recent reading of a lag within `max_lag`,
   and none of a higher lag that was measured after it ([proved/lag.stet](proved/lag.stet)).
 

@@ -116,12 +116,14 @@ spec fn may_follow(before: Phase, after: Phase) -> Bool {
   }
 }
 
-spec fn Director.is_verified(self, key: Key) -> Bool { @copier.ranges.state_of(key) == :verified }
+internal spec fn Director.is_verified(self, key: Key) -> Bool {
+  @copier.ranges.state_of(key) == :verified
+}
 
 spec fn Director.has_raced(self, key: Key) -> Bool { @copier.ranges.state_of(key) == :raced }
 
 // One of the open job's keys is known to have been written after a snapshot.
-spec fn Director.job_missed(self, key: Key, snapshot: Position) -> Bool {
+internal spec fn Director.job_missed(self, key: Key, snapshot: Position) -> Bool {
   @copier.open is some(open)
     and open.job.first <= key <= open.job.last
     and open.missed_write(key, snapshot)

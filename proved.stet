@@ -1,9 +1,37 @@
 // Proves rules about whole migrations. Each part pairs a real director with a model of what the
 // tool and its database have done, and claims that some harm never comes of any sequence of calls.
 
-part proved/lag, proved/tables
+part proved/lag, proved/rows, proved/tables
 
 import ./cutover {
-  Batch, Coverage, Director, FreezeId, FreezeLimits, Health, JobId, Key, Order, Pacing, Position,
-  Time,
+  Batch, Change, Coverage, Director, FreezeId, FreezeLimits, Health, JobId, Key, Order, Pacing,
+  Position, Time,
+}
+
+// Anything that the tool can report.
+pub type Report =
+  | changes(Batch)
+  | applied(Position)
+  | health(Health)
+  | copied(Coverage)
+  | compared(coverage: Coverage, differing: List<Key>)
+  | job_failed(JobId)
+  | frozen(freeze: FreezeId, frozen_at: Position)
+  | switched(FreezeId)
+  | switch_canceled(FreezeId)
+  | reopened(FreezeId)
+
+fn deliver(edit director: Director, report: Report, now: Time) {
+  match report {
+    :changes(batch) => director.report_changes(batch)
+    :applied(through) => director.report_applied(through)
+    :health(health) => director.report_health(health)
+    :copied(coverage) => director.report_copied(coverage, now)
+    :compared(coverage, differing) => director.report_compared(coverage, differing, now)
+    :job_failed(job) => director.report_job_failed(job, now)
+    :frozen(freeze, frozen_at) => director.report_frozen(freeze, frozen_at)
+    :switched(freeze) => director.report_switched(freeze)
+    :switch_canceled(freeze) => director.report_switch_canceled(freeze)
+    :reopened(freeze) => director.report_reopened(freeze, now)
+  }
 }

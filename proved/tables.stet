@@ -1,4 +1,5 @@
-// Proves that the two tables never accept application writes together, whatever calls are made.
+// Proves that the two tables never accept application writes together, and that the application
+// is never left frozen, whatever calls are made.
 //
 // The tables here follow only the orders and the tool's confirmations, at the worst possible speed.
 // One opens the moment that it's ordered to, and closes only as that's confirmed.
@@ -12,6 +13,9 @@ pub type Migration {
   // An order to close each table, unless a later order has opened it.
   closing_old: FreezeId? = none,
   closing_new: FreezeId? = none,
+  // When the old table was first ordered closed, unless it has been ordered open since.
+  frozen_since: Time? = none,
+  is_switch_confirmed: Bool = false,
 }
   claim not (@is_old_open and @is_new_open)
   // This is why: the director's phase never understates what's open.
@@ -19,17 +23,35 @@ pub type Migration {
     :live | :reopening(_) => not @is_new_open
     :freezing => not @is_new_open and @closing_old == @director.freezes()
     :draining(_) => not @is_old_open and not @is_new_open
-    :switching(_) | :switched(_) => not @is_old_open
-    :canceling(_, _) => not @is_old_open and @closing_new == @director.freezes()
+    :switching(_) => not @is_old_open and @is_new_open and @closing_new is none
+    :switched(_) => not @is_old_open
+    :canceling(_, _) => not @is_old_open and @is_new_open and @closing_new == @director.freezes()
   }
+  // The director never forgets a freeze, or takes a switch for granted.
+  claim (@frozen_since is none)
+    == (@director.phase() is :live | :reopening(_) and not @director.handover.owes_reopening)
+  claim match @frozen_since {
+    some(since) => @director.handover.began_at == since
+    none => @is_old_open and @closing_old is none
+  }
+  claim if @director.phase() is :switched(_) { @is_switch_confirmed }
 
 pub fn Migration.new(start: Position, pacing: Pacing, limits: FreezeLimits) -> Migration {
   Migration { director: Director.new(start, pacing, limits) }
 }
 
 pub fn Migration.obey(edit self, now: Time) {
+  // Only a switch that has been made, or is being canceled, keeps the old table closed for long.
+  claim @is_old_open or @frozen_since is not none
+  claim if @frozen_since is some(since) and not 0s <= now - since < @director.limits.max_freeze {
+    @is_switch_confirmed or (@is_new_open and @closing_new is not none)
+  }
+
   match @director.next_order(now) {
-    :freeze(freeze, _) => @closing_old = freeze
+    :freeze(freeze, _) => {
+      @closing_old = freeze
+      @frozen_since = @frozen_since else now
+    }
     :cancel_switch(freeze) => @closing_new = freeze
     :switch(_, _) => {
       @is_new_open = true
@@ -38,43 +60,17 @@ pub fn Migration.obey(edit self, now: Time) {
     :reopen(_, _) => {
       @is_old_open = true
       @closing_old = none
+      @frozen_since = none
     }
     :copy_rows(_) | :compare_rows(_) | :wait(_) | :done | :diverged(_) => {}
   }
 }
 
-// Anything that the tool can report.
-pub type Report =
-  | changes(Batch)
-  | applied(Position)
-  | health(Health)
-  | copied(Coverage)
-  | compared(coverage: Coverage, differing: List<Key>)
-  | job_failed(JobId)
-  | frozen(freeze: FreezeId, frozen_at: Position)
-  | switched(FreezeId)
-  | switch_canceled(FreezeId)
-  | reopened(FreezeId)
-
 // A confirmation that's stale or was never asked for closes nothing, but the director still gets
 // it.
 pub fn Migration.report(edit self, report: Report, now: Time) {
-  match report {
-    :changes(batch) => @director.report_changes(batch)
-    :applied(through) => @director.report_applied(through)
-    :health(health) => @director.report_health(health)
-    :copied(coverage) => @director.report_copied(coverage, now)
-    :compared(coverage, differing) => @director.report_compared(coverage, differing, now)
-    :job_failed(job) => @director.report_job_failed(job, now)
-    :frozen(freeze, frozen_at) => {
-      if @closing_old == freeze { @is_old_open = false }
-      @director.report_frozen(freeze, frozen_at)
-    }
-    :switched(freeze) => @director.report_switched(freeze)
-    :switch_canceled(freeze) => {
-      if @closing_new == freeze { @is_new_open = false }
-      @director.report_switch_canceled(freeze)
-    }
-    :reopened(freeze) => @director.report_reopened(freeze, now)
-  }
+  if report is :frozen(freeze, _) and @closing_old == freeze { @is_old_open = false }
+  if report is :switch_canceled(freeze) and @closing_new == freeze { @is_new_open = false }
+  if report is :switched(_) and @is_new_open { @is_switch_confirmed = true }
+  deliver(edit @director, report, now)
 }

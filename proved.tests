@@ -1,0 +1,46 @@
+// A model that skipped every step would prove nothing, so this runs the model of a row to its end.
+
+const limits = FreezeLimits { max_freeze: 2s, max_backlog: 10, max_leftover_keys: 0 }
+const calm = Health { measured_at: 0s, replica_lag: 0s, log_end: 100 }
+
+fn Row.next_job(edit self, snapshot: Position) -> Coverage {
+  :copy_rows(job) | :compare_rows(job) = @obey(0s) else panic("no job was ordered")
+  Coverage { job: job.id, last: job.last, snapshot }
+}
+
+fn Row.read_and_apply(edit self, position: Position) {
+  changes: List<Change> = [Change { position, key: @key }]
+  @report(:changes(Batch { after: @followed, through: position, changes }), 0s)
+  @follow(position)
+  @report(:applied(position), 0s)
+}
+
+test "a row gets through a race and a corrupted copy, and is switched with its last write" {
+  var row = Row.new(Int.min_value(), [101, 105], 100, Pacing {}, limits)
+  row.report(:health(calm), 0s)
+
+  raced = row.next_job(100)
+  row.read_and_apply(101)
+  row.overwrite(100)
+  row.report(:copied(raced), 0s)
+  expect row.held == 100
+
+  // The keys above it are compared before it's tried again.
+  row.report(:compared(row.next_job(101), []), 0s)
+  for is_corrupt in [true, false] {
+    copied = row.next_job(101)
+    row.overwrite(if is_corrupt { none } else { 101 })
+    row.report(:copied(copied), 0s)
+    compared = row.next_job(101)
+    row.compare(101)
+    expect (row.matched_at is none) == is_corrupt
+    row.report(:compared(compared, if is_corrupt { [row.key] } else { [] }), 0s)
+  }
+
+  expect row.obey(0s) == :freeze(1, 2s)
+  row.report(:frozen(1, 105), 0s)
+  expect row.obey(0s) == :wait(:catching_up)
+  row.read_and_apply(105)
+  expect row.obey(0s) == :switch(1, 2s)
+  expect row.held == 105
+}

@@ -1,0 +1,124 @@
+// Proves that no write is lost: when the switch is ordered, the new table has each row as the
+// application left it.
+//
+// It follows one key, which may be any, through any history of writes. A copy may put anything at
+// all in the row, and other calls may come between a comparison's reading and its report. Each
+// `return` below skips a step that a tool which obeys orders and tells the truth wouldn't take.
+
+part of proved
+
+pub type Row {
+  director: Director,
+  key: Key,
+  // Where the row is inserted, updated or deleted in the change log, both so far and later.
+  writes: List<Position>,
+  // The new table has the row as it was at this position. It's none if the row is anything else.
+  held: Position? = none,
+  // How far the tool has really applied the change log.
+  followed: Position,
+  // The job that the tool is running, if the key is one of its keys.
+  copying: JobId? = none,
+  comparing: JobId? = none,
+  // The snapshot at which that comparison found the row the same in both tables.
+  matched_at: Position? = none,
+}
+  // This is why. A verified row is up to date, and so is one that matched, unless the director
+  // knows of a write since.
+  claim if @director.is_verified(@key) { @is_as_of(@followed) }
+  claim if @matched_at is some(snapshot) {
+    @comparing is not none and (@is_as_of(@followed) or @director.job_missed(@key, snapshot))
+  }
+  claim @director.applied() <= @followed <= @director.log.reported
+  claim every write in @writes {
+    write <= @director.log.last_change or write > @director.log.reported
+  }
+  // The director and the tool agree on the job, and each write since its order is remembered.
+  claim if @director.copier.open is some(open) and open.job.first <= @key <= open.job.last {
+    match open.task {
+      :copying => @copying == open.job.id and @comparing is none
+      :comparing => @comparing == open.job.id and @copying is none
+    }
+  } else {
+    @copying is none and @comparing is none
+  }
+  claim if @director.copier.open is some(open) and @comparing is not none {
+    every write in @writes {
+      if open.job.not_before < write <= @director.log.reported {
+        open.missed_write(@key, write - 1)
+      }
+    }
+  }
+
+// The new table has the row just as the old one had it at a position.
+spec fn Row.is_as_of(self, position: Position) -> Bool {
+  @held is some(held) and every write in @writes { (write <= held) == (write <= position) }
+}
+
+pub fn Row.new(
+  key: Key,
+  writes: [Position],
+  start: Position,
+  pacing: Pacing,
+  limits: FreezeLimits,
+) -> Row {
+  Row { director: Director.new(start, pacing, limits), key, writes, followed: start }
+}
+
+pub fn Row.obey(edit self, now: Time) -> Order {
+  claim if result is :switch(_, _) | :done {
+    @director.phase() is :switching(frozen_at) | :switched(frozen_at) and @is_as_of(frozen_at)
+  }
+
+  order = @director.next_order(now)
+  match order {
+    :copy_rows(job) if job.first <= @key <= job.last => @copying = job.id
+    :compare_rows(job) if job.first <= @key <= job.last => @comparing = job.id
+    else => {}
+  }
+
+  order
+}
+
+// Applies more of the change log. Each change replaces the whole row.
+pub fn Row.follow(edit self, through: Position) {
+  if not @followed <= through <= @director.log.reported { return }
+  if @writes.any(write => @followed < write <= through) { @held = through }
+  @followed = through
+}
+
+pub fn Row.overwrite(edit self, held: Position?) {
+  if @copying is none { return }
+  @held = held
+}
+
+// Compares the new table's row with a snapshot that the job allows, once that has been applied.
+pub fn Row.compare(edit self, snapshot: Position) {
+  open = @director.copier.open else return
+  if @comparing is none or not open.job.not_before <= snapshot <= @followed { return }
+  is_same = @held is some(held) and @writes.all(write => (write <= held) == (write <= snapshot))
+  @matched_at = if is_same { snapshot } else { none }
+}
+
+pub fn Row.report(edit self, report: Report, now: Time) {
+  if not @is_truthful(report) { return }
+  deliver(edit @director, report, now)
+  if report is :copied(_) | :compared(_, _) | :job_failed(_) {
+    @copying = none
+    @comparing = none
+    @matched_at = none
+  }
+}
+
+// This is all that's assumed of the reports.
+fn Row.is_truthful(self, report: Report) -> Bool {
+  match report {
+    :changes(batch) => @writes.all(
+      write => not batch.after < write <= batch.through
+        or batch.changes.has(Change { position: write, key: @key })
+    )
+    :applied(through) => through <= @followed
+    :compared(coverage, differing) if @comparing == coverage.job and @key <= coverage.last =>
+      differing.has(@key) or @matched_at == coverage.snapshot
+    else => true
+  }
+}
