@@ -87,6 +87,13 @@ pub type Director {
   claim every pub method except [report_changes] {
     @log.reported == old @log.reported and @log.last_change == old @log.last_change
   }
+  // Only a job's own report ends it, and its id is never used again.
+  claim every pub method except [report_copied, report_compared, report_job_failed] {
+    if old @copier.open is some(before) {
+      @copier.open is some(after) and after.job == before.job and after.task == before.task
+    }
+  }
+  claim every pub method { @copier.last_id >= old @copier.last_id }
   // A write is remembered until its job ends, and only a copy clears a race.
   claim every pub method {
     every key: Key {
@@ -160,6 +167,8 @@ export fn Director.new(start: Position, pacing: Pacing, limits: FreezeLimits) ->
 // Says what to do next. Keep calling it while a job runs, since it's also what notices that a
 // freeze has reached its deadline.
 export fn Director.next_order(edit self, now: Time) -> Order {
+  claim terminates
+
   // The switch is ordered only when it's safe, and as soon as it is.
   claim if result is :switch(_, _) {
     old @handover.phase is :draining(frozen_at) | :switching(frozen_at)
@@ -218,6 +227,13 @@ export fn Director.next_order(edit self, now: Time) -> Order {
   // A job's snapshot has to include every write that was reported before it.
   claim if result is :copy_rows(job) | :compare_rows(job) {
     @copier.open?.job == job and job.not_before >= @log.last_change
+  }
+
+  // Jobs run one at a time, each under a new id and within the chunk limits.
+  claim if result is :copy_rows(job) | :compare_rows(job) {
+    old @copier.open is none
+      and old @copier.last_id < job.id <= @copier.last_id
+      and @pacer.pacing.min_rows <= job.max_rows <= @pacer.pacing.max_rows
   }
 
   @pacer.drop_misdated_health(now)
@@ -334,6 +350,11 @@ export fn Director.report_copied(edit self, coverage: Coverage, now: Time) fails
   claim succeeds
     == (old @copier.open is some(open) and open.task == :copying and open.accepts(coverage))
   claim if succeeds { @has_marked_races(old self, coverage) }
+  claim every key: Key {
+    if (old self).has_raced(key) and not @has_raced(key) {
+      old @copier.open is some(open) and open.job.first <= key <= coverage.last
+    }
+  }
 
   was_full = @copier.open is some(open) and coverage.last < open.job.last
   @copier.finish_copy(coverage)
@@ -371,6 +392,7 @@ export fn Director.report_compared(edit self, coverage: Coverage, differing: [Ke
 // Reports that a job failed, and can no longer write anything. Its keys get another job later.
 export fn Director.report_job_failed(edit self, job: JobId, now: Time) fails Refusal {
   claim succeeds == (old @copier.open is some(open) and open.job.id == job)
+  claim if succeeds { @copier.open is none and @ranges() == (old self).ranges() }
 
   task = @copier.open?.task else fail :no_such_job
   @copier.abandon_job(job)

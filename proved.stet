@@ -22,6 +22,9 @@ pub type Report =
   | reopened(FreezeId)
 
 fn deliver(edit director: Director, report: Report, now: Time) {
+  // A report that hung would keep the tool from asking for orders, perhaps while writes are frozen.
+  claim terminates
+
   match report {
     :changes(batch) => director.report_changes(batch)
     :applied(through) => director.report_applied(through)

@@ -48,16 +48,21 @@ pub type Copier {
   differed: Set<Key> = Set(),
   // Jobs sweep upward from here and then wrap around, so a troublesome key can't starve the rest.
   cursor: Key = min_key,
-  last_id: JobId = 0,
+  pub readonly last_id: JobId = 0,
 }
   // Only copied keys are compared, and no copy overwrites a key that's copied or verified.
   claim if @open is some(open) {
     open.job.first <= open.job.last and every key: Key {
-      if open.job.first <= key <= open.job.last { task_for(@ranges.state_of(key)) == open.task }
+      if open.job.first <= key <= open.job.last {
+        match open.task {
+          :copying => @ranges.state_of(key) is :uncopied | :raced | :differs
+          :comparing => @ranges.state_of(key) is :copied
+        }
+      }
     }
   }
 
-pub table task_for(state: State) -> Task? {
+table task_for(state: State) -> Task? {
   :uncopied or :raced or :differs => :copying
   :copied                         => :comparing
   :verified                       => none

@@ -72,6 +72,7 @@ pub fn Ranges.state_of(self, key: Key) -> State {
 }
 
 pub fn Ranges.are_verified(self) -> Bool {
+  claim result or any range in @list { range.state != :verified }
   claim if result {
     every key: Key { @state_of(key) == :verified }
   }
