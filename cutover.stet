@@ -71,6 +71,9 @@ pub type Director {
       or (@handover.began_at == old @handover.began_at and @handover.freeze == old @handover.freeze)
   }
   claim every pub method { may_follow(old @handover.phase, @handover.phase) }
+  claim every pub method except [report_reopened] {
+    @handover.reopened_at == old @handover.reopened_at
+  }
   // Only an order or its confirmation moves the cutover on.
   claim every pub method except [
     next_order,
@@ -94,6 +97,10 @@ pub type Director {
     }
   }
   claim every pub method { @copier.last_id >= old @copier.last_id }
+  // A key that has differed is never forgotten.
+  claim every pub method {
+    every key in old @copier.differed { @copier.differed.has(key) }
+  }
   // A write is remembered until its job ends, and only a copy clears a race.
   claim every pub method {
     every key: Key {
@@ -146,6 +153,16 @@ spec fn Director.is_complete_to(self, frozen_at: Position) -> Bool {
   (every range in @ranges() { range.state == :verified })
     and @log.applied >= frozen_at
     and @copier.open is none
+}
+
+// Whether what's left is within the operator's limits for a freeze.
+spec fn Director.is_fit_to_freeze(self, now: Time) -> Bool {
+  @copier.open is none
+    and ranges.unverified_keys(@copier.ranges.list) <= @limits.max_leftover_keys
+    and (every key in @copier.differed { @is_verified(key) })
+    and @log.reported - @log.applied <= @limits.max_backlog
+    and (@pacer.health is some(health) and health.log_end - @log.applied <= @limits.max_backlog)
+    and if @handover.reopened_at is some(at) { now >= at + @limits.cooldown } else { true }
 }
 
 // Begins a migration. The old table has to be open to the application, and the new one closed.
@@ -208,6 +225,12 @@ export fn Director.next_order(edit self, now: Time) -> Order {
   // Each freeze has a new id, so a late confirmation can't be taken for the next one's.
   spec begins_freeze = old @handover.phase is :live and result is :freeze(_, _)
   claim @handover.freeze == old @handover.freeze + if begins_freeze { 1 } else { 0 }
+
+  // A freeze begins only when it's likely to be brief, and as soon as the pacing then allows.
+  claim begins_freeze
+    == (old @handover.phase is :live
+      and (old self).is_fit_to_freeze(now)
+      and @pacer.reason_to_wait(now) is none)
 
   // While the application writes, it takes a recent reading of low lag to order anything.
   claim if old @handover.phase is :live and result is not :wait(_) {
@@ -372,7 +395,9 @@ export fn Director.report_compared(edit self, coverage: Coverage, differing: [Ke
       and every key in differing { open.job.first <= key <= coverage.last })
   claim if succeeds { @has_marked_races(old self, coverage) }
   claim if succeeds {
-    every key in differing { not @is_verified(key) }
+    every key in differing {
+      not @is_verified(key) and (@has_raced(key) or @copier.differed.has(key))
+    }
   }
 
   claim every key: Key {

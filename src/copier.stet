@@ -7,7 +7,7 @@
 must only panic explicitly
 
 import ./change_log { Change, Position }
-import ./ranges { Key, Ranges, State, max_key, min_key }
+import ./ranges { Key, Ranges, State, max_key, min_key, unverified_keys }
 import ./refusal { Refusal }
 
 pub type JobId = Int
@@ -45,7 +45,7 @@ pub type Copier {
   pub readonly ranges: Ranges,
   pub readonly open: OpenJob? = none,
   // Every key that has ever differed with no write to explain it.
-  differed: Set<Key> = Set(),
+  pub readonly differed: Set<Key> = Set(),
   // Jobs sweep upward from here and then wrap around, so a troublesome key can't starve the rest.
   cursor: Key = min_key,
   pub readonly last_id: JobId = 0,
@@ -200,12 +200,20 @@ pub fn Copier.finish_comparison(
 
 // The keys that have differed, and haven't matched since.
 pub fn Copier.mismatched_keys(self) -> List<Key> {
+  claim every key: Key {
+    result.has(key) == (@differed.has(key) and @ranges.state_of(key) != :verified)
+  }
+
   @differed.keys().filter(key => @ranges.state_of(key) != :verified)
 }
 
 // Whether a freeze could finish what's left. It helps a key that's written too often to get through
 // a copy and a comparison, but not one that differs for some other reason.
 pub fn Copier.is_nearly_done(self, max_keys: Size) -> Bool {
+  claim result
+    == (unverified_keys(@ranges.list) <= max_keys
+      and every key in @differed { @ranges.state_of(key) == :verified })
+
   @ranges.has_few_unverified(max_keys) and @mismatched_keys().is_empty()
 }
 

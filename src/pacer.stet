@@ -62,6 +62,12 @@ pub fn Pacer.drop_misdated_health(edit self, now: Time) {
 
 // Returns why the database should be left alone for now, or none if it can take more.
 pub fn Pacer.reason_to_wait(self, now: Time) -> Wait? {
+  claim (result is none)
+    == (@health is some(reading)
+      and (now - reading.measured_at).abs() <= @pacing.max_health_age
+      and reading.replica_lag <= @pacing.max_lag
+      and now >= (@pause?.until else now))
+
   health = @health else return :health_unknown
   if (now - health.measured_at).abs() > @pacing.max_health_age { return :health_unknown }
   if health.replica_lag > @pacing.max_lag { return :replicas_lagging }

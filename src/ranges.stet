@@ -80,8 +80,14 @@ pub fn Ranges.are_verified(self) -> Bool {
   @list.all(range => range.state == :verified)
 }
 
+pub spec fn unverified_keys(list: [Range]) -> Int {
+  list.sum(range => if range.state == :verified { 0 } else { range.last - range.first + 1 })
+}
+
 // Whether at most `max_keys` keys aren't verified. Every key counts, even if it has no row.
 pub fn Ranges.has_few_unverified(self, max_keys: Size) -> Bool {
+  claim result == (unverified_keys(@list) <= max_keys)
+
   var keys: i128 = 0
   for range in @list {
     if range.state != :verified { keys += i128(range.last) - range.first + 1 }
