@@ -299,3 +299,15 @@ test "work resumes however often the clock goes back" {
   director.measure(0s, 11s)
   expect director.next_order(11s) is :copy_rows(_)
 }
+
+test "a row that keeps differing doesn't cut short the rest that lagging replicas are owed" {
+  var director = started()
+  director.report_copied(all_of(director.next_copy(0s)), 0s)
+  director.report_compared(all_of(director.next_comparison(0s)), [7], 0s)
+  director.report_copied(all_of(director.next_copy(0s)), 0s)
+  slow = director.next_comparison(0s)
+  director.measure(2s, 4s)
+  director.report_compared(all_of(slow), [7], 4s)
+  expect director.next_order(7.999s) == :wait(:row_keeps_differing(7))
+  expect director.next_copy(8s).first == 7
+}

@@ -104,7 +104,9 @@ pub fn Pacer.job_failed(edit self, task: Task, now: Time) {
 
 // Recopying this row didn't help, so there's no point in trying again at full speed.
 pub fn Pacer.row_keeps_differing(edit self, key: Key, now: Time) {
-  @pause = Pause { until: now + @pacing.retry_pause, reason: :row_keeps_differing(key) }
+  // The comparison may have earned a longer rest already.
+  until = max(now + @pacing.retry_pause, @pause?.until else now)
+  @pause = Pause { until, reason: :row_keeps_differing(key) }
 }
 
 // How many rows would take `target`, at the rate of a job that may have been too quick to measure.
