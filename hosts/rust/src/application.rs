@@ -26,6 +26,7 @@ pub fn write_during<T>(database: &Database, work: impl FnOnce() -> T) -> (T, Row
                 if database.write(key, balance) {
                     set(&mut expected, key, balance);
                 }
+                database.write_elsewhere();
                 thread::sleep(Duration::from_micros(200));
             }
         });

@@ -40,7 +40,9 @@ pub struct Tables {
     pub new: Rows,
     pub is_old_open: bool,
     pub is_new_open: bool,
+    /// The old table's entries in the change log. The other positions belong to other tables.
     pub log: Vec<Write>,
+    log_end: u64,
     faults: Faults,
 }
 
@@ -62,12 +64,18 @@ impl Database {
         let mut tables = self.tables();
         if tables.is_old_open {
             set(&mut tables.old, key, balance);
-            let position = tables.log.len() as u64 + 1;
+            tables.log_end += 1;
+            let position = tables.log_end;
             tables.log.push(Write { position, key, balance });
         } else if tables.is_new_open {
             set(&mut tables.new, key, balance);
         }
         tables.is_old_open || tables.is_new_open
+    }
+
+    /// A write to some other table, which moves the log on even in a freeze.
+    pub fn write_elsewhere(&self) {
+        self.tables().log_end += 1;
     }
 
     pub fn replica_lag(&self) -> Duration {
@@ -79,11 +87,14 @@ impl Database {
     }
 
     pub fn log_end(&self) -> u64 {
-        self.tables().log.len() as u64
+        self.tables().log_end
     }
 
-    pub fn read_log(&self, after: u64) -> Vec<Write> {
-        self.tables().log[after as usize..].to_vec()
+    /// Returns the old table's writes after a position, and how far the log was read.
+    pub fn read_log(&self, after: u64) -> (Vec<Write>, u64) {
+        let tables = self.tables();
+        let start = tables.log.partition_point(|write| write.position <= after);
+        (tables.log[start..].to_vec(), tables.log_end)
     }
 
     pub fn apply(&self, writes: &[Write]) {
@@ -97,7 +108,7 @@ impl Database {
     pub fn read_old(&self, first: i64, last: i64, max_rows: usize) -> (Rows, u64) {
         let tables = self.tables();
         let rows = tables.old.range(first..=last).take(max_rows);
-        (rows.map(|(&key, &balance)| (key, balance)).collect(), tables.log.len() as u64)
+        (rows.map(|(&key, &balance)| (key, balance)).collect(), tables.log_end)
     }
 
     pub fn read_new(&self, first: i64, last: i64) -> Rows {
@@ -126,10 +137,12 @@ impl Database {
     pub fn close_old(&self) -> Result<u64, NoAnswer> {
         let mut tables = self.tables();
         tables.is_old_open = false;
+        // This statement is logged too, so a freeze is never at one of the table's own writes.
+        tables.log_end += 1;
         if tables.faults.stalled_freezes > 0 {
             return Err(NoAnswer);
         }
-        Ok(tables.log.len() as u64)
+        Ok(tables.log_end)
     }
 
     pub fn reopen_old(&self) {

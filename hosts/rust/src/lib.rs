@@ -124,8 +124,9 @@ impl Tool<'_> {
     fn follow_log(&self) -> Result<()> {
         let mut after = self.log_start;
         while !self.is_stopping.load(Ordering::Relaxed) {
-            let writes = self.database.read_log(after);
-            let through = writes.last().map_or(after, |write| write.position);
+            // A batch ends where the reading did. If it ended at this table's last change, the
+            // other tables' entries would look like a backlog that never drains.
+            let (writes, through) = self.database.read_log(after);
             let changes = writes
                 .iter()
                 .map(|write| Change { position: write.position, key: write.key })

@@ -2,22 +2,32 @@
 
 use migrator::application::{merchants, write_during};
 use migrator::database::{Database, Faults};
+use std::time::{Duration, Instant};
 use stet_cutover::stet::Micros;
 use stet_cutover::{FreezeLimits, Order, Pacing, Setback, Wait};
 
-/// Checks that the new table ends up open and with every write, and returns the orders.
-fn migrate(rows: i64, faults: Faults) -> Vec<Order> {
-    let database = Database::new(merchants(rows), faults);
+/// Runs the tool to its end, and returns the orders.
+fn run(database: &Database, mut on_order: impl FnMut(&Order)) -> Vec<Order> {
     let pause = Micros::from_millis(10);
     let pacing = Pacing { retry_pause: pause, ..Pacing::default() };
     let limits =
         FreezeLimits { cooldown: pause, ..FreezeLimits::with_defaults(Micros::from_secs(1), 100) };
 
+    let started = Instant::now();
     let mut orders = Vec::new();
-    let (outcome, expected) = write_during(&database, || {
-        migrator::migrate(&database, &pacing, &limits, |order| orders.push(order.clone()))
-    });
-    outcome.unwrap();
+    migrator::migrate(database, &pacing, &limits, |order| {
+        assert!(started.elapsed() < Duration::from_secs(120), "stuck at {order:?}");
+        on_order(order);
+        orders.push(order.clone());
+    })
+    .unwrap();
+    orders
+}
+
+/// Checks that the new table ends up open and with every write, and returns the orders.
+fn migrate(rows: i64, faults: Faults) -> Vec<Order> {
+    let database = Database::new(merchants(rows), faults);
+    let (orders, expected) = write_during(&database, || run(&database, |_| {}));
 
     let tables = database.tables();
     assert!(tables.is_new_open);
@@ -30,6 +40,20 @@ fn tables_of_any_size_are_moved_with_every_write() {
     for rows in [0, 1, 100, 100_000] {
         migrate(rows, Faults::default());
     }
+}
+
+#[test]
+fn a_quiet_table_is_moved_while_other_tables_fill_the_log() {
+    let database = Database::new(merchants(1000), Faults::default());
+    run(&database, |order| {
+        if !matches!(order, Order::Wait(_)) {
+            (0..500).for_each(|_| database.write_elsewhere());
+        }
+    });
+
+    let tables = database.tables();
+    assert!(tables.log.is_empty() && tables.is_new_open);
+    assert_eq!(tables.new, merchants(1000));
 }
 
 #[test]
