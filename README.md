@@ -58,10 +58,13 @@ All the while, your tool has to:
 - **Follow the change log.** Call `report_changes` *before* applying a batch, and `report_applied`
   after. Apply changes in order, as whole-row upserts and deletes, even to keys that aren't copied
   yet. Report empty batches too, when only other tables have moved the log on.
-- **Call `report_health`.** Nothing starts without a recent reading.
-- **Keep calling `next_order`,** even while a job runs. Only that call notices a freeze's deadline.
+- **Call `report_health`.** Outside a freeze, nothing starts without a recent reading. Date each one
+  by the clock that you give `next_order`.
+- **Keep calling `next_order`,** even while a job or a statement is blocked. Only that call notices
+  a freeze's deadline.
 - **Carry out the orders that open or close a table one at a time.** Each is repeated until it's
-  confirmed, so make it safe to repeat.
+  confirmed, so make it safe to repeat. If another comes while one is blocked, interrupt that
+  statement, and wait until it has ended.
 
 [src/policy.stet](src/policy.stet) explains the settings, as does `cargo doc`. `ranges()`, `phase()`
 and `mismatched_keys()` show the progress.

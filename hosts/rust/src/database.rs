@@ -1,9 +1,10 @@
 //! A database in memory. Each method stands for a statement or a transaction on a real one.
 
 use std::collections::BTreeMap;
-use std::sync::{Mutex, MutexGuard};
+use std::sync::atomic::{AtomicBool, Ordering};
+use std::sync::{Arc, Mutex, MutexGuard};
 use std::thread::sleep;
-use std::time::Duration;
+use std::time::{Duration, Instant};
 
 /// Each merchant's balance, by the merchant's id.
 pub type Rows = BTreeMap<i64, i64>;
@@ -19,6 +20,24 @@ pub struct Write {
 /// A statement gave no answer. It's no longer running, but it may have taken effect.
 pub struct NoAnswer;
 
+/// Asks a running statement to stop, as `pg_cancel_backend` does. It may still take effect.
+#[derive(Clone, Default)]
+pub struct Interrupt(Arc<AtomicBool>);
+
+impl Interrupt {
+    pub fn send(&self) {
+        self.0.store(true, Ordering::Relaxed);
+    }
+}
+
+/// A kind of reading that a fault can block.
+#[derive(Clone, Copy, PartialEq)]
+pub enum Read {
+    Lag,
+    Log,
+    Chunk,
+}
+
 /// How many times each thing should go wrong.
 #[derive(Default)]
 pub struct Faults {
@@ -26,12 +45,18 @@ pub struct Faults {
     pub failed_copies: u32,
     /// Copies that silently drop a row.
     pub lossy_copies: u32,
-    /// Freezes that close the old table, but give no answer until they're given up.
+    /// Freezes that close the old table, block until they're interrupted, and give no answer.
     pub stalled_freezes: u32,
-    /// Switches that do nothing until they're canceled.
+    /// Freezes that block until they're interrupted, and then work after all.
+    pub late_freezes: u32,
+    /// Switches that block until they're interrupted, and do nothing.
     pub stalled_switches: u32,
+    /// Switches that block until they're interrupted, and then work after all.
+    pub late_switches: u32,
     /// Switches that work, but give no answer.
     pub unanswered_switches: u32,
+    /// These block during the first freeze, until the old table reopens.
+    pub blocked_in_freeze: Option<Read>,
 }
 
 #[derive(Default)]
@@ -59,6 +84,37 @@ impl Database {
         tables
     }
 
+    /// Blocks until something is true. The time limit turns a test's deadlock into a failure.
+    fn tables_once(&self, is_ready: impl Fn(&Tables) -> bool) -> MutexGuard<'_, Tables> {
+        let started = Instant::now();
+        while started.elapsed() < Duration::from_secs(60) {
+            let tables = self.tables();
+            if is_ready(&tables) {
+                return tables;
+            }
+            drop(tables);
+            sleep(Duration::from_millis(1));
+        }
+        panic!("a statement was left blocked");
+    }
+
+    fn tables_for(&self, read: Read) -> MutexGuard<'_, Tables> {
+        self.tables_once(|tables| {
+            tables.is_old_open || tables.faults.blocked_in_freeze != Some(read)
+        })
+    }
+
+    /// If a fault is due, blocks until a while after the interrupt, and returns true.
+    fn stalls(&self, fault: fn(&mut Faults) -> &mut u32, interrupt: &Interrupt) -> bool {
+        let is_due = strikes(fault(&mut self.tables().faults));
+        if is_due {
+            drop(self.tables_once(|_| interrupt.0.load(Ordering::Relaxed)));
+            // A tool that didn't wait for the statement would carry out its next order meanwhile.
+            sleep(Duration::from_millis(50));
+        }
+        is_due
+    }
+
     /// The application's write, which goes to whichever table is open. Returns false in a freeze.
     pub fn write(&self, key: i64, balance: Option<i64>) -> bool {
         let mut tables = self.tables();
@@ -79,7 +135,7 @@ impl Database {
     }
 
     pub fn replica_lag(&self) -> Duration {
-        Duration::from_secs(if strikes(&mut self.tables().faults.lagging_readings) {
+        Duration::from_secs(if strikes(&mut self.tables_for(Read::Lag).faults.lagging_readings) {
             60
         } else {
             0
@@ -92,7 +148,7 @@ impl Database {
 
     /// Returns the old table's writes after a position, and how far the log was read.
     pub fn read_log(&self, after: u64) -> (Vec<Write>, u64) {
-        let tables = self.tables();
+        let tables = self.tables_for(Read::Log);
         let start = tables.log.partition_point(|write| write.position <= after);
         (tables.log[start..].to_vec(), tables.log_end)
     }
@@ -106,7 +162,7 @@ impl Database {
 
     /// Returns the rows, and the position of the snapshot that they came from.
     pub fn read_old(&self, first: i64, last: i64, max_rows: usize) -> (Rows, u64) {
-        let tables = self.tables();
+        let tables = self.tables_for(Read::Chunk);
         let rows = tables.old.range(first..=last).take(max_rows);
         (rows.map(|(&key, &balance)| (key, balance)).collect(), tables.log_end)
     }
@@ -134,28 +190,29 @@ impl Database {
     }
 
     /// Returns where the change log ends, now that writes have stopped.
-    pub fn close_old(&self) -> Result<u64, NoAnswer> {
-        let mut tables = self.tables();
-        tables.is_old_open = false;
+    pub fn close_old(&self, interrupt: &Interrupt) -> Result<u64, NoAnswer> {
+        self.stalls(|faults| &mut faults.late_freezes, interrupt);
+        self.tables().is_old_open = false;
         // This statement is logged too, so a freeze is never at one of the table's own writes.
-        tables.log_end += 1;
-        if tables.faults.stalled_freezes > 0 {
+        self.write_elsewhere();
+        if self.stalls(|faults| &mut faults.stalled_freezes, interrupt) {
             return Err(NoAnswer);
         }
-        Ok(tables.log_end)
+        Ok(self.log_end())
     }
 
     pub fn reopen_old(&self) {
         let mut tables = self.tables();
-        strikes(&mut tables.faults.stalled_freezes);
+        tables.faults.blocked_in_freeze = None;
         tables.is_old_open = true;
     }
 
-    pub fn open_new(&self) -> Result<(), NoAnswer> {
-        let mut tables = self.tables();
-        if tables.faults.stalled_switches > 0 {
+    pub fn open_new(&self, interrupt: &Interrupt) -> Result<(), NoAnswer> {
+        if self.stalls(|faults| &mut faults.stalled_switches, interrupt) {
             return Err(NoAnswer);
         }
+        self.stalls(|faults| &mut faults.late_switches, interrupt);
+        let mut tables = self.tables();
         tables.is_new_open = true;
         if strikes(&mut tables.faults.unanswered_switches) {
             return Err(NoAnswer);
@@ -163,11 +220,8 @@ impl Database {
         Ok(())
     }
 
-    /// Stops any switch that's under way. Returns false if the new table has opened already.
-    pub fn cancel_switch(&self) -> bool {
-        let mut tables = self.tables();
-        strikes(&mut tables.faults.stalled_switches);
-        !tables.is_new_open
+    pub fn is_new_open(&self) -> bool {
+        self.tables().is_new_open
     }
 }
 

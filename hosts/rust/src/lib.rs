@@ -1,18 +1,21 @@
 //! A small migration tool. To make it a real one, put your connections behind `Database`.
 //!
-//! One thread follows the change log, one runs jobs, and the calling thread asks for orders. A slow
-//! job therefore can't keep a freeze going past its deadline.
+//! One thread follows the change log, one runs jobs, one opens and closes the tables, and the
+//! calling thread asks for orders. During a freeze that thread never waits for the database, so it
+//! notices the deadline whichever statement is blocked.
 
 pub mod application;
 pub mod database;
 
-use database::{Database, NoAnswer, Rows};
+use database::{Database, Interrupt, NoAnswer, Rows};
 use std::sync::atomic::{AtomicBool, Ordering};
 use std::sync::{Mutex, MutexGuard};
 use std::thread::{self, Scope, ScopedJoinHandle};
 use std::time::{Duration, Instant};
-use stet_cutover::stet::Micros;
-use stet_cutover::{Batch, Change, Coverage, Director, FreezeLimits, Health, Job, Order, Pacing};
+use stet_cutover::stet::{Error, Micros};
+use stet_cutover::{
+    Batch, Change, Coverage, Director, FreezeLimits, Health, Job, Order, Pacing, Phase, Refusal,
+};
 
 pub type Result<T> = std::result::Result<T, Box<dyn std::error::Error + Send + Sync>>;
 
@@ -35,13 +38,7 @@ pub fn migrate(
     };
     thread::scope(|scope| {
         let _stop = SetOnDrop(&tool.is_stopping);
-        let outcome = tool.obey_orders(scope, on_order);
-
-        // An error mustn't leave the application frozen.
-        if outcome.is_err() && database.cancel_switch() {
-            database.reopen_old();
-        }
-        outcome
+        tool.obey_orders(scope, on_order)
     })
 }
 
@@ -68,38 +65,25 @@ impl Tool<'_> {
         mut on_order: impl FnMut(&Order),
     ) -> Result<()> {
         let mut threads = vec![scope.spawn(|| self.follow_log())];
+        let mut table_orders = TableOrders { tool: self, running: None };
         loop {
             join_finished(&mut threads)?;
-            self.measure_health()?;
+            table_orders.join_finished()?;
+
+            // A freeze ignores lag, and a blocked reading would hide its deadline.
+            if self.director().phase()? == Phase::Live {
+                self.measure_health()?;
+            }
             let order = self.director().next_order(self.now())?;
             on_order(&order);
 
-            // On a real database, give this thread's statements short timeouts. An order about a
-            // table that gets no answer is simply given again.
             match order {
                 Order::CopyRows(job) => threads.push(scope.spawn(move || self.copy(&job))),
                 Order::CompareRows(job) => threads.push(scope.spawn(move || self.compare(&job))),
-                Order::Freeze { freeze, .. } => {
-                    if let Ok(frozen_at) = self.database.close_old() {
-                        self.director().report_frozen(freeze, frozen_at)?;
-                    }
-                }
-                Order::Switch { freeze, .. } => {
-                    if self.database.open_new().is_ok() {
-                        self.director().report_switched(freeze)?;
-                    }
-                }
-                Order::CancelSwitch(freeze) => {
-                    if self.database.cancel_switch() {
-                        self.director().report_switch_canceled(freeze)?;
-                    } else {
-                        self.director().report_switched(freeze)?;
-                    }
-                }
-                Order::Reopen { freeze, .. } => {
-                    self.database.reopen_old();
-                    self.director().report_reopened(freeze, self.now())?;
-                }
+                Order::Freeze { .. }
+                | Order::Switch { .. }
+                | Order::CancelSwitch(_)
+                | Order::Reopen { .. } => table_orders.obey(scope, order),
                 Order::Wait(_) => {}
                 Order::Done => return Ok(()),
                 Order::Diverged { frozen_at } => {
@@ -110,6 +94,40 @@ impl Tool<'_> {
             }
             thread::sleep(POLL_INTERVAL);
         }
+    }
+
+    /// An order that gets no answer isn't confirmed, so the director gives it again.
+    fn open_or_close(&self, order: &Order, interrupt: &Interrupt) -> Result<()> {
+        match *order {
+            Order::Freeze { freeze, .. } => {
+                if let Ok(frozen_at) = self.database.close_old(interrupt) {
+                    match self.director().report_frozen(freeze, frozen_at) {
+                        // The freeze was given up while its statement ran.
+                        Err(Error::Failed(Refusal::NoSuchOrder)) => {}
+                        outcome => outcome?,
+                    }
+                }
+            }
+            Order::Switch { freeze, .. } => {
+                if self.database.open_new(interrupt).is_ok() {
+                    self.director().report_switched(freeze)?;
+                }
+            }
+            // The switch's statement has ended by now, so the new table can't open any later.
+            Order::CancelSwitch(freeze) => {
+                if self.database.is_new_open() {
+                    self.director().report_switched(freeze)?;
+                } else {
+                    self.director().report_switch_canceled(freeze)?;
+                }
+            }
+            Order::Reopen { freeze, .. } => {
+                self.database.reopen_old();
+                self.director().report_reopened(freeze, self.now())?;
+            }
+            _ => unreachable!("{order:?} isn't about a table"),
+        }
+        Ok(())
     }
 
     fn measure_health(&self) -> Result<()> {
@@ -175,12 +193,68 @@ impl Tool<'_> {
     }
 }
 
+/// Carries out the orders that open or close a table, one at a time.
+struct TableOrders<'scope> {
+    tool: &'scope Tool<'scope>,
+    running: Option<RunningOrder<'scope>>,
+}
+
+struct RunningOrder<'scope> {
+    order: Order,
+    interrupt: Interrupt,
+    thread: ScopedJoinHandle<'scope, Result<()>>,
+}
+
+impl<'scope> TableOrders<'scope> {
+    /// Call this before asking for an order. Afterward, it could let one run that has just been
+    /// confirmed.
+    fn join_finished(&mut self) -> Result<()> {
+        let finished = self.running.take_if(|running| running.thread.is_finished());
+        finished.map_or(Ok(()), |running| join(running.thread))
+    }
+
+    /// A new order only interrupts the one that's running, which may yet take effect. The director
+    /// repeats it, so it starts once that one has ended.
+    fn obey(&mut self, scope: &'scope Scope<'scope, '_>, order: Order) {
+        match &self.running {
+            Some(running) if running.order == order => {}
+            Some(running) => running.interrupt.send(),
+            None => {
+                let interrupt = Interrupt::default();
+                let thread = scope.spawn({
+                    let (tool, order, interrupt) = (self.tool, order.clone(), interrupt.clone());
+                    move || tool.open_or_close(&order, &interrupt)
+                });
+                self.running = Some(RunningOrder { order, interrupt, thread });
+            }
+        }
+    }
+}
+
+/// An error or a panic mustn't leave the application frozen.
+impl Drop for TableOrders<'_> {
+    fn drop(&mut self) {
+        if let Some(running) = self.running.take() {
+            running.interrupt.send();
+            // The migration already has its outcome.
+            let _ = running.thread.join();
+        }
+        if !self.tool.database.is_new_open() {
+            self.tool.database.reopen_old();
+        }
+    }
+}
+
 /// Passes on the error of any thread that has ended with one.
 fn join_finished(threads: &mut Vec<ScopedJoinHandle<Result<()>>>) -> Result<()> {
     while let Some(at) = threads.iter().position(|thread| thread.is_finished()) {
-        threads.swap_remove(at).join().map_err(|_| "a thread panicked")??;
+        join(threads.swap_remove(at))?;
     }
     Ok(())
+}
+
+fn join(thread: ScopedJoinHandle<Result<()>>) -> Result<()> {
+    thread.join().map_err(|_| "a thread panicked")?
 }
 
 /// Tells a scope's threads to stop, even if the scope ends with a panic.

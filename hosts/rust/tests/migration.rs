@@ -1,10 +1,13 @@
 //! Runs the tool on real threads, while the application writes.
 
 use migrator::application::{merchants, write_during};
-use migrator::database::{Database, Faults};
+use migrator::database::{Database, Faults, Read, Rows};
+use std::panic::catch_unwind;
 use std::time::{Duration, Instant};
 use stet_cutover::stet::Micros;
 use stet_cutover::{FreezeLimits, Order, Pacing, Setback, Wait};
+
+const FIRST_REOPENING: Order = Order::Reopen { freeze: 1, cause: Setback::OutOfTime };
 
 /// Runs the tool to its end, and returns the orders.
 fn run(database: &Database, mut on_order: impl FnMut(&Order)) -> Vec<Order> {
@@ -70,12 +73,13 @@ fn failed_and_lossy_copies_are_made_again() {
 #[test]
 fn a_stalled_freeze_reopens_the_old_table_and_is_tried_again() {
     let orders = migrate(1000, Faults { stalled_freezes: 1, ..Faults::default() });
-    assert!(orders.contains(&Order::Reopen { freeze: 1, cause: Setback::OutOfTime }));
+    assert!(orders.contains(&FIRST_REOPENING));
 }
 
-/// The order that follows the first cancellation.
+/// The order that follows the first cancellation, which is repeated until it's confirmed.
 fn after_cancel(orders: &[Order]) -> &Order {
-    &orders[orders.iter().position(|order| matches!(order, Order::CancelSwitch(_))).unwrap() + 1]
+    let at = orders.iter().position(|order| matches!(order, Order::CancelSwitch(_))).unwrap();
+    orders[at..].iter().find(|order| **order != orders[at]).unwrap()
 }
 
 #[test]
@@ -88,4 +92,69 @@ fn a_stalled_switch_is_canceled_before_the_old_table_reopens() {
 fn a_switch_whose_answer_is_lost_leaves_the_old_table_closed() {
     let orders = migrate(1000, Faults { unanswered_switches: u32::MAX, ..Faults::default() });
     assert_eq!(*after_cancel(&orders), Order::Done);
+}
+
+#[test]
+fn a_switch_that_commits_after_its_deadline_leaves_the_old_table_closed() {
+    let orders = migrate(1000, Faults { late_switches: 1, ..Faults::default() });
+    assert_eq!(*after_cancel(&orders), Order::Done);
+}
+
+#[test]
+fn a_freeze_that_commits_after_its_deadline_cannot_undo_the_reopening() {
+    let database = Database::new(merchants(10), Faults { late_freezes: 1, ..Faults::default() });
+    let mut states = Vec::new();
+    let orders = run(&database, |order| {
+        if matches!(order, Order::Freeze { freeze: 2, .. }) {
+            // Nothing else is written here, so the log counts the freezes that have committed.
+            let committed = database.log_end();
+            states.push((committed, database.tables().is_old_open));
+        }
+    });
+    assert!(orders.contains(&FIRST_REOPENING));
+    assert_eq!(states[0], (1, true));
+}
+
+#[test]
+fn a_blocked_log_does_not_hold_the_freeze() {
+    let faults = Faults { blocked_in_freeze: Some(Read::Log), ..Faults::default() };
+    assert!(migrate(1000, faults).contains(&FIRST_REOPENING));
+}
+
+#[test]
+fn a_blocked_lag_reading_does_not_hide_the_deadline() {
+    let faults =
+        Faults { stalled_freezes: 1, blocked_in_freeze: Some(Read::Lag), ..Faults::default() };
+    assert!(migrate(1000, faults).contains(&FIRST_REOPENING));
+}
+
+#[test]
+fn a_blocked_job_does_not_hold_the_freeze() {
+    // The first chunk leaves only five keys, which are left for the freeze.
+    let rows: Rows = (i64::MAX - 104..=i64::MAX).map(|key| (key, 1)).collect();
+    let faults = Faults { blocked_in_freeze: Some(Read::Chunk), ..Faults::default() };
+    let database = Database::new(rows.clone(), faults);
+    assert!(run(&database, |_| {}).contains(&FIRST_REOPENING));
+    assert_eq!(database.tables().new, rows);
+}
+
+#[test]
+fn a_panic_during_a_blocked_statement_leaves_exactly_one_table_open() {
+    for (faults, is_switched) in [
+        (Faults { late_freezes: 1, ..Faults::default() }, false),
+        (Faults { stalled_switches: 1, ..Faults::default() }, false),
+        (Faults { late_switches: 1, ..Faults::default() }, true),
+    ] {
+        let database = Database::new(merchants(10), faults);
+        let outcome = catch_unwind(|| {
+            run(&database, |order| {
+                if matches!(order, Order::CancelSwitch(_) | Order::Reopen { .. }) {
+                    panic!("the tool broke");
+                }
+            })
+        });
+        assert_eq!(outcome.unwrap_err().downcast_ref(), Some(&"the tool broke"));
+        let tables = database.tables();
+        assert_eq!((tables.is_old_open, tables.is_new_open), (!is_switched, is_switched));
+    }
 }
