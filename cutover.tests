@@ -311,3 +311,23 @@ test "a row that keeps differing doesn't cut short the rest that lagging replica
   expect director.next_order(7.999s) == :wait(:row_keeps_differing(7))
   expect director.next_copy(8s).first == 7
 }
+
+test "copies and comparisons are each sized by their own times and failures" {
+  var director = started()
+  director.report_copied(Coverage { ..all_of(director.next_copy(0s)), last: 9000 }, 400ms)
+  for (rows, last) in [(100, 100), (200, 300), (400, 700)] {
+    full = director.next_comparison(1s)
+    expect full.max_rows == rows
+    director.report_compared(Coverage { ..all_of(full), last }, [], 1s)
+  }
+
+  director.report_job_failed(director.next_comparison(1s).id, 1s)
+  job = director.next_copy(2s)
+  expect job.max_rows == 125
+  director.report_copied(all_of(job), 2s)
+
+  short = director.next_comparison(2s)
+  expect short.max_rows == 400
+  director.report_compared(all_of(short), [], 2s)
+  expect director.next_comparison(2s).max_rows == 400
+}

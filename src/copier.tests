@@ -141,3 +141,26 @@ test "a key that differed isn't left for the freeze, and is named if it differs 
   expect copier.copy_and_compare([]) is none
   expect copier.mismatched_keys().is_empty() and copier.is_nearly_done(0)
 }
+
+test "a range whose job fails doesn't hold up the rest" {
+  var copier = comparing_to_50()
+  copier.abandon_job(2)
+  expect copier.next_job().first == 51
+}
+
+test "a key that races with its comparison doesn't hold up the rest" {
+  var copier = comparing_to_50()
+  copier.write(min_key, 101)
+  _ = copier.finish_comparison(Coverage { job: 2, last: 50, snapshot: 100 }, [], 101)
+  expect copier.next_job().first == 51
+}
+
+test "a key that keeps racing doesn't starve its neighbor in the same range" {
+  var copier = comparing_to_50()
+  for key in [49, 50] { copier.write(key, 101) }
+  _ = copier.finish_comparison(Coverage { job: 2, last: 50, snapshot: 100 }, [], 101)
+  retry = copier.next_job()
+  copier.write(49, 102)
+  copier.finish_copy(Coverage { job: retry.id, last: 49, snapshot: 101 })
+  expect copier.next_job().first == 50
+}
