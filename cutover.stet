@@ -68,7 +68,9 @@ pub type Director {
   // Nothing restarts the clock of a freeze that's under way, or gives it another id.
   claim every pub method {
     old @handover.phase is :live
-      or (@handover.began_at == old @handover.began_at and @handover.freeze == old @handover.freeze)
+      or (@handover.began_at == old @handover.began_at
+        and @handover.deadline == old @handover.deadline
+        and @handover.freeze == old @handover.freeze)
   }
   claim every pub method { may_follow(old @handover.phase, @handover.phase) }
   claim every pub method except [report_reopened] {
@@ -155,6 +157,15 @@ spec fn Director.is_complete_to(self, frozen_at: Position) -> Bool {
     and @copier.open is none
 }
 
+// A freeze is under way, and no write is known to have got past it.
+spec fn Director.is_freeze_holding(self) -> Bool {
+  match @handover.phase {
+    :freezing => true
+    :draining(frozen_at) | :switching(frozen_at) => @log.last_change <= frozen_at
+    :live | :canceling(_, _) | :reopening(_) | :switched(_) => false
+  }
+}
+
 // Whether what's left is within the operator's limits for a freeze.
 spec fn Director.is_fit_to_freeze(self, now: Time) -> Bool {
   @copier.open is none
@@ -209,6 +220,15 @@ export fn Director.next_order(edit self, now: Time) -> Order {
     :canceling(_, _) => result is :cancel_switch(_)
     :reopening(_) => result is :reopen(_, _)
     :switched(_) => result is :done | :diverged(_)
+  }
+
+  // A freeze that holds is given all of its time.
+  claim if old @handover.phase is :live and result is :freeze(_, deadline) {
+    deadline == now + @limits.max_freeze
+  }
+
+  claim if @handover.began_at <= now < @handover.deadline and (old self).is_freeze_holding() {
+    @is_freeze_holding()
   }
 
   // The tool is always told what the phase is waiting for, with the id that confirms it.
