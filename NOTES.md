@@ -23,6 +23,8 @@
 4. The two tables never accept application writes together.
 5. An overlong freeze reopens the old table. A freeze ends only by a switch or an ordered reopening.
 6. While the application is writing, a lagging database is given no new work and is not frozen.
+7. At the switch, the new table has every row as the old one had it at the freeze.
+8. A refused report changes nothing.
 
 ## Other rules
 - One job runs at a time, and a chunk is compared straight after it's copied.
@@ -34,6 +36,7 @@
   the one reported last.
 - A reading dated more than `max_health_age` ahead of `next_order`'s clock is dropped, and work waits
   for one measured from then on. A date that's less far ahead is believed.
+- A failed job is followed by `retry_pause`, whatever the lag, and then the next range gets its turn.
 - Lag and pauses are ignored during a freeze, since the application is waiting.
 - There's no freeze while a row that differed hasn't matched since.
 - There's no freeze while more than `max_leftover_keys` keys keep racing. They're retried until

@@ -73,12 +73,13 @@ Nothing is saved. If your tool dies, first stop any switch that's under way. If 
 open, the migration is over. Otherwise reopen the old one, and start again with a new director.
 
 ## What's proved
-These hold for any sequence of calls. They rely on your tool obeying orders and reporting truthfully.
+These hold for any sequence of calls.
 - Every key belongs to exactly one tracked range.
 - A key with a reported write that its copy or comparison missed can't be verified until it has been
-  copied again. Only a comparison that covered a key, and didn't list it as differing, verifies it.
+  copied again, unless the job was reported as failed and so counts for nothing. Only a comparison
+  that covered a key, and didn't list it as differing, verifies it.
 - The switch is ordered only when all ranges are verified, every change up to the freeze is applied,
-  no later one has been reported, and no job is running.
+  no later one has been reported, and no job is running. A confirmed freeze's position never moves.
 - No write is lost: whenever the order is `Switch` or `Done`, the migration has left each row of the
   new table as the old one had it at the freeze, even if copies were corrupted
   ([proved/rows.stet](proved/rows.stet)).
@@ -86,13 +87,40 @@ These hold for any sequence of calls. They rely on your tool obeying orders and 
   or lost ([proved/tables.stet](proved/tables.stet)).
 - Once a freeze has lasted `max_freeze`, the next order reopens the old table. If the switch had been
   ordered but not confirmed, the next order cancels it, and the reopening follows the confirmed
-  cancellation. A freeze ends in no other way, short of a confirmed switch.
+  cancellation.
+- A freeze ends only by a confirmed switch or an ordered reopening. It's given up early only if a
+  write gets past it, or the clock goes back past its start.
 - Outside a freeze, no job or freeze is ordered without a recent reading of a lag within `max_lag`,
-  and none of a higher lag that was measured after it ([proved/lag.stet](proved/lag.stet)).
+  and none of a higher lag that was measured after it, in whatever order they were reported
+  ([proved/lag.stet](proved/lag.stet)).
+- A freeze is ordered exactly when the reading allows it, no job, pause or cooldown is running, the
+  leftover keys and the backlog are within their limits, and every row that differed with no write
+  to explain it has matched since.
+- Jobs run one at a time, each with a new id, and a size from `min_rows` to `max_rows`.
+- A refused report changes nothing, not even the pacing. A report about the open job, the next
+  batch or the awaited order is accepted if its keys and positions fit.
+- `next_order` and every report come to an end. None panics, short of 2^63 jobs or freezes.
+
+### Where the proofs stop
+- They cover the Stet code, and not the generated Rust bindings, your tool or its database.
+- What they say of real tables relies on your tool obeying orders and reporting truthfully. For the
+  rows, that means that a batch leaves out no change, changes are applied in order after they're
+  reported, a copy writes only its own keys and stops before it's reported, a comparison lists every
+  key that differs, and nothing else writes to the new table.
+- They say what's ordered, and not how soon it's done. A freeze outlasts `max_freeze` if your tool
+  is slow to ask for an order, cancel a switch or reopen the table.
+- A reading's date is believed if it's within `max_health_age` of the clock, so one that's dated too
+  late can hide lag for that long. The proof about lag leaves out a reading of high lag that was
+  dated later than the clock of a `next_order` call that followed it.
 
 ## What's only tested
-Chunk sizes, pauses and the choice of when to freeze are only tested. So is that a migration finishes,
-with every write in the new table, which tests/simulation.tests checks under racing writes, corrupted
-copies, stalls and lost answers. The Rust tool is tested on real threads, but with no real database.
+- How chunks grow and shrink, how long pauses last, and which range gets the next job.
+- That a migration finishes. tests/simulation.tests runs whole ones under racing writes, corrupted
+  copies, stalls and lost answers.
+- The Rust tool, and the example above. The tool runs on real threads, against a database in memory
+  whose log is shared with other tables. Its tests leave a freeze, a switch, a job or a read of the
+  log blocked at the deadline. It has never run against a real database.
 
-Settings, times and reports are checked on every call. A bad one is an error, and changes nothing.
+## What's checked at run time
+Settings and times are checked on every call, before it runs. An impossible setting or a negative
+time is an `InvalidArgument` error.

@@ -17,6 +17,11 @@ use stet_cutover::{
     Batch, Change, Coverage, Director, FreezeLimits, Health, Job, Order, Pacing, Phase, Refusal,
 };
 
+/// Runs the README's example as a test.
+#[cfg(doctest)]
+#[doc = include_str!("../../../README.md")]
+struct Readme;
+
 pub type Result<T> = std::result::Result<T, Box<dyn std::error::Error + Send + Sync>>;
 
 const POLL_INTERVAL: Duration = Duration::from_millis(1);
