@@ -98,7 +98,7 @@ These hold for any sequence of calls.
   to explain it has matched since.
 - Jobs run one at a time, each with a new id, and a size from `min_rows` to `max_rows`.
 - A refused report changes nothing, not even the pacing. A report about the open job, the next
-  batch or the awaited order is accepted if its keys and positions fit.
+  batch or the awaited order is accepted if its kind, keys and positions fit.
 - `next_order` and every report come to an end. None panics, short of 2^63 jobs or freezes.
 
 ### Where the proofs stop
