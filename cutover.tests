@@ -331,3 +331,14 @@ test "copies and comparisons are each sized by their own times and failures" {
   director.report_compared(all_of(short), [], 2s)
   expect director.next_comparison(2s).max_rows == 400
 }
+
+test "a comparison can't read the old table from before the copy that it checks" {
+  var director = started()
+
+  // The copy includes a write at position 105, which the tool hasn't read from the log yet.
+  director.report_copied(Coverage { ..all_of(director.next_copy(0s)), snapshot: 105 }, 0s)
+  job = director.next_comparison(0s)
+  stale = Coverage { ..all_of(job), snapshot: 100 }
+  expect director.report_compared(stale, [7], 0s) fails :snapshot_before(105)
+  expect job.not_before == 105 and director.mismatched_keys().is_empty()
+}
