@@ -1,4 +1,4 @@
-// A model that skipped every step would prove nothing, so this runs the model of a row to its end.
+// A model that skipped every step would prove nothing, so these run the models of a row.
 
 const limits = FreezeLimits { max_freeze: 2s, max_backlog: 10, max_leftover_keys: 0 }
 const calm = Health { measured_at: 0s, replica_lag: 0s, log_end: 100 }
@@ -43,4 +43,27 @@ test "a row gets through a race and a corrupted copy, and is switched with its l
   row.read_and_apply(105)
   expect row.obey(0s) == :switch(1, 2s)
   expect row.held == 105
+}
+
+fn SoundRow.next_job(edit self, snapshot: Position) -> Coverage {
+  :copy_rows(job) | :compare_rows(job) = @obey(0s) else panic("no job was ordered")
+  Coverage { job: job.id, last: job.last, snapshot }
+}
+
+test "a sound row that differs because it's written during its comparison has only raced" {
+  var sound = SoundRow.new(7, [101, 102], 100, Pacing {}, limits)
+  sound.report(:health(calm), 0s)
+  copied = sound.next_job(101)
+  sound.copy_from(101)
+  sound.report(:copied(copied), 0s)
+
+  compared = sound.next_job(101)
+  changes = sound.row.writes.map(position => Change { position, key: 7 })
+  sound.report(:changes(Batch { after: 100, through: 102, changes }), 0s)
+  sound.follow(102)
+  sound.report(:applied(102), 0s)
+  sound.compare(101)
+  sound.report(:compared(compared, [7]), 0s)
+  expect sound.row.director.copier.ranges.state_of(7) == :raced
+  expect sound.mismatched_keys().is_empty()
 }

@@ -41,7 +41,7 @@ pub type Row {
   } else {
     @copying is none and @comparing is none
   }
-  claim if @director.copier.open is some(open) and @comparing is not none {
+  claim if @director.copier.open is some(open) and open.job.first <= @key <= open.job.last {
     every write in @writes {
       if open.job.not_before < write <= @director.log.reported {
         open.missed_write(@key, write - 1)
@@ -91,10 +91,15 @@ pub fn Row.overwrite(edit self, held: Position?) {
   @held = held
 }
 
-// Compares the new table's row with a snapshot that the job allows, once that has been applied.
+// A comparison reads a snapshot that its job allows, and waits until that has been applied.
+fn Row.may_compare(self, snapshot: Position) -> Bool {
+  @comparing is not none
+    and @director.copier.open is some(open)
+    and open.job.not_before <= snapshot <= @followed
+}
+
 pub fn Row.compare(edit self, snapshot: Position) {
-  open = @director.copier.open else return
-  if @comparing is none or not open.job.not_before <= snapshot <= @followed { return }
+  if not @may_compare(snapshot) { return }
   is_same = @held is some(held) and @writes.all(write => (write <= held) == (write <= snapshot))
   @matched_at = if is_same { snapshot } else { none }
 }

@@ -37,6 +37,9 @@ type World {
   // While this is set, time jumps, replicas lag, jobs fail and orders are slow.
   is_troubled: Bool = true,
   corrupts_copies: Bool,
+  // The follower sometimes sits out enough of its steps for whole jobs to run ahead of it.
+  stalls_follower: Bool,
+  follower_stall: Size = 0,
   // What has happened, so that a test can check that the hard cases come up.
   seen: Set<Event> = Set(),
 }
@@ -45,7 +48,7 @@ type Event = race | mismatch | frozen_job | reopened | switch_canceled | switch_
 
 const max_freeze = 2s
 
-fn World.new(seed: Int, corrupts_copies: Bool) -> World {
+fn World.new(seed: Int, corrupts_copies: Bool, stalls_follower: Bool) -> World {
   limits = FreezeLimits { max_freeze, max_backlog: 3, max_leftover_keys: 3, cooldown: 20ms }
   World {
     director: Director.new(0, Pacing { min_rows: 1, max_rows: 4, retry_pause: 10ms }, limits),
@@ -54,6 +57,7 @@ fn World.new(seed: Int, corrupts_copies: Bool) -> World {
     // An earlier attempt left this row behind.
     new_rows: Map.of_pairs([(77, 0)]),
     corrupts_copies,
+    stalls_follower,
   }
 }
 
@@ -73,7 +77,11 @@ fn World.step_application(edit self) {
 }
 
 fn World.step_follower(edit self) {
-  if @applied < @reported {
+  if @follower_stall > 0 {
+    @follower_stall -= 1
+  } else if @stalls_follower and @has_trouble(10) {
+    @follower_stall = @rng.below(40)
+  } else if @applied < @reported {
     key = @written[@applied]
     @applied += 1
     overwrite(edit @new_rows, @history[@applied], key, key)
@@ -155,6 +163,8 @@ fn World.step_director(edit self) {
       @worker = :ordered(job, order is :copy_rows(_))
     }
     :freeze(_, _) | :switch(_, _) | :cancel_switch(_) | :reopen(_, _) => @pending = order
+    // A job that sat through many jumps in time earns a rest that the calm steps wouldn't outlast.
+    :wait(:resting) if not @is_troubled => @now += 100ms
     :wait(_) => {}
     :done => @is_done = true
     :diverged(_) => panic("no write gets past a freeze here")
@@ -198,8 +208,8 @@ fn World.step_tables(edit self) {
 }
 
 // The trouble stops after a while, but the writes go on, and the migration then has to finish.
-fn migrate(seed: Int, corrupts_copies: Bool) -> Set<Event> {
-  var world = World.new(seed, corrupts_copies)
+fn migrate(seed: Int, corrupts_copies: Bool, stalls_follower: Bool = false) -> Set<Event> {
+  var world = World.new(seed, corrupts_copies, stalls_follower)
   for step in 0..20_000 {
     world.is_troubled = step < 2000
     world.now += if world.has_trouble(30) { 1s } else { 1ms }
@@ -230,6 +240,10 @@ test "a migration finishes with every write, and notices each race before it cau
 
 test "a migration finishes with every write, even if copies are corrupted" (seed: Int) {
   _ = migrate(seed, corrupts_copies: true)
+}
+
+test "no good copy is taken for a mismatch, however far behind the log is read" (seed: Int) {
+  expect not migrate(seed, corrupts_copies: false, stalls_follower: true).has(:mismatch)
 }
 
 test "the simulation reaches every hard case" {
