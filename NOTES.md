@@ -30,6 +30,7 @@
 - One job runs at a time, and a chunk is compared straight after it's copied.
 - Only the keys that raced or differed are recopied, and not their whole chunk. Each run of adjacent
   keys takes its own copy and comparison.
+- A comparison has to read a snapshot that's no older than any copy's. `not_before` says which.
 - A chunk shrinks in proportion when it's slow, and halves when its job fails. It grows only after a
   full chunk, and at most doubles. Copies and comparisons are sized separately.
 - The health reading that counts is the one measured last. Of two measured at the same time, it's

@@ -83,6 +83,8 @@ These hold for any sequence of calls.
 - No write is lost: whenever the order is `Switch` or `Done`, the migration has left each row of the
   new table as the old one had it at the freeze, even if copies were corrupted
   ([proved/rows.stet](proved/rows.stet)).
+- A row that's always copied correctly is never listed by `mismatched_keys()`, as long as each job
+  reports exactly the snapshot that it read ([proved/mismatches.stet](proved/mismatches.stet)).
 - The two tables never accept application writes together, even if confirmations are late, repeated
   or lost ([proved/tables.stet](proved/tables.stet)).
 - Once a freeze has lasted `max_freeze`, the next order reopens the old table. If the switch had been

@@ -25,7 +25,11 @@ pub type SoundRow {
 // The row has every write that's been applied, and only writes that a comparison will know of.
 spec fn Row.is_fit_to_compare(self) -> Bool {
   @held is some(held) and every write in @writes {
-    if write <= held { write <= @director.log.reported } else { write > @followed }
+    if write <= held {
+      write <= max(@director.log.reported, @director.copier.copied_through)
+    } else {
+      write > @followed
+    }
   }
 }
 

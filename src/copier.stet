@@ -28,7 +28,8 @@ pub data Coverage {
   job: JobId,
   // The last row's key if the job stopped at `max_rows`, and otherwise the job's own `last`.
   last: Key,
-  // The rows that were read from the old table had every change up to this position.
+  // The rows that were read from the old table had every change up to this position. If they had
+  // later ones too, no write is lost, but a good row may be taken for a mismatch.
   snapshot: Position,
 }
 
@@ -46,6 +47,8 @@ pub type Copier {
   pub readonly open: OpenJob? = none,
   // Every key that has ever differed with no write to explain it.
   pub readonly differed: Set<Key> = Set(),
+  // The latest snapshot that has been copied, which may be ahead of the reported changes.
+  pub readonly copied_through: Position = 0,
   // Jobs sweep upward from here and then wrap around, so a troublesome key can't starve the rest.
   cursor: Key = min_key,
   pub readonly last_id: JobId = 0,
@@ -60,6 +63,9 @@ pub type Copier {
         }
       }
     }
+  }
+  claim if @open is some(open) and open.task == :comparing {
+    open.job.not_before >= @copied_through
   }
 
 table task_for(state: State) -> Task? {
@@ -76,21 +82,28 @@ pub spec fn OpenJob.missed_write(self, key: Key, snapshot: Position) -> Bool {
 pub fn Copier.new() -> Copier { Copier { ranges: Ranges.new() } }
 
 // Opens a job on the next range that needs one. Returns none if all of them are verified.
+// `reported` is how far the change log has been reported.
 pub fn Copier.start_job(
   edit self,
   chunk_rows: pure fn(Task) -> RowCount,
-  not_before: Position,
+  reported: Position,
 ) -> OpenJob? {
   proved require @open is none
   claim @ranges == old @ranges and identical(@open, result)
   claim (result is none) == @ranges.are_verified()
-  claim if result is some(open) { open.job.not_before == not_before }
+  claim if result is some(open) {
+    open.job.not_before
+      == if open.task == :comparing { max(reported, @copied_through) } else { reported }
+  }
 
   at = @ranges.index_of(@cursor)
   range = @ranges.list[at..].first_where(range => range.state != :verified)
     else try @ranges.list.first_where(range => range.state != :verified)
   first = if range.first <= @cursor <= range.last { @cursor } else { range.first }
   task = try task_for(range.state)
+
+  // A good copy would seem to differ from a snapshot that's older than its own.
+  not_before = if task == :comparing { max(reported, @copied_through) } else { reported }
 
   @last_id += 1
   job = Job { id: @last_id, first, last: range.last, max_rows: chunk_rows(task), not_before }
@@ -142,6 +155,7 @@ pub fn Copier.finish_copy(edit self, coverage: Coverage) fails Refusal {
   raced = open.raced_keys(coverage)
 
   @open = none
+  @copied_through = max(@copied_through, coverage.snapshot)
   @ranges.mark(open.job.first, coverage.last, :copied)
   @ranges.mark_each(raced, :raced)
   @move_cursor(open.job.first, coverage.last)
