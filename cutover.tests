@@ -342,3 +342,12 @@ test "a comparison can't read the old table from before the copy that it checks"
   expect director.report_compared(stale, [7], 0s) fails :snapshot_before(105)
   expect job.not_before == 105 and director.mismatched_keys().is_empty()
 }
+
+test "a reading that's dated a little ahead doesn't hide the lag that's measured next" {
+  var director = each(started(), verified_except([]))
+  director.measure(0s, each(10.001s, 15s))
+  director.measure(1m, 10s)
+  expect director.next_order(10s) == :wait(:health_unknown)
+  director.measure(1m, 11s)
+  expect director.next_order(15s) == :wait(:replicas_lagging)
+}
