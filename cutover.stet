@@ -257,7 +257,7 @@ export fn Director.next_order(edit self, now: Time) -> Order {
     @pacer.health is some(health)
       and health.replica_lag <= @pacer.pacing.max_lag
       and old @pacer.health == health
-      and (now - health.measured_at).abs() <= @pacer.pacing.max_health_age
+      and 0s <= now - health.measured_at <= @pacer.pacing.max_health_age
   }
 
   // Only a reading that's dated far ahead is dropped, and then any new measurement is accepted.

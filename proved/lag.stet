@@ -6,12 +6,13 @@ part of proved
 
 pub type Monitor {
   director: Director,
-  // Every reading that was reported with a lag within `max_lag`.
+  // The readings with a lag within `max_lag`, apart from any that the clock has shown to be
+  // misdated.
   healthy: List<Health> = [],
-  // The other readings, apart from any that turned out to be dated in the future.
-  lagging: List<Health> = [],
+  // When each higher lag was measured, at the latest.
+  lagged_at: List<Time> = [],
 }
-  claim every reading in @lagging { reading.measured_at <= @director.pacer.readings_from }
+  claim every at in @lagged_at { at <= @director.pacer.readings_from }
   claim if @director.pacer.health is some(reading) {
     reading.replica_lag > @director.pacer.pacing.max_lag or @healthy.has(reading)
   }
@@ -22,7 +23,7 @@ pub fn Monitor.new(start: Position, pacing: Pacing, limits: FreezeLimits) -> Mon
 
 pub fn Monitor.report(edit self, reading: Health) {
   if reading.replica_lag > @director.pacer.pacing.max_lag {
-    @lagging.push(reading)
+    @lagged_at.push(reading.measured_at)
   } else {
     @healthy.push(reading)
   }
@@ -34,11 +35,13 @@ pub fn Monitor.next_order(edit self, now: Time) -> Order {
   // Any job or freeze rests on a recent healthy reading, with no lag measured after it.
   claim if old @director.phase() is :live and result is not :wait(_) {
     any reading in @healthy {
-      (now - reading.measured_at).abs() <= @director.pacer.pacing.max_health_age
-        and every other in @lagging { other.measured_at <= reading.measured_at }
+      0s <= now - reading.measured_at <= @director.pacer.pacing.max_health_age
+        and every at in @lagged_at { at <= reading.measured_at }
     }
   }
 
-  @lagging.retain(reading => reading.measured_at <= now)
+  // Whatever its date says, a reading that has been reported was measured by now.
+  @healthy.retain(reading => reading.measured_at <= now)
+  @lagged_at = @lagged_at.map(at => min(at, now))
   @director.next_order(now)
 }
