@@ -35,8 +35,8 @@
   full chunk, and at most doubles. Copies and comparisons are sized separately.
 - The health reading that counts is the one measured last. Of two measured at the same time, it's
   the one reported last.
-- A reading dated more than `max_health_age` ahead of `next_order`'s clock is dropped, and work waits
-  for one measured from then on. A date that's less far ahead is believed.
+- A reading dated ahead of `next_order`'s clock is dropped, and work waits for one measured from then
+  on. A job that ends meanwhile is paced as if the lag were over `slow_lag`.
 - A failed job is followed by `retry_pause`, whatever the lag, and then the next range gets its turn.
 - Lag and pauses are ignored during a freeze, since the application is waiting.
 - There's no freeze while a row that differed hasn't matched since.

@@ -59,7 +59,8 @@ All the while, your tool has to:
   after. Apply changes in order, as whole-row upserts and deletes, even to keys that aren't copied
   yet. Report empty batches too, when only other tables have moved the log on.
 - **Call `report_health`.** Outside a freeze, nothing starts without a recent reading. Date each one
-  by the clock that you give `next_order`.
+  by the clock that you give `next_order`, and read that clock afresh for each call. A reading that's
+  dated ahead of it is dropped.
 - **Keep calling `next_order`,** even while a job or a statement is blocked. Only that call notices
   a freeze's deadline.
 - **Carry out the orders that open or close a table one at a time.** Each is repeated until it's
@@ -111,9 +112,7 @@ These hold for any sequence of calls.
   key that differs, and nothing else writes to the new table.
 - They say what's ordered, and not how soon it's done. A freeze outlasts `max_freeze` if your tool
   is slow to ask for an order, cancel a switch or reopen the table.
-- A reading's date is believed if it's within `max_health_age` of the clock, so one that's dated too
-  late can hide lag for that long. The proof about lag leaves out a reading of high lag that was
-  dated later than the clock of a `next_order` call that followed it.
+- A reading's date is believed unless it's ahead of the clock at the next `next_order`.
 
 ## What's only tested
 - How chunks grow and shrink, how long pauses last, and which range gets the next job.

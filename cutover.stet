@@ -260,8 +260,8 @@ export fn Director.next_order(edit self, now: Time) -> Order {
       and 0s <= now - health.measured_at <= @pacer.pacing.max_health_age
   }
 
-  // Only a reading that's dated far ahead is dropped, and then any new measurement is accepted.
-  claim if old @pacer.readings_from - now > @pacer.pacing.max_health_age {
+  // Only a reading that's dated ahead is dropped, and then any new measurement is accepted.
+  claim if old @pacer.readings_from > now {
     @pacer.health is none and @pacer.readings_from == now
   } else {
     @pacer.health == old @pacer.health and @pacer.readings_from == old @pacer.readings_from

@@ -10,6 +10,7 @@ import ./ranges { Key }
 
 // A reading of how the database is doing.
 pub data Health {
+  // A reading that's dated later than the `now` of the next `next_order` is dropped.
   measured_at: Time,
   // The lag of the slowest replica, or zero if there are none.
   replica_lag: Duration,
@@ -52,10 +53,10 @@ pub fn Pacer.note_health(edit self, health: Health) {
   @readings_from = health.measured_at
 }
 
-// A reading that's dated far ahead would otherwise be trusted for ever, and shut out every later
-// one. It may have hidden a reading of lag already, so only a new measurement can take its place.
+// A reading that's dated ahead of the clock would shut out every true one until that date. It may
+// have hidden a reading of lag already, so only a new measurement can take its place.
 pub fn Pacer.drop_misdated_health(edit self, now: Time) {
-  if @readings_from - now <= @pacing.max_health_age { return }
+  if @readings_from <= now { return }
   @health = none
   @readings_from = now
 }
@@ -64,12 +65,12 @@ pub fn Pacer.drop_misdated_health(edit self, now: Time) {
 pub fn Pacer.reason_to_wait(self, now: Time) -> Wait? {
   claim (result is none)
     == (@health is some(reading)
-      and (now - reading.measured_at).abs() <= @pacing.max_health_age
+      and 0s <= now - reading.measured_at <= @pacing.max_health_age
       and reading.replica_lag <= @pacing.max_lag
       and now >= (@pause?.until else now))
 
   health = @health else return :health_unknown
-  if (now - health.measured_at).abs() > @pacing.max_health_age { return :health_unknown }
+  if not 0s <= now - health.measured_at <= @pacing.max_health_age { return :health_unknown }
   if health.replica_lag > @pacing.max_lag { return :replicas_lagging }
   if @pause is some(pause) and now < pause.until { return pause.reason }
   none
@@ -89,12 +90,18 @@ pub fn Pacer.job_finished(edit self, task: Task, was_full: Bool, now: Time) {
   ceiling = if was_full { i128(rows) * 2 } else { i128(rows) }
   wanted = min(ceiling, rows_in(@pacing.chunk_time, rows, took))
 
-  if @health is some(health) and health.replica_lag > @pacing.slow_lag {
+  if @may_be_lagging() {
     @resize(task, min(wanted, i128(rows / 2)))
     @pause = Pause { until: now + took, reason: :resting }
   } else {
     @resize(task, wanted)
   }
+}
+
+// A reading that has been dropped may have been one of lag.
+fn Pacer.may_be_lagging(self) -> Bool {
+  health = @health else return true
+  health.replica_lag > @pacing.slow_lag
 }
 
 pub fn Pacer.job_failed(edit self, task: Task, now: Time) {

@@ -31,6 +31,7 @@ test "a slow chunk shrinks at once, down to the smallest size" {
 test "chunks start at the smallest size, and grow to the largest" {
   max_rows = each(50_000, Int.max_value())
   var pacer = Pacer.new(Pacing { max_rows })
+  pacer.measure(0s, 0s)
   for _ in 0..64 { pacer.job_finished(:comparing, true, 1ms) }
   expect pacer.chunk_rows(:comparing) == max_rows
   expect pacer.chunk_rows(:copying) == 100
@@ -60,9 +61,9 @@ test "work stops while the lag is over the limit" {
   expect pacer.reason_to_wait(11s) is none
 }
 
-test "work stops if the reading is missing, old or dated far ahead" {
+test "work stops if the reading is missing, old or dated ahead" {
   expect Pacer.new(Pacing {}).reason_to_wait(0s) == :health_unknown
-  expect working().reason_to_wait(each(15.001s, 4.999s)) == :health_unknown
+  expect working().reason_to_wait(each(15.001s, 9.999s, 4.999s)) == :health_unknown
   expect working().reason_to_wait(15s) is none
 }
 
@@ -81,4 +82,13 @@ test "a job that seems to end before it began still gets its rest" {
   pacer.job_finished(:copying, true, 1s)
   expect pacer.reason_to_wait(1.499s) == :resting
   expect pacer.reason_to_wait(1.5s) is none
+}
+
+test "dropping a misdated reading doesn't cancel the rest that it called for" {
+  var pacer = working()
+  pacer.measure(2s, 11s)
+  pacer.drop_misdated_health(10.1s)
+  pacer.job_finished(:copying, true, 10.2s)
+  pacer.measure(2s, 10.2s)
+  expect pacer.chunk_rows(:copying) == 500 and pacer.reason_to_wait(10.399s) == :resting
 }
