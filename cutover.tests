@@ -351,3 +351,13 @@ test "a reading that's dated a little ahead doesn't hide the lag that's measured
   director.measure(1m, 11s)
   expect director.next_order(15s) == :wait(:replicas_lagging)
 }
+
+test "a job that fails while the replicas lag is followed by as long a rest as one that works" {
+  var director = started()
+  job = director.next_copy(0s)
+  director.measure(3s, 30s)
+  director.report_job_failed(job.id, 30s)
+  director.measure(3s, 59s)
+  expect director.next_order(59.999s) == :wait(:job_failed)
+  expect director.next_order(60s) is :copy_rows(_)
+}
