@@ -30,7 +30,7 @@ pub type Pacer {
   // Copying a row and comparing it cost different amounts, so each has its own size.
   copy_rows: RowCount,
   compare_rows: RowCount,
-  job_started_at: Time = 0s,
+  pub readonly job_started_at: Time = 0s,
 }
   claim if @health is some(health) { health.measured_at == @readings_from }
   claim @pacing.min_rows <= @copy_rows <= @pacing.max_rows
