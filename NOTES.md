@@ -37,7 +37,8 @@
   the one reported last.
 - A reading dated ahead of `next_order`'s clock is dropped, and work waits for one measured from then
   on. A job that ends meanwhile is paced as if the lag were over `slow_lag`.
-- A failed job is followed by `retry_pause`, whatever the lag, and then the next range gets its turn.
+- A failed job is followed by `retry_pause`, or by the rest that lag calls for if that's longer.
+  Then the next range gets its turn.
 - Lag and pauses are ignored during a freeze, since the application is waiting.
 - There's no freeze while a row that differed hasn't matched since.
 - There's no freeze while more than `max_leftover_keys` keys keep racing. They're retried until

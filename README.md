@@ -96,6 +96,8 @@ These hold for any sequence of calls.
 - Outside a freeze, no job or freeze is ordered without a recent reading of a lag within `max_lag`,
   and none of a higher lag that was measured after it, in whatever order they were reported
   ([proved/lag.stet](proved/lag.stet)).
+- If the latest reading is over `slow_lag` when a job ends or fails, no job or freeze is ordered for
+  as long as that job took, except within a freeze ([proved/rests.stet](proved/rests.stet)).
 - A freeze is ordered exactly when the reading allows it, no job, pause or cooldown is running, the
   leftover keys and the backlog are within their limits, and every row that differed with no write
   to explain it has matched since.
@@ -115,7 +117,7 @@ These hold for any sequence of calls.
 - A reading's date is believed unless it's ahead of the clock at the next `next_order`.
 
 ## What's only tested
-- How chunks grow and shrink, how long pauses last, and which range gets the next job.
+- How chunks grow and shrink, exactly how long pauses last, and which range gets the next job.
 - That a migration finishes. tests/simulation.tests runs whole ones under racing writes, corrupted
   copies, stalls and lost answers.
 - The Rust tool, and the example above. The tool runs on real threads, against a database in memory

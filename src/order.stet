@@ -49,7 +49,7 @@ pub type Wait =
   | replicas_lagging
   // The replica lag was over `slow_lag` when the last job ended.
   | resting
-  // The last job failed, and `retry_pause` isn't over.
+  // The last job failed, and `retry_pause` or the replicas' rest isn't over.
   | job_failed
   // This row differs although it was recopied, which needs a person's attention. It's retried
   // after each `retry_pause`, and there's no freeze until it matches.

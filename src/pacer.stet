@@ -80,10 +80,14 @@ pub fn Pacer.is_retry_due(self, now: Time) -> Bool { now >= @job_started_at + @p
 
 pub fn Pacer.job_started(edit self, now: Time) { @job_started_at = now }
 
+// If the clock has gone back, the job's time is unknown, and is assumed to be on target.
+fn Pacer.job_time(self, now: Time) -> Duration {
+  if now >= @job_started_at { now - @job_started_at } else { @pacing.chunk_time }
+}
+
 // `was_full` says that the job stopped at its `max_rows`.
 pub fn Pacer.job_finished(edit self, task: Task, was_full: Bool, now: Time) {
-  // If the clock has gone back, the job's time is unknown, and is assumed to be on target.
-  took: Duration = if now >= @job_started_at { now - @job_started_at } else { @pacing.chunk_time }
+  took = @job_time(now)
   rows = @chunk_rows(task)
 
   // A short chunk that was quick says nothing about a larger one.
@@ -92,7 +96,7 @@ pub fn Pacer.job_finished(edit self, task: Task, was_full: Bool, now: Time) {
 
   if @may_be_lagging() {
     @resize(task, min(wanted, i128(rows / 2)))
-    @pause = Pause { until: now + took, reason: :resting }
+    @pause_until(now + took, :resting)
   } else {
     @resize(task, wanted)
   }
@@ -106,14 +110,18 @@ fn Pacer.may_be_lagging(self) -> Bool {
 
 pub fn Pacer.job_failed(edit self, task: Task, now: Time) {
   @resize(task, @chunk_rows(task) / 2)
-  @pause = Pause { until: now + @pacing.retry_pause, reason: :job_failed }
+  @pause_until(now + @pacing.retry_pause, :job_failed)
+  if @may_be_lagging() { @pause_until(now + @job_time(now), :job_failed) }
 }
 
 // Recopying this row didn't help, so there's no point in trying again at full speed.
 pub fn Pacer.row_keeps_differing(edit self, key: Key, now: Time) {
-  // The comparison may have earned a longer rest already.
-  until = max(now + @pacing.retry_pause, @pause?.until else now)
-  @pause = Pause { until, reason: :row_keeps_differing(key) }
+  @pause_until(now + @pacing.retry_pause, :row_keeps_differing(key))
+}
+
+// One pause never cuts another short.
+fn Pacer.pause_until(edit self, until: Time, reason: Wait) {
+  @pause = Pause { until: max(until, @pause?.until else until), reason }
 }
 
 // How many rows would take `target`, at the rate of a job that may have been too quick to measure.
