@@ -101,6 +101,8 @@ These hold for any sequence of calls.
 - A freeze is ordered exactly when the reading allows it, no job, pause or cooldown is running, the
   leftover keys and the backlog are within their limits, and every row that differed with no write
   to explain it has matched since.
+- A confirmed freeze waits only for a running job or an unapplied change. Before a freeze, work waits
+  only for a running job, a reading or a pause, until just the leftover keys remain.
 - Jobs run one at a time, each with a new id, and a size from `min_rows` to `max_rows`.
 - A refused report changes nothing, not even the pacing. A report about the open job, the next
   batch or the awaited order is accepted if its kind, keys and positions fit.

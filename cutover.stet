@@ -103,6 +103,13 @@ pub type Director {
   claim every pub method {
     every key in old @copier.differed { @copier.differed.has(key) }
   }
+  claim every pub method except [report_compared] {
+    identical(@copier.differed, old @copier.differed)
+  }
+  // Only a finished job moves its keys on.
+  claim every pub method except [report_copied, report_compared] {
+    @copier.ranges == old @copier.ranges
+  }
   // A write is remembered until its job ends, and only a copy clears a race.
   claim every pub method {
     every key: Key {
@@ -267,6 +274,15 @@ export fn Director.next_order(edit self, now: Time) -> Order {
     @pacer.health == old @pacer.health and @pacer.readings_from == old @pacer.readings_from
   }
 
+  // Work is never held back without a reason, least of all while the application is waiting.
+  claim if result is :wait(_) and @copier.open is none {
+    if @handover.phase is :draining(frozen_at) {
+      @log.applied < frozen_at
+    } else {
+      @pacer.reason_to_wait(now) is not none or @copier.is_nearly_done(@limits.max_leftover_keys)
+    }
+  }
+
   // A job's snapshot has to include every write that was reported before it.
   claim if result is :copy_rows(job) | :compare_rows(job) {
     @copier.open?.job == job and job.not_before >= @log.last_change
@@ -420,6 +436,11 @@ export fn Director.report_compared(edit self, coverage: Coverage, differing: [Ke
     }
   }
 
+  claim every key in @copier.differed {
+    (old @copier.differed).has(key)
+      or (differing.has(key) and not (old self).job_missed(key, coverage.snapshot))
+  }
+
   claim every key: Key {
     if @is_verified(key) and not (old self).is_verified(key) {
       old @copier.open is some(open)
@@ -502,4 +523,10 @@ export fn Director.ranges(self) -> List<Range> {
 }
 
 // The keys whose rows differed with no write to explain it, and haven't matched since.
-export fn Director.mismatched_keys(self) -> List<Key> { @copier.mismatched_keys() }
+export fn Director.mismatched_keys(self) -> List<Key> {
+  claim every key: Key {
+    result.has(key) == (@copier.differed.has(key) and not @is_verified(key))
+  }
+
+  @copier.mismatched_keys()
+}
