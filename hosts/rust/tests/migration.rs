@@ -10,7 +10,7 @@ use stet_cutover::{FreezeLimits, Order, Pacing, Setback, Wait};
 const FIRST_REOPENING: Order = Order::Reopen { freeze: 1, cause: Setback::OutOfTime };
 
 /// Runs the tool to its end, and returns the orders.
-fn run(database: &Database, mut on_order: impl FnMut(&Order)) -> Vec<Order> {
+fn try_run(database: &Database, mut on_order: impl FnMut(&Order)) -> migrator::Result<Vec<Order>> {
     let pause = Micros::from_millis(10);
     let pacing = Pacing { retry_pause: pause, ..Pacing::default() };
     let limits =
@@ -22,9 +22,12 @@ fn run(database: &Database, mut on_order: impl FnMut(&Order)) -> Vec<Order> {
         assert!(started.elapsed() < Duration::from_secs(120), "stuck at {order:?}");
         on_order(order);
         orders.push(order.clone());
-    })
-    .unwrap();
-    orders
+    })?;
+    Ok(orders)
+}
+
+fn run(database: &Database, on_order: impl FnMut(&Order)) -> Vec<Order> {
+    try_run(database, on_order).unwrap()
 }
 
 /// Checks that the new table ends up open and with every write, and returns the orders.
@@ -157,4 +160,15 @@ fn a_panic_during_a_blocked_statement_leaves_exactly_one_table_open() {
         let tables = database.tables();
         assert_eq!((tables.is_old_open, tables.is_new_open), (!is_switched, is_switched));
     }
+}
+
+#[test]
+fn running_the_tool_again_does_not_undo_the_writes_since_the_switch() {
+    let database = Database::new(merchants(10), Faults::default());
+    run(&database, |_| {});
+    database.write(2, Some(999));
+
+    let outcome = try_run(&database, |_| {});
+    assert_eq!(database.tables().new[&2], 999);
+    assert!(outcome.is_err());
 }
