@@ -65,10 +65,20 @@ pub struct Tables {
     pub new: Rows,
     pub is_old_open: bool,
     pub is_new_open: bool,
+    /// The tool has written to the new table while it was open to the application.
+    pub has_tool_written_while_open: bool,
     /// The old table's entries in the change log. The other positions belong to other tables.
     pub log: Vec<Write>,
     log_end: u64,
     faults: Faults,
+}
+
+impl Tables {
+    /// The new table's rows, which the tool mustn't touch once they're the application's.
+    fn new_for_tool(&mut self) -> &mut Rows {
+        self.has_tool_written_while_open |= self.is_new_open;
+        &mut self.new
+    }
 }
 
 pub struct Database(Mutex<Tables>);
@@ -156,7 +166,7 @@ impl Database {
     pub fn apply(&self, writes: &[Write]) {
         let mut tables = self.tables();
         for write in writes {
-            set(&mut tables.new, write.key, write.balance);
+            set(tables.new_for_tool(), write.key, write.balance);
         }
     }
 
@@ -182,10 +192,11 @@ impl Database {
         if strikes(&mut tables.faults.lossy_copies) {
             rows.pop_last();
         }
-        while let Some((&key, _)) = tables.new.range(first..=last).next() {
-            tables.new.remove(&key);
+        let new = tables.new_for_tool();
+        while let Some((&key, _)) = new.range(first..=last).next() {
+            new.remove(&key);
         }
-        tables.new.extend(rows);
+        new.extend(rows);
         Ok(())
     }
 

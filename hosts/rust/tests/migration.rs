@@ -18,12 +18,14 @@ fn try_run(database: &Database, mut on_order: impl FnMut(&Order)) -> migrator::R
 
     let started = Instant::now();
     let mut orders = Vec::new();
-    migrator::migrate(database, &pacing, &limits, |order| {
+    let outcome = migrator::migrate(database, &pacing, &limits, |order| {
         assert!(started.elapsed() < Duration::from_secs(120), "stuck at {order:?}");
         on_order(order);
         orders.push(order.clone());
-    })?;
-    Ok(orders)
+    });
+    let has_overwritten = database.tables().has_tool_written_while_open;
+    assert!(!has_overwritten, "the tool wrote to the new table while it was open");
+    outcome.map(|()| orders)
 }
 
 fn run(database: &Database, on_order: impl FnMut(&Order)) -> Vec<Order> {
@@ -171,4 +173,21 @@ fn running_the_tool_again_does_not_undo_the_writes_since_the_switch() {
     let outcome = try_run(&database, |_| {});
     assert_eq!(database.tables().new[&2], 999);
     assert!(outcome.is_err());
+}
+
+#[test]
+fn a_migration_begins_only_while_the_application_writes_to_the_old_table() {
+    // These are all of the states that a tool can die in.
+    for state in [(true, false), (false, false), (false, true)] {
+        let database = Database::new(merchants(10), Faults::default());
+        database.tables().is_old_open = state.0;
+        database.tables().is_new_open = state.1;
+
+        let mut has_begun = false;
+        let outcome = try_run(&database, |_| has_begun = true);
+        assert_eq!((has_begun, outcome.is_ok()), (state.0, state.0), "from {state:?}");
+        let tables = database.tables();
+        let expected = if has_begun { (false, true) } else { state };
+        assert_eq!((tables.is_old_open, tables.is_new_open), expected);
+    }
 }
