@@ -72,6 +72,7 @@ and `mismatched_keys()` show the progress.
 
 Nothing is saved. If your tool dies, first stop any switch that's under way. If the new table is
 open, the migration is over. Otherwise reopen the old one, and start again with a new director.
+A director can't see the tables, so have your tool refuse to start unless only the old one is open.
 
 ## What's proved
 These hold for any sequence of calls.

@@ -231,6 +231,10 @@ impl Database {
         Ok(())
     }
 
+    pub fn is_old_open(&self) -> bool {
+        self.tables().is_old_open
+    }
+
     pub fn is_new_open(&self) -> bool {
         self.tables().is_new_open
     }

@@ -33,6 +33,14 @@ pub fn migrate(
     limits: &FreezeLimits,
     on_order: impl FnMut(&Order),
 ) -> Result<()> {
+    // An earlier run may have switched already, or died in a freeze.
+    if database.is_new_open() {
+        return Err("the new table is already open, so a copy would undo its writes".into());
+    }
+    if !database.is_old_open() {
+        return Err("both tables are closed: stop any switch, and then reopen the old one".into());
+    }
+
     let log_start = database.log_end();
     let tool = Tool {
         database,
