@@ -57,6 +57,8 @@ pub struct Faults {
     pub unanswered_switches: u32,
     /// These block during the first freeze, until the old table reopens.
     pub blocked_in_freeze: Option<Read>,
+    /// Each read of the log takes this long to reach the database, and as long to come back.
+    pub log_delay: Duration,
 }
 
 #[derive(Default)]
@@ -74,6 +76,13 @@ pub struct Tables {
 }
 
 impl Tables {
+    /// Writes to the old table even if it's closed, as a session that a freeze missed would.
+    pub fn write_old(&mut self, key: i64, balance: Option<i64>) {
+        set(&mut self.old, key, balance);
+        self.log_end += 1;
+        self.log.push(Write { position: self.log_end, key, balance });
+    }
+
     /// The new table's rows, which the tool mustn't touch once they're the application's.
     fn new_for_tool(&mut self) -> &mut Rows {
         self.has_tool_written_while_open |= self.is_new_open;
@@ -129,10 +138,7 @@ impl Database {
     pub fn write(&self, key: i64, balance: Option<i64>) -> bool {
         let mut tables = self.tables();
         if tables.is_old_open {
-            set(&mut tables.old, key, balance);
-            tables.log_end += 1;
-            let position = tables.log_end;
-            tables.log.push(Write { position, key, balance });
+            tables.write_old(key, balance);
         } else if tables.is_new_open {
             set(&mut tables.new, key, balance);
         }
@@ -158,9 +164,14 @@ impl Database {
 
     /// Returns the old table's writes after a position, and how far the log was read.
     pub fn read_log(&self, after: u64) -> (Vec<Write>, u64) {
+        let delay = self.tables().faults.log_delay;
+        sleep(delay);
         let tables = self.tables_for(Read::Log);
         let start = tables.log.partition_point(|write| write.position <= after);
-        (tables.log[start..].to_vec(), tables.log_end)
+        let answer = (tables.log[start..].to_vec(), tables.log_end);
+        drop(tables);
+        sleep(delay);
+        answer
     }
 
     pub fn apply(&self, writes: &[Write]) {

@@ -191,3 +191,15 @@ fn a_migration_begins_only_while_the_application_writes_to_the_old_table() {
         assert_eq!((tables.is_old_open, tables.is_new_open), expected);
     }
 }
+
+#[test]
+fn a_write_that_gets_past_the_freeze_is_reported_even_if_the_log_is_slow() {
+    let faults = Faults { log_delay: Duration::from_millis(50), ..Faults::default() };
+    let database = Database::new(merchants(10), faults);
+    let outcome = try_run(&database, |order| {
+        if matches!(order, Order::Switch { .. }) {
+            database.tables().write_old(2, Some(999));
+        }
+    });
+    assert!(outcome.unwrap_err().to_string().starts_with("the old table was written after"));
+}
