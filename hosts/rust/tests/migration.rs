@@ -203,3 +203,29 @@ fn a_write_that_gets_past_the_freeze_is_reported_even_if_the_log_is_slow() {
     });
     assert!(outcome.unwrap_err().to_string().starts_with("the old table was written after"));
 }
+
+#[test]
+fn a_write_that_gets_past_the_freeze_is_moved_if_the_switch_is_canceled_and_else_reported() {
+    for log_delay in [0, 30].map(Duration::from_millis) {
+        let slow = || Faults { log_delay, ..Faults::default() };
+        for (faults, is_canceled) in [
+            (slow(), false),
+            (Faults { unanswered_switches: u32::MAX, ..slow() }, false),
+            (Faults { late_switches: 1, ..slow() }, false),
+            (Faults { stalled_switches: 1, ..slow() }, true),
+        ] {
+            let database = Database::new(merchants(10), faults);
+            let mut stray_balance = Some(999);
+            let outcome = try_run(&database, |order| {
+                if matches!(order, Order::Switch { .. }) && stray_balance.is_some() {
+                    database.tables().write_old(2, stray_balance.take());
+                }
+            });
+
+            let tables = database.tables();
+            assert!(tables.is_new_open);
+            assert_eq!(outcome.is_ok(), is_canceled);
+            assert_eq!(tables.new[&2], if is_canceled { 999 } else { 0 });
+        }
+    }
+}
