@@ -46,6 +46,8 @@
 - A freeze is timed from when it's first ordered. At the deadline exactly, it's given up.
 - A freeze is also given up if the old table is written after it, or the clock goes back past its
   start.
+- `Done` turns into `Diverged` if a write after the freeze is reported. The Rust tool reads the log
+  once more after the switch, and doesn't notice a write to the old table that comes later.
 - A confirmation is accepted once, and only after its order. A repeat is refused.
 - The director never gives up on a migration. Jobs and freezes are retried without limit, and what
   was verified stays verified.

@@ -35,6 +35,7 @@ fn main() -> Result<(), Box<dyn std::error::Error>> {
             Order::CompareRows(job) => director.report_compared(&all_of(job), &[], now())?,
             Order::Freeze { freeze, .. } => director.report_frozen(freeze, log_end)?,
             Order::Switch { freeze, .. } => director.report_switched(freeze)?,
+            // A real tool first reads its log to the end, and asks again.
             Order::Done => return Ok(()),
             other => todo!("a real tool also handles {other:?}"),
         }
@@ -51,13 +52,15 @@ fn main() -> Result<(), Box<dyn std::error::Error>> {
 | `CancelSwitch` | Makes sure that the switch can no longer happen | `report_switch_canceled`, or `report_switched` if it already has |
 | `Reopen` | Opens the old table again | `report_reopened` |
 | `Wait` | Asks again shortly. `RowKeepsDiffering` needs a person | |
-| `Done` | Stops | |
+| `Done` | Reads the log to its end once more, and stops if the order is still `Done` | `report_changes` |
 | `Diverged` | Calls a person: a write got past the freeze, and the switch had been made | |
 
 All the while, your tool has to:
 - **Follow the change log.** Call `report_changes` *before* applying a batch, and `report_applied`
   after. Apply changes in order, as whole-row upserts and deletes, even to keys that aren't copied
-  yet. Report empty batches too, when only other tables have moved the log on.
+  yet. Report empty batches too, when only other tables have moved the log on. Check `phase()`
+  after reporting a batch: hold it back during `Switching` or `Canceling`, and drop it once
+  `Switched`, since its changes could replace newer writes.
 - **Call `report_health`.** Outside a freeze, nothing starts without a recent reading. Date each one
   by the clock that you give `next_order`, and read that clock afresh for each call. A reading that's
   dated ahead of it is dropped.

@@ -362,7 +362,8 @@ fn Director.start_job(edit self, now: Time) -> Order? {
 }
 
 // Reports the next stretch of the change log. Call this before applying any of it to the new
-// table, or a copy that overwrites one of its changes could go unnoticed.
+// table, or a copy that overwrites one of its changes could go unnoticed. If `phase` then says that
+// the new table may be open, hold the changes back, since they could replace newer writes.
 export fn Director.report_changes(edit self, batch: Batch) fails Refusal {
   claim succeeds
     == (batch.after == old @log.reported

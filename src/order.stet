@@ -29,7 +29,8 @@ pub type Order =
   | reopen(freeze: FreezeId, cause: Setback)
   // Go on reporting changes and health, and ask again shortly.
   | wait(Wait)
-  // The migration is complete.
+  // The switch was made. Report the change log to its end once more, without applying it. If this
+  // is still the order, no write got past the freeze, and the migration is complete.
   | done
   // The switch was made, but the old table was written after it was said to be frozen. The changes
   // after that position need a person's attention.

@@ -26,7 +26,8 @@ pub type Result<T> = std::result::Result<T, Box<dyn std::error::Error + Send + S
 
 const POLL_INTERVAL: Duration = Duration::from_millis(1);
 
-/// Moves the table, and shows each order to `on_order`.
+/// Moves the table, and shows each order to `on_order`. That mustn't block, or a freeze's deadline
+/// could go unnoticed.
 pub fn migrate(
     database: &Database,
     pacing: &Pacing,
@@ -97,8 +98,9 @@ impl Tool<'_> {
                 | Order::Switch { .. }
                 | Order::CancelSwitch(_)
                 | Order::Reopen { .. } => table_orders.obey(scope, order),
-                Order::Wait(_) => {}
-                Order::Done => return Ok(()),
+                // Until the follower has ended, it may yet find a write that got past the freeze.
+                Order::Done if threads.is_empty() => return Ok(()),
+                Order::Done | Order::Wait(_) => {}
                 Order::Diverged { frozen_at } => {
                     return Err(
                         format!("the old table was written after position {frozen_at}").into()
@@ -152,9 +154,13 @@ impl Tool<'_> {
         Ok(self.director().report_health(&health)?)
     }
 
+    /// Ends once the log has been read as far as the switch.
     fn follow_log(&self) -> Result<()> {
         let mut after = self.log_start;
-        while !self.is_stopping.load(Ordering::Relaxed) {
+        let mut is_last_read = false;
+        while !is_last_read && !self.is_stopping.load(Ordering::Relaxed) {
+            is_last_read = matches!(self.director().phase()?, Phase::Switched { .. });
+
             // A batch ends where the reading did. If it ended at this table's last change, the
             // other tables' entries would look like a backlog that never drains.
             let (writes, through) = self.database.read_log(after);
@@ -165,12 +171,30 @@ impl Tool<'_> {
 
             // The director has to hear of a change before it's applied.
             self.director().report_changes(&Batch { after, through, changes })?;
+            if !writes.is_empty() && !self.wait_until_safe_to_apply()? {
+                break;
+            }
             self.database.apply(&writes);
             self.director().report_applied(through)?;
             after = through;
             thread::sleep(POLL_INTERVAL);
         }
         Ok(())
+    }
+
+    /// A write that got past the freeze could replace a newer one in a table that may be open.
+    /// Returns false if the reported changes are never to be applied.
+    fn wait_until_safe_to_apply(&self) -> Result<bool> {
+        while !self.is_stopping.load(Ordering::Relaxed) {
+            let phase = self.director().phase()?;
+            match phase {
+                Phase::Switching { .. } | Phase::Canceling { .. } => thread::sleep(POLL_INTERVAL),
+                Phase::Switched { .. } => break,
+                // No switch will be ordered until they're applied.
+                _ => return Ok(true),
+            }
+        }
+        Ok(false)
     }
 
     fn read_chunk(&self, job: &Job) -> (Rows, Coverage) {
