@@ -80,9 +80,9 @@ A director can't see the tables, so have your tool refuse to start unless only t
 ## What's proved
 These hold for any sequence of calls.
 - Every key belongs to exactly one tracked range.
-- A key with a reported write that its copy or comparison missed can't be verified until it has been
-  copied again, unless the job was reported as failed and so counts for nothing. Only a comparison
-  that covered a key, and didn't list it as differing, verifies it.
+- If a write is reported during a copy or a comparison that missed it, its key can't be verified
+  until it has been copied again, unless the job was reported as failed and so counts for nothing.
+  Only a comparison that covered a key, and didn't list it as differing, verifies it.
 - The switch is ordered only when all ranges are verified, every change up to the freeze is applied,
   no later one has been reported, and no job is running. A confirmed freeze's position never moves.
 - No write is lost: whenever the order is `Switch` or `Done`, the migration has left each row of the
@@ -110,14 +110,16 @@ These hold for any sequence of calls.
 - Jobs run one at a time, each with a new id, and a size from `min_rows` to `max_rows`.
 - A refused report changes nothing, not even the pacing. A report about the open job, the next
   batch or the awaited order is accepted if its kind, keys and positions fit.
-- `next_order` and every report come to an end. None panics, short of 2^63 jobs or freezes.
+- `next_order` and every report come to an end. No index or sum in them can fail, short of 2^63 jobs
+  or freezes.
 
 ### Where the proofs stop
 - They cover the Stet code, and not the generated Rust bindings, your tool or its database.
 - What they say of real tables relies on your tool obeying orders and reporting truthfully. For the
   rows, that means that a batch leaves out no change, changes are applied in order after they're
   reported, a copy writes only its own keys and stops before it's reported, a comparison lists every
-  key that differs, and nothing else writes to the new table.
+  key that differs, a freeze's position is read after its last write, and nothing else writes to the
+  new table.
 - They say what's ordered, and not how soon it's done. A freeze outlasts `max_freeze` if your tool
   is slow to ask for an order, cancel a switch or reopen the table.
 - A reading's date is believed unless it's ahead of the clock at the next `next_order`.
@@ -128,8 +130,9 @@ These hold for any sequence of calls.
   copies, stalls and lost answers.
 - The Rust tool, and the example above. The tool runs on real threads, against a database in memory
   whose log is shared with other tables. Its tests leave a freeze, a switch, a job or a read of the
-  log blocked at the deadline. It has never run against a real database.
+  log blocked at the deadline, let a write past the freeze, and start it again after a switch or in a
+  freeze. It has never run against a real database.
 
 ## What's checked at run time
 Settings and times are checked on every call, before it runs. An impossible setting or a negative
-time is an `InvalidArgument` error.
+`now` or `measured_at` is an `InvalidArgument` error.
