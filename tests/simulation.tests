@@ -164,7 +164,7 @@ fn World.step_director(edit self) {
     }
     :freeze(_, _) | :switch(_, _) | :cancel_switch(_) | :reopen(_, _) => @pending = order
     // A job that sat through many jumps in time earns a rest that the calm steps wouldn't outlast.
-    :wait(:resting) if not @is_troubled => @now += 100ms
+    :wait(:resting | :job_failed | :row_keeps_differing(_)) if not @is_troubled => @now += 100ms
     :wait(_) => {}
     :done => @is_done = true
     :diverged(_) => panic("no write gets past a freeze here")
@@ -244,6 +244,10 @@ test "a migration finishes with every write, even if copies are corrupted" (seed
 
 test "no good copy is taken for a mismatch, however far behind the log is read" (seed: Int) {
   expect not migrate(seed, corrupts_copies: false, stalls_follower: true).has(:mismatch)
+}
+
+test "a migration finishes after a rest that outlasts the trouble" {
+  _ = migrate(30_538, corrupts_copies: true, stalls_follower: true)
 }
 
 test "the simulation reaches every hard case" {
