@@ -23,8 +23,9 @@
 - **Should a chunk with many races be recopied whole?** Taken as no, since a busy chunk might never
   get through. But a bulk update is then costly: 50,000 scattered keys that race with one copy take
   100,000 jobs. The director's own time for them is about 1 s, and grows with their square.
-- **Should a time that goes back be refused?** Taken as no, since the clock is said never to go back.
-  But a report that's dated far ahead can then set a pause or a cooldown that lasts until that date.
+- **Should a time that goes back be refused?** Taken as no, since the clock is said never to go
+  back. But a report that's dated far ahead can then set a pause or a cooldown that lasts until that
+  date.
 - **Which of two health readings with the same date counts?** Taken as the one reported last, so a
   tool has to report just its slowest replica. The alternative is the higher lag.
 
@@ -49,8 +50,8 @@
 - A chunk shrinks in proportion when it's slow, and halves when its job fails. It grows only after a
   full chunk, and at most doubles. Copies and comparisons are sized separately.
 - The health reading that counts is the one measured last. A negative lag counts as none.
-- A reading dated ahead of `next_order`'s clock is dropped, and work waits for one measured from then
-  on. A job that ends meanwhile is paced as if the lag were over `slow_lag`.
+- A reading dated ahead of `next_order`'s clock is dropped, and work waits for one measured from
+  then on. A job that ends meanwhile is paced as if the lag were over `slow_lag`.
 - A failed job is followed by `retry_pause`, or by the rest that lag calls for if that's longer.
   Then the next range gets its turn.
 - Lag and pauses are ignored during a freeze, since the application is waiting.

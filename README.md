@@ -61,9 +61,11 @@ All the while, your tool has to:
   yet. Report empty batches too, when only other tables have moved the log on. Check `phase()`
   after reporting a batch: hold it back during `Switching` or `Canceling`, and drop it once
   `Switched`, since its changes could replace newer writes.
+- **Report only a snapshot that the rows really had.** The log's end may not be one, since a commit
+  can be logged before readers see it, as when PostgreSQL waits for a synchronous replica.
 - **Call `report_health`.** Outside a freeze, nothing starts without a recent reading. Date each one
-  by the clock that you give `next_order`, and read that clock afresh for each call. A reading that's
-  dated ahead of it is dropped.
+  by the clock that you give `next_order`, and read that clock afresh for each call. A reading
+  that's dated ahead of it is dropped.
 - **Keep calling `next_order`,** even while a job or a statement is blocked. Only that call notices
   a freeze's deadline.
 - **Carry out the orders that open or close a table one at a time.** Each is repeated until it's
@@ -92,8 +94,8 @@ These hold for any sequence of calls.
   reports exactly the snapshot that it read ([proved/mismatches.stet](proved/mismatches.stet)).
 - The two tables never accept application writes together, even if confirmations are late, repeated
   or lost ([proved/tables.stet](proved/tables.stet)).
-- Once a freeze has lasted `max_freeze`, the next order reopens the old table. If the switch had been
-  ordered but not confirmed, the next order cancels it, and the reopening follows the confirmed
+- Once a freeze has lasted `max_freeze`, the next order reopens the old table. If the switch had
+  been ordered but not confirmed, the next order cancels it, and the reopening follows the confirmed
   cancellation.
 - A freeze ends only by a confirmed switch or an ordered reopening. It's given up early only if a
   write gets past it, or the clock goes back past its start.
@@ -105,8 +107,8 @@ These hold for any sequence of calls.
 - A freeze is ordered exactly when the reading allows it, no job, pause or cooldown is running, the
   leftover keys and the backlog are within their limits, and every row that differed with no write
   to explain it has matched since.
-- A confirmed freeze waits only for a running job or an unapplied change. Before a freeze, work waits
-  only for a running job, a reading or a pause, until just the leftover keys remain.
+- A confirmed freeze waits only for a running job or an unapplied change. Before a freeze, work
+  waits only for a running job, a reading or a pause, until just the leftover keys remain.
 - Jobs run one at a time, each with a new id, and a size from `min_rows` to `max_rows`.
 - A refused report changes nothing, not even the pacing. A report about the open job, the next
   batch or the awaited order is accepted if its kind, keys and positions fit.
@@ -118,8 +120,8 @@ These hold for any sequence of calls.
 - What they say of real tables relies on your tool obeying orders and reporting truthfully. For the
   rows, that means that a batch leaves out no change, changes are applied in order after they're
   reported, a copy writes only its own keys and stops before it's reported, a comparison lists every
-  key that differs, a freeze's position is read after its last write, and nothing else writes to the
-  new table.
+  key that differs, a snapshot has every change up to its position, a freeze's position is read
+  after its last write, and nothing else writes to the new table.
 - They say what's ordered, and not how soon it's done. A freeze outlasts `max_freeze` if your tool
   is slow to ask for an order, cancel a switch or reopen the table.
 - A reading's date is believed unless it's ahead of the clock at the next `next_order`.
@@ -130,8 +132,8 @@ These hold for any sequence of calls.
   copies, stalls and lost answers.
 - The Rust tool, and the example above. The tool runs on real threads, against a database in memory
   whose log is shared with other tables. Its tests leave a freeze, a switch, a job or a read of the
-  log blocked at the deadline, let a write past the freeze, and start it again after a switch or in a
-  freeze. It has never run against a real database.
+  log blocked at the deadline, let a write past the freeze, and start it again after a switch or in
+  a freeze. It has never run against a real database.
 
 ## What's checked at run time
 Settings and times are checked on every call, before it runs. An impossible setting or a negative

@@ -19,7 +19,8 @@ pub data Job {
   first: Key,
   last: Key,
   max_rows: RowCount,
-  // Read the old table at this position or later. On the primary, that's always so.
+  // Read the old table at this position or later. Check that even on the primary, since a commit
+  // can be in the log before readers see it.
   not_before: Position,
 }
 
