@@ -1,33 +1,7 @@
 # Notes
 
 ## Open questions about the spec
-- **What if the freeze runs out after the switch was ordered?** "An overlong freeze reopens the old
-  table" and "never together" then pull apart, since the new table may be open already. "Never
-  together" wins: the tool is told to cancel the switch, and the old table reopens only once the
-  tool confirms that the new one never opened. Until the tool answers, writes stay frozen.
-- **May the freeze start before every range is verified?** Taken as yes, for up to
-  `max_leftover_keys` keys, or a row that's written all the time would hold the migration up for
-  ever. They're verified in the freeze, before the switch. Setting it to 0 turns this off.
-- **Does a later write undo a range's verification?** Taken as no, or a busy table would never be
-  verified. From then on the range relies on the tool applying each change correctly, and a row
-  that's spoiled later is switched unnoticed. The alternative is to compare written keys again.
-- **What is a key?** Taken as a signed 64-bit integer. A table with another primary key needs an
-  integer column that is unique and indexed.
-- **Must a migration survive a restart of the tool?** Taken as no. Nothing is saved, and a new
-  director copies and compares everything again.
-- **Should a migration that's stuck raise an alarm?** Taken as no. If more than `max_leftover_keys`
-  rows are written all the time, or just one that has differed, they're recopied at full speed and
-  there's no freeze. Nor does a job that's never reported time out. The only alarm is
-  `RowKeepsDiffering`, which shows during `retry_pause`, and so may be missed if that's 0. The
-  alternative is a limit on retries, and an order that calls a person.
-- **Should a chunk with many races be recopied whole?** Taken as no, since a busy chunk might never
-  get through. But a bulk update is then costly: 50,000 scattered keys that race with one copy take
-  100,000 jobs. The director's own time for them is about 1 s, and grows with their square.
-- **Should a time that goes back be refused?** Taken as no, since the clock is said never to go
-  back. But a report that's dated far ahead can then set a pause or a cooldown that lasts until that
-  date.
-- **Which of two health readings with the same date counts?** Taken as the one reported last, so a
-  tool has to report just its slowest replica. The alternative is the higher lag.
+None.
 
 ## Rules that always hold
 1. Every key belongs to exactly one tracked range.
@@ -43,6 +17,11 @@
 10. The Rust tool never writes to the new table while it's open to the application.
 
 ## Other rules
+- Rule 4 outranks rule 5. If a freeze runs out after the switch was ordered, writes stay frozen
+  until the tool says whether the new table opened.
+- A freeze may start with up to `max_leftover_keys` keys unverified. They're verified in the freeze.
+- A later write leaves a range verified.
+- A time that goes back isn't refused.
 - One job runs at a time, and a chunk is compared straight after it's copied.
 - Only the keys that raced or differed are recopied, and not their whole chunk. Each run of adjacent
   keys takes its own copy and comparison.

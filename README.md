@@ -79,6 +79,13 @@ Nothing is saved. If your tool dies, first stop any switch that's under way. If 
 open, the migration is over. Otherwise reopen the old one, and start again with a new director.
 A director can't see the tables, so have your tool refuse to start unless only the old one is open.
 
+## Limits
+- A key is a signed 64-bit integer. A table with another primary key needs an integer column that is
+  unique and indexed.
+- A row that's spoiled after it's verified goes unnoticed.
+- Each scattered key that races costs two jobs, so 50,000 that race with one copy take 100,000.
+- A report that's dated far ahead can pause work until then.
+
 ## What's proved
 These hold for any sequence of calls.
 - Every key belongs to exactly one tracked range.
