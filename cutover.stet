@@ -14,8 +14,11 @@ import ./src/pacer { Pacer }
 import ./src/policy
 import ./src/ranges
 import ./src/refusal
+import ./src/tries
 
 pub type Batch = change_log.Batch
+
+pub type Cause = tries.Cause
 
 pub type Change = change_log.Change
 
@@ -38,7 +41,9 @@ pub type Refusal = refusal.Refusal
 pub type RowCount = copier.RowCount
 pub type Setback = handover.Setback
 pub type State = ranges.State
+pub type StuckKey = tries.StuckKey
 pub type Time = order.Time
+pub type TryCount = tries.TryCount
 pub type Wait = order.Wait
 
 // One migration of one table.
@@ -531,3 +536,7 @@ export fn Director.mismatched_keys(self) -> List<Key> {
 
   @copier.mismatched_keys()
 }
+
+// The keys that have wasted `max_tries` tries and aren't verified yet, in key order. A key wastes a
+// try when a job ends with it raced or differing, or when it's the `first` of a job that fails.
+export fn Director.stuck_keys(self) -> List<StuckKey> { [] }

@@ -1,6 +1,7 @@
 // The settings that the tool's operator chooses.
 
 import ./copier { RowCount }
+import ./tries { TryCount }
 
 pub type Interval = Duration where it >= 0s
 
@@ -21,6 +22,8 @@ pub data Pacing {
   // How long to wait after a job fails, or a row still differs although it was recopied. It also
   // spaces out the jobs on leftover keys while they wait for a freeze.
   retry_pause: Interval = 1s,
+  // A key that has wasted this many tries is stuck until it's verified. It's still retried.
+  max_tries: TryCount = 10,
 }
   where min_rows <= max_rows, "min_rows can't be more than max_rows",
     slow_lag <= max_lag, "slow_lag can't be more than max_lag"
