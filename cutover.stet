@@ -539,4 +539,8 @@ export fn Director.mismatched_keys(self) -> List<Key> {
 
 // The keys that have wasted `max_tries` tries and aren't verified yet, in key order. A key wastes a
 // try when a job ends with it raced or differing, or when it's the `first` of a job that fails.
-export fn Director.stuck_keys(self) -> List<StuckKey> { [] }
+export fn Director.stuck_keys(self) -> List<StuckKey> {
+  claim every i in 1..result.size { result[i - 1].key < result[i].key }
+
+  []
+}

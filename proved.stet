@@ -1,11 +1,11 @@
 // Proves rules about whole migrations. Each part pairs a real director with a model of what the
 // tool and its database have done, and claims that some harm never comes of any sequence of calls.
 
-part proved/lag, proved/mismatches, proved/rests, proved/rows, proved/tables
+part proved/lag, proved/mismatches, proved/rests, proved/rows, proved/stuck, proved/tables
 
 import ./cutover {
-  Batch, Change, Coverage, Director, FreezeId, FreezeLimits, Health, JobId, Key, Order, Pacing,
-  Position, Time,
+  Batch, Cause, Change, Coverage, Director, FreezeId, FreezeLimits, Health, Job, JobId, Key, Order,
+  Pacing, Position, StuckKey, Time,
 }
 
 // Anything that the tool can report.

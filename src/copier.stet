@@ -128,6 +128,13 @@ pub fn Copier.note_writes(edit self, changes: [Change]) {
       })
   }
 
+  // No write is made up.
+  claim if old @open is some(before) and @open is some(after) {
+    every key, position in after.writes {
+      before.writes.get(key) == position or changes.has(Change { position, key })
+    }
+  }
+
   edit open = @open else return
   for change in changes {
     if open.job.first <= change.key <= open.job.last {

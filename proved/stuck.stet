@@ -1,0 +1,78 @@
+// Proves that a key which holds the migration up is named, and that no other key is.
+//
+// It follows one key, which may be any, and counts its tries from just the orders and the accepted
+// reports, as an operator could from the tool's log.
+
+part of proved
+
+pub type Tally {
+  director: Director,
+  key: Key,
+  // The job that's running, and the changes that have been reported since its order.
+  job: Job? = none,
+  changes: List<Change> = [],
+  // The cause of each try that the key has wasted.
+  wasted: List<Cause> = [],
+  is_verified: Bool = false,
+}
+  // This is why. The director agrees on the job, the writes and the count.
+  claim @director.copier.open?.job == @job
+  claim if @job is some(job) and job.first <= @key <= job.last {
+    every snapshot: Position {
+      @director.job_missed(@key, snapshot) == is_written_after(@changes, @key, snapshot)
+    }
+  }
+  claim @director.is_verified(@key) == @is_verified
+
+fn is_written_after(changes: [Change], key: Key, snapshot: Position) -> Bool {
+  changes.any(change => change.key == key and change.position > snapshot)
+}
+
+pub fn Tally.new(key: Key, start: Position, pacing: Pacing, limits: FreezeLimits) -> Tally {
+  Tally { director: Director.new(start, pacing, limits), key }
+}
+
+spec fn Tally.is_stuck(self) -> Bool {
+  @wasted.size >= @director.pacer.pacing.max_tries and not @is_verified
+}
+
+pub fn Tally.stuck_keys(self) -> List<StuckKey> {
+  claim @is_stuck() == any stuck in result { stuck.key == @key }
+  claim every stuck in result {
+    if stuck.key == @key {
+      stuck.tries == @wasted.size and @wasted.last() == stuck.cause
+    }
+  }
+
+  @director.stuck_keys()
+}
+
+pub fn Tally.next_order(edit self, now: Time) -> Order {
+  order = @director.next_order(now)
+  if order is :copy_rows(job) | :compare_rows(job) {
+    @job = job
+    @changes = []
+  }
+
+  order
+}
+
+pub fn Tally.report(edit self, report: Report, now: Time) {
+  deliver(edit @director, report, now)
+  job = @job else return
+  match report {
+    :changes(batch) => @changes.extend(batch.changes)
+    :copied(coverage) | :compared(coverage, _)
+      if job.first <= @key <= coverage.last => if is_written_after(
+        @changes, @key, coverage.snapshot,
+      ) {
+        @wasted.push(:raced)
+      } else if report is :compared(_, differing) {
+        if differing.has(@key) { @wasted.push(:differed) } else { @is_verified = true }
+      }
+    :job_failed(_) if job.first == @key => @wasted.push(:failed)
+    else => {}
+  }
+
+  if report is :copied(_) | :compared(_, _) | :job_failed(_) { @job = none }
+}
