@@ -15,6 +15,7 @@ None.
 8. A refused report changes nothing.
 9. A row that's always copied correctly is never said to differ.
 10. The Rust tool never writes to the new table while it's open to the application.
+11. A key that has wasted `max_tries` tries is listed until it's verified, and no other key is.
 
 ## Other rules
 - Rule 4 outranks rule 5. If a freeze runs out after the switch was ordered, writes stay frozen
@@ -25,6 +26,8 @@ None.
 - One job runs at a time, and a chunk is compared straight after it's copied.
 - Only the keys that raced or differed are recopied, and not their whole chunk. Each run of adjacent
   keys takes its own copy and comparison.
+- A job wastes at most one try for each key, and a key that both raced and differed counts as raced.
+  A failed job wastes a try of just its `first`, as failed, whatever was written meanwhile.
 - A comparison has to read a snapshot that's no older than any copy's. `not_before` says which.
 - A chunk shrinks in proportion when it's slow, and halves when its job fails. It grows only after a
   full chunk, and at most doubles. Copies and comparisons are sized separately.

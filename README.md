@@ -75,6 +75,10 @@ All the while, your tool has to:
 [src/policy.stet](src/policy.stet) explains the settings, as does `cargo doc`. `ranges()`, `phase()`
 and `mismatched_keys()` show the progress.
 
+`stuck_keys()` says which rows to look at if there's none. A key *wastes a try* when a job ends with
+it raced or differing, or when it's the `first` of a job that fails. Once it has wasted `max_tries`,
+it's listed with its count and the latest cause until it's verified. It's still retried.
+
 Nothing is saved. If your tool dies, first stop any switch that's under way. If the new table is
 open, the migration is over. Otherwise reopen the old one, and start again with a new director.
 A director can't see the tables, so have your tool refuse to start unless only the old one is open.
@@ -85,6 +89,7 @@ A director can't see the tables, so have your tool refuse to start unless only t
 - A row that's spoiled after it's verified goes unnoticed.
 - Each scattered key that races costs two jobs, so 50,000 that race with one copy take 100,000.
 - A report that's dated far ahead can pause work until then.
+- A failed job's bad row may lie after the key that `stuck_keys()` lists.
 
 ## What's proved
 These hold for any sequence of calls.
@@ -99,6 +104,9 @@ These hold for any sequence of calls.
   ([proved/rows.stet](proved/rows.stet)).
 - A row that's always copied correctly is never listed by `mismatched_keys()`, as long as each job
   reports exactly the snapshot that it read ([proved/mismatches.stet](proved/mismatches.stet)).
+- A key that has wasted `max_tries` tries is listed by `stuck_keys()` until it's verified, in key
+  order and with its exact count and latest cause. No other key is listed
+  ([proved/stuck.stet](proved/stuck.stet)).
 - The two tables never accept application writes together, even if confirmations are late, repeated
   or lost ([proved/tables.stet](proved/tables.stet)).
 - Once a freeze has lasted `max_freeze`, the next order reopens the old table. If the switch had
@@ -119,8 +127,8 @@ These hold for any sequence of calls.
 - Jobs run one at a time, each with a new id, and a size from `min_rows` to `max_rows`.
 - A refused report changes nothing, not even the pacing. A report about the open job, the next
   batch or the awaited order is accepted if its kind, keys and positions fit.
-- `next_order` and every report come to an end. No index or sum in them can fail, short of 2^63 jobs
-  or freezes.
+- `next_order` and every report come to an end. No index or sum in them can fail, short of 2^63
+  jobs, tries or freezes.
 
 ### Where the proofs stop
 - They cover the Stet code, and not the generated Rust bindings, your tool or its database.

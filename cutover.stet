@@ -111,6 +111,10 @@ pub type Director {
   claim every pub method except [report_compared] {
     identical(@copier.differed, old @copier.differed)
   }
+  // Only a job's end wastes a try.
+  claim every pub method except [report_copied, report_compared, report_job_failed] {
+    @copier.tries == old @copier.tries
+  }
   // Only a finished job moves its keys on.
   claim every pub method except [report_copied, report_compared] {
     @copier.ranges == old @copier.ranges
@@ -542,5 +546,5 @@ export fn Director.mismatched_keys(self) -> List<Key> {
 export fn Director.stuck_keys(self) -> List<StuckKey> {
   claim every i in 1..result.size { result[i - 1].key < result[i].key }
 
-  []
+  @copier.tries.stuck(@pacer.pacing.max_tries)
 }

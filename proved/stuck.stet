@@ -23,6 +23,9 @@ pub type Tally {
     }
   }
   claim @director.is_verified(@key) == @is_verified
+  claim (@director.copier.tries.get(@key)?.tries else 0)
+    == if @is_verified { 0 } else { @wasted.size }
+  claim if @director.copier.tries.get(@key) is some(entry) { @wasted.last() == entry.cause }
 
 fn is_written_after(changes: [Change], key: Key, snapshot: Position) -> Bool {
   changes.any(change => change.key == key and change.position > snapshot)
@@ -58,21 +61,48 @@ pub fn Tally.next_order(edit self, now: Time) -> Order {
 }
 
 pub fn Tally.report(edit self, report: Report, now: Time) {
-  deliver(edit @director, report, now)
-  job = @job else return
   match report {
-    :changes(batch) => @changes.extend(batch.changes)
-    :copied(coverage) | :compared(coverage, _)
-      if job.first <= @key <= coverage.last => if is_written_after(
-        @changes, @key, coverage.snapshot,
-      ) {
-        @wasted.push(:raced)
-      } else if report is :compared(_, differing) {
-        if differing.has(@key) { @wasted.push(:differed) } else { @is_verified = true }
-      }
-    :job_failed(_) if job.first == @key => @wasted.push(:failed)
-    else => {}
+    :changes(batch) => @report_changes(batch)
+    :copied(coverage) => @report_copied(coverage, now)
+    :compared(coverage, differing) => @report_compared(coverage, differing, now)
+    :job_failed(job) => @report_job_failed(job, now)
+    else => deliver(edit @director, report, now)
   }
+}
 
-  if report is :copied(_) | :compared(_, _) | :job_failed(_) { @job = none }
+fn Tally.report_changes(edit self, batch: Batch) {
+  @director.report_changes(batch)
+  @changes.extend(batch.changes)
+}
+
+fn Tally.is_covered_by(self, coverage: Coverage) -> Bool {
+  @job is some(job) and job.first <= @key <= coverage.last
+}
+
+fn Tally.report_copied(edit self, coverage: Coverage, now: Time) {
+  is_covered = @is_covered_by(coverage)
+  @director.report_copied(coverage, now)
+  @job = none
+  if is_covered and is_written_after(@changes, @key, coverage.snapshot) { @wasted.push(:raced) }
+}
+
+fn Tally.report_compared(edit self, coverage: Coverage, differing: [Key], now: Time) {
+  is_covered = @is_covered_by(coverage)
+  @director.report_compared(coverage, differing, now)
+  @job = none
+  if not is_covered { return }
+
+  if is_written_after(@changes, @key, coverage.snapshot) {
+    @wasted.push(:raced)
+  } else if differing.has(@key) {
+    @wasted.push(:differed)
+  } else {
+    @is_verified = true
+  }
+}
+
+fn Tally.report_job_failed(edit self, job: JobId, now: Time) {
+  @director.report_job_failed(job, now)
+  if @job?.first == @key { @wasted.push(:failed) }
+  @job = none
 }

@@ -9,6 +9,7 @@ must only panic explicitly
 import ./change_log { Change, Position }
 import ./ranges { Key, Ranges, State, max_key, min_key, unverified_keys }
 import ./refusal { Refusal }
+import ./tries { Tries }
 
 pub type JobId = Int
 pub type RowCount = Int where it >= 1
@@ -48,6 +49,7 @@ pub type Copier {
   pub readonly open: OpenJob? = none,
   // Every key that has ever differed with no write to explain it.
   pub readonly differed: Set<Key> = Set(),
+  pub readonly tries: Tries,
   // The latest snapshot that has been copied, which may be ahead of the reported changes.
   pub readonly copied_through: Position = 0,
   // Jobs sweep upward from here and then wrap around, so a troublesome key can't starve the rest.
@@ -80,7 +82,7 @@ pub spec fn OpenJob.missed_write(self, key: Key, snapshot: Position) -> Bool {
   @writes.get(key) is some(position) and position > snapshot
 }
 
-pub fn Copier.new() -> Copier { Copier { ranges: Ranges.new() } }
+pub fn Copier.new() -> Copier { Copier { ranges: Ranges.new(), tries: Tries.new() } }
 
 // Opens a job on the next range that needs one. Returns none if all of them are verified.
 // `reported` is how far the change log has been reported.
@@ -143,6 +145,18 @@ pub fn Copier.note_writes(edit self, changes: [Change]) {
   }
 }
 
+// A finished job's keys have had their tries counted by the state that it left them in.
+pub spec fn Copier.has_counted_tries(self, before: Tries, first: Key, last: Key) -> Bool {
+  every key: Key {
+    match @ranges.state_of(key) {
+      :raced if first <= key <= last => @tries.has_one_more(before, key, :raced)
+      :differs if first <= key <= last => @tries.has_one_more(before, key, :differed)
+      :verified if first <= key <= last => @tries.get(key) is none
+      else => @tries.get(key) == before.get(key)
+    }
+  }
+}
+
 pub fn Copier.finish_copy(edit self, coverage: Coverage) fails Refusal {
   claim succeeds == (old @open is some(open) and open.task == :copying and open.accepts(coverage))
   claim if fails { identical(self, old self) } else { @open is none }
@@ -159,6 +173,10 @@ pub fn Copier.finish_copy(edit self, coverage: Coverage) fails Refusal {
     }
   }
 
+  claim if succeeds and old @open is some(open) {
+    @has_counted_tries(old @tries, open.job.first, coverage.last)
+  }
+
   open = @reported_job(coverage, :copying)
   raced = open.raced_keys(coverage)
 
@@ -166,6 +184,7 @@ pub fn Copier.finish_copy(edit self, coverage: Coverage) fails Refusal {
   @copied_through = max(@copied_through, coverage.snapshot)
   @ranges.mark(open.job.first, coverage.last, :copied)
   @ranges.mark_each(raced, :raced)
+  @tries.waste(raced, :raced)
   @move_cursor(open.job.first, coverage.last)
 }
 
@@ -199,6 +218,10 @@ pub fn Copier.finish_comparison(
     }
   }
 
+  claim if succeeds and old @open is some(open) {
+    @has_counted_tries(old @tries, open.job.first, coverage.last)
+  }
+
   open = @reported_job(coverage, :comparing)
   if differing.first_where(key => not open.job.first <= key <= coverage.last) is some(key) {
     fail :key_outside_job(key)
@@ -215,6 +238,10 @@ pub fn Copier.finish_comparison(
   @move_cursor(open.job.first, coverage.last)
 
   unexplained = differing.filter(key => @ranges.state_of(key) == :differs)
+  @tries.waste(unexplained, :differed)
+  @tries.waste(raced, :raced)
+  @tries.forget_verified(open.job.first, coverage.last, @ranges)
+
   repeated = unexplained.first_where(key => @differed.has(key))
   @differed.extend(unexplained)
   repeated
@@ -246,6 +273,7 @@ pub fn Copier.abandon_job(edit self, id: JobId) fails Refusal {
 
   open = @open else fail :no_such_job
   if open.job.id != id { fail :no_such_job }
+  @tries.waste([open.job.first], :failed)
   @cursor = key_after(open.job.last)
   @open = none
 }

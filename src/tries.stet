@@ -2,7 +2,7 @@
 
 must only panic explicitly
 
-import ./ranges { Key }
+import ./ranges { Key, Ranges }
 
 pub type TryCount = Int where it >= 1
 
@@ -17,3 +17,109 @@ pub type Cause =
 
 // How many tries a key has wasted, and the cause of the latest.
 pub data StuckKey { key: Key, tries: TryCount, cause: Cause }
+
+// The list is in key order, so that a comparison visits only its own keys' entries.
+pub type Tries { list: List<StuckKey> = [] }
+  claim every i in 0..@list.size {
+    every j in i + 1..@list.size { @list[i].key < @list[j].key }
+  }
+
+pub fn Tries.new() -> Tries { Tries {} }
+
+// Returns where a key's entry is in `list`, or where it would go.
+fn Tries.index_of(self, key: Key) -> Size {
+  claim result <= @list.size
+  claim every i in 0..@list.size { (@list[i].key < key) == (i < result) }
+
+  @list.partition_point(entry => entry.key < key)
+}
+
+// Returns none if the key hasn't wasted a try.
+pub fn Tries.get(self, key: Key) -> StuckKey? {
+  claim if result is some(entry) { entry.key == key and @list.has(entry) }
+  claim every entry in @list {
+    if entry.key == key { result == entry }
+  }
+
+  entry = try @list.get(@index_of(key))
+  if entry.key == key { entry } else { none }
+}
+
+// The keys that have wasted `max_tries` or more, in key order.
+pub fn Tries.stuck(self, max_tries: TryCount) -> List<StuckKey> {
+  claim every entry: StuckKey {
+    result.has(entry) == (@get(entry.key) == entry and entry.tries >= max_tries)
+  }
+
+  claim every i in 1..result.size { result[i - 1].key < result[i].key }
+
+  @list.filter(entry => entry.tries >= max_tries)
+}
+
+// Whether a key has wasted exactly one try since `before`.
+pub spec fn Tries.has_one_more(self, before: Tries, key: Key, cause: Cause) -> Bool {
+  @get(key) is some(entry)
+    and entry.tries == (before.get(key)?.tries else 0) + 1
+    and entry.cause == cause
+}
+
+// Each key wastes one try, however often it's listed.
+pub fn Tries.waste(edit self, keys: [Key], cause: Cause) {
+  claim every key: Key {
+    if keys.has(key) {
+      @has_one_more(old self, key, cause)
+    } else {
+      @get(key) == (old self).get(key)
+    }
+  }
+
+  // In rising order, no new entry has to shift the earlier ones.
+  sorted = keys.sorted()
+  for at, next in sorted {
+    invariant every key: Key {
+      if sorted[..at].has(key) {
+        @has_one_more(old self, key, cause)
+      } else {
+        @get(key) == (old self).get(key)
+      }
+    }
+
+    if at > 0 and sorted[at - 1] == next { continue }
+    var tries = @get(next)?.tries else 0
+    tries += 1
+    @put(StuckKey { key: next, tries, cause })
+  }
+}
+
+// Drops the entries of the verified keys from `first` to `last`.
+pub fn Tries.forget_verified(edit self, first: Key, last: Key, ranges: Ranges) {
+  proved require first <= last
+  claim every key: Key {
+    @get(key)
+      == if first <= key <= last and ranges.state_of(key) == :verified {
+        none
+      } else {
+        (old self).get(key)
+      }
+  }
+
+  low = @index_of(first)
+  high = @list.partition_point(entry => entry.key <= last)
+  kept = @list[low..high].filter(entry => ranges.state_of(entry.key) != :verified)
+  @list[low..low + kept.size].copy_from(kept)
+  @list.remove_range(low + kept.size, high)
+  prove @list == (old @list)[..low] + kept + (old @list)[high..]
+  prove every entry in @list { (old @list).has(entry) }
+  prove every entry in old @list {
+    @list.has(entry) != (first <= entry.key <= last and ranges.state_of(entry.key) == :verified)
+  }
+}
+
+fn Tries.put(edit self, entry: StuckKey) {
+  claim every key: Key {
+    @get(key) == if key == entry.key { entry } else { (old self).get(key) }
+  }
+
+  at = @index_of(entry.key)
+  if @list.get(at)?.key == entry.key { @list[at] = entry } else { @list.insert(at, entry) }
+}
