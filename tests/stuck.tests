@@ -65,3 +65,63 @@ test "a failed job of either kind wastes a try of just its first key, whatever w
   tool.fail_job(written: [first, 7])
   expect tool.director.stuck_keys() == [StuckKey { key: first, tries: 1, cause: :failed }]
 }
+
+// Key 7 has differed once, and everything else is verified.
+fn differed_once() -> Tool {
+  var tool = Tool.new()
+  tool.copy_rows()
+  tool.compare_rows(differing: [7, 7])
+  tool
+}
+
+test "a busy row that differed once is finished in the freeze, once it's stuck" {
+  var tool = differed_once()
+  for _ in 0..9 { tool.copy_rows(written: [7]) }
+  expect tool.director.stuck_keys() == [StuckKey { key: 7, tries: 10, cause: :raced }]
+  expect tool.director.mismatched_keys() == [7]
+  expect tool.next_order() == :freeze(1, 2s)
+
+  tool.director.report_frozen(1, tool.director.applied())
+  tool.copy_rows()
+  expect tool.director.mismatched_keys() == [7]
+  tool.compare_rows()
+  expect tool.next_order() == :switch(1, 2s)
+  expect tool.director.stuck_keys().is_empty() and tool.director.mismatched_keys().is_empty()
+}
+
+test "a busy row that differed twice still bars the freeze" {
+  var tool = differed_once()
+  tool.copy_rows()
+  tool.compare_rows(differing: [7])
+  for _ in 0..20 { tool.copy_rows(written: [7]) }
+  expect tool.director.stuck_keys() == [StuckKey { key: 7, tries: 22, cause: :raced }]
+  expect tool.next_order() is :copy_rows(_) and tool.director.freezes() == 0
+}
+
+test "a stuck row that differed once bars the freeze until its latest try is a race" {
+  var tool = differed_once()
+  for _ in 0..8 { tool.copy_rows(written: [7]) }
+  tool.fail_job()
+  tool.copy_rows()
+
+  // A difference that a write explains isn't a second one.
+  tool.compare_rows(differing: [7], written: [7])
+  expect tool.next_order() is :freeze(_, _)
+}
+
+test "a row that differs again in the freeze isn't switched, and bars the next freeze" {
+  var tool = differed_once()
+  for _ in 0..9 { tool.copy_rows(written: [7]) }
+  expect tool.next_order() == :freeze(1, 2s)
+  tool.director.report_frozen(1, tool.director.applied())
+  tool.copy_rows()
+  tool.compare_rows(differing: [7])
+  tool.copy_rows()
+  tool.now = 2s
+  expect tool.next_order() == :reopen(1, :out_of_time)
+  tool.director.report_reopened(1, 2s)
+
+  tool.now = 1h
+  tool.compare_rows(written: [7])
+  expect tool.next_order() is :copy_rows(_)
+}
