@@ -182,11 +182,15 @@ spec fn Director.is_freeze_holding(self) -> Bool {
   }
 }
 
+internal spec fn Director.is_freeze_barred_by(self, key: Key) -> Bool {
+  @copier.differed.has(key) and not @is_verified(key)
+}
+
 // Whether what's left is within the operator's limits for a freeze.
 spec fn Director.is_fit_to_freeze(self, now: Time) -> Bool {
   @copier.open is none
     and ranges.unverified_keys(@copier.ranges.list) <= @limits.max_leftover_keys
-    and (every key in @copier.differed { @is_verified(key) })
+    and (every key in @copier.differed { not @is_freeze_barred_by(key) })
     and @log.reported - @log.applied <= @limits.max_backlog
     and (@pacer.health is some(health) and health.log_end - @log.applied <= @limits.max_backlog)
     and if @handover.reopened_at is some(at) { now >= at + @limits.cooldown } else { true }

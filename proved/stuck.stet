@@ -1,4 +1,5 @@
-// Proves that a key which holds the migration up is named, and that no other key is.
+// Proves that a key which holds the migration up is named, and that no other key is. It also
+// proves which keys bar a freeze.
 //
 // It follows one key, which may be any, and counts its tries from just the orders and the accepted
 // reports, as an operator could from the tool's log.
@@ -15,6 +16,7 @@ pub type Tally {
   wasted: List<Cause> = [],
   is_verified: Bool = false,
 }
+  claim @director.is_freeze_barred_by(@key) == @is_suspect()
   // This is why. The director agrees on the job, the writes and the count.
   claim @director.copier.open?.job == @job
   claim if @job is some(job) and job.first <= @key <= job.last {
@@ -39,6 +41,13 @@ spec fn Tally.is_stuck(self) -> Bool {
   @wasted.size >= @director.pacer.pacing.max_tries and not @is_verified
 }
 
+// The row has differed, and may need more than a break from its writes to match.
+spec fn Tally.is_suspect(self) -> Bool {
+  differences = @wasted.count(cause => cause == :differed)
+  is_only_busy = @is_stuck() and differences == 1 and @wasted.last() == :raced
+  differences > 0 and not @is_verified and not is_only_busy
+}
+
 pub fn Tally.stuck_keys(self) -> List<StuckKey> {
   claim @is_stuck() == any stuck in result { stuck.key == @key }
   claim every stuck in result {
@@ -51,6 +60,8 @@ pub fn Tally.stuck_keys(self) -> List<StuckKey> {
 }
 
 pub fn Tally.next_order(edit self, now: Time) -> Order {
+  claim if old @director.phase() is :live and @is_suspect() { result is not :freeze(_, _) }
+
   order = @director.next_order(now)
   if order is :copy_rows(job) | :compare_rows(job) {
     @job = job
