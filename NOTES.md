@@ -37,7 +37,8 @@ None.
 - A failed job is followed by `retry_pause`, or by the rest that lag calls for if that's longer.
   Then the next range gets its turn.
 - Lag and pauses are ignored during a freeze, since the application is waiting.
-- There's no freeze while a row that differed hasn't matched since.
+- There's no freeze while a row that differed hasn't matched since, unless it's stuck, has differed
+  only once, and its latest wasted try raced. Such a row counts, and is paced, as a leftover key.
 - A freeze is timed from when it's first ordered. At the deadline exactly, it's given up.
 - A freeze is also given up if the old table is written after it, or the clock goes back past its
   start.

@@ -121,7 +121,8 @@ These hold for any sequence of calls.
   as long as that job took, except within a freeze ([proved/rests.stet](proved/rests.stet)).
 - A freeze is ordered exactly when the reading allows it, no job, pause or cooldown is running, the
   leftover keys and the backlog are within their limits, and every row that differed with no write
-  to explain it has matched since.
+  to explain it has matched since. The one exception is a stuck row that has differed only once,
+  and whose latest wasted try raced: it counts as a leftover key, and is verified in the freeze.
 - A confirmed freeze waits only for a running job or an unapplied change. Before a freeze, work
   waits only for a running job, a reading or a pause, until just the leftover keys remain.
 - Jobs run one at a time, each with a new id, and a size from `min_rows` to `max_rows`.

@@ -183,7 +183,11 @@ spec fn Director.is_freeze_holding(self) -> Bool {
 }
 
 internal spec fn Director.is_freeze_barred_by(self, key: Key) -> Bool {
-  @copier.differed.has(key) and not @is_verified(key)
+  is_only_busy = @copier.tries.get(key) is some(entry)
+    and entry.tries >= @pacer.pacing.max_tries
+    and entry.cause == :raced
+    and not @copier.differed_again.has(key)
+  @copier.differed.has(key) and not @is_verified(key) and not is_only_busy
 }
 
 // Whether what's left is within the operator's limits for a freeze.
@@ -292,7 +296,8 @@ export fn Director.next_order(edit self, now: Time) -> Order {
     if @handover.phase is :draining(frozen_at) {
       @log.applied < frozen_at
     } else {
-      @pacer.reason_to_wait(now) is not none or @copier.is_nearly_done(@limits.max_leftover_keys)
+      @pacer.reason_to_wait(now) is not none
+        or @copier.is_nearly_done(@limits.max_leftover_keys, @pacer.pacing.max_tries)
     }
   }
 
@@ -329,7 +334,7 @@ fn Director.order_while_live(edit self, now: Time) -> Order {
   if @copier.open is not none { return :wait(:job_running) }
   if @pacer.reason_to_wait(now) is some(reason) { return :wait(reason) }
 
-  is_nearly_done = @copier.is_nearly_done(@limits.max_leftover_keys)
+  is_nearly_done = @copier.is_nearly_done(@limits.max_leftover_keys, @pacer.pacing.max_tries)
   is_cooling_down = @handover.reopened_at is some(at) and now < at + @limits.cooldown
   if is_nearly_done and not is_cooling_down and @has_caught_up() {
     @handover.begin_freeze(now, @limits.max_freeze)

@@ -28,6 +28,8 @@ pub type Tally {
   claim (@director.copier.tries.get(@key)?.tries else 0)
     == if @is_verified { 0 } else { @wasted.size }
   claim if @director.copier.tries.get(@key) is some(entry) { @wasted.last() == entry.cause }
+  claim @director.copier.differed.has(@key) == (@differences() > 0)
+  claim @director.copier.differed_again.has(@key) == (@differences() > 1)
 
 fn is_written_after(changes: [Change], key: Key, snapshot: Position) -> Bool {
   changes.any(change => change.key == key and change.position > snapshot)
@@ -41,11 +43,12 @@ spec fn Tally.is_stuck(self) -> Bool {
   @wasted.size >= @director.pacer.pacing.max_tries and not @is_verified
 }
 
+spec fn Tally.differences(self) -> Int { @wasted.count(cause => cause == :differed) }
+
 // The row has differed, and may need more than a break from its writes to match.
 spec fn Tally.is_suspect(self) -> Bool {
-  differences = @wasted.count(cause => cause == :differed)
-  is_only_busy = @is_stuck() and differences == 1 and @wasted.last() == :raced
-  differences > 0 and not @is_verified and not is_only_busy
+  is_only_busy = @is_stuck() and @differences() == 1 and @wasted.last() == :raced
+  @differences() > 0 and not @is_verified and not is_only_busy
 }
 
 pub fn Tally.stuck_keys(self) -> List<StuckKey> {

@@ -9,7 +9,7 @@ must only panic explicitly
 import ./change_log { Change, Position }
 import ./ranges { Key, Ranges, State, max_key, min_key, unverified_keys }
 import ./refusal { Refusal }
-import ./tries { Tries }
+import ./tries { Tries, TryCount }
 
 pub type JobId = Int
 pub type RowCount = Int where it >= 1
@@ -49,6 +49,8 @@ pub type Copier {
   pub readonly open: OpenJob? = none,
   // Every key that has ever differed with no write to explain it.
   pub readonly differed: Set<Key> = Set(),
+  // Those that have done so in more than one comparison.
+  pub readonly differed_again: Set<Key> = Set(),
   pub readonly tries: Tries,
   // The latest snapshot that has been copied, which may be ahead of the reported changes.
   pub readonly copied_through: Position = 0,
@@ -222,6 +224,16 @@ pub fn Copier.finish_comparison(
     @has_counted_tries(old @tries, open.job.first, coverage.last)
   }
 
+  claim if succeeds {
+    every key: Key {
+      differs = differing.has(key) and @ranges.state_of(key) == :differs
+      had_differed = (old @differed).has(key)
+      @differed.has(key) == (had_differed or differs)
+        and @differed_again.has(key)
+          == ((old @differed_again).has(key) or (had_differed and differs))
+    }
+  }
+
   open = @reported_job(coverage, :comparing)
   if differing.first_where(key => not open.job.first <= key <= coverage.last) is some(key) {
     fail :key_outside_job(key)
@@ -242,9 +254,10 @@ pub fn Copier.finish_comparison(
   @tries.waste(raced, :raced)
   @tries.forget_verified(open.job.first, coverage.last, @ranges)
 
-  repeated = unexplained.first_where(key => @differed.has(key))
+  repeated = unexplained.filter(key => @differed.has(key))
   @differed.extend(unexplained)
-  repeated
+  @differed_again.extend(repeated)
+  repeated.first()
 }
 
 // The keys that have differed, and haven't matched since.
@@ -258,12 +271,20 @@ pub fn Copier.mismatched_keys(self) -> List<Key> {
 
 // Whether a freeze could finish what's left. It helps a key that's written too often to get through
 // a copy and a comparison, but not one that differs for some other reason.
-pub fn Copier.is_nearly_done(self, max_keys: Size) -> Bool {
+pub fn Copier.is_nearly_done(self, max_keys: Size, max_tries: TryCount) -> Bool {
   claim result
-    == (unverified_keys(@ranges.list) <= max_keys
-      and every key in @differed { @ranges.state_of(key) == :verified })
+    == (unverified_keys(@ranges.list) <= max_keys and every key in @differed {
+      @ranges.state_of(key) == :verified or @is_only_busy(key, max_tries)
+    })
 
-  @ranges.has_few_unverified(max_keys) and @mismatched_keys().is_empty()
+  @ranges.has_few_unverified(max_keys)
+    and @mismatched_keys().all(key => @is_only_busy(key, max_tries))
+}
+
+// One recopy may well mend this mismatched row, but it's written too often to get one.
+fn Copier.is_only_busy(self, key: Key, max_tries: TryCount) -> Bool {
+  entry = @tries.get(key) else return false
+  entry.tries >= max_tries and entry.cause == :raced and not @differed_again.has(key)
 }
 
 // Gives up on the open job. Whatever it wrote is in keys that still wait for a copy.

@@ -134,12 +134,12 @@ fn Copier.copy_and_compare(edit self, differing: [Key]) -> Key? {
 test "a key that differed isn't left for the freeze, and is named if it differs again" {
   var copier = Copier.new()
   expect copier.copy_and_compare([7, 7]) is none
-  expect not copier.is_nearly_done(10)
+  expect not copier.is_nearly_done(10, max_tries: 10)
   expect copier.copy_and_compare([7]) == 7
   expect copier.mismatched_keys() == [7]
 
   expect copier.copy_and_compare([]) is none
-  expect copier.mismatched_keys().is_empty() and copier.is_nearly_done(0)
+  expect copier.mismatched_keys().is_empty() and copier.is_nearly_done(0, max_tries: 10)
 }
 
 test "a range whose job fails doesn't hold up the rest" {
