@@ -11,11 +11,24 @@ pub type Monitor {
   healthy: List<Health> = [],
   // When each higher lag was measured, at the latest.
   lagged_at: List<Time> = [],
+  // Every reading, apart from any that the clock has shown to be misdated, or has gone back to.
+  readings: List<Health> = [],
+  asked_at: Time = 0s,
 }
+  // No reading is hidden by a better one with the same date.
+  claim if @director.pacer.health is some(counted) {
+    every reading in @readings {
+      if reading.measured_at == counted.measured_at { is_as_bad(counted, reading) }
+    }
+  }
   claim every at in @lagged_at { at <= @director.pacer.readings_from }
   claim if @director.pacer.health is some(reading) {
     reading.replica_lag > @director.pacer.pacing.max_lag or @healthy.has(reading)
   }
+
+spec fn is_as_bad(counted: Health, reading: Health) -> Bool {
+  counted.replica_lag >= reading.replica_lag and counted.log_end >= reading.log_end
+}
 
 pub fn Monitor.new(start: Position, pacing: Pacing, limits: FreezeLimits) -> Monitor {
   Monitor { director: Director.new(start, pacing, limits) }
@@ -28,6 +41,7 @@ pub fn Monitor.report(edit self, reading: Health) {
     @healthy.push(reading)
   }
 
+  @readings.push(reading)
   @director.report_health(reading)
 }
 
@@ -43,5 +57,22 @@ pub fn Monitor.next_order(edit self, now: Time) -> Order {
   // Whatever its date says, a reading that has been reported was measured by now.
   @healthy.retain(reading => reading.measured_at <= now)
   @lagged_at = @lagged_at.map(at => min(at, now))
+  @readings.retain(
+    reading => reading.measured_at < now or (reading.measured_at == now and now >= @asked_at)
+  )
+  @asked_at = now
   @director.next_order(now)
+}
+
+// Two readings with one date leave the director the same whichever comes first, so all of its later
+// orders are the same too. Any order of more readings can be reached by such swaps.
+pub fn ties_commute(director: Director, a: Health, b: Health) -> ProofOnly<Bool> {
+  claim if a.measured_at == b.measured_at { result }
+
+  var one = copy director, other = copy director
+  one.report_health(a)
+  one.report_health(b)
+  other.report_health(b)
+  other.report_health(a)
+  proof_only(identical(one, other))
 }
