@@ -16,6 +16,7 @@ None.
 9. A row that's always copied correctly is never said to differ.
 10. The Rust tool never writes to the new table while it's open to the application.
 11. A key that has wasted `max_tries` tries is listed until it's verified, and no other key is.
+12. Readings with one date, reported one after another, lead to the same orders whichever is first.
 
 ## Other rules
 - Rule 4 outranks rule 5. If a freeze runs out after the switch was ordered, writes stay frozen
@@ -31,7 +32,9 @@ None.
 - A comparison has to read a snapshot that's no older than any copy's. `not_before` says which.
 - A chunk shrinks in proportion when it's slow, and halves when its job fails. It grows only after a
   full chunk, and at most doubles. Copies and comparisons are sized separately.
-- The health reading that counts is the one measured last. A negative lag counts as none.
+- The health reading that counts is the one measured last. Of several with that date, the highest
+  lag and the furthest `log_end` count, even if a reading dated ahead came between them. A negative
+  lag counts as none.
 - A reading dated ahead of `next_order`'s clock is dropped, and work waits for one measured from
   then on. A job that ends meanwhile is paced as if the lag were over `slow_lag`.
 - A failed job is followed by `retry_pause`, or by the rest that lag calls for if that's longer.

@@ -65,7 +65,8 @@ All the while, your tool has to:
   can be logged before readers see it, as when PostgreSQL waits for a synchronous replica.
 - **Call `report_health`.** Outside a freeze, nothing starts without a recent reading. Date each one
   by the clock that you give `next_order`, and read that clock afresh for each call. A reading
-  that's dated ahead of it is dropped.
+  that's dated ahead of it is dropped. If each replica has its own reading, give them all one date,
+  and report them before the next `next_order`. The highest lag and the furthest `log_end` count.
 - **Keep calling `next_order`,** even while a job or a statement is blocked. Only that call notices
   a freeze's deadline.
 - **Carry out the orders that open or close a table one at a time.** Each is repeated until it's
@@ -117,6 +118,9 @@ These hold for any sequence of calls.
 - Outside a freeze, no job or freeze is ordered without a recent reading of a lag within `max_lag`,
   and none of a higher lag that was measured after it, in whatever order they were reported
   ([proved/lag.stet](proved/lag.stet)).
+- Of readings with the same date, the highest lag and the furthest `log_end` count, apart from any
+  that was dropped, or that the clock has since gone back to. Reported one after another, they lead
+  to the same orders whichever comes first.
 - If the latest reading is over `slow_lag` when a job ends or fails, no job or freeze is ordered for
   as long as that job took, except within a freeze ([proved/rests.stet](proved/rests.stet)).
 - A freeze is ordered exactly when the reading allows it, no job, pause or cooldown is running, the

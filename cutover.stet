@@ -68,7 +68,9 @@ pub type Director {
     @limits == old @limits and @pacer.pacing == old @pacer.pacing
   }
   claim every pub method except [report_health, next_order] {
-    @pacer.health == old @pacer.health and @pacer.readings_from == old @pacer.readings_from
+    @pacer.health == old @pacer.health
+      and @pacer.readings_from == old @pacer.readings_from
+      and identical(@pacer.worst_by_date, old @pacer.worst_by_date)
   }
   // Nothing restarts the clock of a freeze that's under way, or gives it another id.
   claim every pub method {
@@ -416,9 +418,18 @@ export fn Director.report_applied(edit self, through: Position) fails Refusal {
 }
 
 // Reports a health reading. It's ignored if one that was measured later has been reported already.
+// Of readings with the same date, the highest lag and the furthest `log_end` count.
 export fn Director.report_health(edit self, health: Health) {
   spec is_newest = health.measured_at >= old @pacer.readings_from
-  claim @pacer.health == if is_newest { health } else { old @pacer.health }
+  spec tied = (old @pacer.worst_by_date).get(health.measured_at) else health
+  claim if is_newest {
+    @pacer.health is some(counted)
+      and counted.measured_at == health.measured_at
+      and counted.replica_lag == max(health.replica_lag, tied.replica_lag)
+      and counted.log_end == max(health.log_end, tied.log_end)
+  } else {
+    @pacer.health == old @pacer.health
+  }
 
   @pacer.note_health(health)
 }

@@ -150,15 +150,15 @@ test "there's no freeze with too many keys left, lagging replicas or a long back
   director = verified_except([])
   director.measure(6s, 0s)
   expect director.next_order(0s) == :wait(:replicas_lagging)
-  director.report_health(Health { measured_at: 0s, replica_lag: 0s, log_end: 111 })
-  expect director.next_order(0s) == :wait(:catching_up)
+  director.report_health(Health { measured_at: 1s, replica_lag: 0s, log_end: 111 })
+  expect director.next_order(1s) == :wait(:catching_up)
 
   // Here the backlog has grown since the reading.
   director.report_changes(Batch { after: 101, through: 120, changes: [] })
   director.report_applied(109)
-  expect director.next_order(0s) == :wait(:catching_up)
+  expect director.next_order(1s) == :wait(:catching_up)
   director.report_applied(110)
-  expect director.next_order(0s) == :freeze(1, 2s)
+  expect director.next_order(1s) == :freeze(1, 3s)
 }
 
 test "a stuck job doesn't hold a freeze, and the next freeze waits for the cooldown" {

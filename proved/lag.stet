@@ -23,7 +23,14 @@ pub type Monitor {
   }
   claim every at in @lagged_at { at <= @director.pacer.readings_from }
   claim if @director.pacer.health is some(reading) {
-    reading.replica_lag > @director.pacer.pacing.max_lag or @healthy.has(reading)
+    reading.replica_lag > @director.pacer.pacing.max_lag
+      or any healthy in @healthy { healthy.measured_at == reading.measured_at }
+  }
+  // This is why. A reading is remembered for as long as its date can come to count.
+  claim every reading in @readings {
+    reading.measured_at < min(@director.pacer.readings_from, @asked_at)
+      or (@director.pacer.worst_by_date.get(reading.measured_at) is some(worst)
+        and is_as_bad(worst, reading))
   }
 
 spec fn is_as_bad(counted: Health, reading: Health) -> Bool {
@@ -67,12 +74,13 @@ pub fn Monitor.next_order(edit self, now: Time) -> Order {
 // Two readings with one date leave the director the same whichever comes first, so all of its later
 // orders are the same too. Any order of more readings can be reached by such swaps.
 pub fn ties_commute(director: Director, a: Health, b: Health) -> ProofOnly<Bool> {
-  claim if a.measured_at == b.measured_at { result }
+  proved require a.measured_at == b.measured_at
+  claim result
 
   var one = copy director, other = copy director
   one.report_health(a)
   one.report_health(b)
   other.report_health(b)
   other.report_health(a)
-  proof_only(identical(one, other))
+  proof_only(one == other)
 }

@@ -8,11 +8,12 @@ import ./order { Time, Wait }
 import ./policy { Pacing }
 import ./ranges { Key }
 
-// A reading of how the database is doing.
+// A reading of how the database is doing. Of those with one date, the highest lag and the furthest
+// `log_end` count, so each replica may have its own.
 pub data Health {
   // A reading that's dated later than the `now` of the next `next_order` is dropped.
   measured_at: Time,
-  // The lag of the slowest replica, or zero if there are none.
+  // The lag of the slowest replica that was measured, or zero if there are none.
   replica_lag: Duration,
   // Where the database's change log ends.
   log_end: Position,
@@ -22,10 +23,13 @@ pub data Pause { until: Time, reason: Wait }
 
 pub type Pacer {
   pub readonly pacing: Pacing,
-  // The reading that was measured last, which may not be the one that was reported last.
+  // The worst of the readings that were measured last, which may not have been reported last.
   pub readonly health: Health? = none,
   // A reading that was measured before this is ignored.
   pub readonly readings_from: Time = 0s,
+  // The worst of each date's readings. An ignored one is kept until the next order, since the
+  // reading that shut it out may then turn out to be dated ahead.
+  pub readonly worst_by_date: Map<Time, Health> = Map(),
   pub readonly pause: Pause? = none,
   // Copying a row and comparing it cost different amounts, so each has its own size.
   copy_rows: RowCount,
@@ -33,6 +37,8 @@ pub type Pacer {
   pub readonly job_started_at: Time = 0s,
 }
   claim if @health is some(health) { health.measured_at == @readings_from }
+  claim if @health is some(health) { @worst_by_date.get(@readings_from) == health }
+  claim every date, _ in @worst_by_date { date <= @readings_from }
   claim @pacing.min_rows <= @copy_rows <= @pacing.max_rows
   claim @pacing.min_rows <= @compare_rows <= @pacing.max_rows
 
@@ -48,17 +54,30 @@ pub fn Pacer.chunk_rows(self, task: Task) -> RowCount {
 }
 
 pub fn Pacer.note_health(edit self, health: Health) {
+  known = @worst_by_date.get(health.measured_at) else health
+  worst = Health {
+    ..health,
+    replica_lag: max(health.replica_lag, known.replica_lag),
+    log_end: max(health.log_end, known.log_end),
+  }
+
+  @worst_by_date[health.measured_at] = worst
+
   if health.measured_at < @readings_from { return }
-  @health = health
+  @health = worst
   @readings_from = health.measured_at
 }
 
 // A reading that's dated ahead of the clock would shut out every true one until that date. It may
 // have hidden a reading of lag already, so only a new measurement can take its place.
 pub fn Pacer.drop_misdated_health(edit self, now: Time) {
-  if @readings_from <= now { return }
-  @health = none
-  @readings_from = now
+  if @readings_from > now {
+    @health = none
+    @readings_from = now
+  }
+
+  latest = @readings_from
+  @worst_by_date.retain((date, _) => date == latest)
 }
 
 // Returns why the database should be left alone for now, or none if it can take more.
