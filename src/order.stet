@@ -1,6 +1,6 @@
 // What the director tells the tool.
 
-import ./copier { Job }
+import ./copier { Job, JobId }
 import ./change_log { Position }
 import ./handover { FreezeId, Setback }
 import ./ranges { Key }
@@ -55,3 +55,6 @@ pub type Wait =
   // This row differs although it was recopied, which needs a person's attention. It's retried
   // after each `retry_pause`, and there's no freeze until it matches.
   | row_keeps_differing(Key)
+  // This job hasn't been reported within `job_timeout`. It stays open, and its report is still
+  // accepted. To give up on it, stop it, and call `report_job_failed` once it has ended.
+  | job_overdue(JobId)

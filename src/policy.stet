@@ -24,9 +24,12 @@ pub data Pacing {
   retry_pause: Interval = 1s,
   // A key that has wasted this many tries is stuck until it's verified. It's still retried.
   max_tries: TryCount = 10,
+  // A job that hasn't been reported this long after its order is overdue.
+  job_timeout: Duration = 60s,
 }
   where min_rows <= max_rows, "min_rows can't be more than max_rows",
-    slow_lag <= max_lag, "slow_lag can't be more than max_lag"
+    slow_lag <= max_lag, "slow_lag can't be more than max_lag",
+    job_timeout > 0s, "job_timeout has to be more than zero"
 
 // When writes may be frozen, and for how long.
 pub data FreezeLimits {

@@ -78,6 +78,7 @@ fn impossible_settings_are_rejected() {
         (Pacing { max_rows: 99, ..pacing() }, DEADLINE),
         (Pacing { max_lag: Micros(0), ..pacing() }, DEADLINE),
         (Pacing { max_tries: 0, ..pacing() }, DEADLINE),
+        (Pacing { job_timeout: Micros(0), ..pacing() }, DEADLINE),
         (pacing(), Micros(0)),
     ] {
         let result = Director::new(0, &pacing, &FreezeLimits::with_defaults(max_freeze, 10));
