@@ -303,6 +303,16 @@ export fn Director.next_order(edit self, now: Time) -> Order {
     }
   }
 
+  // A wait for a job says whether it has had its `job_timeout`, and no other wait blames a job.
+  claim if result is :wait(reason) {
+    is_late = now - @pacer.job_started_at >= @pacer.pacing.job_timeout
+    match @copier.open {
+      some(open) if is_late => reason == :job_overdue(open.job.id)
+      some(_) => reason is :job_running
+      none => reason is not :job_running | :job_overdue(_)
+    }
+  }
+
   // A job's snapshot has to include every write that was reported before it.
   claim if result is :copy_rows(job) | :compare_rows(job) {
     @copier.open?.job == job and job.not_before >= @log.last_change
