@@ -52,6 +52,7 @@ fn main() -> Result<(), Box<dyn std::error::Error>> {
 | `CancelSwitch` | Makes sure that the switch can no longer happen | `report_switch_canceled`, or `report_switched` if it already has |
 | `Reopen` | Opens the old table again | `report_reopened` |
 | `Wait` | Asks again shortly. `RowKeepsDiffering` needs a person | |
+| `Wait(JobOverdue)` | Stops that job, and waits until it has ended. Or lets it run, since its report is still accepted | `report_job_failed` if it was stopped |
 | `Done` | Reads the log to its end once more, and stops if the order is still `Done` | `report_changes` |
 | `Diverged` | Calls a person: a write got past the freeze, and the switch had been made | |
 
@@ -130,6 +131,8 @@ These hold for any sequence of calls.
 - A confirmed freeze waits only for a running job or an unapplied change. Before a freeze, work
   waits only for a running job, a reading or a pause, until just the leftover keys remain.
 - Jobs run one at a time, each with a new id, and a size from `min_rows` to `max_rows`.
+- The wait for a job is `JobOverdue`, with its id, exactly when `job_timeout` has passed since its
+  order. Only a job's own report ends it.
 - A refused report changes nothing, not even the pacing. A report about the open job, the next
   batch or the awaited order is accepted if its kind, keys and positions fit.
 - `next_order` and every report come to an end. No index or sum in them can fail, short of 2^63

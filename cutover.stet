@@ -343,7 +343,7 @@ export fn Director.next_order(edit self, now: Time) -> Order {
 fn Director.order_while_live(edit self, now: Time) -> Order {
   proved require @handover.phase is :live
 
-  if @copier.open is not none { return :wait(:job_running) }
+  if @copier.open is some(open) { return :wait(@pacer.wait_for_job(open.job.id, now)) }
   if @pacer.reason_to_wait(now) is some(reason) { return :wait(reason) }
 
   is_nearly_done = @copier.is_nearly_done(@limits.max_leftover_keys, @pacer.pacing.max_tries)
@@ -369,7 +369,7 @@ fn Director.has_caught_up(self) -> Bool {
 fn Director.order_while_draining(edit self, frozen_at: Position, now: Time) -> Order {
   proved require @handover.phase == :draining(frozen_at)
 
-  if @copier.open is not none { return :wait(:job_running) }
+  if @copier.open is some(open) { return :wait(@pacer.wait_for_job(open.job.id, now)) }
 
   // The changes go first, so that none is left to race with the last jobs.
   if @log.applied < frozen_at { return :wait(:catching_up) }

@@ -38,7 +38,7 @@ pub type Order =
 
 // Why there's nothing to do just now.
 pub type Wait =
-  // A job hasn't been reported yet.
+  // A job hasn't been reported yet, and isn't overdue.
   | job_running
   // More of the change log has to be applied first.
   | catching_up

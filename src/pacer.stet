@@ -3,7 +3,7 @@
 must only panic explicitly
 
 import ./change_log { Position }
-import ./copier { RowCount, Task }
+import ./copier { JobId, RowCount, Task }
 import ./order { Time, Wait }
 import ./policy { Pacing }
 import ./ranges { Key }
@@ -19,7 +19,8 @@ pub data Health {
   log_end: Position,
 }
 
-pub data Pause { until: Time, reason: Wait }
+pub type PauseReason = Wait where it is :resting | :job_failed | :row_keeps_differing(_)
+pub data Pause { until: Time, reason: PauseReason }
 
 pub type Pacer {
   pub readonly pacing: Pacing,
@@ -99,6 +100,10 @@ pub fn Pacer.is_retry_due(self, now: Time) -> Bool { now >= @job_started_at + @p
 
 pub fn Pacer.job_started(edit self, now: Time) { @job_started_at = now }
 
+pub fn Pacer.wait_for_job(self, job: JobId, now: Time) -> Wait {
+  if now - @job_started_at >= @pacing.job_timeout { :job_overdue(job) } else { :job_running }
+}
+
 // If the clock has gone back, the job's time is unknown, and is assumed to be on target.
 fn Pacer.job_time(self, now: Time) -> Duration {
   if now >= @job_started_at { now - @job_started_at } else { @pacing.chunk_time }
@@ -139,7 +144,7 @@ pub fn Pacer.row_keeps_differing(edit self, key: Key, now: Time) {
 }
 
 // One pause never cuts another short.
-fn Pacer.pause_until(edit self, until: Time, reason: Wait) {
+fn Pacer.pause_until(edit self, until: Time, reason: PauseReason) {
   @pause = Pause { until: max(until, @pause?.until else until), reason }
 }
 
