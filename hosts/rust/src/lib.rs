@@ -15,6 +15,7 @@ use std::time::{Duration, Instant};
 use stet_cutover::stet::{Error, Micros};
 use stet_cutover::{
     Batch, Change, Coverage, Director, FreezeLimits, Health, Job, Order, Pacing, Phase, Refusal,
+    StuckKey, Wait,
 };
 
 /// Runs the README's example as a test.
@@ -26,13 +27,14 @@ pub type Result<T> = std::result::Result<T, Box<dyn std::error::Error + Send + S
 
 const POLL_INTERVAL: Duration = Duration::from_millis(1);
 
-/// Moves the table, and shows each order to `on_order`. That mustn't block, or a freeze's deadline
-/// could go unnoticed.
+/// Moves the table. It shows each order to `on_order`, and the stuck keys to `on_stuck_keys`
+/// whenever that list changes. Neither may block, or a freeze's deadline could go unnoticed.
 pub fn migrate(
     database: &Database,
     pacing: &Pacing,
     limits: &FreezeLimits,
     on_order: impl FnMut(&Order),
+    on_stuck_keys: impl FnMut(&[StuckKey]),
 ) -> Result<()> {
     // An earlier run may have switched already, or died in a freeze.
     if database.is_new_open() {
@@ -52,7 +54,7 @@ pub fn migrate(
     };
     thread::scope(|scope| {
         let _stop = SetOnDrop(&tool.is_stopping);
-        tool.obey_orders(scope, on_order)
+        tool.obey_orders(scope, on_order, on_stuck_keys)
     })
 }
 
@@ -77,9 +79,11 @@ impl Tool<'_> {
         &'scope self,
         scope: &'scope Scope<'scope, '_>,
         mut on_order: impl FnMut(&Order),
+        mut on_stuck_keys: impl FnMut(&[StuckKey]),
     ) -> Result<()> {
         let mut threads = vec![scope.spawn(|| self.follow_log())];
         let mut table_orders = TableOrders { tool: self, running: None };
+        let mut shown_keys = Vec::new();
         loop {
             join_finished(&mut threads)?;
             table_orders.join_finished()?;
@@ -89,6 +93,15 @@ impl Tool<'_> {
                 self.measure_health()?;
             }
             let order = self.director().next_order(self.now())?;
+
+            // Only a job's end changes the list.
+            if !matches!(order, Order::Wait(Wait::JobRunning | Wait::JobOverdue(_))) {
+                let stuck_keys = self.director().stuck_keys()?;
+                if stuck_keys != shown_keys {
+                    on_stuck_keys(&stuck_keys);
+                    shown_keys = stuck_keys;
+                }
+            }
             on_order(&order);
 
             match order {

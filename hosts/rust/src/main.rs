@@ -3,7 +3,7 @@
 use migrator::application::{merchants, write_during};
 use migrator::database::{Database, Faults};
 use stet_cutover::stet::Micros;
-use stet_cutover::{FreezeLimits, Job, Order, Pacing, Wait};
+use stet_cutover::{FreezeLimits, Job, Order, Pacing, StuckKey, Wait};
 
 fn main() -> migrator::Result<()> {
     let faults =
@@ -17,13 +17,15 @@ fn main() -> migrator::Result<()> {
     };
 
     let mut previous = None;
+    let show_order = |order: &Order| {
+        if *order != Order::Wait(Wait::JobRunning) && previous.as_ref() != Some(order) {
+            println!("{}", describe(order));
+            previous = Some(order.clone());
+        }
+    };
+    let show_stuck_keys = |keys: &[StuckKey]| println!("STUCK    {keys:?}");
     let (outcome, expected) = write_during(&database, || {
-        migrator::migrate(&database, &pacing, &limits, |order| {
-            if *order != Order::Wait(Wait::JobRunning) && previous.as_ref() != Some(order) {
-                println!("{}", describe(order));
-                previous = Some(order.clone());
-            }
-        })
+        migrator::migrate(&database, &pacing, &limits, show_order, show_stuck_keys)
     });
     outcome?;
 

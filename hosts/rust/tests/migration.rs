@@ -5,27 +5,40 @@ use migrator::database::{Database, Faults, Read, Rows};
 use std::panic::catch_unwind;
 use std::time::{Duration, Instant};
 use stet_cutover::stet::Micros;
-use stet_cutover::{FreezeLimits, Order, Pacing, Setback, Wait};
+use stet_cutover::{Cause, FreezeLimits, Order, Pacing, Setback, StuckKey, Wait};
 
 const FIRST_REOPENING: Order = Order::Reopen { freeze: 1, cause: Setback::OutOfTime };
+const PAUSE: Micros = Micros::from_millis(10);
+
+fn pacing() -> Pacing {
+    Pacing { retry_pause: PAUSE, ..Pacing::default() }
+}
 
 /// Runs the tool to its end, and returns the orders.
-fn try_run(database: &Database, mut on_order: impl FnMut(&Order)) -> migrator::Result<Vec<Order>> {
-    let pause = Micros::from_millis(10);
-    let pacing = Pacing { retry_pause: pause, ..Pacing::default() };
+fn try_run_with(
+    database: &Database,
+    pacing: &Pacing,
+    mut on_order: impl FnMut(&Order),
+    on_stuck_keys: impl FnMut(&[StuckKey]),
+) -> migrator::Result<Vec<Order>> {
     let limits =
-        FreezeLimits { cooldown: pause, ..FreezeLimits::with_defaults(Micros::from_secs(1), 100) };
+        FreezeLimits { cooldown: PAUSE, ..FreezeLimits::with_defaults(Micros::from_secs(1), 100) };
 
     let started = Instant::now();
     let mut orders = Vec::new();
-    let outcome = migrator::migrate(database, &pacing, &limits, |order| {
+    let keep_order = |order: &Order| {
         assert!(started.elapsed() < Duration::from_secs(120), "stuck at {order:?}");
         on_order(order);
         orders.push(order.clone());
-    });
+    };
+    let outcome = migrator::migrate(database, pacing, &limits, keep_order, on_stuck_keys);
     let has_overwritten = database.tables().has_tool_written_while_open;
     assert!(!has_overwritten, "the tool wrote to the new table while it was open");
     outcome.map(|()| orders)
+}
+
+fn try_run(database: &Database, on_order: impl FnMut(&Order)) -> migrator::Result<Vec<Order>> {
+    try_run_with(database, &pacing(), on_order, |_| {})
 }
 
 fn run(database: &Database, on_order: impl FnMut(&Order)) -> Vec<Order> {
@@ -228,4 +241,14 @@ fn a_write_that_gets_past_the_freeze_is_moved_if_the_switch_is_canceled_and_else
             assert_eq!(tables.new[&2], if is_canceled { 999 } else { 0 });
         }
     }
+}
+
+#[test]
+fn the_caller_is_shown_each_change_to_the_stuck_keys() {
+    let database = Database::new(merchants(10), Faults { failed_copies: 11, ..Faults::default() });
+    let mut shown = Vec::new();
+    try_run_with(&database, &pacing(), |_| {}, |keys| shown.push(keys.to_vec())).unwrap();
+
+    let failed = |tries| vec![StuckKey { key: i64::MIN, tries, cause: Cause::Failed }];
+    assert_eq!(shown, [failed(10), failed(11), vec![]]);
 }
