@@ -45,6 +45,12 @@ pub struct Faults {
     pub failed_copies: u32,
     /// Copies that silently drop a row.
     pub lossy_copies: u32,
+    /// This many of the jobs' statements run before the next two faults begin.
+    pub prompt_job_statements: u32,
+    /// Jobs' statements that block until they're interrupted, and do nothing.
+    pub stalled_job_statements: u32,
+    /// Jobs' statements that block until they're interrupted, and then work after all.
+    pub late_job_statements: u32,
     /// Freezes that close the old table, block until they're interrupted, and give no answer.
     pub stalled_freezes: u32,
     /// Freezes that block until they're interrupted, and then work after all.
@@ -134,6 +140,17 @@ impl Database {
         is_due
     }
 
+    fn begin_job_statement(&self, interrupt: &Interrupt) -> Result<(), NoAnswer> {
+        if strikes(&mut self.tables().faults.prompt_job_statements) {
+            return Ok(());
+        }
+        if self.stalls(|faults| &mut faults.stalled_job_statements, interrupt) {
+            return Err(NoAnswer);
+        }
+        self.stalls(|faults| &mut faults.late_job_statements, interrupt);
+        Ok(())
+    }
+
     /// The application's write, which goes to whichever table is open. Returns false in a freeze.
     pub fn write(&self, key: i64, balance: Option<i64>) -> bool {
         let mut tables = self.tables();
@@ -182,18 +199,33 @@ impl Database {
     }
 
     /// Returns the rows, and the position of the snapshot that they came from.
-    pub fn read_old(&self, first: i64, last: i64, max_rows: usize) -> (Rows, u64) {
+    pub fn read_old(
+        &self,
+        first: i64,
+        last: i64,
+        max_rows: usize,
+        interrupt: &Interrupt,
+    ) -> Result<(Rows, u64), NoAnswer> {
+        self.begin_job_statement(interrupt)?;
         let tables = self.tables_for(Read::Chunk);
         let rows = tables.old.range(first..=last).take(max_rows);
-        (rows.map(|(&key, &balance)| (key, balance)).collect(), tables.log_end)
+        Ok((rows.map(|(&key, &balance)| (key, balance)).collect(), tables.log_end))
     }
 
-    pub fn read_new(&self, first: i64, last: i64) -> Rows {
-        self.tables().new.range(first..=last).map(|(&key, &balance)| (key, balance)).collect()
+    pub fn read_new(&self, first: i64, last: i64, interrupt: &Interrupt) -> Result<Rows, NoAnswer> {
+        self.begin_job_statement(interrupt)?;
+        Ok(self.tables().new.range(first..=last).map(|(&key, &balance)| (key, balance)).collect())
     }
 
     /// Makes `rows` the new table's only rows from `first` to `last`.
-    pub fn replace_new(&self, first: i64, last: i64, mut rows: Rows) -> Result<(), NoAnswer> {
+    pub fn replace_new(
+        &self,
+        first: i64,
+        last: i64,
+        mut rows: Rows,
+        interrupt: &Interrupt,
+    ) -> Result<(), NoAnswer> {
+        self.begin_job_statement(interrupt)?;
         // The trip to the database is what gives a write the chance to race.
         sleep(Duration::from_millis(2));
         let mut tables = self.tables();

@@ -105,8 +105,12 @@ impl Tool<'_> {
             on_order(&order);
 
             match order {
-                Order::CopyRows(job) => threads.push(scope.spawn(move || self.copy(&job))),
-                Order::CompareRows(job) => threads.push(scope.spawn(move || self.compare(&job))),
+                Order::CopyRows(job) => {
+                    threads.push(scope.spawn(move || self.copy(&job, &Interrupt::default())))
+                }
+                Order::CompareRows(job) => {
+                    threads.push(scope.spawn(move || self.compare(&job, &Interrupt::default())))
+                }
                 Order::Freeze { .. }
                 | Order::Switch { .. }
                 | Order::CancelSwitch(_)
@@ -210,33 +214,44 @@ impl Tool<'_> {
         Ok(false)
     }
 
-    fn read_chunk(&self, job: &Job) -> (Rows, Coverage) {
+    fn read_chunk(&self, job: &Job, interrupt: &Interrupt) -> Option<(Rows, Coverage)> {
         let max_rows = job.max_rows as usize;
-        let (rows, snapshot) = self.database.read_old(job.first, job.last, max_rows);
+        let (rows, snapshot) =
+            self.database.read_old(job.first, job.last, max_rows, interrupt).ok()?;
         let last = match rows.last_key_value() {
             Some((&key, _)) if rows.len() == max_rows => key,
             _ => job.last,
         };
-        (rows, Coverage { job: job.id, last, snapshot })
+        Some((rows, Coverage { job: job.id, last, snapshot }))
     }
 
-    fn copy(&self, job: &Job) -> Result<()> {
-        let (rows, coverage) = self.read_chunk(job);
-        match self.database.replace_new(job.first, coverage.last, rows) {
+    fn report_failed(&self, job: &Job) -> Result<()> {
+        Ok(self.director().report_job_failed(job.id, self.now())?)
+    }
+
+    fn copy(&self, job: &Job, interrupt: &Interrupt) -> Result<()> {
+        let Some((rows, coverage)) = self.read_chunk(job, interrupt) else {
+            return self.report_failed(job);
+        };
+        match self.database.replace_new(job.first, coverage.last, rows, interrupt) {
             Ok(()) => Ok(self.director().report_copied(&coverage, self.now())?),
-            Err(NoAnswer) => Ok(self.director().report_job_failed(job.id, self.now())?),
+            Err(NoAnswer) => self.report_failed(job),
         }
     }
 
-    fn compare(&self, job: &Job) -> Result<()> {
-        let (old, coverage) = self.read_chunk(job);
+    fn compare(&self, job: &Job, interrupt: &Interrupt) -> Result<()> {
+        let Some((old, coverage)) = self.read_chunk(job, interrupt) else {
+            return self.report_failed(job);
+        };
         while self.director().applied()? < coverage.snapshot {
             if self.is_stopping.load(Ordering::Relaxed) {
                 return Ok(());
             }
             thread::sleep(POLL_INTERVAL);
         }
-        let new = self.database.read_new(job.first, coverage.last);
+        let Ok(new) = self.database.read_new(job.first, coverage.last, interrupt) else {
+            return self.report_failed(job);
+        };
         let keys = old.keys().chain(new.keys()).copied();
         let differing: Vec<i64> = keys.filter(|key| old.get(key) != new.get(key)).collect();
         Ok(self.director().report_compared(&coverage, &differing, self.now())?)

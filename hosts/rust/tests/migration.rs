@@ -252,3 +252,22 @@ fn the_caller_is_shown_each_change_to_the_stuck_keys() {
     let failed = |tries| vec![StuckKey { key: i64::MIN, tries, cause: Cause::Failed }];
     assert_eq!(shown, [failed(10), failed(11), vec![]]);
 }
+
+/// Checks that a job is overdue, that it's reported as failed, and that the table is then moved.
+fn outlast_hung_job(database: &Database, on_order: impl FnMut(&Order)) {
+    let pacing = Pacing { job_timeout: Micros::from_millis(500), max_tries: 1, ..pacing() };
+    let mut shown = Vec::new();
+    let orders =
+        try_run_with(database, &pacing, on_order, |keys| shown.extend_from_slice(keys)).unwrap();
+
+    assert!(orders.iter().any(|order| matches!(order, Order::Wait(Wait::JobOverdue(_)))));
+    assert_eq!(shown.first(), Some(&StuckKey { key: i64::MIN, tries: 1, cause: Cause::Failed }));
+    let tables = database.tables();
+    assert!(tables.is_new_open && tables.new == tables.old);
+}
+
+#[test]
+fn a_job_that_hangs_is_stopped_and_tried_again() {
+    let faults = Faults { stalled_job_statements: 1, ..Faults::default() };
+    outlast_hung_job(&Database::new(merchants(10), faults), |_| {});
+}
