@@ -75,6 +75,10 @@ pub struct Tables {
     pub is_new_open: bool,
     /// The tool has written to the new table while it was open to the application.
     pub has_tool_written_while_open: bool,
+    /// How many statements a fault has stalled that haven't ended yet.
+    pub stalled_statements: u32,
+    /// Reads of the log block while this is set.
+    pub is_log_blocked: bool,
     /// The old table's entries in the change log. The other positions belong to other tables.
     pub log: Vec<Write>,
     log_end: u64,
@@ -125,7 +129,8 @@ impl Database {
 
     fn tables_for(&self, read: Read) -> MutexGuard<'_, Tables> {
         self.tables_once(|tables| {
-            tables.is_old_open || tables.faults.blocked_in_freeze != Some(read)
+            (tables.is_old_open || tables.faults.blocked_in_freeze != Some(read))
+                && !(tables.is_log_blocked && read == Read::Log)
         })
     }
 
@@ -133,9 +138,11 @@ impl Database {
     fn stalls(&self, fault: fn(&mut Faults) -> &mut u32, interrupt: &Interrupt) -> bool {
         let is_due = strikes(fault(&mut self.tables().faults));
         if is_due {
+            self.tables().stalled_statements += 1;
             drop(self.tables_once(|_| interrupt.0.load(Ordering::Relaxed)));
             // A tool that didn't wait for the statement would carry out its next order meanwhile.
             sleep(Duration::from_millis(50));
+            self.tables().stalled_statements -= 1;
         }
         is_due
     }

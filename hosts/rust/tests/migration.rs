@@ -271,3 +271,48 @@ fn a_job_that_hangs_is_stopped_and_tried_again() {
     let faults = Faults { stalled_job_statements: 1, ..Faults::default() };
     outlast_hung_job(&Database::new(merchants(10), faults), |_| {});
 }
+
+#[test]
+fn a_job_is_stopped_whichever_statement_hangs_and_fails_only_once_that_has_ended() {
+    // A copy has two statements, and so has its comparison.
+    for prompt_job_statements in 0..4 {
+        let prompt = || Faults { prompt_job_statements, ..Faults::default() };
+        for faults in [
+            Faults { stalled_job_statements: 1, ..prompt() },
+            Faults { late_job_statements: 1, ..prompt() },
+        ] {
+            let database = Database::new(merchants(10), faults);
+            outlast_hung_job(&database, |order| {
+                if !matches!(order, Order::Wait(Wait::JobRunning | Wait::JobOverdue(_))) {
+                    assert_eq!(database.tables().stalled_statements, 0, "at {order:?}");
+                }
+            });
+        }
+    }
+}
+
+#[test]
+fn a_comparison_that_waits_too_long_for_the_log_is_stopped() {
+    let database = Database::new(merchants(10), Faults::default());
+    database.tables().is_log_blocked = true;
+    outlast_hung_job(&database, |order| match order {
+        Order::CopyRows(_) => database.write_elsewhere(),
+        Order::CompareRows(job) if job.id > 2 => database.tables().is_log_blocked = false,
+        _ => {}
+    });
+}
+
+#[test]
+fn a_panic_stops_a_job_that_hangs() {
+    let faults = Faults { stalled_job_statements: 1, ..Faults::default() };
+    let database = Database::new(merchants(10), faults);
+    let outcome = catch_unwind(|| {
+        run(&database, |order| {
+            if *order == Order::Wait(Wait::JobRunning) {
+                panic!("the tool broke");
+            }
+        })
+    });
+    assert_eq!(outcome.unwrap_err().downcast_ref(), Some(&"the tool broke"));
+    assert_eq!(database.tables().stalled_statements, 0);
+}
