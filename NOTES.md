@@ -51,6 +51,8 @@ None.
   start.
 - `Done` turns into `Diverged` if a write after the freeze is reported. The Rust tool reads the log
   once more after the switch, and doesn't notice a write to the old table that comes later.
+- The Rust tool stops an overdue job, and reports it as failed once it has ended, even if its last
+  statement worked after all.
 - The Rust tool shows its caller the stuck keys whenever that list changes, even to an empty one.
 - A confirmation is accepted once, and only after its order. A repeat is refused.
 - The director never gives up on a migration. Jobs and freezes are retried without limit, and what

@@ -155,8 +155,8 @@ These hold for any sequence of calls.
   copies, stalls and lost answers.
 - The Rust tool, and the example above. The tool runs on real threads, against a database in memory
   whose log is shared with other tables. Its tests leave a freeze, a switch, a job or a read of the
-  log blocked at the deadline, let a write past the freeze, and start it again after a switch or in
-  a freeze. It has never run against a real database.
+  log blocked at the deadline, hang each of a job's statements, let a write past the freeze, and
+  start it again after a switch or in a freeze. It has never run against a real database.
 
 ## What's checked at run time
 Settings and times are checked on every call, before it runs. An impossible setting or a negative

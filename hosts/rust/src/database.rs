@@ -28,6 +28,10 @@ impl Interrupt {
     pub fn send(&self) {
         self.0.store(true, Ordering::Relaxed);
     }
+
+    pub fn is_sent(&self) -> bool {
+        self.0.load(Ordering::Relaxed)
+    }
 }
 
 /// A kind of reading that a fault can block.
@@ -139,7 +143,7 @@ impl Database {
         let is_due = strikes(fault(&mut self.tables().faults));
         if is_due {
             self.tables().stalled_statements += 1;
-            drop(self.tables_once(|_| interrupt.0.load(Ordering::Relaxed)));
+            drop(self.tables_once(|_| interrupt.is_sent()));
             // A tool that didn't wait for the statement would carry out its next order meanwhile.
             sleep(Duration::from_millis(50));
             self.tables().stalled_statements -= 1;

@@ -7,7 +7,7 @@
 pub mod application;
 pub mod database;
 
-use database::{Database, Interrupt, NoAnswer, Rows};
+use database::{Database, Interrupt, Rows};
 use std::sync::atomic::{AtomicBool, Ordering};
 use std::sync::{Mutex, MutexGuard};
 use std::thread::{self, Scope, ScopedJoinHandle};
@@ -83,6 +83,7 @@ impl Tool<'_> {
     ) -> Result<()> {
         let mut threads = vec![scope.spawn(|| self.follow_log())];
         let mut table_orders = TableOrders { tool: self, running: None };
+        let mut latest_job = LatestJob::default();
         let mut shown_keys = Vec::new();
         loop {
             join_finished(&mut threads)?;
@@ -106,11 +107,15 @@ impl Tool<'_> {
 
             match order {
                 Order::CopyRows(job) => {
-                    threads.push(scope.spawn(move || self.copy(&job, &Interrupt::default())))
+                    let interrupt = latest_job.begin();
+                    threads.push(scope.spawn(move || self.copy(&job, &interrupt)));
                 }
                 Order::CompareRows(job) => {
-                    threads.push(scope.spawn(move || self.compare(&job, &Interrupt::default())))
+                    let interrupt = latest_job.begin();
+                    threads.push(scope.spawn(move || self.compare(&job, &interrupt)));
                 }
+                // Its own thread reports the failure, once it can no longer write anything.
+                Order::Wait(Wait::JobOverdue(_)) => latest_job.stop(),
                 Order::Freeze { .. }
                 | Order::Switch { .. }
                 | Order::CancelSwitch(_)
@@ -233,10 +238,11 @@ impl Tool<'_> {
         let Some((rows, coverage)) = self.read_chunk(job, interrupt) else {
             return self.report_failed(job);
         };
-        match self.database.replace_new(job.first, coverage.last, rows, interrupt) {
-            Ok(()) => Ok(self.director().report_copied(&coverage, self.now())?),
-            Err(NoAnswer) => self.report_failed(job),
+        let written = self.database.replace_new(job.first, coverage.last, rows, interrupt);
+        if written.is_err() || interrupt.is_sent() {
+            return self.report_failed(job);
         }
+        Ok(self.director().report_copied(&coverage, self.now())?)
     }
 
     fn compare(&self, job: &Job, interrupt: &Interrupt) -> Result<()> {
@@ -244,17 +250,40 @@ impl Tool<'_> {
             return self.report_failed(job);
         };
         while self.director().applied()? < coverage.snapshot {
-            if self.is_stopping.load(Ordering::Relaxed) {
-                return Ok(());
+            if interrupt.is_sent() {
+                return self.report_failed(job);
             }
             thread::sleep(POLL_INTERVAL);
         }
-        let Ok(new) = self.database.read_new(job.first, coverage.last, interrupt) else {
-            return self.report_failed(job);
+        let new = match self.database.read_new(job.first, coverage.last, interrupt) {
+            Ok(new) if !interrupt.is_sent() => new,
+            _ => return self.report_failed(job),
         };
         let keys = old.keys().chain(new.keys()).copied();
         let differing: Vec<i64> = keys.filter(|key| old.get(key) != new.get(key)).collect();
         Ok(self.director().report_compared(&coverage, &differing, self.now())?)
+    }
+}
+
+/// Stops the job that was ordered last, which is the only one that can be running.
+#[derive(Default)]
+struct LatestJob(Interrupt);
+
+impl LatestJob {
+    fn begin(&mut self) -> Interrupt {
+        self.0 = Interrupt::default();
+        self.0.clone()
+    }
+
+    fn stop(&self) {
+        self.0.send();
+    }
+}
+
+/// A job that hangs mustn't hold back an error or a panic.
+impl Drop for LatestJob {
+    fn drop(&mut self) {
+        self.stop();
     }
 }
 
