@@ -44,14 +44,24 @@ type World {
   seen: Set<Event> = Set(),
 }
 
-type Event = race | mismatch | frozen_job | reopened | switch_canceled | switch_beat_cancel
+type Event =
+  | race
+  | mismatch
+  | frozen_job
+  | reopened
+  | switch_canceled
+  | switch_beat_cancel
+  | overdue_job
+  | frozen_with_mismatch
 
 const max_freeze = 2s
+const patient = Pacing { min_rows: 1, max_rows: 4, retry_pause: 10ms }
+const impatient = Pacing { ..patient, max_tries: 2, job_timeout: 1s }
 
-fn World.new(seed: Int, corrupts_copies: Bool, stalls_follower: Bool) -> World {
+fn World.new(seed: Int, corrupts_copies: Bool, stalls_follower: Bool, pacing: Pacing) -> World {
   limits = FreezeLimits { max_freeze, max_backlog: 3, max_leftover_keys: 3, cooldown: 20ms }
   World {
-    director: Director.new(0, Pacing { min_rows: 1, max_rows: 4, retry_pause: 10ms }, limits),
+    director: Director.new(0, pacing, limits),
     rng: random.new(seed),
     history: [Map.of(keys, key => (key, 0))],
     // An earlier attempt left this row behind.
@@ -154,7 +164,10 @@ fn World.step_director(edit self) {
     if order is :copy_rows(_) { @seen.add(:frozen_job) }
   } else {
     if replica_lag > 5s { expect order is :wait(_) }
-    if order is :freeze(_, _) { @freeze_began_at = @now }
+    if order is :freeze(_, _) {
+      @freeze_began_at = @now
+      if not @director.mismatched_keys().is_empty() { @seen.add(:frozen_with_mismatch) }
+    }
   }
 
   match order {
@@ -165,6 +178,7 @@ fn World.step_director(edit self) {
     :freeze(_, _) | :switch(_, _) | :cancel_switch(_) | :reopen(_, _) => @pending = order
     // A job that sat through many jumps in time earns a rest that the calm steps wouldn't outlast.
     :wait(:resting | :job_failed | :row_keeps_differing(_)) if not @is_troubled => @now += 100ms
+    :wait(:job_overdue(_)) => @seen.add(:overdue_job)
     :wait(_) => {}
     :done => @is_done = true
     :diverged(_) => panic("no write gets past a freeze here")
@@ -208,8 +222,13 @@ fn World.step_tables(edit self) {
 }
 
 // The trouble stops after a while, but the writes go on, and the migration then has to finish.
-fn migrate(seed: Int, corrupts_copies: Bool, stalls_follower: Bool = false) -> Set<Event> {
-  var world = World.new(seed, corrupts_copies, stalls_follower)
+fn migrate(
+  seed: Int,
+  corrupts_copies: Bool,
+  stalls_follower: Bool = false,
+  pacing: Pacing = patient,
+) -> Set<Event> {
+  var world = World.new(seed, corrupts_copies, stalls_follower, pacing)
   for step in 0..20_000 {
     world.is_troubled = step < 2000
     world.now += if world.has_trouble(30) { 1s } else { 1ms }
@@ -229,6 +248,7 @@ fn migrate(seed: Int, corrupts_copies: Bool, stalls_follower: Bool = false) -> S
 
   expect world.is_done and world.is_new_open
   expect world.new_rows == world.history[world.written.size]
+  expect world.director.stuck_keys().is_empty()
   world.seen
 }
 
@@ -246,6 +266,12 @@ test "no good copy is taken for a mismatch, however far behind the log is read" 
   expect not migrate(seed, corrupts_copies: false, stalls_follower: true).has(:mismatch)
 }
 
+test "a migration finishes with every write, however soon keys are stuck and jobs overdue" (
+  seed: Int,
+) {
+  _ = migrate(seed, corrupts_copies: true, pacing: impatient)
+}
+
 test "a migration finishes after a rest that outlasts the trouble" {
   _ = migrate(30_538, corrupts_copies: true, stalls_follower: true)
 }
@@ -253,5 +279,12 @@ test "a migration finishes after a rest that outlasts the trouble" {
 test "the simulation reaches every hard case" {
   var seen = Set<Event>()
   for seed in 0..200 { seen.add_all(migrate(seed, corrupts_copies: true)) }
+  expect Event.all.all(event => seen.has(event) or event is :overdue_job | :frozen_with_mismatch)
+
+  seen.clear()
+  for seed in 0..200 {
+    seen.add_all(migrate(seed, corrupts_copies: true, pacing: impatient))
+  }
+
   expect seen == Set.of(Event.all)
 }
