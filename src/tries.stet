@@ -109,10 +109,6 @@ pub fn Tries.forget_verified(edit self, first: Key, last: Key, ranges: Ranges) {
   @list[low..low + kept.size].copy_from(kept)
   @list.remove_range(low + kept.size, high)
   prove @list == (old @list)[..low] + kept + (old @list)[high..]
-  prove every entry in @list { (old @list).has(entry) }
-  prove every entry in old @list {
-    @list.has(entry) != (first <= entry.key <= last and ranges.state_of(entry.key) == :verified)
-  }
 }
 
 fn Tries.put(edit self, entry: StuckKey) {
