@@ -77,9 +77,10 @@ All the while, your tool has to:
 [src/policy.stet](src/policy.stet) explains the settings, as does `cargo doc`. `ranges()`, `phase()`
 and `mismatched_keys()` show the progress.
 
-`stuck_keys()` says which rows to look at if there's none. A key *wastes a try* when a job ends with
-it raced or differing, or when it's the `first` of a job that fails. Once it has wasted `max_tries`,
-it's listed with its count and the latest cause until it's verified. It's still retried.
+If a migration stalls, `stuck_keys()` says which rows to look at. A key *wastes a try* when a job
+ends with it raced or differing, or when it's the `first` of a job that fails. Once it has wasted
+`max_tries`, it's listed with its count and the latest cause until it's verified. It's still
+retried. The Rust tool's `migrate` shows its caller each change to that list.
 
 Nothing is saved. If your tool dies, first stop any switch that's under way. If the new table is
 open, the migration is over. Otherwise reopen the old one, and start again with a new director.

@@ -72,7 +72,8 @@ pub fn Monitor.next_order(edit self, now: Time) -> Order {
 }
 
 // Two readings with one date leave the director the same whichever comes first, so all of its later
-// orders are the same too. Any order of more readings can be reached by such swaps.
+// orders are the same too. Any order of more readings can be reached by such swaps. `==` ignores
+// the order of `worst_by_date`, which no order depends on.
 pub fn ties_commute(director: Director, a: Health, b: Health) -> ProofOnly<Bool> {
   proved require a.measured_at == b.measured_at
   claim result

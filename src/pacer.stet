@@ -77,6 +77,7 @@ pub fn Pacer.drop_misdated_health(edit self, now: Time) {
     @readings_from = now
   }
 
+  // No earlier date can come to count now, unless the clock goes back.
   latest = @readings_from
   @worst_by_date.retain((date, _) => date == latest)
 }
