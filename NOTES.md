@@ -41,8 +41,8 @@ None.
   then on. A job that ends meanwhile is paced as if the lag were over `slow_lag`.
 - A failed job is followed by `retry_pause`, or by the rest that lag calls for if that's longer.
   Then the next range gets its turn.
-- A job is overdue once `job_timeout` has passed since its order, exactly or more. It stays open, and
-  its report is still accepted. A freeze's deadline comes first.
+- A job is overdue once `job_timeout` has passed since its order, exactly or more. It stays open,
+  and its report is still accepted. A freeze's deadline comes first.
 - Lag and pauses are ignored during a freeze, since the application is waiting.
 - There's no freeze while a row that differed hasn't matched since, unless it's stuck, has differed
   only once, and its latest wasted try raced. Such a row counts, and is paced, as a leftover key.
