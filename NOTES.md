@@ -13,12 +13,18 @@ None.
 6. While the application is writing, a lagging database is given no new work and is not frozen.
 7. At the switch, the new table has every row as the old one had it at the freeze.
 8. A refused report changes nothing.
-9. A row that's always copied correctly is never said to differ.
+9. A row that's always copied correctly is never said to differ, even after a restart.
 10. The Rust tool never writes to the new table while it's open to the application.
 11. A key that has wasted `max_tries` tries is listed until it's verified, and no other key is.
 12. Readings with one date, reported one after another, lead to the same orders whichever is first.
 13. Being stuck or overdue never verifies a key, ends a job, or excuses a key from being verified
     before the switch.
+14. Wherever and however often the tool dies, resuming from its latest stored checkpoint loses no
+    write, and never opens both tables.
+15. On resuming, a key is verified exactly if it was verified at the checkpoint.
+16. Taking a checkpoint changes nothing.
+17. The Rust tool opens the new table only after saving a checkpoint of that switch, and no save
+    delays a reopening.
 
 ## Other rules
 - Rule 4 outranks rule 5. If a freeze runs out after the switch was ordered, writes stay frozen
@@ -56,4 +62,14 @@ None.
 - The Rust tool shows its caller the stuck keys whenever that list changes, even to an empty one.
 - A confirmation is accepted once, and only after its order. A repeat is refused.
 - The director never gives up on a migration. Jobs and freezes are retried without limit, and what
-  was verified stays verified.
+  was verified stays verified, unless a restart goes back to a checkpoint from before that.
+- A checkpoint's freeze is under way from its order until its reopening is confirmed. An id that a
+  restart's `Reopen` takes counts as a freeze, in `freezes()` and for a later restart's cooldown.
+- A checkpoint remembers a reported write that got past the freeze, applied or not. Resumed with the
+  new table open, its first order is then `Diverged`.
+- After a restart, jobs go on from where the sweep had got to, and the first one on a leftover key
+  doesn't wait for `retry_pause`.
+- The Rust tool also saves before a new migration's first order, and once it has switched. It leaves
+  that last checkpoint in place, so running it again copies nothing.
+- While a save hangs, the Rust tool goes on working, but each freeze runs out and is reopened. It
+  doesn't return until that save has ended, or the save could replace a later run's checkpoint.
