@@ -7,6 +7,7 @@ pub module
 must only panic explicitly
 
 import ./src/change_log { ChangeLog }
+import ./src/checkpoint { Checkpoint }
 import ./src/copier { Copier }
 import ./src/handover { Handover }
 import ./src/order
@@ -216,6 +217,18 @@ export fn Director.new(start: Position, pacing: Pacing, limits: FreezeLimits) ->
     pacer: Pacer.new(pacing),
     handover: Handover.new(),
   }
+}
+
+// Returns bytes for the tool to store, from which the migration with this name can be resumed.
+export fn Director.checkpoint(self, name: Str) -> List<u8> {
+  Checkpoint {
+    name,
+    applied: @log.applied,
+    last_change: @log.last_change,
+    progress: @copier.progress(),
+    phase: @handover.phase,
+    freeze: @handover.freeze,
+  }.encode()
 }
 
 // Says what to do next. Keep calling it while a job runs, since it's also what notices that a

@@ -7,9 +7,9 @@
 must only panic explicitly
 
 import ./change_log { Change, Position }
-import ./ranges { Key, Ranges, State, max_key, min_key, unverified_keys }
+import ./ranges { Key, Range, Ranges, State, max_key, min_key, unverified_keys }
 import ./refusal { Refusal }
-import ./tries { Tries, TryCount }
+import ./tries { StuckKey, Tries, TryCount }
 
 pub type JobId = Int
 pub type RowCount = Int where it >= 1
@@ -73,6 +73,17 @@ pub type Copier {
     open.job.not_before >= @copied_through
   }
 
+// What a checkpoint keeps of a copier. The lists are plain ones, since a reader of `Ranges` or
+// `Tries` would test their claims on every pair of entries.
+pub data Progress {
+  ranges: List<Range>,
+  differed: List<Key>,
+  differed_again: List<Key>,
+  tries: List<StuckKey>,
+  cursor: Key,
+  last_id: JobId,
+}
+
 table task_for(state: State) -> Task? {
   :uncopied or :raced or :differs => :copying
   :copied                         => :comparing
@@ -85,6 +96,17 @@ pub spec fn OpenJob.missed_write(self, key: Key, snapshot: Position) -> Bool {
 }
 
 pub fn Copier.new() -> Copier { Copier { ranges: Ranges.new(), tries: Tries.new() } }
+
+pub fn Copier.progress(self) -> Progress {
+  Progress {
+    ranges: @ranges.list,
+    differed: @differed.keys(),
+    differed_again: @differed_again.keys(),
+    tries: @tries.list,
+    cursor: @cursor,
+    last_id: @last_id,
+  }
+}
 
 // Opens a job on the next range that needs one. Returns none if all of them are verified.
 // `reported` is how far the change log has been reported.

@@ -19,7 +19,7 @@ pub type Cause =
 pub data StuckKey { key: Key, tries: TryCount, cause: Cause }
 
 // The list is in key order, so that a comparison visits only its own keys' entries.
-pub type Tries { list: List<StuckKey> = [] }
+pub type Tries { pub readonly list: List<StuckKey> = [] }
   claim every i in 0..@list.size {
     every j in i + 1..@list.size { @list[i].key < @list[j].key }
   }
