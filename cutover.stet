@@ -15,6 +15,7 @@ import ./src/pacer { Pacer }
 import ./src/policy
 import ./src/ranges
 import ./src/refusal
+import ./src/restart
 import ./src/tries
 
 pub type Batch = change_log.Batch
@@ -33,12 +34,15 @@ pub type Interval = policy.Interval
 pub type Job = copier.Job
 pub type JobId = copier.JobId
 pub type Key = ranges.Key
+pub type LogSpan = restart.LogSpan
+pub type OpenTables = restart.OpenTables
 pub type Order = order.Order
 pub type Pacing = policy.Pacing
 pub type Phase = handover.Phase
 pub type Position = change_log.Position
 pub type Range = ranges.Range
 pub type Refusal = refusal.Refusal
+pub type ResumeRefusal = restart.ResumeRefusal
 pub type RowCount = copier.RowCount
 pub type Setback = handover.Setback
 pub type State = ranges.State
@@ -231,6 +235,39 @@ export fn Director.checkpoint(self, name: Str) -> List<u8> {
   }.encode()
 }
 
+// Carries on from the latest stored checkpoint, once nothing of the earlier run is still running.
+// `now` is by the new run's clock. The tool follows the change log again from `applied`.
+export fn Director.resume(
+  checkpoint: [u8],
+  name: Str,
+  pacing: Pacing,
+  limits: FreezeLimits,
+  now: Time,
+  tables: OpenTables,
+  log: LogSpan,
+) -> Director fails ResumeRefusal {
+  saved = Checkpoint.decode(checkpoint) else fail :damaged
+  resumed = Copier.resume(saved.progress) else fail :damaged
+  if saved.phase is :switching(frozen_at) | :canceling(frozen_at, _) | :switched(frozen_at)
+      and not (resumed.ranges.are_verified() and saved.applied >= frozen_at) {
+    fail :damaged
+  }
+
+  if saved.name != name { fail :another_migration }
+  if not tables.may_follow(saved.phase) { fail :wrong_tables }
+  if not log.first <= saved.applied <= log.last { fail :log_gone }
+
+  // A write that got past the switch needs a person, even if the log has lost it since.
+  log_end = if tables.is_new_open { max(log.last, saved.last_change) } else { log.last }
+  Director {
+    limits,
+    log: ChangeLog.resume(saved.applied, saved.last_change, log_end),
+    copier: resumed,
+    pacer: Pacer.new(pacing),
+    handover: Handover.resume(saved.phase, saved.freeze, tables, now),
+  }
+}
+
 // Says what to do next. Keep calling it while a job runs, since it's also what notices that a
 // freeze has reached its deadline.
 export fn Director.next_order(edit self, now: Time) -> Order {
@@ -396,7 +433,7 @@ fn Director.order_while_draining(edit self, frozen_at: Position, now: Time) -> O
 fn Director.start_job(edit self, now: Time) -> Order? {
   proved require @copier.open is none
 
-  open = try @copier.start_job(task => @pacer.chunk_rows(task), @log.reported)
+  open = try @copier.start_job(task => @pacer.chunk_rows(task), @log.known_end())
   @pacer.job_started(now)
   match open.task {
     :copying => :copy_rows(open.job)

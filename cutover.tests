@@ -361,3 +361,18 @@ test "a job that fails while the replicas lag is followed by as long a rest as o
   expect director.next_order(59.999s) == :wait(:job_failed)
   expect director.next_order(60s) is :copy_rows(_)
 }
+
+test "a checkpoint that no director could have taken is damaged, even with the right checksum" {
+  var forged = Checkpoint.decode(verified_except([]).checkpoint("")) else panic("it's damaged")
+  forged.phase = :switching(100)
+  match each(0..3) {
+    0 => forged.progress.ranges.push(Range { first: 2, last: 1, state: :verified })
+    1 => forged.progress.ranges[0].state = :raced
+    else => forged.applied = 99
+  }
+
+  tables = OpenTables { is_old_open: false, is_new_open: true }
+  log = LogSpan { first: 0, last: 101 }
+  limits = started().limits
+  expect Director.resume(forged.encode(), "", Pacing {}, limits, 0s, tables, log) fails :damaged
+}

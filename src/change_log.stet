@@ -29,12 +29,26 @@ pub type ChangeLog {
   pub readonly applied: Position,
   // The position of the latest reported change. `reported` also moves when other tables change.
   pub readonly last_change: Position,
+  // Where the log ended when the migration was resumed, or 0 if it never was.
+  pub readonly resumed_at: Position = 0,
 }
-  claim @applied <= @reported and @last_change <= @reported
+  claim @applied <= @reported and @last_change <= max(@reported, @resumed_at)
 
 pub fn ChangeLog.new(start: Position) -> ChangeLog {
   ChangeLog { reported: start, applied: start, last_change: start }
 }
+
+// The changes after `applied` have to be reported and applied again.
+pub fn ChangeLog.resume(applied: Position, last_change: Position, log_end: Position) -> ChangeLog {
+  ChangeLog {
+    reported: applied,
+    applied,
+    last_change: min(last_change, log_end),
+    resumed_at: log_end,
+  }
+}
+
+pub fn ChangeLog.known_end(self) -> Position { max(@reported, @resumed_at) }
 
 pub fn ChangeLog.report(edit self, batch: Batch) fails Refusal {
   claim succeeds

@@ -73,8 +73,8 @@ pub type Copier {
     open.job.not_before >= @copied_through
   }
 
-// What a checkpoint keeps of a copier. The lists are plain ones, since a reader of `Ranges` or
-// `Tries` would test their claims on every pair of entries.
+// What a checkpoint keeps of a copier. It has plain lists, since a reader of `Ranges` or `Tries`
+// would test their claims on every pair of entries.
 pub data Progress {
   ranges: List<Range>,
   differed: List<Key>,
@@ -108,19 +108,31 @@ pub fn Copier.progress(self) -> Progress {
   }
 }
 
+// Returns none if the progress can't be a copier's.
+pub fn Copier.resume(saved: Progress) -> Copier? {
+  Copier {
+    ranges: try Ranges.resume(saved.ranges),
+    differed: Set.of(saved.differed),
+    differed_again: Set.of(saved.differed_again),
+    tries: Tries.resume(saved.tries),
+    cursor: saved.cursor,
+    last_id: saved.last_id,
+  }
+}
+
 // Opens a job on the next range that needs one. Returns none if all of them are verified.
-// `reported` is how far the change log has been reported.
+// `known_end` is how far the change log is known to go.
 pub fn Copier.start_job(
   edit self,
   chunk_rows: pure fn(Task) -> RowCount,
-  reported: Position,
+  known_end: Position,
 ) -> OpenJob? {
   proved require @open is none
   claim @ranges == old @ranges and identical(@open, result)
   claim (result is none) == @ranges.are_verified()
   claim if result is some(open) {
     open.job.not_before
-      == if open.task == :comparing { max(reported, @copied_through) } else { reported }
+      == if open.task == :comparing { max(known_end, @copied_through) } else { known_end }
   }
 
   at = @ranges.index_of(@cursor)
@@ -130,7 +142,7 @@ pub fn Copier.start_job(
   task = try task_for(range.state)
 
   // A good copy would seem to differ from a snapshot that's older than its own.
-  not_before = if task == :comparing { max(reported, @copied_through) } else { reported }
+  not_before = if task == :comparing { max(known_end, @copied_through) } else { known_end }
 
   @last_id += 1
   job = Job { id: @last_id, first, last: range.last, max_rows: chunk_rows(task), not_before }

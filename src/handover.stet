@@ -9,6 +9,7 @@ import ./change_log { Position }
 import ./order { Time }
 import ./policy { Interval }
 import ./refusal { Refusal }
+import ./restart { OpenTables }
 
 // Numbers the freezes from 1, so that a late report about one isn't taken for the next.
 pub type FreezeId = Int
@@ -19,6 +20,8 @@ pub type Setback =
   | out_of_time
   // The old table was written after the position where it was said to be frozen.
   | write_after_freeze
+  // The tool was restarted, and found neither table open.
+  | restarted
 
 // How far the cutover has got. `frozen_at` is where the change log ended once writes had stopped.
 pub type Phase =
@@ -43,14 +46,35 @@ pub type Handover {
   pub readonly freeze: FreezeId = 0,
   pub readonly began_at: Time = 0s,
   pub readonly deadline: Time = 0s,
-  // A switch has been canceled, and the reopening is still to be ordered.
+  // The reopening that follows a canceled switch or a restart is still to be ordered.
   pub readonly owes_reopening: Bool = false,
-  // When the old table was last reopened.
+  // When the old table was last reopened, or a restart found that it had been.
   pub readonly reopened_at: Time? = none,
 }
   claim if @owes_reopening { @phase is :reopening(_) }
 
 pub fn Handover.new() -> Handover { Handover {} }
+
+// `phase` and `freeze` are a checkpoint's. A freeze is never carried on, since there's no telling
+// how long it has lasted, or whether it's the same one.
+pub fn Handover.resume(phase: Phase, freeze: FreezeId, tables: OpenTables, now: Time) -> Handover {
+  proved require tables.may_follow(phase)
+
+  var handover = Handover { freeze }
+  if tables.is_new_open {
+    :switching(frozen_at) | :canceling(frozen_at, _) | :switched(frozen_at) = phase else never
+    handover.phase = :switched(frozen_at)
+  } else if tables.is_old_open {
+    if freeze > 0 { handover.reopened_at = now }
+  } else {
+    // If none was under way, the earlier run began this freeze after its checkpoint.
+    if phase is :live { handover.freeze += 1 }
+    handover.phase = :reopening(:restarted)
+    handover.owes_reopening = true
+  }
+
+  handover
+}
 
 pub fn Handover.begin_freeze(edit self, now: Time, max_freeze: Interval) {
   proved require @phase is :live

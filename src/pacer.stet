@@ -36,6 +36,8 @@ pub type Pacer {
   copy_rows: RowCount,
   compare_rows: RowCount,
   pub readonly job_started_at: Time = 0s,
+  // When a leftover key may get its next job.
+  retry_due_at: Time = 0s,
 }
   claim if @health is some(health) { health.measured_at == @readings_from }
   claim if @health is some(health) { @worst_by_date.get(@readings_from) == health }
@@ -97,9 +99,12 @@ pub fn Pacer.reason_to_wait(self, now: Time) -> Wait? {
   none
 }
 
-pub fn Pacer.is_retry_due(self, now: Time) -> Bool { now >= @job_started_at + @pacing.retry_pause }
+pub fn Pacer.is_retry_due(self, now: Time) -> Bool { now >= @retry_due_at }
 
-pub fn Pacer.job_started(edit self, now: Time) { @job_started_at = now }
+pub fn Pacer.job_started(edit self, now: Time) {
+  @job_started_at = now
+  @retry_due_at = now + @pacing.retry_pause
+}
 
 pub fn Pacer.wait_for_job(self, job: JobId, now: Time) -> Wait {
   if now - @job_started_at >= @pacing.job_timeout { :job_overdue(job) } else { :job_running }

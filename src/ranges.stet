@@ -46,6 +46,22 @@ pub fn Ranges.new() -> Ranges {
   Ranges { list: [Range { first: min_key, last: max_key, state: :uncopied }] }
 }
 
+// Rebuilds a checkpoint's ranges. Keys that were only copied become uncopied, since the earlier run
+// may have gone on to spoil them. Returns none if a range ends before it starts.
+pub fn Ranges.resume(saved: [Range]) -> Ranges? {
+  var ranges = Ranges.new()
+  for range in saved {
+    if range.first > range.last { return none }
+    ranges.mark(
+      range.first,
+      range.last,
+      if range.state == :copied { :uncopied } else { range.state },
+    )
+  }
+
+  ranges
+}
+
 // Returns the position in `list` of the range that holds a key.
 pub fn Ranges.index_of(self, key: Key) -> Size {
   claim result < @list.size and @list[result].first <= key <= @list[result].last

@@ -26,6 +26,12 @@ pub type Tries { pub readonly list: List<StuckKey> = [] }
 
 pub fn Tries.new() -> Tries { Tries {} }
 
+pub fn Tries.resume(saved: [StuckKey]) -> Tries {
+  var tries = Tries.new()
+  for entry in saved { tries.put(entry) }
+  tries
+}
+
 // Returns where a key's entry is in `list`, or where it would go.
 fn Tries.index_of(self, key: Key) -> Size {
   claim result <= @list.size

@@ -1,10 +1,19 @@
-import cutover { Coverage }
+import cutover {
+  Batch, Change, Coverage, Director, FreezeLimits, Health, Job, LogSpan, OpenTables, Order, Pacing,
+  Range, StuckKey, Time,
+}
 import ./tool { Tool, all_of }
 
 const name = "merchants"
+const usual_limits = FreezeLimits { max_freeze: 2s, max_backlog: 100 }
+
+const old_open = OpenTables { is_old_open: true, is_new_open: false }
+const new_open = OpenTables { is_old_open: false, is_new_open: true }
+const neither_open = OpenTables { is_old_open: false, is_new_open: false }
+const both_open = OpenTables { is_old_open: true, is_new_open: true }
 
 // Carries out an order on a quiet table with the keys `0..rows`.
-fn obey(edit tool: Tool, order: cutover.Order, rows: Int) {
+fn obey(edit tool: Tool, order: Order, rows: Int) {
   match order {
     :copy_rows(job) | :compare_rows(job) => {
       end = max(job.first, 0) + job.max_rows
@@ -33,4 +42,241 @@ test "checkpoints of 5 million quiet rows are small, and change no order" {
     obey(edit tool, order, 5_000_000)
     obey(edit unsaved, order, 5_000_000)
   }
+}
+
+// Takes a checkpoint, and resumes it. The log ends at the applied position unless one is given.
+fn Tool.restarted(
+  self,
+  tables: OpenTables = old_open,
+  log: LogSpan? = none,
+  pacing: Pacing = Pacing {},
+  limits: FreezeLimits = usual_limits,
+  now: Time = 0s,
+) -> Tool {
+  span = log else LogSpan { first: 0, last: @director.applied() }
+  stored = @director.checkpoint(name)
+  Tool { director: Director.resume(stored, name, pacing, limits, now, tables, span), now }
+}
+
+fn Tool.order_at(edit self, now: Time) -> Order {
+  @now = now
+  @next_order()
+}
+
+// The keys up to 999 are verified, and job 4 is comparing 1000 to 1999. The log is reported to 700,
+// and applied to 500.
+fn part_way() -> Tool {
+  var tool = Tool.new()
+  for last in [999, 1999] {
+    :copy_rows(job) = tool.next_order() else panic("no copy was ordered")
+    tool.director.report_copied(Coverage { ..all_of(job), last }, 0s)
+    :compare_rows(comparison) = tool.next_order() else panic("no comparison was ordered")
+    if last == 999 { tool.director.report_compared(all_of(comparison), [], 0s) }
+  }
+
+  changes: List<Change> = [Change { position: 700, key: 1500 }]
+  tool.director.report_changes(Batch { after: 0, through: 700, changes })
+  tool.director.report_applied(500)
+  tool
+}
+
+const log_to_900 = LogSpan { first: 0, last: 900 }
+const fifth_job = Job { id: 5, first: 1000, last: Int.max_value(), max_rows: 100, not_before: 900 }
+
+test "a restart keeps what's verified, and drops the open job and the unapplied changes" {
+  var tool = part_way().restarted(log: log_to_900, pacing: Pacing { max_tries: each(10, 1) })
+  expect tool.director.ranges() == [
+    Range { first: Int.min_value(), last: 999, state: :verified },
+    Range { first: 1000, last: Int.max_value(), state: :uncopied },
+  ]
+  expect tool.director.stuck_keys().is_empty()
+
+  late = Coverage { job: 4, last: 1999, snapshot: 500 }
+  expect tool.director.report_compared(late, [], 0s) fails :no_such_job
+  batch = Batch { after: 700, through: 900, changes: [] }
+  expect tool.director.report_changes(batch) fails :batch_must_follow(500)
+  expect tool.director.next_order(0s) == :wait(:health_unknown)
+  expect tool.next_order() == :copy_rows(fifth_job)
+}
+
+test "stuck keys stay stuck, and new settings can give them their freeze" {
+  keys = List.filled_by(17, i => 10 * (i + 1))
+  var tool = Tool.new()
+  for _ in 0..1000 {
+    order = tool.next_order()
+    tool.write(keys)
+    obey(edit tool, order, 0)
+  }
+
+  var resumed = tool.restarted(limits: FreezeLimits { ..usual_limits, max_leftover_keys: 17 })
+  expect resumed.director.stuck_keys() == tool.director.stuck_keys()
+  expect resumed.director.stuck_keys().map(stuck => stuck.key) == keys
+  expect resumed.next_order() == :freeze(1, 2s)
+  expect tool.restarted(pacing: Pacing { max_tries: 1000 }).director.stuck_keys().is_empty()
+}
+
+test "a row that differed twice still bars the freeze after a restart" {
+  var tool = Tool.new()
+  for _ in 0..2 {
+    tool.copy_rows()
+    tool.compare_rows(differing: [7])
+  }
+
+  // The pause after its second difference is forgotten.
+  var hasty = tool.restarted()
+  expect hasty.next_order() is :copy_rows(_)
+
+  for _ in 0..20 { tool.copy_rows(written: [7]) }
+  tool = tool.restarted()
+  expect tool.director.mismatched_keys() == [7]
+  expect tool.director.stuck_keys() == [StuckKey { key: 7, tries: 22, cause: :raced }]
+  expect tool.next_order() is :copy_rows(Job { first: 7, last: 7, .. })
+}
+
+// Everything is verified, the log is applied to 40, and freeze 1 was ordered at 100 s.
+fn freezing() -> Tool {
+  var tool = Tool.new()
+  tool.copy_rows()
+  tool.compare_rows()
+  while tool.director.applied() < 40 { tool.write([7]) }
+  expect tool.order_at(100s) == :freeze(1, 102s)
+  tool
+}
+
+fn draining() -> Tool {
+  var tool = freezing()
+  tool.director.report_frozen(1, 40)
+  tool
+}
+
+fn switching() -> Tool {
+  var tool = draining()
+  expect tool.next_order() == :switch(1, 102s)
+  tool
+}
+
+fn canceling() -> Tool {
+  var tool = switching()
+  expect tool.order_at(102s) == :cancel_switch(1)
+  tool
+}
+
+fn reopening() -> Tool {
+  var tool = draining()
+  expect tool.order_at(102s) == :reopen(1, :out_of_time)
+  tool
+}
+
+test "a restart in a freeze reopens the old table, under that freeze's id" {
+  earlier = each(freezing(), draining(), switching(), canceling(), reopening())
+  var tool = earlier.restarted(neither_open)
+  if each(false, true) { tool = tool.restarted(neither_open) }
+  expect tool.director.report_reopened(1, 0s) fails :no_such_order
+  expect tool.director.next_order(0s) == :reopen(1, :restarted)
+  expect tool.director.report_switched(1) fails :no_such_order
+  tool.director.report_reopened(1, 1s)
+  expect tool.order_at(31s - 1us) == :wait(:cooling_down)
+  expect tool.order_at(31s) == :freeze(2, 33s)
+}
+
+test "a restart that finds the old table reopened starts a whole cooldown" {
+  now = each(0s, 1h)
+  earlier = each(freezing(), draining(), switching(), canceling(), reopening())
+  var tool = each(earlier, earlier.restarted()).restarted(now: now)
+  expect tool.order_at(now + 30s - 1us) == :wait(:cooling_down)
+  expect tool.order_at(now + 30s) == :freeze(2, now + 32s)
+}
+
+test "a restart that finds the new table open is done, until a write gets past the freeze" {
+  var tool = each(switching(), canceling()).restarted(new_open)
+  expect tool.next_order() == :done
+  tool.write([7])
+  expect tool.next_order() == :diverged(40)
+  expect tool.restarted(each(old_open, neither_open, both_open)) fails :wrong_tables
+
+  tool = tool.restarted(new_open)
+  expect tool.next_order() == :diverged(40)
+}
+
+test "a restart doesn't hide a write past the freeze that was held back, even if the log lost it" {
+  var tool = switching()
+  changes: List<Change> = [Change { position: 41, key: 7 }]
+  tool.director.report_changes(Batch { after: 40, through: 41, changes })
+  tool = tool.restarted(new_open, LogSpan { first: 0, last: each(40, 41) })
+  expect tool.next_order() == :diverged(40)
+}
+
+test "a freeze that began after the checkpoint is reopened under the next id, whatever the lag" {
+  var tool = part_way().restarted(neither_open, log_to_900)
+  tool.director.report_health(Health { measured_at: 0s, replica_lag: 60s, log_end: 900 })
+  expect tool.director.next_order(0s) == :reopen(1, :restarted)
+  tool.director.report_reopened(1, 1s)
+  expect tool.order_at(1s) == :copy_rows(fifth_job)
+
+  tool = switching().restarted().restarted(neither_open)
+  expect tool.next_order() == :reopen(2, :restarted)
+}
+
+test "the new table can't be open before a checkpoint of the switch, or together with the old" {
+  earlier = each(part_way(), freezing(), draining(), reopening())
+  expect earlier.restarted(each(new_open, both_open)) fails :wrong_tables
+  expect switching().restarted(both_open, LogSpan { first: 41, last: 41 }) fails :wrong_tables
+}
+
+test "the log has to reach from the applied position" {
+  for log in [LogSpan { first: 501, last: 900 }, LogSpan { first: 0, last: 499 }] {
+    expect part_way().restarted(log: log) fails :log_gone
+  }
+
+  // This log has lost the change at 700, which therefore mustn't spoil the freeze.
+  var tool = part_way().restarted(log: LogSpan { first: 500, last: 500 })
+  for _ in 0..4 {
+    order = tool.next_order()
+    obey(edit tool, order, 0)
+  }
+
+  expect tool.next_order() == :done
+}
+
+test "damage is refused first, and then another migration's name" {
+  stored = part_way().director.checkpoint(name)
+  expect resume_as_payouts(stored) fails :another_migration
+
+  for size in 0..stored.size { expect resume_as_payouts(stored[..size]) fails :damaged }
+  for number in 0..256 {
+    byte = u8(number)
+    expect resume_as_payouts(stored + [byte]) fails :damaged
+    for at in 0..stored.size {
+      expect resume_as_payouts(stored[..at] + [byte] + stored[at..]) fails :damaged
+      if byte == stored[at] { continue }
+      expect resume_as_payouts(stored[..at] + [byte] + stored[at + 1..]) fails :damaged
+    }
+  }
+}
+
+// The tables and the log are wrong too.
+fn resume_as_payouts(stored: [u8]) -> Director {
+  log = LogSpan { first: 0, last: 0 }
+  Director.resume(stored, "payouts", Pacing {}, usual_limits, 0s, both_open, log)
+}
+
+test "a leftover key's first job after a restart doesn't wait for retry_pause" {
+  var tool = Tool.new()
+  tool.copy_rows()
+  tool.compare_rows(written: [7])
+  expect tool.next_order() == :freeze(1, 2s)
+
+  tool = tool.restarted()
+  tool.copy_rows(written: [7])
+  expect tool.order_at(999ms) == :wait(:cooling_down)
+  expect tool.order_at(1s) is :copy_rows(_)
+}
+
+test "a range whose job failed doesn't get the next turn back by a restart" {
+  var tool = Tool.new()
+  tool.copy_rows()
+  tool.compare_rows(differing: [7, 20])
+  tool.fail_job()
+  tool = tool.restarted()
+  expect tool.next_order() is :copy_rows(Job { first: 20, .. })
 }
