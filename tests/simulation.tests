@@ -2,7 +2,8 @@
 // worker and the table switch take small steps in a random order, so they all overlap.
 
 import cutover {
-  Batch, Change, Coverage, Director, FreezeLimits, Health, Job, Key, Order, Pacing, Position, Time,
+  Batch, Change, Coverage, Director, FreezeLimits, Health, Job, Key, LogSpan, OpenTables, Order,
+  Pacing, Position, Time,
 }
 import random
 
@@ -40,8 +41,11 @@ type World {
   // The follower sometimes sits out enough of its steps for whole jobs to run ahead of it.
   stalls_follower: Bool,
   follower_stall: Size = 0,
+  // The latest checkpoint that the tool has saved.
+  stored: List<u8> = [],
   // What has happened, so that a test can check that the hard cases come up.
   seen: Set<Event> = Set(),
+  restarts: Set<Restart> = Set(),
 }
 
 type Event =
@@ -54,12 +58,14 @@ type Event =
   | overdue_job
   | frozen_with_mismatch
 
+type Restart = up_to_date | with_changes_to_repeat | in_freeze | after_switch
+
 const max_freeze = 2s
+const limits = FreezeLimits { max_freeze, max_backlog: 3, max_leftover_keys: 3, cooldown: 20ms }
 const patient = Pacing { min_rows: 1, max_rows: 4, retry_pause: 10ms }
 const impatient = Pacing { ..patient, max_tries: 2, job_timeout: 1s }
 
 fn World.new(seed: Int, corrupts_copies: Bool, stalls_follower: Bool, pacing: Pacing) -> World {
-  limits = FreezeLimits { max_freeze, max_backlog: 3, max_leftover_keys: 3, cooldown: 20ms }
   World {
     director: Director.new(0, pacing, limits),
     rng: random.new(seed),
@@ -221,17 +227,56 @@ fn World.step_tables(edit self) {
   }
 }
 
-// The trouble stops after a while, but the writes go on, and the migration then has to finish.
+// The tool dies, with its job and its order half done, and starts again on a new clock.
+fn World.restart(edit self) {
+  pacing = if @rng.below(2) == 0 { patient } else { impatient }
+  tables = OpenTables { is_old_open: @is_old_open, is_new_open: @is_new_open }
+  log = LogSpan { first: 0, last: @log_end() }
+  @now = @rng.below(100) * 1s
+  @director = Director.resume(@stored, "merchants", pacing, limits, @now, tables, log)
+  @restarts.add(
+    if @is_new_open {
+      :after_switch
+    } else if not @is_old_open {
+      :in_freeze
+    } else if @director.applied() < @applied {
+      :with_changes_to_repeat
+    } else {
+      :up_to_date
+    }
+  )
+
+  @applied = Size(Int(@director.applied()))
+  @reported = @applied
+  @worker = :idle
+  @pending = none
+  @freeze_began_at = if @is_old_open { none } else { @now }
+}
+
+fn World.step_checkpoints(edit self) {
+  // The new table may only open once a checkpoint of its switch is stored.
+  if @stored.is_empty() or @pending is some(:switch(_, _)) or @rng.below(40) == 0 {
+    @stored = @director.checkpoint("merchants")
+  }
+
+  if @has_trouble(if @is_old_open { 80 } else { 20 }) { @restart() }
+}
+
 fn migrate(
   seed: Int,
   corrupts_copies: Bool,
   stalls_follower: Bool = false,
   pacing: Pacing = patient,
 ) -> Set<Event> {
-  var world = World.new(seed, corrupts_copies, stalls_follower, pacing)
+  run(World.new(seed, corrupts_copies, stalls_follower, pacing)).seen
+}
+
+// The trouble stops after a while, but the writes go on, and the migration then has to finish.
+fn run(take world: World, has_crashes: Bool = false) -> World {
   for step in 0..20_000 {
     world.is_troubled = step < 2000
     world.now += if world.has_trouble(30) { 1s } else { 1ms }
+    if has_crashes { world.step_checkpoints() }
     match world.rng.below(10) {
       0 => world.step_application()
       1..=3 => world.step_follower()
@@ -249,7 +294,7 @@ fn migrate(
   expect world.is_done and world.is_new_open
   expect world.new_rows == world.history[world.written.size]
   expect world.director.stuck_keys().is_empty()
-  world.seen
+  world
 }
 
 test "a migration finishes with every write, and notices each race before it causes a mismatch" (
@@ -287,4 +332,23 @@ test "the simulation reaches every hard case" {
   }
 
   expect seen == Set.of(Event.all)
+}
+
+test "a migration finishes with every write and no false mismatch, however often the tool dies" (
+  seed: Int,
+  corrupts_copies: Bool,
+  stalls_follower: Bool,
+) {
+  world = run(World.new(seed, corrupts_copies, stalls_follower, patient), has_crashes: true)
+  expect corrupts_copies or not world.seen.has(:mismatch)
+}
+
+test "the simulation reaches every kind of restart" {
+  var seen = Set<Restart>()
+  for seed in 0..100 {
+    world = World.new(seed, corrupts_copies: false, stalls_follower: false, patient)
+    seen.add_all(run(world, has_crashes: true).restarts)
+  }
+
+  expect seen == Set.of(Restart.all)
 }
