@@ -101,6 +101,7 @@ pub type Director {
     every key: Key { @is_verified(key) == (old self).is_verified(key) }
   }
   claim every pub method except [report_applied] { @log.applied == old @log.applied }
+  claim every pub method { @log.resumed_at == old @log.resumed_at }
   claim every pub method except [report_changes] {
     @log.reported == old @log.reported and @log.last_change == old @log.last_change
   }
@@ -367,6 +368,8 @@ export fn Director.next_order(edit self, now: Time) -> Order {
   claim if result is :copy_rows(job) | :compare_rows(job) {
     @copier.open?.job == job and job.not_before >= @log.last_change
   }
+
+  claim if result is :copy_rows(job) | :compare_rows(job) { job.not_before >= @log.resumed_at }
 
   // Jobs run one at a time, each under a new id and within the chunk limits.
   claim if result is :copy_rows(job) | :compare_rows(job) {

@@ -1,12 +1,19 @@
 // Proves rules about whole migrations. Each part pairs a real director with a model of what the
 // tool and its database have done, and claims that some harm never comes of any sequence of calls.
 
-part proved/lag, proved/mismatches, proved/rests, proved/rows, proved/stuck, proved/tables
+part proved/lag
+part proved/mismatches
+part proved/restarts
+part proved/rests
+part proved/rows
+part proved/stuck
+part proved/tables
 
 import ./cutover {
-  Batch, Cause, Change, Coverage, Director, FreezeId, FreezeLimits, Health, Job, JobId, Key, Order,
-  Pacing, Position, StuckKey, Time,
+  Batch, Cause, Change, Coverage, Director, FreezeId, FreezeLimits, Health, Job, JobId, Key,
+  LogSpan, OpenTables, Order, Pacing, Position, ResumeRefusal, StuckKey, Time,
 }
+import ./src/pacer { Pacer }
 
 // Anything that the tool can report.
 pub type Report =

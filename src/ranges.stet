@@ -49,8 +49,19 @@ pub fn Ranges.new() -> Ranges {
 // Rebuilds a checkpoint's ranges. Keys that were only copied become uncopied, since the earlier run
 // may have gone on to spoil them. Returns none if a range ends before it starts.
 pub fn Ranges.resume(saved: [Range]) -> Ranges? {
+  claim if tiles(saved) { result is some(ranges) and ranges.has_resumed(saved) }
+  spec is_complete = tiles(saved) and every range in saved { range.state == :verified }
+  claim if is_complete { result is some(ranges) and ranges.are_verified() }
+
   var ranges = Ranges.new()
-  for range in saved {
+  for at, range in saved {
+    invariant if tiles(saved) { ranges.has_resumed(saved[..at]) }
+    invariant if is_complete and at > 0 {
+      every key: Key {
+        if key <= saved[at - 1].last { ranges.state_of(key) == :verified }
+      }
+    }
+
     if range.first > range.last { return none }
     ranges.mark(
       range.first,
@@ -60,6 +71,16 @@ pub fn Ranges.resume(saved: [Range]) -> Ranges? {
   }
 
   ranges
+}
+
+pub spec fn Ranges.has_resumed(self, saved: [Range]) -> Bool {
+  every range in saved {
+    every key: Key {
+      if range.first <= key <= range.last {
+        @state_of(key) == if range.state == :copied { :uncopied } else { range.state }
+      }
+    }
+  }
 }
 
 // Returns the position in `list` of the range that holds a key.
@@ -89,10 +110,9 @@ pub fn Ranges.state_of(self, key: Key) -> State {
 
 pub fn Ranges.are_verified(self) -> Bool {
   claim result or any range in @list { range.state != :verified }
-  claim if result {
-    every key: Key { @state_of(key) == :verified }
-  }
+  claim result == every key: Key { @state_of(key) == :verified }
 
+  prove every range in @list { @state_of(range.first) == range.state }
   @list.all(range => range.state == :verified)
 }
 

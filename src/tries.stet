@@ -20,15 +20,26 @@ pub data StuckKey { key: Key, tries: TryCount, cause: Cause }
 
 // The list is in key order, so that a comparison visits only its own keys' entries.
 pub type Tries { pub readonly list: List<StuckKey> = [] }
-  claim every i in 0..@list.size {
-    every j in i + 1..@list.size { @list[i].key < @list[j].key }
+  claim is_in_key_order(@list)
+
+spec fn is_in_key_order(list: [StuckKey]) -> Bool {
+  every i in 0..list.size {
+    every j in i + 1..list.size { list[i].key < list[j].key }
   }
+}
 
 pub fn Tries.new() -> Tries { Tries {} }
 
 pub fn Tries.resume(saved: [StuckKey]) -> Tries {
+  claim if is_in_key_order(saved) { result.list == saved }
+
   var tries = Tries.new()
-  for entry in saved { tries.put(entry) }
+  for at, entry in saved {
+    invariant if is_in_key_order(saved) { tries.list == saved[..at] }
+
+    tries.put(entry)
+  }
+
   tries
 }
 
