@@ -45,6 +45,34 @@ test "a row gets through a race and a corrupted copy, and is switched with its l
   expect row.held == 105
 }
 
+test "a row goes back to an older write after a restart, and is switched with its last one" {
+  var row = Row.new(7, [101, 105], 100, Pacing {}, limits)
+  row.report(:health(calm), 0s)
+  copied = row.next_job(100)
+  row.overwrite(100)
+  row.report(:copied(copied), 0s)
+  compared = row.next_job(100)
+  row.compare(100)
+  row.report(:compared(compared, []), 0s)
+  row.save()
+  row.read_and_apply(101)
+  row.read_and_apply(105)
+
+  tables = OpenTables { is_old_open: true, is_new_open: false }
+  log = LogSpan { first: 100, last: 105 }
+  row.restart(Restart { name: "merchants", pacing: Pacing {}, limits, now: 0s, tables, log })
+  row.read_and_apply(101)
+  expect row.held == 101
+
+  row.report(:health(calm), 0s)
+  expect row.obey(0s) == :freeze(1, 2s)
+  row.report(:frozen(1, 105), 0s)
+  expect row.obey(0s) == :wait(:catching_up)
+  row.read_and_apply(105)
+  expect row.obey(0s) == :switch(1, 2s)
+  expect row.held == 105
+}
+
 fn SoundRow.next_job(edit self, snapshot: Position) -> Coverage {
   :copy_rows(job) | :compare_rows(job) = @obey(0s) else panic("no job was ordered")
   Coverage { job: job.id, last: job.last, snapshot }

@@ -41,6 +41,10 @@ pub fn Monitor.new(start: Position, pacing: Pacing, limits: FreezeLimits) -> Mon
   Monitor { director: Director.new(start, pacing, limits) }
 }
 
+pub fn Monitor.resume(saved: Director, restart: Restart) -> Monitor {
+  Monitor { director: restart.resume(saved, restart.name) }
+}
+
 pub fn Monitor.report(edit self, reading: Health) {
   if reading.replica_lag > @director.pacer.pacing.max_lag {
     @lagged_at.push(reading.measured_at)

@@ -13,6 +13,7 @@ pub type SoundRow {
   differed_at: Position? = none,
 }
   claim not @row.director.copier.differed.has(@row.key)
+  claim not @row.saved.copier.differed.has(@row.key)
   // This is why. A copied row can only be ahead of a comparison by a write that the director knows.
   claim if @differed_at is some(snapshot) {
     @row.comparing is not none and @row.director.job_missed(@row.key, snapshot)
@@ -44,6 +45,15 @@ pub fn SoundRow.new(
 }
 
 pub fn SoundRow.obey(edit self, now: Time) -> Order { @row.obey(now) }
+
+pub fn SoundRow.save(edit self) { @row.save() }
+
+pub fn SoundRow.restart(edit self, restart: Restart) {
+  if not @row.may_restart(restart) { return }
+  @row.restart(restart)
+  @copied_at = none
+  @differed_at = none
+}
 
 pub fn SoundRow.mismatched_keys(self) -> List<Key> {
   claim not result.has(@row.key)

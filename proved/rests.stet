@@ -10,6 +10,10 @@ pub fn Workload.new(start: Position, pacing: Pacing, limits: FreezeLimits) -> Wo
   Workload { director: Director.new(start, pacing, limits) }
 }
 
+pub fn Workload.resume(saved: Director, restart: Restart) -> Workload {
+  Workload { director: restart.resume(saved, restart.name) }
+}
+
 pub fn Workload.next_order(edit self, now: Time) -> Order {
   claim if old @director.phase() is :live and now < @rest_owed_until { result is :wait(_) }
 

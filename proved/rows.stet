@@ -4,6 +4,7 @@
 // It follows one key, which may be any, through any history of writes. A copy may put anything at
 // all in the row, and other calls may come between a comparison's reading and its report. Each
 // `return` below skips a step that a tool which obeys orders and tells the truth wouldn't take.
+// The tool may store a checkpoint, or die, between any two steps.
 
 part of proved
 
@@ -21,10 +22,16 @@ pub type Row {
   comparing: JobId? = none,
   // The snapshot at which that comparison found the row the same in both tables.
   matched_at: Position? = none,
+  // The director as it was at the latest stored checkpoint.
+  saved: Director,
+  // Where the log ended at the latest restart. Earlier runs may have applied it that far.
+  restarted_at: Position = 0,
 }
-  // This is why. A verified row is up to date, and so is one that matched, unless the director
-  // knows of a write since.
-  claim if @director.is_verified(@key) { @is_as_of(@followed) }
+  // This is why. A verified row is up to date, unless a write is about to be applied again. So is
+  // one that matched, unless the director knows of a write since.
+  claim if @director.is_verified(@key) {
+    @is_as_of(@followed) or any write in @writes { @followed < write <= @restarted_at }
+  }
   claim if @matched_at is some(snapshot) {
     @comparing is not none and (@is_as_of(@followed) or @director.job_missed(@key, snapshot))
   }
@@ -32,6 +39,13 @@ pub type Row {
   claim every write in @writes {
     write <= @director.log.last_change or write > @director.log.reported
   }
+  claim if @director.phase() is :draining(frozen_at) | :switching(frozen_at) {
+    frozen_at >= @restarted_at
+  }
+  // The checkpoint never says that more is done than is.
+  claim if @saved.is_verified(@key) { @director.is_verified(@key) }
+  claim @saved.applied() <= @followed
+  claim every write in @writes { write <= @saved.log.last_change or write > @saved.applied() }
   // The director and the tool agree on the job, and each write since its order is remembered.
   claim if @director.copier.open is some(open) and open.job.first <= @key <= open.job.last {
     match open.task {
@@ -61,11 +75,31 @@ pub fn Row.new(
   pacing: Pacing,
   limits: FreezeLimits,
 ) -> Row {
-  Row { director: Director.new(start, pacing, limits), key, writes, followed: start }
+  director = Director.new(start, pacing, limits)
+  Row { director, key, writes, followed: start, saved: director }
+}
+
+pub fn Row.save(edit self) { @saved = @director }
+
+// The row stays as the earlier run left it. The log may have been trimmed, but not rewound.
+pub fn Row.restart(edit self, restart: Restart) {
+  if not @may_restart(restart) { return }
+  @director = restart.resume(@saved, restart.name)
+  @restarted_at = restart.log.last
+  @followed = @director.applied()
+  @copying = none
+  @comparing = none
+  @matched_at = none
+}
+
+fn Row.may_restart(self, restart: Restart) -> Bool {
+  restart.log.last >= max(@followed, @restarted_at)
 }
 
 pub fn Row.obey(edit self, now: Time) -> Order {
-  claim if result is :switch(_, _) | :done {
+  // After a restart, `Done` counts once the log has been read to its end.
+  claim if result is :switch(_, _)
+      or (result is :done and @director.log.reported >= @restarted_at) {
     @director.phase() is :switching(frozen_at) | :switched(frozen_at) and @is_as_of(frozen_at)
   }
 
@@ -122,6 +156,7 @@ fn Row.is_truthful(self, report: Report) -> Bool {
         or batch.changes.has(Change { position: write, key: @key })
     )
     :applied(through) => through <= @followed
+    :frozen(_, frozen_at) => frozen_at >= @restarted_at
     :compared(coverage, differing) if @comparing == coverage.job and @key <= coverage.last =>
       differing.has(@key) or @matched_at == coverage.snapshot
     else => true

@@ -39,6 +39,11 @@ pub fn Tally.new(key: Key, start: Position, pacing: Pacing, limits: FreezeLimits
   Tally { director: Director.new(start, pacing, limits), key }
 }
 
+// The count goes on from what it was at the checkpoint.
+pub fn Tally.resume(saved: Tally, restart: Restart) -> Tally {
+  Tally { ..saved, director: restart.resume(saved.director, restart.name), job: none }
+}
+
 spec fn Tally.is_stuck(self) -> Bool {
   @wasted.size >= @director.pacer.pacing.max_tries and not @is_verified
 }

@@ -40,6 +40,18 @@ pub fn Migration.new(start: Position, pacing: Pacing, limits: FreezeLimits) -> M
   Migration { director: Director.new(start, pacing, limits) }
 }
 
+// The tables may be found in any state, and the checkpoint may be of any director.
+pub fn Migration.resume(saved: Director, restart: Restart) -> Migration {
+  director = restart.resume(saved, restart.name)
+  Migration {
+    director,
+    is_old_open: restart.tables.is_old_open,
+    is_new_open: restart.tables.is_new_open,
+    frozen_since: if restart.tables.is_old_open { none } else { 0s },
+    is_switch_confirmed: restart.tables.is_new_open,
+  }
+}
+
 pub fn Migration.obey(edit self, now: Time) {
   // Only a switch that has been made, or is being canceled, keeps the old table closed for long.
   claim @is_old_open or @frozen_since is not none
