@@ -65,6 +65,8 @@ pub struct Faults {
     pub late_switches: u32,
     /// Switches that work, but give no answer.
     pub unanswered_switches: u32,
+    /// Switches that begin just as a session that the freeze missed sets row 2 to 999.
+    pub stray_writes: u32,
     /// These block during the first freeze, until the old table reopens.
     pub blocked_in_freeze: Option<Read>,
     /// Each read of the log takes this long to reach the database, and as long to come back.
@@ -273,6 +275,9 @@ impl Database {
     }
 
     pub fn open_new(&self, interrupt: &Interrupt) -> Result<(), NoAnswer> {
+        if strikes(&mut self.tables().faults.stray_writes) {
+            self.tables().write_old(2, Some(999));
+        }
         if self.stalls(|faults| &mut faults.stalled_switches, interrupt) {
             return Err(NoAnswer);
         }

@@ -1,14 +1,15 @@
 //! A small migration tool. To make it a real one, put your connections behind `Database`.
 //!
-//! One thread follows the change log, one runs jobs, one opens and closes the tables, and the
-//! calling thread asks for orders. During a freeze that thread never waits for the database, so it
-//! notices the deadline whichever statement is blocked.
+//! One thread follows the change log, one runs jobs, one opens and closes the tables, one saves
+//! checkpoints, and the calling thread asks for orders. During a freeze that thread never waits for
+//! the database or the disk, so it notices the deadline whatever is blocked.
 
 pub mod application;
 pub mod database;
+pub mod storage;
 
 use database::{Database, Interrupt, Rows};
-use std::sync::atomic::{AtomicBool, Ordering};
+use std::sync::atomic::{AtomicBool, AtomicI64, Ordering};
 use std::sync::{Mutex, MutexGuard};
 use std::thread::{self, Scope, ScopedJoinHandle};
 use std::time::{Duration, Instant};
@@ -17,6 +18,7 @@ use stet_cutover::{
     Batch, Change, Coverage, Director, FreezeLimits, Health, Job, Order, Pacing, Phase, Refusal,
     StuckKey, Wait,
 };
+use storage::Storage;
 
 /// Runs the README's example as a test.
 #[cfg(doctest)]
@@ -26,11 +28,14 @@ struct Readme;
 pub type Result<T> = std::result::Result<T, Box<dyn std::error::Error + Send + Sync>>;
 
 const POLL_INTERVAL: Duration = Duration::from_millis(1);
+const SAVE_INTERVAL: Duration = Duration::from_secs(1);
 
 /// Moves the table. It shows each order to `on_order`, and the stuck keys to `on_stuck_keys`
 /// whenever that list changes. Neither may block, or a freeze's deadline could go unnoticed.
 pub fn migrate(
     database: &Database,
+    storage: &dyn Storage,
+    name: &str,
     pacing: &Pacing,
     limits: &FreezeLimits,
     on_order: impl FnMut(&Order),
@@ -47,11 +52,16 @@ pub fn migrate(
     let log_start = database.log_end();
     let tool = Tool {
         database,
+        storage,
+        name,
         log_start,
         director: Mutex::new(Director::new(log_start, pacing, limits)?),
         started: Instant::now(),
+        saved_switch: AtomicI64::new(0),
         is_stopping: AtomicBool::new(false),
     };
+    // Otherwise a crash in an early freeze would leave nothing to resume from.
+    tool.save()?;
     thread::scope(|scope| {
         let _stop = SetOnDrop(&tool.is_stopping);
         tool.obey_orders(scope, on_order, on_stuck_keys)
@@ -60,9 +70,13 @@ pub fn migrate(
 
 struct Tool<'a> {
     database: &'a Database,
+    storage: &'a dyn Storage,
+    name: &'a str,
     log_start: u64,
     director: Mutex<Director>,
     started: Instant,
+    /// The latest freeze whose switch this run has saved, or 0.
+    saved_switch: AtomicI64,
     is_stopping: AtomicBool,
 }
 
@@ -81,7 +95,8 @@ impl Tool<'_> {
         mut on_order: impl FnMut(&Order),
         mut on_stuck_keys: impl FnMut(&[StuckKey]),
     ) -> Result<()> {
-        let mut threads = vec![scope.spawn(|| self.follow_log())];
+        let mut threads =
+            vec![scope.spawn(|| self.follow_log()), scope.spawn(|| self.keep_saving())];
         let mut table_orders = TableOrders { tool: self, running: None };
         let mut latest_job = LatestJob::default();
         let mut shown_keys = Vec::new();
@@ -146,7 +161,9 @@ impl Tool<'_> {
                 }
             }
             Order::Switch { freeze, .. } => {
-                if self.database.open_new(interrupt).is_ok() {
+                if self.wait_until_saved(freeze, interrupt)
+                    && self.database.open_new(interrupt).is_ok()
+                {
                     self.director().report_switched(freeze)?;
                 }
             }
@@ -165,6 +182,63 @@ impl Tool<'_> {
             _ => unreachable!("{order:?} isn't about a table"),
         }
         Ok(())
+    }
+
+    /// Ends once the switch has been saved as made. No other thread saves meanwhile, so an older
+    /// checkpoint never replaces a newer one.
+    fn keep_saving(&self) -> Result<()> {
+        let mut saved_at = Instant::now();
+        while !self.is_stopping.load(Ordering::Relaxed) {
+            if saved_at.elapsed() >= SAVE_INTERVAL || self.is_save_urgent()? {
+                saved_at = Instant::now();
+                if let Phase::Switched { .. } = self.save()? {
+                    break;
+                }
+            }
+            thread::sleep(POLL_INTERVAL);
+        }
+        Ok(())
+    }
+
+    fn is_save_urgent(&self) -> Result<bool> {
+        let director = self.director();
+        Ok(match director.phase()? {
+            Phase::Switching { .. } => !self.is_switch_saved(director.freezes()?),
+            Phase::Switched { .. } => true,
+            _ => false,
+        })
+    }
+
+    /// Returns the phase that was saved.
+    fn save(&self) -> Result<Phase> {
+        let director = self.director();
+        let checkpoint = director.checkpoint(self.name)?;
+        let (phase, freeze) = (director.phase()?, director.freezes()?);
+        // A save that hangs mustn't keep the director from the other threads.
+        drop(director);
+
+        self.storage
+            .save(&checkpoint)
+            .map_err(|error| format!("couldn't save the checkpoint: {error}"))?;
+        if let Phase::Switching { .. } = phase {
+            self.saved_switch.store(freeze, Ordering::Release);
+        }
+        Ok(phase)
+    }
+
+    fn is_switch_saved(&self, freeze: i64) -> bool {
+        self.saved_switch.load(Ordering::Acquire) == freeze
+    }
+
+    /// Returns false if the switch is called off first.
+    fn wait_until_saved(&self, freeze: i64, interrupt: &Interrupt) -> bool {
+        while !interrupt.is_sent() {
+            if self.is_switch_saved(freeze) {
+                return true;
+            }
+            thread::sleep(POLL_INTERVAL);
+        }
+        false
     }
 
     fn measure_health(&self) -> Result<()> {

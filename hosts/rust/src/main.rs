@@ -2,6 +2,9 @@
 
 use migrator::application::{merchants, write_during};
 use migrator::database::{Database, Faults};
+use migrator::storage::CheckpointFile;
+use std::time::UNIX_EPOCH;
+use std::{env, fs};
 use stet_cutover::stet::Micros;
 use stet_cutover::{FreezeLimits, Job, Order, Pacing, StuckKey, Wait};
 
@@ -16,6 +19,11 @@ fn main() -> migrator::Result<()> {
         ..FreezeLimits::with_defaults(Micros::from_millis(500), 100)
     };
 
+    // The database is new each time, so an earlier demo's checkpoint mustn't be found.
+    let folder = env::temp_dir().join(format!("migrator-{}", UNIX_EPOCH.elapsed()?.as_nanos()));
+    fs::create_dir(&folder)?;
+    let file = CheckpointFile(folder.join("checkpoint"));
+
     let mut previous = None;
     let show_order = |order: &Order| {
         if *order != Order::Wait(Wait::JobRunning) && previous.as_ref() != Some(order) {
@@ -25,8 +33,17 @@ fn main() -> migrator::Result<()> {
     };
     let show_stuck_keys = |keys: &[StuckKey]| println!("STUCK    {keys:?}");
     let (outcome, expected) = write_during(&database, || {
-        migrator::migrate(&database, &pacing, &limits, show_order, show_stuck_keys)
+        migrator::migrate(
+            &database,
+            &file,
+            "merchants",
+            &pacing,
+            &limits,
+            show_order,
+            show_stuck_keys,
+        )
     });
+    fs::remove_dir_all(folder)?;
     outcome?;
 
     let tables = database.tables();

@@ -1,5 +1,8 @@
 //! Runs the tool on real threads, while the application writes.
 
+mod common;
+
+use common::Memory;
 use migrator::application::{merchants, write_during};
 use migrator::database::{Database, Faults, Read, Rows};
 use std::panic::catch_unwind;
@@ -14,7 +17,7 @@ fn pacing() -> Pacing {
     Pacing { retry_pause: PAUSE, ..Pacing::default() }
 }
 
-/// Runs the tool to its end, and returns the orders.
+/// Runs the tool to its end with no checkpoint to resume from, and returns the orders.
 fn try_run_with(
     database: &Database,
     pacing: &Pacing,
@@ -31,7 +34,16 @@ fn try_run_with(
         on_order(order);
         orders.push(order.clone());
     };
-    let outcome = migrator::migrate(database, pacing, &limits, keep_order, on_stuck_keys);
+    let storage = Memory::default();
+    let outcome = migrator::migrate(
+        database,
+        &storage,
+        "merchants",
+        pacing,
+        &limits,
+        keep_order,
+        on_stuck_keys,
+    );
     let has_overwritten = database.tables().has_tool_written_while_open;
     assert!(!has_overwritten, "the tool wrote to the new table while it was open");
     outcome.map(|()| orders)
@@ -207,20 +219,17 @@ fn a_migration_begins_only_while_the_application_writes_to_the_old_table() {
 
 #[test]
 fn a_write_that_gets_past_the_freeze_is_reported_even_if_the_log_is_slow() {
-    let faults = Faults { log_delay: Duration::from_millis(50), ..Faults::default() };
+    let faults =
+        Faults { log_delay: Duration::from_millis(50), stray_writes: 1, ..Faults::default() };
     let database = Database::new(merchants(10), faults);
-    let outcome = try_run(&database, |order| {
-        if matches!(order, Order::Switch { .. }) {
-            database.tables().write_old(2, Some(999));
-        }
-    });
+    let outcome = try_run(&database, |_| {});
     assert!(outcome.unwrap_err().to_string().starts_with("the old table was written after"));
 }
 
 #[test]
 fn a_write_that_gets_past_the_freeze_is_moved_if_the_switch_is_canceled_and_else_reported() {
     for log_delay in [0, 30].map(Duration::from_millis) {
-        let slow = || Faults { log_delay, ..Faults::default() };
+        let slow = || Faults { log_delay, stray_writes: 1, ..Faults::default() };
         for (faults, is_canceled) in [
             (slow(), false),
             (Faults { unanswered_switches: u32::MAX, ..slow() }, false),
@@ -228,12 +237,7 @@ fn a_write_that_gets_past_the_freeze_is_moved_if_the_switch_is_canceled_and_else
             (Faults { stalled_switches: 1, ..slow() }, true),
         ] {
             let database = Database::new(merchants(10), faults);
-            let mut stray_balance = Some(999);
-            let outcome = try_run(&database, |order| {
-                if matches!(order, Order::Switch { .. }) && stray_balance.is_some() {
-                    database.tables().write_old(2, stray_balance.take());
-                }
-            });
+            let outcome = try_run(&database, |_| {});
 
             let tables = database.tables();
             assert!(tables.is_new_open);

@@ -1,0 +1,193 @@
+//! Checks how the tool saves its checkpoints, and carries on from them.
+
+mod common;
+
+use common::Memory;
+use migrator::application::merchants;
+use migrator::database::{Database, Faults};
+use migrator::storage::{CheckpointFile, Storage};
+use std::path::Path;
+use std::sync::atomic::{AtomicBool, Ordering};
+use std::sync::Mutex;
+use std::time::{Duration, Instant};
+use std::{fs, io, thread};
+use stet_cutover::stet::Micros;
+use stet_cutover::*;
+
+const NAME: &str = "merchants";
+const PATIENCE: Duration = Duration::from_secs(60);
+const OLD_OPEN: OpenTables = OpenTables { is_old_open: true, is_new_open: false };
+const NEW_OPEN: OpenTables = OpenTables { is_old_open: false, is_new_open: true };
+
+fn pacing() -> Pacing {
+    Pacing { retry_pause: Micros::from_millis(10), ..Pacing::default() }
+}
+
+fn limits() -> FreezeLimits {
+    let cooldown = Micros::from_millis(10);
+    FreezeLimits { cooldown, ..FreezeLimits::with_defaults(Micros::from_secs(2), 100) }
+}
+
+fn try_run(
+    database: &Database,
+    storage: &dyn Storage,
+    mut on_order: impl FnMut(&Order),
+) -> migrator::Result<()> {
+    let started = Instant::now();
+    let watch_order = |order: &Order| {
+        assert!(started.elapsed() < PATIENCE, "stuck at {order:?}");
+        on_order(order);
+    };
+    migrator::migrate(database, storage, NAME, &pacing(), &limits(), watch_order, |_| {})
+}
+
+fn wait_until(is_ready: impl Fn() -> bool) {
+    let started = Instant::now();
+    while !is_ready() {
+        assert!(started.elapsed() < PATIENCE, "it never happened");
+        thread::sleep(Duration::from_millis(1));
+    }
+}
+
+fn new_file(test: &str) -> CheckpointFile {
+    let folder = Path::new(env!("CARGO_TARGET_TMPDIR")).join(test);
+    if folder.exists() {
+        fs::remove_dir_all(&folder).unwrap();
+    }
+    fs::create_dir_all(&folder).unwrap();
+    CheckpointFile(folder.join("checkpoint"))
+}
+
+/// Reads a checkpoint, if it fits those tables.
+fn resumed(checkpoint: &[u8], tables: &OpenTables) -> Option<Director> {
+    let log = LogSpan { first: 0, last: u64::MAX };
+    Director::resume(checkpoint, NAME, &pacing(), &limits(), Micros(0), tables, &log).ok()
+}
+
+/// Calls a function before each save, which may block or fail.
+struct Watched<F>(Memory, F);
+
+impl<F: Fn(&[u8]) -> io::Result<()> + Sync> Storage for Watched<F> {
+    fn load(&self) -> io::Result<Option<Vec<u8>>> {
+        self.0.load()
+    }
+
+    fn save(&self, checkpoint: &[u8]) -> io::Result<()> {
+        self.1(checkpoint)?;
+        self.0.save(checkpoint)
+    }
+}
+
+#[test]
+fn the_file_holds_a_whole_checkpoint_at_every_moment_of_a_save() {
+    let file = new_file("whole");
+    assert_eq!(file.load().unwrap(), None);
+    let versions = [vec![1; 1_000_000], vec![2; 500_000]];
+    file.save(&versions[0]).unwrap();
+    thread::scope(|scope| {
+        let saver = scope.spawn(|| (0..20).for_each(|i| file.save(&versions[i % 2]).unwrap()));
+        while !saver.is_finished() {
+            assert!(versions.contains(&file.load().unwrap().unwrap()));
+        }
+    });
+    assert!(file.load().unwrap().unwrap() == versions[1]);
+}
+
+#[test]
+fn the_tool_saves_before_its_first_order_and_then_about_once_a_second() {
+    let faults = Faults { lagging_readings: u32::MAX, ..Faults::default() };
+    let database = Database::new(merchants(10), faults);
+    let times = Mutex::new(Vec::new());
+    let storage = Watched(Memory::default(), |_: &[u8]| {
+        let mut times = times.lock().unwrap();
+        times.push(Instant::now());
+        if times.len() == 4 {
+            return Err(io::Error::other("that's enough"));
+        }
+        Ok(())
+    });
+    try_run(&database, &storage, |_| assert!(storage.load().unwrap().is_some())).unwrap_err();
+
+    let times = times.lock().unwrap();
+    assert!((3..6).contains(&(times[3] - times[0]).as_secs()));
+}
+
+#[test]
+fn each_switch_is_saved_before_the_new_table_opens_and_the_last_is_saved_as_made() {
+    let database =
+        Database::new(merchants(10), Faults { stalled_switches: 1, ..Faults::default() });
+    let saved_switches = Mutex::new(Vec::new());
+    let storage = Watched(Memory::default(), |checkpoint: &[u8]| {
+        // A tool that didn't wait for the save would open the table meanwhile.
+        thread::sleep(Duration::from_millis(100));
+        if !database.is_new_open() {
+            let switch = resumed(checkpoint, &NEW_OPEN).map(|saved| saved.freezes().unwrap());
+            saved_switches.lock().unwrap().extend(switch);
+        }
+        Ok(())
+    });
+    try_run(&database, &storage, |_| {}).unwrap();
+
+    let last = storage.load().unwrap().unwrap();
+    assert!(resumed(&last, &NEW_OPEN).is_some() && resumed(&last, &OLD_OPEN).is_none());
+    let mut saved_switches = saved_switches.lock().unwrap();
+    saved_switches.dedup();
+    assert_eq!(*saved_switches, [1, 2]);
+}
+
+#[test]
+fn a_failed_save_ends_the_tool_with_the_old_table_open() {
+    for fails_at_once in [true, false] {
+        let database = Database::new(merchants(10), Faults::default());
+        let storage = Watched(Memory::default(), |checkpoint: &[u8]| {
+            if fails_at_once || resumed(checkpoint, &NEW_OPEN).is_some() {
+                return Err(io::Error::other("the disk is full"));
+            }
+            Ok(())
+        });
+        let error = try_run(&database, &storage, |_| {}).unwrap_err();
+        assert_eq!(error.to_string(), "couldn't save the checkpoint: the disk is full");
+        assert!(database.is_old_open());
+    }
+}
+
+#[test]
+fn a_hung_save_does_not_hold_the_freeze() {
+    let database = Database::new(merchants(10), Faults::default());
+    let has_hung = AtomicBool::new(false);
+    let has_reopened = AtomicBool::new(false);
+    let storage = Watched(Memory::default(), |_: &[u8]| {
+        if !database.is_old_open() {
+            has_hung.store(true, Ordering::Relaxed);
+            wait_until(|| has_reopened.load(Ordering::Relaxed));
+        }
+        Ok(())
+    });
+    let watch_tables = |_: &Order| {
+        if has_hung.load(Ordering::Relaxed) && database.is_old_open() {
+            has_reopened.store(true, Ordering::Relaxed);
+        }
+    };
+    try_run(&database, &storage, watch_tables).unwrap();
+    assert!(has_reopened.load(Ordering::Relaxed) && database.is_new_open());
+}
+
+#[test]
+fn a_write_that_gets_past_the_freeze_while_the_switch_is_being_saved_is_moved() {
+    let database = Database::new(merchants(10), Faults::default());
+    let is_reopening = AtomicBool::new(false);
+    let storage = Watched(Memory::default(), |checkpoint: &[u8]| {
+        if resumed(checkpoint, &NEW_OPEN).is_some() && !is_reopening.load(Ordering::Relaxed) {
+            database.tables().write_old(2, Some(999));
+            wait_until(|| is_reopening.load(Ordering::Relaxed));
+        }
+        Ok(())
+    });
+    let watch_order = |order: &Order| {
+        if matches!(order, Order::Reopen { cause: Setback::WriteAfterFreeze, .. }) {
+            is_reopening.store(true, Ordering::Relaxed);
+        }
+    };
+    try_run(&database, &storage, watch_order).unwrap();
+    assert_eq!(database.tables().new[&2], 999);
+}
