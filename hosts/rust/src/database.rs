@@ -87,6 +87,8 @@ pub struct Tables {
     pub is_log_blocked: bool,
     /// The old table's entries in the change log. The other positions belong to other tables.
     pub log: Vec<Write>,
+    /// The log can no longer be followed from before this position.
+    pub log_start: u64,
     log_end: u64,
     faults: Faults,
 }
@@ -186,6 +188,10 @@ impl Database {
         } else {
             0
         })
+    }
+
+    pub fn log_start(&self) -> u64 {
+        self.tables().log_start
     }
 
     pub fn log_end(&self) -> u64 {

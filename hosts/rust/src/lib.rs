@@ -15,8 +15,8 @@ use std::thread::{self, Scope, ScopedJoinHandle};
 use std::time::{Duration, Instant};
 use stet_cutover::stet::{Error, Micros};
 use stet_cutover::{
-    Batch, Change, Coverage, Director, FreezeLimits, Health, Job, Order, Pacing, Phase, Refusal,
-    StuckKey, Wait,
+    Batch, Change, Coverage, Director, FreezeLimits, Health, Job, LogSpan, OpenTables, Order,
+    Pacing, Phase, Refusal, StuckKey, Wait,
 };
 use storage::Storage;
 
@@ -32,6 +32,9 @@ const SAVE_INTERVAL: Duration = Duration::from_secs(1);
 
 /// Moves the table. It shows each order to `on_order`, and the stuck keys to `on_stuck_keys`
 /// whenever that list changes. Neither may block, or a freeze's deadline could go unnoticed.
+///
+/// If `storage` has a checkpoint, it carries on from there. Every statement of the earlier run has
+/// to have ended by then.
 pub fn migrate(
     database: &Database,
     storage: &dyn Storage,
@@ -41,6 +44,33 @@ pub fn migrate(
     on_order: impl FnMut(&Order),
     on_stuck_keys: impl FnMut(&[StuckKey]),
 ) -> Result<()> {
+    let stored =
+        storage.load().map_err(|error| format!("couldn't read the checkpoint: {error}"))?;
+    let director = match &stored {
+        Some(checkpoint) => resume(database, checkpoint, name, pacing, limits)?,
+        None => begin(database, pacing, limits)?,
+    };
+    let tool = Tool {
+        database,
+        storage,
+        name,
+        log_start: director.applied()?,
+        director: Mutex::new(director),
+        started: Instant::now(),
+        saved_switch: AtomicI64::new(0),
+        is_stopping: AtomicBool::new(false),
+    };
+    // Otherwise a crash in an early freeze would leave nothing to resume from.
+    if stored.is_none() {
+        tool.save()?;
+    }
+    thread::scope(|scope| {
+        let _stop = SetOnDrop(&tool.is_stopping);
+        tool.obey_orders(scope, on_order, on_stuck_keys)
+    })
+}
+
+fn begin(database: &Database, pacing: &Pacing, limits: &FreezeLimits) -> Result<Director> {
     // An earlier run may have switched already, or died in a freeze.
     if database.is_new_open() {
         return Err("the new table is already open, so a copy would undo its writes".into());
@@ -49,23 +79,21 @@ pub fn migrate(
         return Err("both tables are closed: stop any switch, and then reopen the old one".into());
     }
 
-    let log_start = database.log_end();
-    let tool = Tool {
-        database,
-        storage,
-        name,
-        log_start,
-        director: Mutex::new(Director::new(log_start, pacing, limits)?),
-        started: Instant::now(),
-        saved_switch: AtomicI64::new(0),
-        is_stopping: AtomicBool::new(false),
-    };
-    // Otherwise a crash in an early freeze would leave nothing to resume from.
-    tool.save()?;
-    thread::scope(|scope| {
-        let _stop = SetOnDrop(&tool.is_stopping);
-        tool.obey_orders(scope, on_order, on_stuck_keys)
-    })
+    Ok(Director::new(database.log_end(), pacing, limits)?)
+}
+
+fn resume(
+    database: &Database,
+    checkpoint: &[u8],
+    name: &str,
+    pacing: &Pacing,
+    limits: &FreezeLimits,
+) -> Result<Director> {
+    let tables =
+        OpenTables { is_old_open: database.is_old_open(), is_new_open: database.is_new_open() };
+    let log = LogSpan { first: database.log_start(), last: database.log_end() };
+    Director::resume(checkpoint, name, pacing, limits, Micros(0), &tables, &log)
+        .map_err(|error| format!("couldn't resume: {error}").into())
 }
 
 struct Tool<'a> {

@@ -191,3 +191,78 @@ fn a_write_that_gets_past_the_freeze_while_the_switch_is_being_saved_is_moved() 
     try_run(&database, &storage, watch_order).unwrap();
     assert_eq!(database.tables().new[&2], 999);
 }
+
+fn first_checkpoint(name: &str) -> Vec<u8> {
+    Director::new(0, &pacing(), &limits()).unwrap().checkpoint(name).unwrap()
+}
+
+#[test]
+fn a_hung_save_does_not_delay_the_reopening_after_a_restart() {
+    let database = Database::new(merchants(10), Faults::default());
+    database.tables().is_old_open = false;
+    let has_reopened = AtomicBool::new(false);
+    let storage = Watched(Memory::default(), |_: &[u8]| {
+        wait_until(|| has_reopened.load(Ordering::Relaxed));
+        Ok(())
+    });
+    storage.0.save(&first_checkpoint(NAME)).unwrap();
+    let watch_tables = |_: &Order| {
+        has_reopened.fetch_or(database.is_old_open(), Ordering::Relaxed);
+    };
+    try_run(&database, &storage, watch_tables).unwrap();
+    assert_eq!(database.tables().new, merchants(10));
+}
+
+#[test]
+fn a_refusal_says_why_and_touches_neither_the_tables_nor_the_checkpoint() {
+    let file = new_file("refused");
+    for (checkpoint, is_new_open, reason) in [
+        (vec![], false, "the checkpoint is damaged"),
+        (first_checkpoint("payouts"), false, "the checkpoint is of another migration"),
+        (first_checkpoint(NAME), true, "the wrong tables are open for the checkpoint"),
+        (
+            first_checkpoint(NAME),
+            false,
+            "the change log can no longer be followed from the checkpoint",
+        ),
+    ] {
+        let database = Database::new(merchants(10), Faults::default());
+        database.write_elsewhere();
+        database.tables().log_start = 1;
+        database.tables().is_old_open = false;
+        database.tables().is_new_open = is_new_open;
+        file.save(&checkpoint).unwrap();
+
+        let error = try_run(&database, &file, |order| panic!("it got {order:?}")).unwrap_err();
+        assert_eq!(error.to_string(), format!("couldn't resume: {reason}"));
+        assert_eq!(file.load().unwrap(), Some(checkpoint));
+        let tables = database.tables();
+        assert!(!tables.is_old_open && tables.is_new_open == is_new_open && tables.new.is_empty());
+    }
+}
+
+#[test]
+fn a_checkpoint_that_cannot_be_read_is_not_taken_for_none() {
+    let file = new_file("unreadable");
+    fs::create_dir(&file.0).unwrap();
+    let database = Database::new(merchants(10), Faults::default());
+    let error = try_run(&database, &file, |order| panic!("it got {order:?}")).unwrap_err();
+    assert!(error.to_string().starts_with("couldn't read the checkpoint"));
+}
+
+#[test]
+fn resuming_a_finished_migration_changes_no_row_but_still_notices_a_stray_write() {
+    let database = Database::new(merchants(10), Faults::default());
+    let storage = Memory::default();
+    try_run(&database, &storage, |_| {}).unwrap();
+    database.write(2, Some(999));
+    try_run(&database, &storage, |order| assert_eq!(*order, Order::Done)).unwrap();
+
+    database.tables().write_old(2, Some(5));
+    for _ in 0..2 {
+        let error = try_run(&database, &storage, |_| {}).unwrap_err();
+        assert!(error.to_string().starts_with("the old table was written after"));
+    }
+    let tables = database.tables();
+    assert!(tables.new[&2] == 999 && !tables.has_tool_written_while_open);
+}
