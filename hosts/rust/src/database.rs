@@ -42,6 +42,19 @@ pub enum Read {
     Chunk,
 }
 
+/// A moment at which the tool can be killed.
+#[derive(Clone, Copy, Debug, PartialEq)]
+pub enum Death {
+    /// With a chunk's rows deleted from the new table, and not yet replaced.
+    InCopy,
+    /// With half of a checkpoint written.
+    InSave,
+    /// Just after closing the old table.
+    InFreeze,
+    /// Just after opening the new table.
+    AfterSwitch,
+}
+
 /// How many times each thing should go wrong.
 #[derive(Default)]
 pub struct Faults {
@@ -85,6 +98,9 @@ pub struct Tables {
     pub stalled_statements: u32,
     /// Reads of the log block while this is set.
     pub is_log_blocked: bool,
+    /// The tool is killed when it next gets here.
+    pub death: Option<Death>,
+    pub is_tool_dead: bool,
     /// The old table's entries in the change log. The other positions belong to other tables.
     pub log: Vec<Write>,
     /// The log can no longer be followed from before this position.
@@ -99,6 +115,12 @@ impl Tables {
         set(&mut self.old, key, balance);
         self.log_end += 1;
         self.log.push(Write { position: self.log_end, key, balance });
+    }
+
+    pub fn kills_tool(&mut self, moment: Death) -> bool {
+        let is_due = self.death.take_if(|death| *death == moment).is_some();
+        self.is_tool_dead |= is_due;
+        is_due
     }
 
     /// The new table's rows, which the tool mustn't touch once they're the application's.
@@ -140,6 +162,11 @@ impl Database {
             (tables.is_old_open || tables.faults.blocked_in_freeze != Some(read))
                 && !(tables.is_log_blocked && read == Read::Log)
         })
+    }
+
+    /// A dead tool can change nothing.
+    fn tables_to_change(&self) -> Result<MutexGuard<'_, Tables>, NoAnswer> {
+        Some(self.tables()).filter(|tables| !tables.is_tool_dead).ok_or(NoAnswer)
     }
 
     /// If a fault is due, blocks until a while after the interrupt, and returns true.
@@ -211,7 +238,7 @@ impl Database {
     }
 
     pub fn apply(&self, writes: &[Write]) {
-        let mut tables = self.tables();
+        let Ok(mut tables) = self.tables_to_change() else { return };
         for write in writes {
             set(tables.new_for_tool(), write.key, write.balance);
         }
@@ -247,12 +274,15 @@ impl Database {
         self.begin_job_statement(interrupt)?;
         // The trip to the database is what gives a write the chance to race.
         sleep(Duration::from_millis(2));
-        let mut tables = self.tables();
+        let mut tables = self.tables_to_change()?;
         if strikes(&mut tables.faults.failed_copies) {
             return Err(NoAnswer);
         }
         if strikes(&mut tables.faults.lossy_copies) {
             rows.pop_last();
+        }
+        if tables.kills_tool(Death::InCopy) {
+            rows.clear();
         }
         let new = tables.new_for_tool();
         while let Some((&key, _)) = new.range(first..=last).next() {
@@ -265,7 +295,8 @@ impl Database {
     /// Returns where the change log ends, now that writes have stopped.
     pub fn close_old(&self, interrupt: &Interrupt) -> Result<u64, NoAnswer> {
         self.stalls(|faults| &mut faults.late_freezes, interrupt);
-        self.tables().is_old_open = false;
+        self.tables_to_change()?.is_old_open = false;
+        self.tables().kills_tool(Death::InFreeze);
         // This statement is logged too, so a freeze is never at one of the table's own writes.
         self.write_elsewhere();
         if self.stalls(|faults| &mut faults.stalled_freezes, interrupt) {
@@ -275,7 +306,7 @@ impl Database {
     }
 
     pub fn reopen_old(&self) {
-        let mut tables = self.tables();
+        let Ok(mut tables) = self.tables_to_change() else { return };
         tables.faults.blocked_in_freeze = None;
         tables.is_old_open = true;
     }
@@ -288,12 +319,17 @@ impl Database {
             return Err(NoAnswer);
         }
         self.stalls(|faults| &mut faults.late_switches, interrupt);
-        let mut tables = self.tables();
+        let mut tables = self.tables_to_change()?;
         tables.is_new_open = true;
+        tables.kills_tool(Death::AfterSwitch);
         if strikes(&mut tables.faults.unanswered_switches) {
             return Err(NoAnswer);
         }
         Ok(())
+    }
+
+    pub fn is_tool_dead(&self) -> bool {
+        self.tables().is_tool_dead
     }
 
     pub fn is_old_open(&self) -> bool {

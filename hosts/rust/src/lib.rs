@@ -5,6 +5,7 @@
 //! the database or the disk, so it notices the deadline whatever is blocked.
 
 pub mod application;
+pub mod crash;
 pub mod database;
 pub mod storage;
 

@@ -3,8 +3,9 @@
 mod common;
 
 use common::Memory;
-use migrator::application::merchants;
-use migrator::database::{Database, Faults};
+use migrator::application::{merchants, write_during};
+use migrator::crash::migrate_until_killed;
+use migrator::database::{Database, Death, Faults};
 use migrator::storage::{CheckpointFile, Storage};
 use std::path::Path;
 use std::sync::atomic::{AtomicBool, Ordering};
@@ -265,4 +266,78 @@ fn resuming_a_finished_migration_changes_no_row_but_still_notices_a_stray_write(
     }
     let tables = database.tables();
     assert!(tables.new[&2] == 999 && !tables.has_tool_written_while_open);
+}
+
+fn verified_in(file: &CheckpointFile) -> Vec<Range> {
+    let Some(checkpoint) = file.load().unwrap() else { return vec![] };
+    let saved = resumed(&checkpoint, &OLD_OPEN).or_else(|| resumed(&checkpoint, &NEW_OPEN));
+    let ranges = saved.unwrap().ranges().unwrap();
+    ranges.into_iter().filter(|range| range.state == State::Verified).collect()
+}
+
+fn assert_no_recopy(verified: &[Range], order: &Order) {
+    if let Order::CopyRows(job) = order {
+        assert!(verified.iter().all(|range| range.last < job.first || job.last < range.first));
+    }
+}
+
+/// Kills the tool at each of these moments in turn, and then lets it finish.
+fn survive(deaths: &[Death]) {
+    let file = new_file(&deaths.iter().map(|death| format!("{death:?}")).collect::<String>());
+    let database = Database::new(merchants(5000), Faults::default());
+    let ((), expected) = write_during(&database, || {
+        for &death in deaths {
+            run_until(death, &database, &file);
+            let is_live = matches!(death, Death::InCopy | Death::InSave);
+            assert_eq!(database.is_old_open(), is_live);
+            assert_eq!(database.is_new_open(), death == Death::AfterSwitch);
+        }
+
+        let verified = verified_in(&file);
+        assert!(!verified.is_empty());
+        try_run(&database, &file, |order| assert_no_recopy(&verified, order)).unwrap();
+    });
+
+    let tables = database.tables();
+    assert!(tables.is_new_open && !tables.has_tool_written_while_open);
+    assert!(tables.new == expected, "the new table isn't what the application wrote");
+}
+
+fn run_until(death: Death, database: &Database, file: &CheckpointFile) {
+    let verified = verified_in(file);
+    let started = Instant::now();
+    let mut copies = 0;
+    let on_order = |order: &Order| {
+        assert!(started.elapsed() < PATIENCE, "stuck at {order:?}");
+        assert_no_recopy(&verified, order);
+
+        // It saves some progress, and gets well past that before it dies.
+        if let Order::CopyRows(Job { last: i64::MAX, .. }) = order {
+            copies += 1;
+            if copies == 4 {
+                wait_until(|| verified_in(file) != verified);
+            } else if copies == 8 {
+                database.tables().death = Some(death);
+                wait_until(|| death != Death::InSave || database.is_tool_dead());
+            }
+        }
+    };
+    if matches!(death, Death::InFreeze | Death::AfterSwitch) {
+        database.tables().death = Some(death);
+    }
+    let pacing = Pacing { max_rows: 100, ..pacing() };
+    migrate_until_killed(database, file, NAME, &pacing, &limits(), on_order, |_| {}).unwrap();
+}
+
+#[test]
+fn the_tool_carries_on_wherever_it_dies() {
+    for death in [Death::InCopy, Death::InSave, Death::InFreeze, Death::AfterSwitch] {
+        survive(&[death]);
+    }
+}
+
+#[test]
+fn the_tool_carries_on_however_often_it_dies() {
+    use Death::*;
+    survive(&[InCopy, InSave, InCopy, InFreeze, InFreeze, AfterSwitch]);
 }

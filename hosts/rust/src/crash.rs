@@ -1,0 +1,60 @@
+//! Stands in for `kill -9`, since the database lives in the tool's own process. From the moment
+//! that the tool dies, nothing that it does reaches the tables or the disk, not even its cleaning up.
+
+use crate::database::{Database, Death};
+use crate::storage::{CheckpointFile, Storage};
+use crate::{migrate, Result};
+use std::panic::{catch_unwind, resume_unwind, AssertUnwindSafe};
+use std::{fs, io, mem};
+use stet_cutover::{FreezeLimits, Order, Pacing, StuckKey};
+
+/// Runs the tool until the database's `death` strikes, and returns once nothing of it is running.
+pub fn migrate_until_killed(
+    database: &Database,
+    file: &CheckpointFile,
+    name: &str,
+    pacing: &Pacing,
+    limits: &FreezeLimits,
+    mut on_order: impl FnMut(&Order),
+    on_stuck_keys: impl FnMut(&[StuckKey]),
+) -> Result<()> {
+    struct Killed;
+    let stop_if_dead = |order: &Order| {
+        if database.is_tool_dead() {
+            resume_unwind(Box::new(Killed));
+        }
+        on_order(order);
+    };
+    let storage = UntilKilled { database, file };
+    let outcome = catch_unwind(AssertUnwindSafe(|| {
+        migrate(database, &storage, name, pacing, limits, stop_if_dead, on_stuck_keys)
+    }));
+
+    let has_died = mem::take(&mut database.tables().is_tool_dead);
+    match outcome {
+        Err(panic) if !panic.is::<Killed>() => resume_unwind(panic),
+        Ok(outcome) if !has_died => outcome.and(Err("the tool was never killed".into())),
+        _ => Ok(()),
+    }
+}
+
+struct UntilKilled<'a> {
+    database: &'a Database,
+    file: &'a CheckpointFile,
+}
+
+impl Storage for UntilKilled<'_> {
+    fn load(&self) -> io::Result<Option<Vec<u8>>> {
+        self.file.load()
+    }
+
+    fn save(&self, checkpoint: &[u8]) -> io::Result<()> {
+        if self.database.tables().kills_tool(Death::InSave) {
+            fs::write(self.file.draft_path(), &checkpoint[..checkpoint.len() / 2])?;
+        }
+        if self.database.is_tool_dead() {
+            return Err(io::Error::other("the tool is dead"));
+        }
+        self.file.save(checkpoint)
+    }
+}
