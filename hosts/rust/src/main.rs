@@ -1,12 +1,16 @@
-//! Moves a busy merchant table through lag, a failed copy and a stalled freeze, and prints the orders.
+//! Moves a busy merchant table through lag, a failed copy, a stalled freeze and a crash, and
+//! prints the orders.
 
 use migrator::application::{merchants, write_during};
-use migrator::database::{Database, Faults};
+use migrator::crash::migrate_until_killed;
+use migrator::database::{Database, Death, Faults};
 use migrator::storage::CheckpointFile;
 use std::time::UNIX_EPOCH;
 use std::{env, fs};
 use stet_cutover::stet::Micros;
 use stet_cutover::{FreezeLimits, Job, Order, Pacing, StuckKey, Wait};
+
+const NAME: &str = "merchants";
 
 fn main() -> migrator::Result<()> {
     let faults =
@@ -16,7 +20,7 @@ fn main() -> migrator::Result<()> {
     let pacing = Pacing { min_rows: 2000, retry_pause: pause, ..Pacing::default() };
     let limits = FreezeLimits {
         cooldown: pause,
-        ..FreezeLimits::with_defaults(Micros::from_millis(500), 100)
+        ..FreezeLimits::with_defaults(Micros::from_millis(1500), 100)
     };
 
     // The database is new each time, so an earlier demo's checkpoint mustn't be found.
@@ -25,7 +29,7 @@ fn main() -> migrator::Result<()> {
     let file = CheckpointFile(folder.join("checkpoint"));
 
     let mut previous = None;
-    let show_order = |order: &Order| {
+    let mut show_order = |order: &Order| {
         if *order != Order::Wait(Wait::JobRunning) && previous.as_ref() != Some(order) {
             println!("{}", describe(order));
             previous = Some(order.clone());
@@ -33,15 +37,24 @@ fn main() -> migrator::Result<()> {
     };
     let show_stuck_keys = |keys: &[StuckKey]| println!("STUCK    {keys:?}");
     let (outcome, expected) = write_during(&database, || {
-        migrator::migrate(
+        // The first freeze stalls, and the tool is killed in the second.
+        let watch_order = |order: &Order| {
+            show_order(order);
+            if matches!(order, Order::Reopen { .. }) {
+                database.tables().death = Some(Death::InFreeze);
+            }
+        };
+        migrate_until_killed(
             &database,
             &file,
-            "merchants",
+            NAME,
             &pacing,
             &limits,
-            show_order,
+            watch_order,
             show_stuck_keys,
-        )
+        )?;
+        println!("KILLED   and started again from its checkpoint");
+        migrator::migrate(&database, &file, NAME, &pacing, &limits, show_order, show_stuck_keys)
     });
     fs::remove_dir_all(folder)?;
     outcome?;
