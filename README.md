@@ -1,7 +1,8 @@
 # Live Table Migration Director
 A library for a Rust tool that moves a busy table without closing it. It sizes each chunk, recopies
 the rows that raced with a write, slows down for replica lag, and decides when to freeze writes,
-drain what's left and switch over. Your tool keeps the connections, the rows and the clock.
+drain what's left and switch over. It can carry on from a checkpoint after a restart. Your tool keeps
+the connections, the rows and the clock.
 
 ## Try it
 ```sh
@@ -9,7 +10,7 @@ stet build --lib rust cutover.stet -o dist/rust
 cargo run --manifest-path hosts/rust/Cargo.toml
 ```
 The demo moves 20,000 merchants in memory while another thread writes to them, and prints the orders
-as it gets through replica lag, a failed copy and a stalled freeze.
+as it gets through replica lag, a failed copy, a stalled freeze, a crash and a restart.
 [hosts/rust/src/lib.rs](hosts/rust/src/lib.rs) is the whole tool, and a good place to start yours.
 
 ## Use it
@@ -48,7 +49,7 @@ fn main() -> Result<(), Box<dyn std::error::Error>> {
 | `CopyRows` | Reads the chunk, and makes the new table hold just those rows for those keys | `report_copied` or `report_job_failed` |
 | `CompareRows` | Reads the chunk, waits for `applied()` to reach its snapshot, and lists the keys that differ in the new table | `report_compared` or `report_job_failed` |
 | `Freeze` | Closes the old table, lets its last writes finish, and reads where the log ends | `report_frozen` |
-| `Switch` | Opens the new table | `report_switched` |
+| `Switch` | Stores a checkpoint, and then opens the new table | `report_switched` |
 | `CancelSwitch` | Makes sure that the switch can no longer happen | `report_switch_canceled`, or `report_switched` if it already has |
 | `Reopen` | Opens the old table again | `report_reopened` |
 | `Wait` | Asks again shortly. `RowKeepsDiffering` needs a person | |
@@ -82,9 +83,59 @@ ends with it raced or differing, or when it's the `first` of a job that fails. O
 `max_tries`, it's listed with its count and the latest cause until it's verified. It's still
 retried. The Rust tool's `migrate` shows its caller each change to that list.
 
-Nothing is saved. If your tool dies, first stop any switch that's under way. If the new table is
-open, the migration is over. Otherwise reopen the old one, and start again with a new director.
-A director can't see the tables, so have your tool refuse to start unless only the old one is open.
+## Resume it
+`checkpoint(name)` returns bytes for your tool to store, at any moment, and changes nothing. Store
+one before the first order, and then as often as you like. **Open the new table only once you've
+stored one of that switch,** taken after its `Switch` order. After a crash or a deploy, or to change
+a setting, make the director from the latest:
+```rust
+use stet_cutover::{stet::Micros, *};
+
+fn main() -> Result<(), Box<dyn std::error::Error>> {
+    let pacing = Pacing::default();
+    let limits = FreezeLimits::with_defaults(Micros::from_secs(2), 100);
+    let stored = Director::new(500, &pacing, &limits)?.checkpoint("merchants")?;
+
+    // Ask the database for these, once every statement of the earlier run has ended.
+    let tables = OpenTables { is_old_open: true, is_new_open: false };
+    let log = LogSpan { first: 0, last: 900 };
+
+    // The clock is a new one, and the settings may be too.
+    let now = Micros(0);
+    let limits = FreezeLimits { max_leftover_keys: 25, ..limits };
+    let director = Director::resume(&stored, "merchants", &pacing, &limits, now, &tables, &log)?;
+
+    // Follow the log from here, although some of its changes may have been applied already.
+    assert_eq!(director.applied()?, 500);
+    Ok(())
+}
+```
+Verified, raced and differing keys stay so, and wasted tries and past differences are remembered.
+Keys that were only copied are copied again. An open job is dropped, readings and pauses are
+forgotten, and chunks start again at `min_rows`.
+
+| Open table | What happens |
+|-|-|
+| The old one | The migration is live. If the checkpoint had ever ordered a freeze, a whole `cooldown` starts |
+| Neither | The first order is `Reopen`, with the cause `Restarted`. A freeze is never carried on |
+| The new one | The order is `Done`, or `Diverged` if a write got past the freeze |
+
+Resuming is refused with the first of these that fits:
+
+| `ResumeRefusal` | When |
+|-|-|
+| `Damaged` | The bytes are cut short, lengthened, altered, or no checkpoint at all |
+| `AnotherMigration` | The name differs |
+| `WrongTables` | Both are open. Or the new one is, and the checkpoint wasn't switching, canceling or switched. Or it isn't, and the checkpoint had switched |
+| `LogGone` | The checkpoint's applied position is outside the log's span |
+
+The Rust tool's `migrate` takes a name and a `CheckpointFile`, and resumes whenever that file is
+there. It saves about once a second, and a failed save ends it with an error. If resuming is refused,
+it says why, and touches neither the tables nor the file, even if both tables are closed.
+
+Without a usable checkpoint, first stop any switch that's under way. If the new table is open, the
+migration is over. Otherwise reopen the old one, delete the checkpoint, and start afresh. A new
+director can't see the tables, so have your tool refuse to make one unless only the old one is open.
 
 ## Limits
 - A key is a signed 64-bit integer. A table with another primary key needs an integer column that is
@@ -93,9 +144,16 @@ A director can't see the tables, so have your tool refuse to start unless only t
 - Each scattered key that races costs two jobs, so 50,000 that race with one copy take 100,000.
 - A report that's dated far ahead can pause work until then.
 - A failed job's bad row may lie after the key that `stuck_keys()` lists.
+- Before you resume, the earlier run's statements must have ended. A database may go on running one
+  after its client has died.
+- Only the latest stored checkpoint may be used.
+- Starting afresh voids the stored checkpoint, and resuming can't tell that it has.
+- A log that was rewound and has grown again goes unnoticed.
+- Damage to a checkpoint is found by a CRC-32, which is no defense against a forgery.
 
 ## What's proved
-These hold for any sequence of calls.
+These hold for any sequence of calls, and any number of restarts. A resumed director's history is
+that of its checkpoint, without the open job, the readings and the pauses.
 - Every key belongs to exactly one tracked range.
 - If a write is reported during a copy or a comparison that missed it, its key can't be verified
   until it has been copied again, unless the job was reported as failed and so counts for nothing.
@@ -104,7 +162,14 @@ These hold for any sequence of calls.
   no later one has been reported, and no job is running. A confirmed freeze's position never moves.
 - No write is lost: whenever the order is `Switch` or `Done`, the migration has left each row of the
   new table as the old one had it at the freeze, even if copies were corrupted
-  ([proved/rows.stet](proved/rows.stet)).
+  ([proved/rows.stet](proved/rows.stet)). The tool may die at any step, however long after its
+  checkpoint. After a restart, `Done` says this once the log is reported to its last position.
+- A checkpoint's own bytes are refused exactly for another name, wrong tables or a log that's gone,
+  in that order. Otherwise each key has the state that it had at the checkpoint, except that a copied
+  one is uncopied, so it's verified exactly if it was then. Tries, differences, ids and the applied
+  position carry over, and the open table decides the phase as above
+  ([proved/restarts.stet](proved/restarts.stet)). No job's `not_before` is earlier than the log's
+  last position at resuming.
 - A row that's always copied correctly is never listed by `mismatched_keys()`, as long as each job
   reports exactly the snapshot that it read ([proved/mismatches.stet](proved/mismatches.stet)).
 - A key that has wasted `max_tries` tries is listed by `stuck_keys()` until it's verified, in key
@@ -145,7 +210,8 @@ These hold for any sequence of calls.
   rows, that means that a batch leaves out no change, changes are applied in order after they're
   reported, a copy writes only its own keys and stops before it's reported, a comparison lists every
   key that differs, a snapshot has every change up to its position, a freeze's position is read
-  after its last write, and nothing else writes to the new table.
+  after its last write, and nothing else writes to the new table. A restart has to keep to the
+  limits above, say truly which tables are open, and find a log that hasn't been rewound.
 - They say what's ordered, and not how soon it's done. A freeze outlasts `max_freeze` if your tool
   is slow to ask for an order, cancel a switch or reopen the table.
 - A reading's date is believed unless it's ahead of the clock at the next `next_order`.
@@ -153,11 +219,15 @@ These hold for any sequence of calls.
 ## What's only tested
 - How chunks grow and shrink, exactly how long pauses last, and which range gets the next job.
 - That a migration finishes. tests/simulation.tests runs whole ones under racing writes, corrupted
-  copies, stalls and lost answers.
-- The Rust tool, and the example above. The tool runs on real threads, against a database in memory
+  copies, stalls, lost answers and crashes.
+- That damage is noticed. One checkpoint is tried at every shorter length, and with every one-byte
+  change and insertion.
+- The Rust tool, and the examples above. The tool runs on real threads, against a database in memory
   whose log is shared with other tables. Its tests leave a freeze, a switch, a job or a read of the
   log blocked at the deadline, hang each of a job's statements, let a write past the freeze, and
-  start it again after a switch or in a freeze. It has never run against a real database.
+  fail or hang a save. They kill it in a copy, in a save, in a freeze and just after the switch, by
+  cutting it off from the database and the disk, and start it again. It has never run against a real
+  database, or been through a power cut.
 
 ## What's checked at run time
 Settings and times are checked on every call, before it runs. An impossible setting or a negative
