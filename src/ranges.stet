@@ -55,7 +55,6 @@ pub fn Ranges.resume(saved: [Range]) -> Ranges? {
 
   var ranges = Ranges.new()
   for at, range in saved {
-    invariant if tiles(saved) { ranges.has_resumed(saved[..at]) }
     invariant if is_complete and at > 0 {
       every key: Key {
         if key <= saved[at - 1].last { ranges.state_of(key) == :verified }

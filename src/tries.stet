@@ -34,12 +34,7 @@ pub fn Tries.resume(saved: [StuckKey]) -> Tries {
   claim if is_in_key_order(saved) { result.list == saved }
 
   var tries = Tries.new()
-  for at, entry in saved {
-    invariant if is_in_key_order(saved) { tries.list == saved[..at] }
-
-    tries.put(entry)
-  }
-
+  for entry in saved { tries.put(entry) }
   tries
 }
 
