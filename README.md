@@ -112,7 +112,8 @@ fn main() -> Result<(), Box<dyn std::error::Error>> {
 ```
 Verified, raced and differing keys stay so, and wasted tries and past differences are remembered.
 Keys that were only copied are copied again. An open job is dropped, readings and pauses are
-forgotten, and chunks start again at `min_rows`.
+forgotten, and chunks start again at `min_rows`. Job and freeze ids go on from the checkpoint's, so
+any that the earlier run used after it come again.
 
 | Open table | What happens |
 |-|-|
@@ -149,6 +150,8 @@ director can't see the tables, so have your tool refuse to make one unless only 
 - Only the latest stored checkpoint may be used.
 - Starting afresh voids the stored checkpoint, and resuming can't tell that it has.
 - A log that was rewound and has grown again goes unnoticed.
+- A checkpoint grows with the keys that have raced or differed, and `next_order` has to wait while
+  one is taken. With 50,000 scattered keys, that's 1.5 MB and about 7 ms.
 - Damage to a checkpoint is found by a CRC-32, which is no defense against a forgery.
 
 ## What's proved
@@ -181,7 +184,7 @@ that of its checkpoint, without the open job, the readings and the pauses.
   been ordered but not confirmed, the next order cancels it, and the reopening follows the confirmed
   cancellation.
 - A freeze ends only by a confirmed switch or an ordered reopening. It's given up early only if a
-  write gets past it, or the clock goes back past its start.
+  write gets past it, the clock goes back past its start, or the tool restarts.
 - Outside a freeze, no job or freeze is ordered without a recent reading of a lag within `max_lag`,
   and none of a higher lag that was measured after it, in whatever order they were reported
   ([proved/lag.stet](proved/lag.stet)).

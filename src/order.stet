@@ -20,7 +20,8 @@ pub type Order =
   // Close the old table to the application, and let the writes that are under way finish. Then
   // call `report_frozen`.
   | freeze(freeze: FreezeId, deadline: Time)
-  // Open the new table to the application, and call `report_switched`.
+  // Open the new table to the application, and call `report_switched`. A tool that keeps
+  // checkpoints has to store one of this switch first.
   | switch(freeze: FreezeId, deadline: Time)
   // Make sure that the switch can no longer take effect, and call `report_switch_canceled`. If it
   // already has, call `report_switched`.
