@@ -1,5 +1,5 @@
 //! Stands in for `kill -9`, since the database lives in the tool's own process. From the moment
-//! that the tool dies, nothing that it does reaches the tables or the disk, not even its cleaning up.
+//! that the tool dies, nothing that it does reaches the tables or the disk, not even its cleanup.
 
 use crate::database::{Database, Death};
 use crate::storage::{CheckpointFile, Storage};
