@@ -25,10 +25,21 @@ None.
 16. Taking a checkpoint changes nothing.
 17. The Rust tool opens the new table only after saving a checkpoint of that switch, and no save
     delays a reopening.
+18. While the cutover is held, the order is never `Freeze` or `Switch`.
+19. Holding and releasing lose no progress: each key keeps its state and its wasted tries.
+20. A hold calls off the freeze that's under way, even if it's released before the next order.
+21. Only a hold brings the wait or the cause `Held`. A new or resumed director isn't held.
+22. A checkpoint that an earlier version stored still resumes.
 
 ## Other rules
 - Rule 4 outranks rule 5. If a freeze runs out after the switch was ordered, writes stay frozen
   until the tool says whether the new table opened.
+- Rule 4 outranks rule 20 too. A hold after the switch was ordered brings `CancelSwitch` first, and
+  a switch that was made stands.
+- A reopening's cause is settled by the order that gives the freeze up, even if that's
+  `CancelSwitch`. A write after the freeze comes first, then running out of time, and then a hold.
+- Once the switch is made, a hold is still accepted and shown, but changes no order.
+- A leftover key goes on wasting tries while the cutover is held, so a busy one comes to be stuck.
 - A freeze may start with up to `max_leftover_keys` keys unverified. They're verified in the freeze.
 - A later write leaves a range verified.
 - A time that goes back isn't refused.
@@ -73,3 +84,5 @@ None.
   that last checkpoint in place, so running it again copies nothing.
 - While a save hangs, the Rust tool goes on working, but each freeze runs out and is reopened. It
   doesn't return until that save has ended, or the save could replace a later run's checkpoint.
+- The Rust tool doesn't begin a freeze's or a switch's statement once its caller has called that
+  freeze off by a hold. It keeps running, and saving, for as long as it's held.
