@@ -1,3 +1,4 @@
+import codec
 import cutover {
   Batch, Change, Coverage, Director, FreezeLimits, Health, Job, LogSpan, OpenTables, Order, Pacing,
   Range, StuckKey, Time,
@@ -279,4 +280,39 @@ test "a range whose job failed doesn't get the next turn back by a restart" {
   tool.fail_job()
   tool = tool.restarted()
   expect tool.next_order() is :copy_rows(Job { first: 20, .. })
+}
+
+// These are the bytes that the first version with checkpoints wrote. Never regenerate them.
+const stored_part_way = "86df3065374e8550e178e8e8fd496d65726368616e747300866e3914683bb6fac139d193d7"
+  + "40a303c74ac090f8bbc0431a3fffffffffffffff7f19e703c0d16a19e80319cf07c0bb8619d0071fffffffffffffff"
+  + "7f604019e8030419f401c05f1019bc02c10cd1fc"
+
+// A checkpoint of freeze 1 begins with this, and ends with its phase.
+const stored_freeze = "86df3065374e8550e178e8e8fd496d65726368616e747301866e3914683bb6fac139d193d7"
+  + "40a103c74ac090f8bbc0431a3fffffffffffffff7f1fffffffffffffff7f60403fffffffffffffff7f02"
+
+fn resume_hex(hex: Str, tables: OpenTables) -> Tool {
+  stored = codec.from_hex(hex) else panic("that isn't hex")
+  Tool { director: Director.resume(stored, name, Pacing {}, usual_limits, 0s, tables, log_to_900) }
+}
+
+test "an earlier version's checkpoint keeps its progress" {
+  var tool = resume_hex(stored_part_way, old_open)
+  expect tool.director.ranges() == part_way().restarted().director.ranges()
+  expect tool.director.applied() == 500
+  expect tool.next_order() == :copy_rows(fifth_job)
+}
+
+test "an earlier version's checkpoint of a freeze resumes, whatever its phase and cause" {
+  (ending, tables) = each(
+    ("1828c0b12f18285d57795c", neither_open),        // freezing
+    ("1828c1755c182818285bdc69c2", neither_open),    // draining
+    ("1828c11a7f18281828241f8199", new_open),        // switching
+    ("1828c233271828c02f5e1828146ba606", new_open),  // canceling, out of time
+    ("1829c1ef96c09c641829a0094265", neither_open),  // reopening, write after freeze
+    ("1828c1ef96c0add8182844a6fe00", neither_open),  // reopening, restarted
+    ("1828c1b50f182818283587c26d", new_open),        // switched
+  )
+  var tool = resume_hex(stored_freeze + ending, tables)
+  expect tool.next_order() == if tables.is_new_open { :done } else { :reopen(1, :restarted) }
 }
