@@ -95,7 +95,10 @@ pub type Director {
     report_switched,
     report_switch_canceled,
     report_reopened,
+    hold,
+    release,
   ] { @handover == old @handover }
+  claim every pub method except [hold, release] { @handover.is_held == old @handover.is_held }
   // Only a comparison verifies a key, and only the tool's word applies a change.
   claim every pub method except [report_compared] {
     every key: Key { @is_verified(key) == (old self).is_verified(key) }
@@ -181,9 +184,14 @@ spec fn Director.is_complete_to(self, frozen_at: Position) -> Bool {
     and @copier.open is none
 }
 
-// A freeze is under way, and no write is known to have got past it.
-spec fn Director.is_freeze_holding(self) -> Bool {
-  match @handover.phase {
+spec fn Director.differs_only_by_hold(self, before: Director) -> Bool {
+  identical(self, Director { ..before, handover: @handover })
+    and @handover.differs_only_by_hold(before.handover)
+}
+
+// A freeze is under way, no hold has called it off, and no write is known to have got past it.
+spec fn Director.is_freeze_intact(self) -> Bool {
+  not @handover.was_held and match @handover.phase {
     :freezing => true
     :draining(frozen_at) | :switching(frozen_at) => @log.last_change <= frozen_at
     :live | :canceling(_, _) | :reopening(_) | :switched(_) => false
@@ -212,7 +220,7 @@ spec fn Director.is_fit_to_freeze(self, now: Time) -> Bool {
 // `start` is where the change log ends now, and the tool follows it from there.
 export fn Director.new(start: Position, pacing: Pacing, limits: FreezeLimits) -> Director {
   claim every key: Key { not result.is_verified(key) }
-  claim result.handover.phase is :live
+  claim result.handover.phase is :live and not result.is_held()
   claim result.log.applied == start and result.limits == limits and result.pacer.pacing == pacing
 
   Director {
@@ -237,7 +245,8 @@ export fn Director.checkpoint(self, name: Str) -> List<u8> {
 }
 
 // Carries on from the latest stored checkpoint, once nothing of the earlier run is still running.
-// `now` is by the new run's clock. The tool follows the change log again from `applied`.
+// `now` is by the new run's clock. The tool follows the change log again from `applied`. The
+// cutover isn't held until `hold` is called again.
 export fn Director.resume(
   checkpoint: [u8],
   name: Str,
@@ -284,9 +293,12 @@ export fn Director.next_order(edit self, now: Time) -> Order {
   claim if old @handover.phase is :draining(frozen_at)
       and (old self).is_complete_to(frozen_at)
       and @log.last_change <= frozen_at
-      and @handover.began_at <= now < @handover.deadline {
+      and @handover.began_at <= now < @handover.deadline
+      and not old @handover.was_held {
     result is :switch(_, _)
   }
+
+  claim if @is_held() { result is not :freeze(_, _) | :switch(_, _) }
 
   // A freeze is timed from its first order, and an overlong one is given up.
   spec is_overlong = now >= old (@handover.began_at + @limits.max_freeze)
@@ -299,13 +311,13 @@ export fn Director.next_order(edit self, now: Time) -> Order {
     :switched(_) => result is :done | :diverged(_)
   }
 
-  // A freeze that holds is given all of its time.
+  // A freeze that's intact is given all of its time.
   claim if old @handover.phase is :live and result is :freeze(_, deadline) {
     deadline == now + @limits.max_freeze
   }
 
-  claim if @handover.began_at <= now < @handover.deadline and (old self).is_freeze_holding() {
-    @is_freeze_holding()
+  claim if @handover.began_at <= now < @handover.deadline and (old self).is_freeze_intact() {
+    @is_freeze_intact()
   }
 
   // The tool is always told what the phase is waiting for, with the id that confirms it.
@@ -323,11 +335,18 @@ export fn Director.next_order(edit self, now: Time) -> Order {
   spec begins_freeze = old @handover.phase is :live and result is :freeze(_, _)
   claim @handover.freeze == old @handover.freeze + if begins_freeze { 1 } else { 0 }
 
-  // A freeze begins only when it's likely to be brief, and as soon as the pacing then allows.
-  claim begins_freeze
-    == (old @handover.phase is :live
-      and (old self).is_fit_to_freeze(now)
-      and @pacer.reason_to_wait(now) is none)
+  // A freeze begins only when it's likely to be brief, and as soon as the pacing and the hold
+  // allow.
+  spec was_fit = old @handover.phase is :live and (old self).is_fit_to_freeze(now)
+  claim begins_freeze == (was_fit and @pacer.reason_to_wait(now) is none and not @is_held())
+
+  // A hold puts its wait in that freeze's place, unless a leftover key is due its next job.
+  spec is_job_due = old (@pacer.is_retry_due(now) and not @copier.ranges.are_verified())
+  claim (result is :wait(:held))
+    == (was_fit and @pacer.reason_to_wait(now) is none and @is_held() and not is_job_due)
+  claim if was_fit and @pacer.reason_to_wait(now) is none and @is_held() and is_job_due {
+    result is :copy_rows(_) | :compare_rows(_)
+  }
 
   // While the application writes, it takes a recent reading of low lag to order anything.
   claim if old @handover.phase is :live and result is not :wait(_) {
@@ -401,13 +420,16 @@ fn Director.order_while_live(edit self, now: Time) -> Order {
 
   is_nearly_done = @copier.is_nearly_done(@limits.max_leftover_keys, @pacer.pacing.max_tries)
   is_cooling_down = @handover.reopened_at is some(at) and now < at + @limits.cooldown
-  if is_nearly_done and not is_cooling_down and @has_caught_up() {
+  is_ready = is_nearly_done and not is_cooling_down and @has_caught_up()
+  if is_ready and not @handover.is_held {
     @handover.begin_freeze(now, @limits.max_freeze)
     return :freeze(@handover.freeze, @handover.deadline)
   }
 
   // The last few keys are likely to be the busiest rows, so they aren't retried at full speed.
-  wait = Order.wait(if is_cooling_down { :cooling_down } else { :catching_up })
+  wait = Order.wait(
+    if is_ready { :held } else if is_cooling_down { :cooling_down } else { :catching_up }
+  )
   if is_nearly_done and not @pacer.is_retry_due(now) { return wait }
   @start_job(now) else wait
 }
@@ -591,6 +613,27 @@ export fn Director.report_reopened(edit self, freeze: FreezeId, now: Time) fails
 
   @handover.confirm_reopened(freeze, now)
 }
+
+// Keeps any freeze from beginning until `release`, while the other work goes on. A freeze that's
+// under way is called off by the next order, even if `release` comes first. No checkpoint keeps a
+// hold, so call this again after `resume`, before asking for an order.
+export fn Director.hold(edit self) {
+  claim @is_held() and @differs_only_by_hold(old self)
+  claim if (old self).is_held() { identical(self, old self) }
+
+  @handover.hold()
+}
+
+// Lets a freeze begin as soon as the other rules allow. One release ends any number of holds.
+export fn Director.release(edit self) {
+  claim not @is_held() and @differs_only_by_hold(old self)
+  claim if not (old self).is_held() { identical(self, old self) }
+
+  @handover.release()
+}
+
+// Whether the cutover has been held, and not released since.
+export fn Director.is_held(self) -> Bool { @handover.is_held }
 
 // The position that `report_applied` has reached. A comparison waits for it to reach its snapshot.
 export fn Director.applied(self) -> Position { @log.applied }

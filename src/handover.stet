@@ -22,6 +22,8 @@ pub type Setback =
   | write_after_freeze
   // The tool was restarted, and found neither table open.
   | restarted
+  // The cutover was held during it, and no other cause applied by the next order.
+  | held
 
 // How far the cutover has got. `frozen_at` is where the change log ended once writes had stopped.
 pub type Phase =
@@ -50,8 +52,16 @@ pub type Handover {
   pub readonly owes_reopening: Bool = false,
   // When the old table was last reopened, or a restart found that it had been.
   pub readonly reopened_at: Time? = none,
+  pub readonly is_held: Bool = false,
+  // There has been a hold since the latest freeze began, even if it has been released.
+  pub readonly was_held: Bool = false,
 }
   claim if @owes_reopening { @phase is :reopening(_) }
+  claim if @is_held { @was_held }
+
+pub spec fn Handover.differs_only_by_hold(self, before: Handover) -> Bool {
+  self == Handover { ..before, is_held: @is_held, was_held: @was_held }
+}
 
 pub fn Handover.new() -> Handover { Handover {} }
 
@@ -76,13 +86,21 @@ pub fn Handover.resume(phase: Phase, freeze: FreezeId, tables: OpenTables, now: 
   handover
 }
 
+pub fn Handover.hold(edit self) {
+  @is_held = true
+  @was_held = true
+}
+
+pub fn Handover.release(edit self) { @is_held = false }
+
 pub fn Handover.begin_freeze(edit self, now: Time, max_freeze: Interval) {
-  proved require @phase is :live
+  proved require @phase is :live and not @is_held
 
   @phase = :freezing
   @freeze += 1
   @began_at = now
   @deadline = now + max_freeze
+  @was_held = false
 }
 
 pub fn Handover.begin_switch(edit self) {
@@ -92,8 +110,8 @@ pub fn Handover.begin_switch(edit self) {
   @phase = :switching(frozen_at)
 }
 
-// Gives up the freeze if it has run out of time, or hasn't held. The tool then has to be given the
-// order that the phase is waiting for.
+// Gives up the freeze if a write got past it, it has run out of time, or a hold called it off. The
+// tool then has to be given the order that the phase is waiting for.
 pub fn Handover.review(edit self, now: Time, last_change: Position) {
   @owes_reopening = false
   cause = @setback(now, last_change) else return
@@ -110,7 +128,8 @@ fn Handover.setback(self, now: Time, last_change: Position) -> Setback? {
   }
 
   // If the clock has gone back past the freeze's start, there's no telling how long it has lasted.
-  if @began_at <= now < @deadline { none } else { :out_of_time }
+  if not @began_at <= now < @deadline { return :out_of_time }
+  if @was_held { :held } else { none }
 }
 
 pub fn Handover.confirm_frozen(edit self, freeze: FreezeId, frozen_at: Position) fails Refusal {

@@ -59,3 +59,5 @@ pub type Wait =
   // This job hasn't been reported within `job_timeout`. It stays open, and its report is still
   // accepted. To give up on it, stop it, and call `report_job_failed` once it has ended.
   | job_overdue(JobId)
+  // A freeze would begin now if the cutover weren't held. Only `release` is missing.
+  | held

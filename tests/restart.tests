@@ -59,11 +59,6 @@ fn Tool.restarted(
   Tool { director: Director.resume(stored, name, pacing, limits, now, tables, span), now }
 }
 
-fn Tool.order_at(edit self, now: Time) -> Order {
-  @now = now
-  @next_order()
-}
-
 // The keys up to 999 are verified, and job 4 is comparing 1000 to 1999. The log is reported to 700,
 // and applied to 500.
 fn part_way() -> Tool {
@@ -280,6 +275,39 @@ test "a range whose job failed doesn't get the next turn back by a restart" {
   tool.fail_job()
   tool = tool.restarted()
   expect tool.next_order() is :copy_rows(Job { first: 20, .. })
+}
+
+test "a checkpoint doesn't keep the hold, so a resumed director has to be held again" {
+  var earlier = Tool.new()
+  earlier.director.hold()
+  earlier.copy_rows()
+  earlier.compare_rows()
+  expect earlier.next_order() == :wait(:held)
+
+  var tool = earlier.restarted()
+  expect not tool.director.is_held()
+  expect tool.next_order() == :freeze(1, 2s)
+
+  tool = earlier.restarted()
+  tool.director.hold()
+  expect tool.next_order() == :wait(:held)
+
+  tool = earlier.restarted(neither_open)
+  tool.director.hold()
+  expect tool.next_order() == :reopen(1, :restarted)
+}
+
+test "a checkpoint of a freeze that a hold called off resumes like any other" {
+  var earlier = each(freezing(), draining(), switching())
+  stored = earlier.director.checkpoint(name)
+  earlier.director.hold()
+  expect earlier.director.checkpoint(name) == stored
+  expect earlier.next_order() is :reopen(1, :held) | :cancel_switch(1)
+
+  var tool = earlier.restarted(neither_open)
+  expect tool.next_order() == :reopen(1, :restarted)
+  tool.director.report_reopened(1, 0s)
+  for now in [30s, 31s] { expect tool.order_at(now) == :freeze(2, 32s) }
 }
 
 // These are the bytes that the first version with checkpoints wrote. Never regenerate them.

@@ -21,6 +21,11 @@ pub fn Tool.next_order(edit self) -> Order {
   @director.next_order(@now)
 }
 
+pub fn Tool.order_at(edit self, now: Time) -> Order {
+  @now = now
+  @next_order()
+}
+
 // Waits out `retry_pause` if it has to.
 pub fn Tool.next_job(edit self) -> Order {
   order = @next_order()
