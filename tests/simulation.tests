@@ -43,9 +43,13 @@ type World {
   follower_stall: Size = 0,
   // The latest checkpoint that the tool has saved.
   stored: List<u8> = [],
+  is_held: Bool = false,
+  // The operator has held the cutover during the freeze that's under way.
+  is_called_off: Bool = false,
   // What has happened, so that a test can check that the hard cases come up.
   seen: Set<Event> = Set(),
   restarts: Set<Restart> = Set(),
+  holds: Set<Hold> = Set(),
 }
 
 type Event =
@@ -59,6 +63,7 @@ type Event =
   | frozen_with_mismatch
 
 type Restart = up_to_date | with_changes_to_repeat | in_freeze | after_switch
+type Hold = kept_waiting | reopened | reopened_in_job | canceled_switch | too_late
 
 const max_freeze = 2s
 const limits = FreezeLimits { max_freeze, max_backlog: 3, max_leftover_keys: 3, cooldown: 20ms }
@@ -164,6 +169,7 @@ fn World.step_director(edit self) {
   replica_lag = if @has_trouble(10) { @rng.below(10) * 1s } else { 0s }
   @director.report_health(Health { measured_at: @now, replica_lag, log_end: @log_end() })
   order = @director.next_order(@now)
+  @check_hold(order)
 
   if @freeze_began_at is some(began_at) {
     if @now >= began_at + max_freeze { expect order is :reopen(_, _) | :cancel_switch(_) | :done }
@@ -195,6 +201,38 @@ fn World.step_director(edit self) {
   }
 }
 
+fn World.check_hold(edit self, order: Order) {
+  expect @director.is_held() == @is_held
+  if @is_held { expect order is not :freeze(_, _) | :switch(_, _) }
+  if @is_called_off { expect order is :reopen(_, _) | :cancel_switch(_) | :done }
+
+  match order {
+    :wait(:held) => {
+      expect @is_held and @is_old_open
+      @holds.add(:kept_waiting)
+    }
+    :reopen(_, :held) => {
+      expect @is_called_off
+      @holds.add(if @worker is :idle { :reopened } else { :reopened_in_job })
+    }
+    :cancel_switch(_) if @director.phase() is :canceling(_, :held) => @holds.add(:canceled_switch)
+    :done if @is_called_off => @holds.add(:too_late)
+    else => {}
+  }
+}
+
+// The operator often repeats a hold or a release, and releases for good once the trouble is over.
+fn World.step_operator(edit self) {
+  if @has_trouble(if @is_old_open { 200 } else { 40 }) {
+    @director.hold()
+    @is_held = true
+    @is_called_off = @freeze_began_at is not none
+  } else if not @is_troubled or @rng.below(50) == 0 {
+    @director.release()
+    @is_held = false
+  }
+}
+
 fn World.step_tables(edit self) {
   if @has_trouble(2) { return }
   order = @pending.take() else return
@@ -221,6 +259,7 @@ fn World.step_tables(edit self) {
     :reopen(freeze, _) => {
       @director.report_reopened(freeze, @now)
       @freeze_began_at = none
+      @is_called_off = false
       @seen.add(:reopened)
     }
     else => panic("not an order about a table")
@@ -250,6 +289,8 @@ fn World.restart(edit self) {
   @reported = @applied
   @worker = :idle
   @pending = none
+  @is_held = false
+  @is_called_off = false
   @freeze_began_at = if @is_old_open { none } else { @now }
 }
 
@@ -272,11 +313,12 @@ fn migrate(
 }
 
 // The trouble stops after a while, but the writes go on, and the migration then has to finish.
-fn run(take world: World, has_crashes: Bool = false) -> World {
+fn run(take world: World, has_crashes: Bool = false, has_holds: Bool = false) -> World {
   for step in 0..20_000 {
     world.is_troubled = step < 2000
     world.now += if world.has_trouble(30) { 1s } else { 1ms }
     if has_crashes { world.step_checkpoints() }
+    if has_holds { world.step_operator() }
     match world.rng.below(10) {
       0 => world.step_application()
       1..=3 => world.step_follower()
@@ -351,4 +393,24 @@ test "the simulation reaches every kind of restart" {
   }
 
   expect seen == Set.of(Restart.all)
+}
+
+test "a migration finishes with every write, however it's held and released" (
+  seed: Int,
+  corrupts_copies: Bool,
+  has_crashes: Bool,
+) {
+  world = World.new(seed, corrupts_copies, stalls_follower: false, patient)
+  seen = run(world, has_crashes, has_holds: true).seen
+  expect corrupts_copies or not seen.has(:mismatch)
+}
+
+test "the simulation reaches every kind of hold" {
+  var seen = Set<Hold>()
+  for seed in 0..100 {
+    world = World.new(seed, corrupts_copies: false, stalls_follower: false, patient)
+    seen.add_all(run(world, has_holds: true).holds)
+  }
+
+  expect seen == Set.of(Hold.all)
 }
