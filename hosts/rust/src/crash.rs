@@ -2,6 +2,7 @@
 //! that the tool dies, nothing that it does reaches the tables or the disk, not even its cleanup.
 
 use crate::database::{Database, Death};
+use crate::hold::Hold;
 use crate::storage::{CheckpointFile, Storage};
 use crate::{migrate, Result};
 use std::panic::{catch_unwind, resume_unwind, AssertUnwindSafe};
@@ -26,8 +27,9 @@ pub fn migrate_until_killed(
         on_order(order);
     };
     let storage = UntilKilled { database, file };
+    let hold = Hold::default();
     let outcome = catch_unwind(AssertUnwindSafe(|| {
-        migrate(database, &storage, name, pacing, limits, stop_if_dead, on_stuck_keys)
+        migrate(database, &storage, name, pacing, limits, &hold, stop_if_dead, on_stuck_keys)
     }));
 
     let has_died = mem::take(&mut database.tables().is_tool_dead);

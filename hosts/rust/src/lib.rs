@@ -7,9 +7,11 @@
 pub mod application;
 pub mod crash;
 pub mod database;
+pub mod hold;
 pub mod storage;
 
 use database::{Database, Interrupt, Rows};
+use hold::Hold;
 use std::sync::atomic::{AtomicBool, AtomicI64, Ordering};
 use std::sync::{Mutex, MutexGuard};
 use std::thread::{self, Scope, ScopedJoinHandle};
@@ -35,13 +37,15 @@ const SAVE_INTERVAL: Duration = Duration::from_secs(1);
 /// whenever that list changes. Neither may block, or a freeze's deadline could go unnoticed.
 ///
 /// If `storage` has a checkpoint, it carries on from there. Every statement of the earlier run has
-/// to have ended by then.
+/// to have ended by then. To start or resume with the cutover held, call `hold.hold()` first.
+#[allow(clippy::too_many_arguments)]
 pub fn migrate(
     database: &Database,
     storage: &dyn Storage,
     name: &str,
     pacing: &Pacing,
     limits: &FreezeLimits,
+    hold: &Hold,
     on_order: impl FnMut(&Order),
     on_stuck_keys: impl FnMut(&[StuckKey]),
 ) -> Result<()> {
@@ -55,6 +59,7 @@ pub fn migrate(
         database,
         storage,
         name,
+        hold,
         log_start: director.applied()?,
         director: Mutex::new(director),
         started: Instant::now(),
@@ -101,6 +106,7 @@ struct Tool<'a> {
     database: &'a Database,
     storage: &'a dyn Storage,
     name: &'a str,
+    hold: &'a Hold,
     log_start: u64,
     director: Mutex<Director>,
     started: Instant,
@@ -116,6 +122,12 @@ impl Tool<'_> {
 
     fn now(&self) -> Micros {
         self.started.elapsed().into()
+    }
+
+    fn next_order(&self) -> Result<Order> {
+        let mut director = self.director();
+        self.hold.tell(&mut director)?;
+        Ok(director.next_order(self.now())?)
     }
 
     fn obey_orders<'scope>(
@@ -137,7 +149,7 @@ impl Tool<'_> {
             if self.director().phase()? == Phase::Live {
                 self.measure_health()?;
             }
-            let order = self.director().next_order(self.now())?;
+            let order = self.next_order()?;
 
             // Only a job's end changes the list.
             if !matches!(order, Order::Wait(Wait::JobRunning | Wait::JobOverdue(_))) {

@@ -1,9 +1,10 @@
-//! Moves a busy merchant table through lag, a failed copy, a stalled freeze and a crash, and
-//! prints the orders.
+//! Moves a busy merchant table through lag, a failed copy, a stalled freeze, a crash and a hold,
+//! and prints the orders.
 
 use migrator::application::{merchants, write_during};
 use migrator::crash::migrate_until_killed;
 use migrator::database::{Database, Death, Faults};
+use migrator::hold::Hold;
 use migrator::storage::CheckpointFile;
 use std::time::UNIX_EPOCH;
 use std::{env, fs};
@@ -53,8 +54,26 @@ fn main() -> migrator::Result<()> {
             watch_order,
             show_stuck_keys,
         )?;
-        println!("KILLED   and started again from its checkpoint");
-        migrator::migrate(&database, &file, NAME, &pacing, &limits, show_order, show_stuck_keys)
+        println!("KILLED   and started again from its checkpoint, with the cutover held");
+        let hold = Hold::default();
+        hold.hold();
+        let release_when_ready = |order: &Order| {
+            show_order(order);
+            if *order == Order::Wait(Wait::Held) {
+                println!("RELEASED");
+                hold.release();
+            }
+        };
+        migrator::migrate(
+            &database,
+            &file,
+            NAME,
+            &pacing,
+            &limits,
+            &hold,
+            release_when_ready,
+            show_stuck_keys,
+        )
     });
     fs::remove_dir_all(folder)?;
     outcome?;

@@ -5,6 +5,7 @@ mod common;
 use common::Memory;
 use migrator::application::{merchants, write_during};
 use migrator::database::{Database, Faults, Read, Rows};
+use migrator::hold::Hold;
 use std::panic::catch_unwind;
 use std::time::{Duration, Instant};
 use stet_cutover::stet::Micros;
@@ -41,6 +42,7 @@ fn try_run_with(
         "merchants",
         pacing,
         &limits,
+        &Hold::default(),
         keep_order,
         on_stuck_keys,
     );

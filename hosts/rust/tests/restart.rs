@@ -6,6 +6,7 @@ use common::Memory;
 use migrator::application::{merchants, write_during};
 use migrator::crash::migrate_until_killed;
 use migrator::database::{Database, Death, Faults};
+use migrator::hold::Hold;
 use migrator::storage::{CheckpointFile, Storage};
 use std::path::Path;
 use std::sync::atomic::{AtomicBool, Ordering};
@@ -39,7 +40,8 @@ fn try_run(
         assert!(started.elapsed() < PATIENCE, "stuck at {order:?}");
         on_order(order);
     };
-    migrator::migrate(database, storage, NAME, &pacing(), &limits(), watch_order, |_| {})
+    let hold = Hold::default();
+    migrator::migrate(database, storage, NAME, &pacing(), &limits(), &hold, watch_order, |_| {})
 }
 
 fn wait_until(is_ready: impl Fn() -> bool) {

@@ -1,0 +1,143 @@
+//! Checks that the tool's caller can hold the cutover, and release it.
+
+mod common;
+
+use common::Memory;
+use migrator::application::{merchants, write_during};
+use migrator::database::{Database, Faults};
+use migrator::hold::Hold;
+use migrator::storage::Storage;
+use std::sync::mpsc;
+use std::thread;
+use std::time::{Duration, Instant};
+use stet_cutover::stet::Micros;
+use stet_cutover::{Director, FreezeLimits, Order, Pacing, Setback, Wait};
+
+const NAME: &str = "merchants";
+const PATIENCE: Duration = Duration::from_secs(60);
+const HELD: Order = Order::Wait(Wait::Held);
+const CALLED_OFF: Order = Order::Reopen { freeze: 1, cause: Setback::Held };
+
+/// The busy merchant's jobs leave gaps for the wait `Held`, even on a slow machine.
+fn pacing() -> Pacing {
+    Pacing { retry_pause: Micros::from_millis(200), ..Pacing::default() }
+}
+
+/// No freeze runs out here, so only a hold can end one that stalls.
+fn limits() -> FreezeLimits {
+    let cooldown = Micros::from_millis(10);
+    FreezeLimits { cooldown, ..FreezeLimits::with_defaults(PATIENCE.into(), 100) }
+}
+
+/// Runs the tool while the application writes, checks that nothing is lost, and returns the orders.
+fn migrate(
+    database: &Database,
+    storage: &dyn Storage,
+    hold: &Hold,
+    mut on_order: impl FnMut(&Order),
+) -> Vec<Order> {
+    let started = Instant::now();
+    let mut orders = Vec::new();
+    let keep_order = |order: &Order| {
+        assert!(started.elapsed() < PATIENCE, "stuck at {order:?}");
+        on_order(order);
+        orders.push(order.clone());
+    };
+    let (outcome, expected) = write_during(database, || {
+        migrator::migrate(database, storage, NAME, &pacing(), &limits(), hold, keep_order, |_| {})
+    });
+    outcome.unwrap();
+
+    let tables = database.tables();
+    assert!(tables.is_new_open && !tables.has_tool_written_while_open);
+    assert!(tables.new == expected, "the new table isn't what the application wrote");
+    orders
+}
+
+#[test]
+fn a_tool_that_starts_held_leaves_the_old_table_open_until_another_thread_releases_it() {
+    let database = Database::new(merchants(5000), Faults::default());
+    let hold = Hold::default();
+    hold.hold();
+    let (waiting, waits) = mpsc::channel();
+    let watch_order = |order: &Order| {
+        if hold.is_held() {
+            assert!(matches!(order, Order::CopyRows(_) | Order::CompareRows(_) | Order::Wait(_)));
+            assert!(database.is_old_open());
+        }
+        if *order == HELD {
+            waiting.send(()).unwrap();
+        }
+    };
+    thread::scope(|scope| {
+        scope.spawn(|| migrate(&database, &Memory::default(), &hold, watch_order));
+        (0..200).for_each(|_| waits.recv_timeout(PATIENCE).unwrap());
+        hold.release();
+    });
+}
+
+/// Gives the go-ahead once nothing else is missing.
+fn release_when_ready(database: &Database, hold: &Hold, order: &Order) {
+    if *order == HELD {
+        assert!(hold.is_held() && database.is_old_open());
+        hold.release();
+    }
+}
+
+#[test]
+fn a_tool_that_resumes_held_waits_with_the_old_table_open_even_if_it_died_in_a_freeze() {
+    for is_old_open in [true, false] {
+        let database = Database::new(merchants(100), Faults::default());
+        database.tables().is_old_open = is_old_open;
+        let storage = Memory::default();
+        let earlier = Director::new(0, &pacing(), &limits()).unwrap();
+        storage.save(&earlier.checkpoint(NAME).unwrap()).unwrap();
+
+        let hold = Hold::default();
+        hold.hold();
+        let orders = migrate(&database, &storage, &hold, |order| {
+            release_when_ready(&database, &hold, order)
+        });
+        let freeze = orders.iter().position(|order| matches!(order, Order::Freeze { .. })).unwrap();
+        assert!(orders[..freeze].contains(&HELD));
+    }
+}
+
+/// Holds the cutover once a fault has stalled a statement, and returns the orders.
+fn hold_when_stalled(faults: Faults, releases_at_once: bool) -> Vec<Order> {
+    let database = Database::new(merchants(100), faults);
+    let hold = Hold::default();
+    let mut has_held = false;
+    migrate(&database, &Memory::default(), &hold, |order| {
+        if !has_held && database.tables().stalled_statements > 0 {
+            has_held = true;
+            hold.hold();
+            if releases_at_once {
+                hold.release();
+            }
+        }
+        release_when_ready(&database, &hold, order);
+    })
+}
+
+#[test]
+fn a_hold_calls_off_a_freeze_or_a_switch_even_if_it_is_released_before_the_next_order() {
+    for releases_at_once in [false, true] {
+        for faults in [
+            Faults { stalled_freezes: 1, ..Faults::default() },
+            Faults { late_freezes: 1, ..Faults::default() },
+            Faults { stalled_switches: 1, ..Faults::default() },
+        ] {
+            let orders = hold_when_stalled(faults, releases_at_once);
+            assert!(orders.contains(&CALLED_OFF));
+            assert_eq!(orders.contains(&HELD), !releases_at_once);
+        }
+    }
+}
+
+#[test]
+fn a_switch_that_commits_despite_a_hold_leaves_the_old_table_closed() {
+    let orders = hold_when_stalled(Faults { late_switches: 1, ..Faults::default() }, false);
+    assert!(orders.contains(&Order::CancelSwitch(1)));
+    assert!(!orders.iter().any(|order| matches!(order, Order::Reopen { .. })));
+}
