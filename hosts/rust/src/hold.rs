@@ -31,6 +31,10 @@ impl Hold {
         self.state().is_held
     }
 
+    pub(crate) fn is_untold(&self) -> bool {
+        self.state().is_untold
+    }
+
     /// Call this before asking for each order.
     pub(crate) fn tell(&self, director: &mut Director) -> Result<()> {
         let mut state = self.state();

@@ -192,6 +192,7 @@ impl Tool<'_> {
     /// An order that gets no answer isn't confirmed, so the director gives it again.
     fn open_or_close(&self, order: &Order, interrupt: &Interrupt) -> Result<()> {
         match *order {
+            Order::Freeze { .. } if self.is_called_off()? => {}
             Order::Freeze { freeze, .. } => {
                 if let Ok(frozen_at) = self.database.close_old(interrupt) {
                     match self.director().report_frozen(freeze, frozen_at) {
@@ -203,6 +204,7 @@ impl Tool<'_> {
             }
             Order::Switch { freeze, .. } => {
                 if self.wait_until_saved(freeze, interrupt)
+                    && !self.is_called_off()?
                     && self.database.open_new(interrupt).is_ok()
                 {
                     self.director().report_switched(freeze)?;
@@ -223,6 +225,14 @@ impl Tool<'_> {
             _ => unreachable!("{order:?} isn't about a table"),
         }
         Ok(())
+    }
+
+    /// A hold counts from the moment that it's made, although its interrupt comes only after the
+    /// next order. The lock keeps the director from being told between these two tests.
+    fn is_called_off(&self) -> Result<bool> {
+        let director = self.director();
+        Ok(self.hold.is_untold()
+            || matches!(director.phase()?, Phase::Canceling { .. } | Phase::Reopening { .. }))
     }
 
     /// Ends once the switch has been saved as made. No other thread saves meanwhile, so an older

@@ -2,16 +2,16 @@
 
 mod common;
 
-use common::Memory;
+use common::{Memory, Watched};
 use migrator::application::{merchants, write_during};
 use migrator::database::{Database, Faults};
 use migrator::hold::Hold;
 use migrator::storage::Storage;
-use std::sync::mpsc;
+use std::sync::{mpsc, Once};
 use std::thread;
 use std::time::{Duration, Instant};
 use stet_cutover::stet::Micros;
-use stet_cutover::{Director, FreezeLimits, Order, Pacing, Setback, Wait};
+use stet_cutover::{Director, FreezeLimits, LogSpan, OpenTables, Order, Pacing, Setback, Wait};
 
 const NAME: &str = "merchants";
 const PATIENCE: Duration = Duration::from_secs(60);
@@ -140,4 +140,53 @@ fn a_switch_that_commits_despite_a_hold_leaves_the_old_table_closed() {
     let orders = hold_when_stalled(Faults { late_switches: 1, ..Faults::default() }, false);
     assert!(orders.contains(&Order::CancelSwitch(1)));
     assert!(!orders.iter().any(|order| matches!(order, Order::Reopen { .. })));
+}
+
+#[test]
+fn a_hold_just_after_the_order_to_freeze_keeps_its_statement_from_beginning() {
+    let database =
+        Database::new(merchants(100), Faults { stalled_freezes: 1, ..Faults::default() });
+    let hold = Hold::default();
+    let mut first_to_stall = None;
+    let mut latest_freeze = 0;
+    migrate(&database, &Memory::default(), &hold, |order| {
+        let is_stalled = database.tables().stalled_statements > 0;
+        if let Order::Freeze { freeze, .. } = *order {
+            latest_freeze = freeze;
+            if freeze == 1 || is_stalled {
+                hold.hold();
+                hold.release();
+            }
+        }
+        if is_stalled {
+            first_to_stall.get_or_insert(latest_freeze);
+        }
+    });
+    assert_eq!(first_to_stall, Some(2));
+}
+
+#[test]
+fn a_hold_as_the_switch_is_being_saved_keeps_the_new_table_closed() {
+    // The switch's thread races with the next order, so one try could pass by luck.
+    for _ in 0..20 {
+        let database = Database::new(merchants(10), Faults::default());
+        let hold = Hold::default();
+        let first_switch = Once::new();
+        let storage = Watched(Memory::default(), |checkpoint: &[u8]| {
+            if is_of_switch(checkpoint) {
+                first_switch.call_once(|| hold.hold());
+            }
+            Ok(())
+        });
+        let orders = migrate(&database, &storage, &hold, |order| {
+            release_when_ready(&database, &hold, order)
+        });
+        assert!(orders.contains(&CALLED_OFF));
+    }
+}
+
+fn is_of_switch(checkpoint: &[u8]) -> bool {
+    let tables = OpenTables { is_old_open: false, is_new_open: true };
+    let log = LogSpan { first: 0, last: u64::MAX };
+    Director::resume(checkpoint, NAME, &pacing(), &limits(), Micros(0), &tables, &log).is_ok()
 }

@@ -2,7 +2,7 @@
 
 mod common;
 
-use common::Memory;
+use common::{Memory, Watched};
 use migrator::application::{merchants, write_during};
 use migrator::crash::migrate_until_killed;
 use migrator::database::{Database, Death, Faults};
@@ -65,20 +65,6 @@ fn new_file(test: &str) -> CheckpointFile {
 fn resumed(checkpoint: &[u8], tables: &OpenTables) -> Option<Director> {
     let log = LogSpan { first: 0, last: u64::MAX };
     Director::resume(checkpoint, NAME, &pacing(), &limits(), Micros(0), tables, &log).ok()
-}
-
-/// Calls a function before each save, which may block or fail.
-struct Watched<F>(Memory, F);
-
-impl<F: Fn(&[u8]) -> io::Result<()> + Sync> Storage for Watched<F> {
-    fn load(&self) -> io::Result<Option<Vec<u8>>> {
-        self.0.load()
-    }
-
-    fn save(&self, checkpoint: &[u8]) -> io::Result<()> {
-        self.1(checkpoint)?;
-        self.0.save(checkpoint)
-    }
 }
 
 #[test]

@@ -16,3 +16,18 @@ impl Storage for Memory {
         Ok(())
     }
 }
+
+/// Calls a function before each save, which may block or fail.
+#[allow(dead_code)] // Not every test file uses it.
+pub struct Watched<F>(pub Memory, pub F);
+
+impl<F: Fn(&[u8]) -> io::Result<()> + Sync> Storage for Watched<F> {
+    fn load(&self) -> io::Result<Option<Vec<u8>>> {
+        self.0.load()
+    }
+
+    fn save(&self, checkpoint: &[u8]) -> io::Result<()> {
+        self.1(checkpoint)?;
+        self.0.save(checkpoint)
+    }
+}
