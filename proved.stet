@@ -1,6 +1,7 @@
 // Proves rules about whole migrations. Each part pairs a real director with a model of what the
 // tool and its database have done, and claims that some harm never comes of any sequence of calls.
 
+part proved/holds
 part proved/lag
 part proved/mismatches
 part proved/restarts
@@ -11,11 +12,11 @@ part proved/tables
 
 import ./cutover {
   Batch, Cause, Change, Coverage, Director, FreezeId, FreezeLimits, Health, Job, JobId, Key,
-  LogSpan, OpenTables, Order, Pacing, Position, ResumeRefusal, StuckKey, Time,
+  LogSpan, OpenTables, Order, Pacing, Position, ResumeRefusal, Setback, StuckKey, Time,
 }
 import ./src/pacer { Pacer }
 
-// Anything that the tool can report.
+// Anything that the tool can tell the director.
 pub type Report =
   | changes(Batch)
   | applied(Position)
@@ -27,6 +28,8 @@ pub type Report =
   | switched(FreezeId)
   | switch_canceled(FreezeId)
   | reopened(FreezeId)
+  | hold
+  | release
 
 fn deliver(edit director: Director, report: Report, now: Time) {
   // A report that hung would keep the tool from asking for orders, perhaps while writes are frozen.
@@ -43,5 +46,7 @@ fn deliver(edit director: Director, report: Report, now: Time) {
     :switched(freeze) => director.report_switched(freeze)
     :switch_canceled(freeze) => director.report_switch_canceled(freeze)
     :reopened(freeze) => director.report_reopened(freeze, now)
+    :hold => director.hold()
+    :release => director.release()
   }
 }
