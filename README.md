@@ -1,8 +1,8 @@
 # Live Table Migration Director
 A library for a Rust tool that moves a busy table without closing it. It sizes each chunk, recopies
 the rows that raced with a write, slows down for replica lag, and decides when to freeze writes,
-drain what's left and switch over. It can carry on from a checkpoint after a restart. Your tool keeps
-the connections, the rows and the clock.
+drain what's left and switch over. It can hold the cutover until you give the go-ahead, and carry on
+from a checkpoint after a restart. Your tool keeps the connections, the rows and the clock.
 
 ## Try it
 ```sh
@@ -10,7 +10,7 @@ stet build --lib rust cutover.stet -o dist/rust
 cargo run --manifest-path hosts/rust/Cargo.toml
 ```
 The demo moves 20,000 merchants in memory while another thread writes to them, and prints the orders
-as it gets through replica lag, a failed copy, a stalled freeze, a crash and a restart.
+as it gets through replica lag, a failed copy, a stalled freeze, a crash, a restart and a hold.
 [hosts/rust/src/lib.rs](hosts/rust/src/lib.rs) is the whole tool, and a good place to start yours.
 
 ## Use it
@@ -52,7 +52,7 @@ fn main() -> Result<(), Box<dyn std::error::Error>> {
 | `Switch` | Stores a checkpoint, and then opens the new table | `report_switched` |
 | `CancelSwitch` | Makes sure that the switch can no longer happen | `report_switch_canceled`, or `report_switched` if it already has |
 | `Reopen` | Opens the old table again | `report_reopened` |
-| `Wait` | Asks again shortly. `RowKeepsDiffering` needs a person | |
+| `Wait` | Asks again shortly. `RowKeepsDiffering` needs a person, and `Held` needs your go-ahead | |
 | `Wait(JobOverdue)` | Stops that job, and waits until it has ended. Or lets it run, since its report is still accepted | `report_job_failed` if it was stopped |
 | `Done` | Reads the log to its end once more, and stops if the order is still `Done` | `report_changes` |
 | `Diverged` | Calls a person: a write got past the freeze, and the switch had been made | |
@@ -83,6 +83,26 @@ ends with it raced or differing, or when it's the `first` of a job that fails. O
 `max_tries`, it's listed with its count and the latest cause until it's verified. It's still
 retried. The Rust tool's `migrate` shows its caller each change to that list.
 
+## Hold it
+To copy by day and cut over at night, call `hold()` at any time, and `release()` when you're ready.
+`is_held()` says which came last, and repeating either changes nothing. Copying, comparing and
+following the log go on meanwhile, so keep your tool running.
+
+| You hold it | What happens |
+|-|-|
+| Before a freeze | Where one would begin, the order is `Wait(Held)`: only your go-ahead is missing. Every other wait comes first, and leftover keys still get a job each `retry_pause` |
+| In a freeze | The next order is `Reopen`, even if you've released it by then. Its cause is `Held`, unless another applies. The usual `cooldown` follows |
+| After the `Switch` order | The new table may be open, so `CancelSwitch` comes before that `Reopen`. A switch that was made stands |
+
+After a release, a freeze begins as soon as the other rules allow. Releasing starts no cooldown.
+
+**Hold it again after a restart.** A checkpoint doesn't keep the hold, so a resumed director may
+freeze at its first order, unless you call `hold()` before that.
+
+The Rust tool's `migrate` takes a [`Hold`](hosts/rust/src/hold.rs), with the same three methods. Call
+them from any thread while it runs. To start or resume it already held, call `hold()` before
+`migrate`, as [the demo](hosts/rust/src/main.rs) does.
+
 ## Resume it
 `checkpoint(name)` returns bytes for your tool to store, at any moment, and changes nothing. Store
 one before the first order, and then as often as you like. **Open the new table only once you've
@@ -111,9 +131,9 @@ fn main() -> Result<(), Box<dyn std::error::Error>> {
 }
 ```
 Verified, raced and differing keys stay so, and wasted tries and past differences are remembered.
-Keys that were only copied are copied again. An open job is dropped, readings and pauses are
-forgotten, and chunks start again at `min_rows`. Job and freeze ids go on from the checkpoint's, so
-any that the earlier run used after it come again.
+Keys that were only copied are copied again. An open job is dropped, readings, pauses and any hold
+are forgotten, and chunks start again at `min_rows`. Job and freeze ids go on from the checkpoint's,
+so any that the earlier run used after it come again.
 
 | Open table | What happens |
 |-|-|
@@ -145,6 +165,8 @@ director can't see the tables, so have your tool refuse to make one unless only 
 - Each scattered key that races costs two jobs, so 50,000 that race with one copy take 100,000.
 - A report that's dated far ahead can pause work until then.
 - A failed job's bad row may lie after the key that `stuck_keys()` lists.
+- A leftover key's job comes before the wait `Held`. If a busy key's jobs each take `retry_pause` or
+  longer, you won't see that wait, although a release would bring the freeze.
 - Before you resume, the earlier run's statements must have ended. A database may go on running one
   after its client has died.
 - Only the latest stored checkpoint may be used.
@@ -152,11 +174,13 @@ director can't see the tables, so have your tool refuse to make one unless only 
 - A log that was rewound and has grown again goes unnoticed.
 - A checkpoint grows with the keys that have raced or differed, and `next_order` has to wait while
   one is taken. With 50,000 scattered keys, that's 1.5 MB and about 7 ms.
+- A version from before holds takes a checkpoint for damaged if it was saved while a freeze was being
+  given up with the cause `Held`.
 - Damage to a checkpoint is found by a CRC-32, which is no defense against a forgery.
 
 ## What's proved
 These hold for any sequence of calls, and any number of restarts. A resumed director's history is
-that of its checkpoint, without the open job, the readings and the pauses.
+that of its checkpoint, without the open job, the readings, the pauses and the hold.
 - Every key belongs to exactly one tracked range.
 - If a write is reported during a copy or a comparison that missed it, its key can't be verified
   until it has been copied again, unless the job was reported as failed and so counts for nothing.
@@ -184,7 +208,16 @@ that of its checkpoint, without the open job, the readings and the pauses.
   been ordered but not confirmed, the next order cancels it, and the reopening follows the confirmed
   cancellation.
 - A freeze ends only by a confirmed switch or an ordered reopening. It's given up early only if a
-  write gets past it, the clock goes back past its start, or the tool restarts.
+  write gets past it, the clock goes back past its start, the cutover is held, or the tool restarts.
+- While the cutover is held, the order is never `Freeze` or `Switch`. A hold during a freeze makes
+  the next order reopen the old table or cancel the switch, unless that's confirmed first, and that
+  freeze is never ordered again, even after a release. The cause is `Held` exactly if no other applies
+  by then. A director that's never held gives neither that cause nor that wait
+  ([proved/holds.stet](proved/holds.stet)).
+- Holding and releasing change nothing but the hold, so each key keeps its state and its wasted
+  tries. Repeating either changes nothing at all. A new or resumed director isn't held.
+- Outside a freeze, a hold changes the next order only if it would have been `Freeze`. It's then the
+  wait `Held`, or a leftover key's job.
 - Outside a freeze, no job or freeze is ordered without a recent reading of a lag within `max_lag`,
   and none of a higher lag that was measured after it, in whatever order they were reported
   ([proved/lag.stet](proved/lag.stet)).
@@ -193,10 +226,11 @@ that of its checkpoint, without the open job, the readings and the pauses.
   to the same orders whichever comes first.
 - If the latest reading is over `slow_lag` when a job ends or fails, no job or freeze is ordered for
   as long as that job took, except within a freeze ([proved/rests.stet](proved/rests.stet)).
-- A freeze is ordered exactly when the reading allows it, no job, pause or cooldown is running, the
-  leftover keys and the backlog are within their limits, and every row that differed with no write
-  to explain it has matched since. The one exception is a stuck row that has differed only once,
-  and whose latest wasted try raced: it counts as a leftover key, and is verified in the freeze.
+- A freeze is ordered exactly when the cutover isn't held, the reading allows it, no job, pause or
+  cooldown is running, the leftover keys and the backlog are within their limits, and every row that
+  differed with no write to explain it has matched since. The one exception is a stuck row that has
+  differed only once, and whose latest wasted try raced: it counts as a leftover key, and is verified
+  in the freeze.
 - A confirmed freeze waits only for a running job or an unapplied change. Before a freeze, work
   waits only for a running job, a reading or a pause, until just the leftover keys remain.
 - Jobs run one at a time, each with a new id, and a size from `min_rows` to `max_rows`.
@@ -220,17 +254,19 @@ that of its checkpoint, without the open job, the readings and the pauses.
 - A reading's date is believed unless it's ahead of the clock at the next `next_order`.
 
 ## What's only tested
-- How chunks grow and shrink, exactly how long pauses last, and which range gets the next job.
+- How chunks grow and shrink, exactly how long pauses last, how leftover keys' jobs are spaced, and
+  which range gets the next job.
 - That a migration finishes. tests/simulation.tests runs whole ones under racing writes, corrupted
-  copies, stalls, lost answers and crashes.
+  copies, stalls, lost answers, crashes and holds.
+- That the checkpoints of the version before holds still resume.
 - That damage is noticed. One checkpoint is tried at every shorter length, and with every one-byte
   change and insertion.
 - The Rust tool, and the examples above. The tool runs on real threads, against a database in memory
   whose log is shared with other tables. Its tests leave a freeze, a switch, a job or a read of the
   log blocked at the deadline, hang each of a job's statements, let a write past the freeze, and
-  fail or hang a save. They kill it in a copy, in a save, in a freeze and just after the switch, by
-  cutting it off from the database and the disk, and start it again. It has never run against a real
-  database, or been through a power cut.
+  fail or hang a save. They hold it from the start, in a freeze and in a switch. They kill it in a
+  copy, in a save, in a freeze and just after the switch, by cutting it off from the database and the
+  disk, and start it again. It has never run against a real database, or been through a power cut.
 
 ## What's checked at run time
 Settings and times are checked on every call, before it runs. An impossible setting or a negative
