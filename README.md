@@ -209,10 +209,10 @@ that of its checkpoint, without the open job, the readings, the pauses and the h
   cancellation.
 - A freeze ends only by a confirmed switch or an ordered reopening. It's given up early only if a
   write gets past it, the clock goes back past its start, the cutover is held, or the tool restarts.
-- While the cutover is held, the order is never `Freeze` or `Switch`. A hold during a freeze makes
-  the next order reopen the old table or cancel the switch, unless that's confirmed first, and that
-  freeze is never ordered again, even after a release. The cause is `Held` exactly if no other applies
-  by then. A director that's never held gives neither that cause nor that wait
+- While the cutover is held, the order is never `Freeze` or `Switch`. After a hold in a freeze, the
+  next order is `Reopen` or `CancelSwitch`, unless the switch has been confirmed by then. That freeze
+  is never ordered again, even after a release. Its cause is `Held` exactly if no other applies by
+  that order. A director that's never held gives neither that cause nor that wait
   ([proved/holds.stet](proved/holds.stet)).
 - Holding and releasing change nothing but the hold, so each key keeps its state and its wasted
   tries. Repeating either changes nothing at all. A new or resumed director isn't held.
