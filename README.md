@@ -179,63 +179,76 @@ director can't see the tables, so have your tool refuse to make one unless only 
 - Damage to a checkpoint is found by a CRC-32, which is no defense against a forgery.
 
 ## What's proved
-These hold for any sequence of calls, and any number of restarts. A resumed director's history is
-that of its checkpoint, without the open job, the readings, the pauses and the hold.
+These hold for any sequence of calls, and any number of restarts. After a restart, they count only
+what the checkpoint kept. So a hold, a reading or a pause from before it no longer applies, and an id
+that was given out after the checkpoint may come again.
+
+**The rows**
 - Every key belongs to exactly one tracked range.
-- If a write is reported during a copy or a comparison that missed it, its key can't be verified
-  until it has been copied again, unless the job was reported as failed and so counts for nothing.
-  Only a comparison that covered a key, and didn't list it as differing, verifies it.
+- Only a comparison that covered a key, and didn't list it as differing, verifies it.
+- If a copy or a comparison missed a write that was reported while it ran, that key has to be copied
+  again before it can be verified. A job that's reported as failed counts for nothing.
 - The switch is ordered only when all ranges are verified, every change up to the freeze is applied,
   no later one has been reported, and no job is running. A confirmed freeze's position never moves.
-- No write is lost: whenever the order is `Switch` or `Done`, the migration has left each row of the
-  new table as the old one had it at the freeze, even if copies were corrupted
-  ([proved/rows.stet](proved/rows.stet)). The tool may die at any step, however long after its
-  checkpoint. After a restart, `Done` says this once the log is reported to its last position.
-- A checkpoint's own bytes are refused exactly for another name, wrong tables or a log that's gone,
-  in that order. Otherwise each key has the state that it had at the checkpoint, except that a copied
-  one is uncopied, so it's verified exactly if it was then. Tries, differences, ids and the applied
-  position carry over, and the open table decides the phase as above
-  ([proved/restarts.stet](proved/restarts.stet)). No job's `not_before` is earlier than the log's
-  last position at resuming.
+- No write from before the freeze is lost. Whenever the order is `Switch` or `Done`, the new table
+  has each row as the old one had it at the freeze, even if copies were corrupted or the tool died
+  long after its checkpoint. After a restart, trust `Done` only once you've reported the log to its
+  end ([proved/rows.stet](proved/rows.stet)).
 - A row that's always copied correctly is never listed by `mismatched_keys()`, as long as each job
-  reports exactly the snapshot that it read ([proved/mismatches.stet](proved/mismatches.stet)).
+  reports exactly the snapshot that it read, and comparisons list only rows that differ
+  ([proved/mismatches.stet](proved/mismatches.stet)).
 - A key that has wasted `max_tries` tries is listed by `stuck_keys()` until it's verified, in key
   order and with its exact count and latest cause. No other key is listed
   ([proved/stuck.stet](proved/stuck.stet)).
+
+**The freeze**
 - The two tables never accept application writes together, even if confirmations are late, repeated
   or lost ([proved/tables.stet](proved/tables.stet)).
-- Once a freeze has lasted `max_freeze`, the next order reopens the old table. If the switch had
-  been ordered but not confirmed, the next order cancels it, and the reopening follows the confirmed
-  cancellation.
+- A freeze is ordered exactly when the cutover isn't held, the health reading allows it, no job,
+  pause or cooldown is running, the leftover keys and the backlog are within their limits, and
+  `mismatched_keys()` is empty. A mismatched key counts as just a leftover one if it's stuck, has
+  differed only once, and last wasted a try by racing.
+- A confirmed freeze waits only for a running job or an unapplied change.
+- Once a freeze has lasted `max_freeze` with no confirmed switch, the next order reopens the old
+  table. If the switch had been ordered, `CancelSwitch` comes first, and has to be confirmed.
 - A freeze ends only by a confirmed switch or an ordered reopening. It's given up early only if a
   write gets past it, the clock goes back past its start, the cutover is held, or the tool restarts.
-- While the cutover is held, the order is never `Freeze` or `Switch`. After a hold in a freeze, the
-  next order is `Reopen` or `CancelSwitch`, unless the switch has been confirmed by then. That freeze
-  is never ordered again, even after a release. Its cause is `Held` exactly if no other applies by
-  that order. A director that's never held gives neither that cause nor that wait
-  ([proved/holds.stet](proved/holds.stet)).
-- Holding and releasing change nothing but the hold, so each key keeps its state and its wasted
-  tries. Repeating either changes nothing at all. A new or resumed director isn't held.
+
+**Holds** ([proved/holds.stet](proved/holds.stet))
+- While the cutover is held, the order is never `Freeze` or `Switch`.
+- A hold calls off the freeze that's under way, even if you release it at once. The next order is
+  `Reopen` or `CancelSwitch`, with the cause `Held` unless another applies by then. But a switch that
+  was already ordered may still be made, and then it stands.
 - Outside a freeze, a hold changes the next order only if it would have been `Freeze`. It's then the
   wait `Held`, or a leftover key's job.
-- Outside a freeze, no job or freeze is ordered without a recent reading of a lag within `max_lag`,
-  and none of a higher lag that was measured after it, in whatever order they were reported
+- Holding and releasing change nothing but the hold, so each key keeps its state and its wasted
+  tries. Repeating either changes nothing at all.
+- A new or resumed director isn't held. Until it is, it gives neither the wait nor the cause `Held`.
+
+**Restarts** ([proved/restarts.stet](proved/restarts.stet))
+- An undamaged checkpoint is refused only, and always, for another name, wrong tables or a log that's
+  gone, in that order.
+- On resuming, each key has the state that it had at the checkpoint, except that one which was only
+  copied has to be copied again. Tries, differences, ids and the applied position carry over, and the
+  open table decides the phase as above.
+- After that, no job may read a snapshot from before where the log ended at resuming.
+
+**Pacing**
+- Outside a freeze, a job or a freeze is ordered only on a recent reading with a lag within
+  `max_lag`. A lag over that limit that was measured later overrules it, whichever was reported first
   ([proved/lag.stet](proved/lag.stet)).
-- Of readings with the same date, the highest lag and the furthest `log_end` count, apart from any
-  that was dropped, or that the clock has since gone back to. Reported one after another, they lead
-  to the same orders whichever comes first.
+- Of readings with the same date, the highest lag and the furthest `log_end` count, as long as the
+  clock doesn't go back and they aren't dated ahead of it. Reported one after another, they lead to
+  the same orders whichever comes first.
 - If the latest reading is over `slow_lag` when a job ends or fails, no job or freeze is ordered for
   as long as that job took, except within a freeze ([proved/rests.stet](proved/rests.stet)).
-- A freeze is ordered exactly when the cutover isn't held, the reading allows it, no job, pause or
-  cooldown is running, the leftover keys and the backlog are within their limits, and every row that
-  differed with no write to explain it has matched since. The one exception is a stuck row that has
-  differed only once, and whose latest wasted try raced: it counts as a leftover key, and is verified
-  in the freeze.
-- A confirmed freeze waits only for a running job or an unapplied change. Before a freeze, work
-  waits only for a running job, a reading or a pause, until just the leftover keys remain.
-- Jobs run one at a time, each with a new id, and a size from `min_rows` to `max_rows`.
+- Before a freeze, work waits only for a running job, a healthy reading or a pause, until just the
+  leftover keys remain.
+- Jobs run one at a time, each with a new id, and a row limit from `min_rows` to `max_rows`.
 - The wait for a job is `JobOverdue`, with its id, exactly when `job_timeout` has passed since its
   order. Only a job's own report ends it.
+
+**Reports**
 - A refused report changes nothing, not even the pacing. A report about the open job, the next
   batch or the awaited order is accepted if its kind, keys and positions fit.
 - `next_order` and every report come to an end. No index or sum in them can fail, short of 2^63
@@ -243,19 +256,23 @@ that of its checkpoint, without the open job, the readings, the pauses and the h
 
 ### Where the proofs stop
 - They cover the Stet code, and not the generated Rust bindings, your tool or its database.
-- What they say of real tables relies on your tool obeying orders and reporting truthfully. For the
-  rows, that means that a batch leaves out no change, changes are applied in order after they're
-  reported, a copy writes only its own keys and stops before it's reported, a comparison lists every
-  key that differs, a snapshot has every change up to its position, a freeze's position is read
-  after its last write, and nothing else writes to the new table. A restart has to keep to the
-  limits above, say truly which tables are open, and find a log that hasn't been rewound.
+- They assume that only one run of your tool is alive at a time. Neither the library nor the Rust
+  tool checks that, and two runs at once can open both tables.
+- What they say of real tables relies on your tool obeying orders and reporting truthfully:
+  - A batch leaves out no change, and changes are applied in order, after they're reported.
+  - A copy writes only its own keys, and stops before it's reported.
+  - A comparison lists every key that differs, and a snapshot has every change up to its position.
+  - A freeze's position is read after its last write.
+  - Nothing else writes to the new table before the switch, however long the cutover is held.
+  - A restart keeps to the limits above, says truly which tables are open, and finds a log that
+    hasn't been rewound.
 - They say what's ordered, and not how soon it's done. A freeze outlasts `max_freeze` if your tool
   is slow to ask for an order, cancel a switch or reopen the table.
 - A reading's date is believed unless it's ahead of the clock at the next `next_order`.
 
 ## What's only tested
-- How chunks grow and shrink, exactly how long pauses last, how leftover keys' jobs are spaced, and
-  which range gets the next job.
+- When a pause begins, and how long it lasts. Only the minimum rest after lag is proved.
+- How chunks grow and shrink, how leftover keys' jobs are spaced, and which range gets the next job.
 - That a migration finishes. tests/simulation.tests runs whole ones under racing writes, corrupted
   copies, stalls, lost answers, crashes and holds.
 - That the checkpoints of the version before holds still resume.
