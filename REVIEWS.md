@@ -83,3 +83,85 @@ Stalls:
 15. **Scattered keys cost more than their two jobs each.** When one comparison lists 50,000, the
     library alone takes 4 s over their jobs. It takes 20 s for 100,000, and 83 s for 200,000, which
     need a `max_rows` above the default.
+
+## 2027-01-08, a second review, at b927cf8
+One new bug, a stall in the library. It loses no row. The code is the same as in the review above,
+so that one's bug and gaps still stand.
+
+### What was tried
+All of it ran through Rust callers that aren't committed. These found nothing:
+- Eight simulated hours of `Held`, with an order and a change each millisecond, and then calls from
+  200,000 short-lived threads. Resident memory stayed under 3 MB.
+- 48 runs of the tool into a new table that was full of stray rows, with 0 to 300 merchants, the
+  lowest and highest keys, and chunks of 1, 2 and 100. The tables ended equal.
+- 158 runs in which the caller's `on_order` panicked, at various orders. Each left one table open.
+- Names that are empty, 1 MB long, have a NUL, or differ only in case or in Unicode form. Checkpoint
+  paths that are empty, a folder, in a missing folder, or have a newline.
+
+Timing tables in which every row differs, with one thing changed at a time, found the bug.
+
+### Bug: one failed comparison can make a later report take a minute
+**Input.** Use the default pacing, no writes, and a table with the keys 1 to 2,000,000. Each row's
+first copy is wrong and its recopy is right, as when a bad column mapping is mended during the
+migration. Jobs are quick, and each comparison lists the rows that differ. Report just one job as
+failed: job 31, the comparison of keys 76,701 to 101,100. Carry on to the freeze.
+
+For the Rust tool, add 1 to each newly copied row in `on_order`, at each `CompareRows`. To fail job
+31, set `prompt_job_statements: 60`, `stalled_job_statements: 1` and a `job_timeout` of 2 s.
+
+**Right answer.** It should take about as long as it does without the failure, which adds only 3
+jobs to 187. The keys are adjacent, so this isn't README.md's limit on scattered keys, or gap 15.
+
+**What it did.** One call of `report_compared`, which listed 23,400 keys, took 64 s. No other call
+can be made on the director meanwhile, so the tool can't give an order, follow the log or save.
+These times are from `stet release` and `cargo build --release`:
+
+| | No job fails | Job 31 fails |
+|-|-|-|
+| The library alone, in all | 0.6 s | 68 s |
+| Its slowest `report_compared` | 0.03 s, for 50,000 keys | 64 s, for 23,400 keys |
+| The Rust tool, in all | 3.5 s | 73 s |
+| Its longest time between two orders | 0.2 s | 61 s |
+
+Other comparisons do it too. When the one that failed had 12,800 such keys, the call took 58 s, and
+with 1,600 it took 7 s.
+
+A report can also be slow with no failed job. One that listed 100,000 keys, 1,000 apart, took 11 s
+when the key after each of them had raced. That many need a `max_rows` above the default.
+
+### More gaps for the owner to decide
+Each was tried, and could hurt a user, but follows a stated rule or needs a mistake by someone else.
+
+Wrong or missing rows:
+
+16. **A checkpoint from another database.** A rehearsal was stopped while held. Its checkpoint was
+    then used, under the same name, on a second database whose log's span had its position. The tool
+    switched and returned `Ok`, with **1 of the 1,000 rows**. Only the name tells migrations apart,
+    and README.md's example uses just the table's, "merchants".
+17. **A log that's trimmed while the tool runs.** With one unread write removed and `log_start` moved
+    past it, the tool returned `Ok` without that write. It checks the log's span only on resuming,
+    and the sample's `read_log` has no way to fail.
+18. **`LogGone` hides `Diverged`.** After a write got past the switch, each run said so, until the log
+    was trimmed past that write. Then the error was only that the log can't be followed. For that
+    case, README.md says "If the new table is open, the migration is over".
+
+Stalls:
+
+19. **A log that's applied half a second late slows a migration to a crawl.** A comparison's
+    wait for the log counts against `chunk_time`, although a smaller chunk can't shorten it. With
+    default pacing, a million rows took 33 simulated seconds if each comparison waited 0.4 s. With
+    0.51 s, they took 85 minutes and 10,029 jobs, and no wait said why.
+20. **A busy row that has differed twice bars the freeze for good,** even once the cause is mended.
+    With key 7 written during every job, an hour had 360,000 jobs of 10 ms, with no pause after the
+    first 2 s. Resuming with a `max_tries` of 1 and a `max_leftover_keys` of 1,000 didn't help. The
+    key was listed as stuck with the cause `Raced`, just like one that does get its freeze.
+21. **If ids have gaps, every row is a scattered key.** The bug's table, with no failed job, takes the
+    tool 3.5 s. With even ids, as `merchants` makes, it hadn't finished after 6 minutes.
+
+Changes that the tool wasn't asked for:
+
+22. **An error reopens an old table that the tool never closed.** An operator closed it during the
+    wait `Held`. A save then failed, and the tool opened it to payments, without saying so.
+23. **A link at the checkpoint's `.draft` path is followed.** The file that it pointed to was
+    overwritten with a checkpoint, and the tool returned `Ok`. This matters if others can write to
+    that folder.
