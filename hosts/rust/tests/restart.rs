@@ -2,13 +2,11 @@
 
 mod common;
 
-use common::{Memory, Watched};
+use common::{limits, new_file, pacing, try_run, wait_until, Memory, Watched, NAME, PATIENCE};
 use migrator::application::{merchants, write_during};
 use migrator::crash::migrate_until_killed;
 use migrator::database::{Database, Death, Faults};
-use migrator::hold::Hold;
 use migrator::storage::{CheckpointFile, Storage};
-use std::path::Path;
 use std::sync::atomic::{AtomicBool, Ordering};
 use std::sync::Mutex;
 use std::time::{Duration, Instant};
@@ -16,50 +14,8 @@ use std::{fs, io, thread};
 use stet_cutover::stet::Micros;
 use stet_cutover::*;
 
-const NAME: &str = "merchants";
-const PATIENCE: Duration = Duration::from_secs(60);
 const OLD_OPEN: OpenTables = OpenTables { is_old_open: true, is_new_open: false };
 const NEW_OPEN: OpenTables = OpenTables { is_old_open: false, is_new_open: true };
-
-fn pacing() -> Pacing {
-    Pacing { retry_pause: Micros::from_millis(10), ..Pacing::default() }
-}
-
-fn limits() -> FreezeLimits {
-    let cooldown = Micros::from_millis(10);
-    FreezeLimits { cooldown, ..FreezeLimits::with_defaults(Micros::from_secs(2), 100) }
-}
-
-fn try_run(
-    database: &Database,
-    storage: &dyn Storage,
-    mut on_order: impl FnMut(&Order),
-) -> migrator::Result<()> {
-    let started = Instant::now();
-    let watch_order = |order: &Order| {
-        assert!(started.elapsed() < PATIENCE, "stuck at {order:?}");
-        on_order(order);
-    };
-    let hold = Hold::default();
-    migrator::migrate(database, storage, NAME, &pacing(), &limits(), &hold, watch_order, |_| {})
-}
-
-fn wait_until(is_ready: impl Fn() -> bool) {
-    let started = Instant::now();
-    while !is_ready() {
-        assert!(started.elapsed() < PATIENCE, "it never happened");
-        thread::sleep(Duration::from_millis(1));
-    }
-}
-
-fn new_file(test: &str) -> CheckpointFile {
-    let folder = Path::new(env!("CARGO_TARGET_TMPDIR")).join(test);
-    if folder.exists() {
-        fs::remove_dir_all(&folder).unwrap();
-    }
-    fs::create_dir_all(&folder).unwrap();
-    CheckpointFile(folder.join("checkpoint"))
-}
 
 /// Reads a checkpoint, if it fits those tables.
 fn resumed(checkpoint: &[u8], tables: &OpenTables) -> Option<Director> {

@@ -1,6 +1,69 @@
-use migrator::storage::Storage;
-use std::io;
+#![allow(dead_code)] // No test file uses all of this.
+
+use migrator::database::Database;
+use migrator::hold::Hold;
+use migrator::storage::{CheckpointFile, Storage};
+use std::path::{Path, PathBuf};
 use std::sync::Mutex;
+use std::time::{Duration, Instant};
+use std::{fs, io, thread};
+use stet_cutover::stet::Micros;
+use stet_cutover::{FreezeLimits, Order, Pacing};
+
+pub const NAME: &str = "merchants";
+pub const PATIENCE: Duration = Duration::from_secs(60);
+
+pub fn pacing() -> Pacing {
+    Pacing { retry_pause: Micros::from_millis(10), ..Pacing::default() }
+}
+
+pub fn limits() -> FreezeLimits {
+    let cooldown = Micros::from_millis(10);
+    FreezeLimits { cooldown, ..FreezeLimits::with_defaults(Micros::from_secs(2), 100) }
+}
+
+pub fn try_run(
+    database: &Database,
+    storage: &dyn Storage,
+    on_order: impl FnMut(&Order),
+) -> migrator::Result<()> {
+    try_run_with_hold(database, storage, &Hold::default(), on_order)
+}
+
+pub fn try_run_with_hold(
+    database: &Database,
+    storage: &dyn Storage,
+    hold: &Hold,
+    mut on_order: impl FnMut(&Order),
+) -> migrator::Result<()> {
+    let started = Instant::now();
+    let watch_order = |order: &Order| {
+        assert!(started.elapsed() < PATIENCE, "stuck at {order:?}");
+        on_order(order);
+    };
+    migrator::migrate(database, storage, NAME, &pacing(), &limits(), hold, watch_order, |_| {})
+}
+
+pub fn wait_until(is_ready: impl Fn() -> bool) {
+    let started = Instant::now();
+    while !is_ready() {
+        assert!(started.elapsed() < PATIENCE, "it never happened");
+        thread::sleep(Duration::from_millis(1));
+    }
+}
+
+pub fn new_folder(test: &str) -> PathBuf {
+    let folder = Path::new(env!("CARGO_TARGET_TMPDIR")).join(test);
+    if folder.exists() {
+        fs::remove_dir_all(&folder).unwrap();
+    }
+    fs::create_dir_all(&folder).unwrap();
+    folder
+}
+
+pub fn new_file(test: &str) -> CheckpointFile {
+    CheckpointFile(new_folder(test).join("checkpoint"))
+}
 
 /// Keeps a checkpoint in memory, so that a slow disk can't make a test's freeze run out.
 #[derive(Default)]
@@ -18,7 +81,6 @@ impl Storage for Memory {
 }
 
 /// Calls a function before each save, which may block or fail.
-#[allow(dead_code)] // Not every test file uses it.
 pub struct Watched<F>(pub Memory, pub F);
 
 impl<F: Fn(&[u8]) -> io::Result<()> + Sync> Storage for Watched<F> {
