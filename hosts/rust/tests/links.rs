@@ -1,0 +1,57 @@
+//! Checks that the tool saves to the file that its checkpoint's path leads to.
+
+mod common;
+
+use common::{limits, new_folder, pacing, try_run, NAME};
+use migrator::application::merchants;
+use migrator::crash::migrate_until_killed;
+use migrator::database::{Database, Death, Faults};
+use migrator::storage::CheckpointFile;
+use std::fs;
+use std::os::unix::fs::symlink;
+use std::path::Path;
+use stet_cutover::{Order, Setback};
+
+/// Makes a release's folder, whose checkpoint is a link.
+fn release(root: &Path, name: &str, target: impl AsRef<Path>) -> CheckpointFile {
+    fs::create_dir(root.join(name)).unwrap();
+    let link = root.join(name).join("checkpoint");
+    symlink(target, &link).unwrap();
+    CheckpointFile(link)
+}
+
+#[test]
+fn the_next_release_resumes_from_the_file_that_both_link_to() {
+    for target in ["../shared/checkpoint", "../between/checkpoint"] {
+        let root = new_folder("releases");
+        fs::create_dir(root.join("shared")).unwrap();
+        let between = release(&root, "between", "../shared/checkpoint");
+        let [r1, r2] = ["r1", "r2"].map(|name| release(&root, name, target));
+
+        let database = Database::new(merchants(1000), Faults::default());
+        database.tables().death = Some(Death::InFreeze);
+        migrate_until_killed(&database, &r1, NAME, &pacing(), &limits(), |_| {}, |_| {}).unwrap();
+        assert!([&r1, &r2, &between].iter().all(|file| file.0.is_symlink()));
+        assert!(root.join("shared/checkpoint").is_file());
+
+        let mut orders = Vec::new();
+        try_run(&database, &r2, |order| orders.push(order.clone())).unwrap();
+        assert!(matches!(orders[0], Order::Reopen { cause: Setback::Restarted, .. }));
+        assert!(database.is_new_open() && database.tables().new == merchants(1000));
+    }
+}
+
+#[test]
+fn a_link_that_loops_or_leads_into_a_missing_folder_is_an_error_before_any_order() {
+    for target in ["checkpoint", "../r2/checkpoint", "../missing/checkpoint", "../missing/"] {
+        let root = new_folder("broken");
+        let file = release(&root, "r1", target);
+        release(&root, "r2", "../r1/checkpoint");
+
+        let database = Database::new(merchants(1000), Faults::default());
+        try_run(&database, &file, |order| panic!("{target} got {order:?}")).unwrap_err();
+        assert_eq!(fs::read_link(&file.0).unwrap(), Path::new(target));
+        assert!(!root.join("missing").exists());
+        assert!(database.is_old_open() && database.tables().new.is_empty());
+    }
+}
