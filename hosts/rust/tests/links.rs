@@ -6,7 +6,7 @@ use common::{limits, new_folder, pacing, try_run, NAME};
 use migrator::application::merchants;
 use migrator::crash::migrate_until_killed;
 use migrator::database::{Database, Death, Faults};
-use migrator::storage::CheckpointFile;
+use migrator::storage::{CheckpointFile, Storage};
 use std::fs;
 use std::os::unix::fs::symlink;
 use std::path::Path;
@@ -53,5 +53,60 @@ fn a_link_that_loops_or_leads_into_a_missing_folder_is_an_error_before_any_order
         assert_eq!(fs::read_link(&file.0).unwrap(), Path::new(target));
         assert!(!root.join("missing").exists());
         assert!(database.is_old_open() && database.tables().new.is_empty());
+    }
+}
+
+/// How a link names the next checkpoint on the way.
+#[derive(Clone, Copy, Debug)]
+enum Hop {
+    Relative,
+    Absolute,
+    ThroughLinkedFolder,
+    /// Its `..` can't be worked out from the spelling alone.
+    OutOfLinkedFolder,
+}
+
+fn routes(length: usize) -> Vec<Vec<Hop>> {
+    use Hop::*;
+    if length == 0 {
+        return vec![vec![]];
+    }
+    let hops = [Relative, Absolute, ThroughLinkedFolder, OutOfLinkedFolder];
+    routes(length - 1)
+        .iter()
+        .flat_map(|route| hops.map(|hop| [&route[..], &[hop]].concat()))
+        .collect()
+}
+
+/// Returns the path of a file that doesn't exist yet, and then links that each lead to the previous.
+fn lay_out(root: &Path, route: &[Hop]) -> Vec<CheckpointFile> {
+    fs::create_dir(root.join("0")).unwrap();
+    let mut files = vec![CheckpointFile(root.join("0/checkpoint"))];
+    for (at, hop) in route.iter().enumerate() {
+        fs::create_dir(root.join(format!("{at}/inner"))).unwrap();
+        symlink(format!("{at}"), root.join(format!("to-{at}"))).unwrap();
+        symlink(format!("{at}/inner"), root.join(format!("into-{at}"))).unwrap();
+        let target = match hop {
+            Hop::Relative => format!("../{at}/checkpoint").into(),
+            Hop::Absolute => files[at].0.clone(),
+            Hop::ThroughLinkedFolder => format!("../to-{at}/checkpoint").into(),
+            Hop::OutOfLinkedFolder => format!("../into-{at}/../checkpoint").into(),
+        };
+        files.push(release(root, &(at + 1).to_string(), target));
+    }
+    files
+}
+
+#[test]
+fn what_is_saved_by_any_path_to_a_file_is_loaded_by_every_other() {
+    for route in (1..=3).flat_map(routes) {
+        let files = lay_out(&new_folder("routes"), &route);
+        for (version, saver) in (0..).zip(files.iter().rev()) {
+            saver.save(&[version]).unwrap();
+            for file in &files {
+                assert_eq!(file.load().unwrap(), Some(vec![version]), "by {route:?}");
+            }
+            assert!(files[1..].iter().all(|file| file.0.is_symlink()), "by {route:?}");
+        }
     }
 }
