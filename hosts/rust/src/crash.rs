@@ -52,7 +52,7 @@ impl Storage for UntilKilled<'_> {
 
     fn save(&self, checkpoint: &[u8]) -> io::Result<()> {
         if self.database.tables().kills_tool(Death::InSave) {
-            fs::write(self.file.draft_path(), &checkpoint[..checkpoint.len() / 2])?;
+            fs::write(self.file.draft_path()?, &checkpoint[..checkpoint.len() / 2])?;
         }
         if self.database.is_tool_dead() {
             return Err(io::Error::other("the tool is dead"));
