@@ -8,7 +8,7 @@ use std::sync::Mutex;
 use std::time::{Duration, Instant};
 use std::{fs, io, thread};
 use stet_cutover::stet::Micros;
-use stet_cutover::{FreezeLimits, Order, Pacing};
+use stet_cutover::{FreezeLimits, Order, Pacing, Wait};
 
 pub const NAME: &str = "merchants";
 pub const PATIENCE: Duration = Duration::from_secs(60);
@@ -42,6 +42,23 @@ pub fn try_run_with_hold(
         on_order(order);
     };
     migrator::migrate(database, storage, NAME, &pacing(), &limits(), hold, watch_order, |_| {})
+}
+
+/// Starts held, calls `when_held` at the first wait `Held`, and then releases the cutover.
+pub fn try_run_held(
+    database: &Database,
+    storage: &dyn Storage,
+    when_held: impl FnOnce(),
+) -> migrator::Result<()> {
+    let hold = Hold::default();
+    hold.hold();
+    let mut when_held = Some(when_held);
+    try_run_with_hold(database, storage, &hold, |order| {
+        if let Some(when_held) = when_held.take_if(|_| *order == Order::Wait(Wait::Held)) {
+            when_held();
+            hold.release();
+        }
+    })
 }
 
 pub fn wait_until(is_ready: impl Fn() -> bool) {

@@ -1,0 +1,112 @@
+//! Checks that only one run at a time uses a checkpoint file.
+
+mod common;
+
+use common::{new_file, try_run, try_run_held, wait_until};
+use migrator::application::merchants;
+use migrator::database::{Database, Faults};
+use migrator::storage::{CheckpointFile, Storage};
+use std::io::{self, BufRead, BufReader};
+use std::os::unix::fs::symlink;
+use std::panic::catch_unwind;
+use std::process::{Command, Stdio};
+use std::{env, fs};
+use stet_cutover::Order;
+
+const REFUSAL: &str = "couldn't use the checkpoint: another run is using it";
+
+fn assert_refused(database: &Database, file: &CheckpointFile) {
+    let outcome = try_run(database, file, |order| panic!("a run on {:?} got {order:?}", file.0));
+    assert_eq!(outcome.unwrap_err().to_string(), REFUSAL);
+}
+
+fn wait_for_save(database: &Database, file: &CheckpointFile) {
+    let before = file.load().unwrap();
+    database.write_elsewhere();
+    wait_until(|| file.load().unwrap() != before);
+}
+
+#[test]
+fn a_run_that_starts_during_a_switch_does_not_reopen_the_old_table() {
+    let file = new_file("in-switch");
+    let database = Database::new(merchants(1000), Faults { late_switches: 1, ..Faults::default() });
+    let mut has_overlapped = false;
+    let overlap = |order: &Order| {
+        if matches!(order, Order::Switch { .. }) && database.tables().stalled_statements > 0 {
+            assert_refused(&database, &file);
+            assert!(!database.is_old_open() && !database.is_new_open());
+            has_overlapped = true;
+        }
+    };
+    try_run(&database, &file, overlap).unwrap();
+    assert!(has_overlapped && database.is_new_open() && !database.is_old_open());
+}
+
+#[test]
+fn a_run_through_a_link_does_not_make_the_switch_that_another_is_holding() {
+    let file = new_file("beside-held");
+    let link = CheckpointFile(file.0.with_file_name("link"));
+    symlink("checkpoint", &link.0).unwrap();
+    let database = Database::new(merchants(1000), Faults::default());
+    let overlap = || {
+        assert_refused(&database, &link);
+        for _ in 0..3 {
+            wait_for_save(&database, &file);
+            assert_refused(&database, &link);
+        }
+        assert!(database.is_old_open());
+    };
+    try_run_held(&database, &file, overlap).unwrap();
+}
+
+#[test]
+fn a_run_in_another_process_has_its_file_until_it_is_killed() {
+    const THIS_TEST: &str = "a_run_in_another_process_has_its_file_until_it_is_killed";
+    const CHILD_FILE: &str = "CHECKPOINT_TO_HOLD";
+    let database = Database::new(merchants(1000), Faults::default());
+    if let Some(path) = env::var_os(CHILD_FILE) {
+        let wait_to_be_killed = || {
+            eprintln!("held");
+            io::read_to_string(io::stdin()).unwrap();
+        };
+        return try_run_held(&database, &CheckpointFile(path.into()), wait_to_be_killed).unwrap();
+    }
+
+    let file = new_file("other-process");
+    let mut child = Command::new(env::current_exe().unwrap())
+        .args([THIS_TEST, "--exact", "--nocapture"])
+        .env(CHILD_FILE, &file.0)
+        .stdin(Stdio::piped())
+        .stdout(Stdio::null())
+        .stderr(Stdio::piped())
+        .spawn()
+        .unwrap();
+    let mut said = BufReader::new(child.stderr.take().unwrap()).lines();
+    assert_eq!(said.next().unwrap().unwrap(), "held");
+    assert_refused(&database, &file);
+
+    child.kill().unwrap();
+    child.wait().unwrap();
+    // The child copied these rows, but into a database of its own.
+    database.tables().new = merchants(1000);
+    try_run(&database, &file, |_| {}).unwrap();
+}
+
+#[test]
+fn a_run_that_ended_in_any_way_does_not_block_the_next() {
+    let file = new_file("ended");
+    let database = Database::new(merchants(1000), Faults::default());
+
+    // A folder in the draft's place makes the save fail.
+    fs::create_dir(file.draft_path().unwrap()).unwrap();
+    let error = try_run(&database, &file, |_| {}).unwrap_err();
+    assert!(error.to_string().starts_with("couldn't save the checkpoint"));
+    fs::remove_dir(file.draft_path().unwrap()).unwrap();
+
+    let outcome = catch_unwind(|| try_run_held(&database, &file, || panic!("the tool broke")));
+    assert_eq!(outcome.unwrap_err().downcast_ref(), Some(&"the tool broke"));
+
+    for _ in 0..2 {
+        try_run(&database, &file, |_| {}).unwrap();
+    }
+}
