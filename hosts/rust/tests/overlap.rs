@@ -2,16 +2,19 @@
 
 mod common;
 
-use common::{new_file, try_run, try_run_held, wait_until};
+use common::{limits, new_file, new_folder, pacing, try_run, try_run_held, wait_until, NAME};
 use migrator::application::merchants;
 use migrator::database::{Database, Faults};
 use migrator::storage::{CheckpointFile, Storage};
 use std::io::{self, BufRead, BufReader};
 use std::os::unix::fs::symlink;
 use std::panic::catch_unwind;
+use std::path::Path;
 use std::process::{Command, Stdio};
-use std::{env, fs};
-use stet_cutover::Order;
+use std::sync::atomic::{AtomicUsize, Ordering};
+use std::sync::Barrier;
+use std::{env, fs, thread};
+use stet_cutover::{Director, Order};
 
 const REFUSAL: &str = "couldn't use the checkpoint: another run is using it";
 
@@ -109,4 +112,88 @@ fn a_run_that_ended_in_any_way_does_not_block_the_next() {
     for _ in 0..2 {
         try_run(&database, &file, |_| {}).unwrap();
     }
+}
+
+/// Returns every kind of path to one file, beginning with its own.
+fn paths_to_one_file(root: &Path, has_checkpoint: bool) -> Vec<CheckpointFile> {
+    fs::create_dir(root.join("shared")).unwrap();
+    symlink("shared", root.join("folder-link")).unwrap();
+    symlink("shared/checkpoint", root.join("link")).unwrap();
+    symlink(root.join("link"), root.join("link-to-link")).unwrap();
+    let mut paths = vec![
+        "shared/checkpoint",
+        "shared/../shared/./checkpoint",
+        "folder-link/checkpoint",
+        "link",
+        "link-to-link",
+    ];
+    if has_checkpoint {
+        let director = Director::new(0, &pacing(), &limits()).unwrap();
+        fs::write(root.join(paths[0]), director.checkpoint(NAME).unwrap()).unwrap();
+        fs::hard_link(root.join(paths[0]), root.join("hard-link")).unwrap();
+        paths.push("hard-link");
+    }
+    paths.iter().map(|path| CheckpointFile(root.join(path))).collect()
+}
+
+#[test]
+fn of_runs_that_start_together_by_every_path_exactly_one_goes_ahead() {
+    for round in 0..20 {
+        let files = paths_to_one_file(&new_folder("together"), round % 2 == 0);
+        let database = Database::new(merchants(10), Faults::default());
+        let start = Barrier::new(files.len());
+        let refusals = AtomicUsize::new(0);
+        let are_others_refused = || refusals.load(Ordering::Relaxed) == files.len() - 1;
+        thread::scope(|scope| {
+            for file in &files {
+                scope.spawn(|| {
+                    start.wait();
+                    let outcome = try_run_held(&database, file, || wait_until(are_others_refused));
+                    if let Err(error) = outcome {
+                        assert_eq!(error.to_string(), REFUSAL);
+                        refusals.fetch_add(1, Ordering::Relaxed);
+                    }
+                });
+            }
+        });
+        assert!(are_others_refused() && database.is_new_open());
+    }
+}
+
+#[test]
+fn another_run_is_refused_by_every_path_at_every_order() {
+    for has_checkpoint in [false, true] {
+        let root = new_folder("every-order");
+        let files = paths_to_one_file(&root, has_checkpoint);
+        let new_hard_link = CheckpointFile(root.join("new-hard-link"));
+        let database = Database::new(merchants(10), Faults::default());
+        let overlap = |order: &Order| {
+            if matches!(order, Order::CopyRows(job) if job.id == 1) {
+                fs::hard_link(&files[0].0, &new_hard_link.0).unwrap();
+                wait_for_save(&database, &files[0]);
+            }
+            files.iter().chain([&new_hard_link]).for_each(|file| assert_refused(&database, file));
+        };
+        try_run(&database, &files[0], overlap).unwrap();
+    }
+}
+
+#[test]
+fn a_run_keeps_to_its_file_when_its_link_is_pointed_at_another() {
+    let root = new_folder("repointed");
+    let [link, first, second] =
+        ["link", "checkpoint.1", "checkpoint.2"].map(|name| CheckpointFile(root.join(name)));
+    symlink(&first.0, &link.0).unwrap();
+    let database = Database::new(merchants(10), Faults::default());
+    let mut other_checkpoint = None;
+    let repoint = || {
+        fs::remove_file(&link.0).unwrap();
+        symlink(&second.0, &link.0).unwrap();
+        try_run(&Database::new(merchants(10), Faults::default()), &link, |_| {}).unwrap();
+        other_checkpoint = second.load().unwrap();
+        assert_refused(&database, &first);
+        database.write_elsewhere();
+    };
+    try_run_held(&database, &link, repoint).unwrap();
+    assert_eq!(second.load().unwrap(), other_checkpoint);
 }
