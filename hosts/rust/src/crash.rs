@@ -6,6 +6,7 @@ use crate::hold::Hold;
 use crate::storage::{CheckpointFile, Storage};
 use crate::{migrate, Result};
 use std::panic::{catch_unwind, resume_unwind, AssertUnwindSafe};
+use std::path::PathBuf;
 use std::{fs, io, mem};
 use stet_cutover::{FreezeLimits, Order, Pacing, StuckKey};
 
@@ -26,7 +27,7 @@ pub fn migrate_until_killed(
         }
         on_order(order);
     };
-    let storage = UntilKilled { database, file };
+    let storage = UntilKilled { database, file: file.reserve()?, draft_path: file.draft_path()? };
     let hold = Hold::default();
     let outcome = catch_unwind(AssertUnwindSafe(|| {
         migrate(database, &storage, name, pacing, limits, &hold, stop_if_dead, on_stuck_keys)
@@ -42,7 +43,8 @@ pub fn migrate_until_killed(
 
 struct UntilKilled<'a> {
     database: &'a Database,
-    file: &'a CheckpointFile,
+    file: Box<dyn Storage + 'a>,
+    draft_path: PathBuf,
 }
 
 impl Storage for UntilKilled<'_> {
@@ -52,7 +54,7 @@ impl Storage for UntilKilled<'_> {
 
     fn save(&self, checkpoint: &[u8]) -> io::Result<()> {
         if self.database.tables().kills_tool(Death::InSave) {
-            fs::write(self.file.draft_path()?, &checkpoint[..checkpoint.len() / 2])?;
+            fs::write(&self.draft_path, &checkpoint[..checkpoint.len() / 2])?;
         }
         if self.database.is_tool_dead() {
             return Err(io::Error::other("the tool is dead"));

@@ -36,8 +36,9 @@ const SAVE_INTERVAL: Duration = Duration::from_secs(1);
 /// Moves the table. It shows each order to `on_order`, and the stuck keys to `on_stuck_keys`
 /// whenever that list changes. Neither may block, or a freeze's deadline could go unnoticed.
 ///
-/// If `storage` has a checkpoint, it carries on from there. Every statement of the earlier run has
-/// to have ended by then. To start or resume with the cutover held, call `hold.hold()` first.
+/// It's refused while another run has reserved `storage`. If that has a checkpoint, it carries on
+/// from there. Every statement of the earlier run has to have ended by then. To start or resume
+/// with the cutover held, call `hold.hold()` first.
 #[allow(clippy::too_many_arguments)]
 pub fn migrate(
     database: &Database,
@@ -49,6 +50,9 @@ pub fn migrate(
     on_order: impl FnMut(&Order),
     on_stuck_keys: impl FnMut(&[StuckKey]),
 ) -> Result<()> {
+    // This is dropped last, once the threads have ended and the tables have been put right.
+    let storage =
+        storage.reserve().map_err(|error| format!("couldn't use the checkpoint: {error}"))?;
     let stored =
         storage.load().map_err(|error| format!("couldn't read the checkpoint: {error}"))?;
     let director = match &stored {
@@ -57,7 +61,7 @@ pub fn migrate(
     };
     let tool = Tool {
         database,
-        storage,
+        storage: &*storage,
         name,
         hold,
         log_start: director.applied()?,

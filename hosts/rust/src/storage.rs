@@ -1,8 +1,10 @@
-//! Keeps the tool's checkpoint on disk.
+//! Keeps the tool's checkpoint on disk, for one run at a time.
 
-use std::fs::{self, File};
+use std::fs::{self, File, TryLockError};
 use std::io::{self, ErrorKind, Write};
+use std::os::unix::fs::MetadataExt;
 use std::path::{self, Path, PathBuf};
+use std::sync::Mutex;
 
 /// Holds one migration's latest checkpoint.
 pub trait Storage: Sync {
@@ -12,6 +14,27 @@ pub trait Storage: Sync {
     /// Returns once the checkpoint would survive a crash. Until then, a crash leaves either it or
     /// the previous one.
     fn save(&self, checkpoint: &[u8]) -> io::Result<()>;
+
+    /// Returns the storage for one run to use, and refuses other runs until that's dropped or its
+    /// process dies. The default refuses nobody, so a wrapper has to pass this call on, unless
+    /// what it wraps is reserved already.
+    fn reserve(&self) -> io::Result<Box<dyn Storage + '_>> {
+        Ok(Box::new(self))
+    }
+}
+
+impl<S: Storage + ?Sized> Storage for &S {
+    fn load(&self) -> io::Result<Option<Vec<u8>>> {
+        S::load(self)
+    }
+
+    fn save(&self, checkpoint: &[u8]) -> io::Result<()> {
+        S::save(self, checkpoint)
+    }
+
+    fn reserve(&self) -> io::Result<Box<dyn Storage + '_>> {
+        S::reserve(self)
+    }
 }
 
 /// A file in a folder that exists already, or a symbolic link that leads to one.
@@ -30,16 +53,89 @@ impl Storage for CheckpointFile {
     }
 
     fn save(&self, checkpoint: &[u8]) -> io::Result<()> {
+        self.reserve()?.save(checkpoint)
+    }
+
+    fn reserve(&self) -> io::Result<Box<dyn Storage + '_>> {
         let path = follow_links(&self.0)?;
-        let draft_path = self.draft_path()?;
-        let mut draft = File::create(&draft_path)?;
-        draft.write_all(checkpoint)?;
-        draft.sync_all()?;
-        fs::rename(draft_path, &path)?;
+        let name_lock = Lock::new(open_to_lock(&path.with_added_extension("lock"), true)?)?;
+        let latest = unless_missing(open_to_lock(&path, false))?.map(Lock::new).transpose()?;
+        Ok(Box::new(ReservedFile {
+            file: CheckpointFile(path),
+            versions: Mutex::new(Versions { latest, linked: Vec::new() }),
+            _name_lock: name_lock,
+        }))
+    }
+}
+
+struct ReservedFile {
+    /// This path has no links, so a deploy that changes one can't lead the run to another file.
+    file: CheckpointFile,
+    versions: Mutex<Versions>,
+    /// Locks an empty file beside the checkpoint, which may not exist yet and is replaced by each
+    /// save. That file is never removed, or two runs could each lock a different one.
+    _name_lock: Lock,
+}
+
+/// A hard link has another name, so only a lock on the checkpoint itself keeps its run out.
+struct Versions {
+    latest: Option<Lock>,
+    /// The checkpoints that a save has replaced, but that a hard link still leads to.
+    linked: Vec<Lock>,
+}
+
+impl Storage for ReservedFile {
+    fn load(&self) -> io::Result<Option<Vec<u8>>> {
+        self.file.load()
+    }
+
+    fn save(&self, checkpoint: &[u8]) -> io::Result<()> {
+        let Versions { latest, linked } = &mut *self.versions.lock().unwrap();
+        let draft_path = self.file.draft_path()?;
+        let mut draft = Lock::new(File::create(&draft_path)?)?;
+        draft.0.write_all(checkpoint)?;
+        draft.0.sync_all()?;
+
+        linked.retain(|version| version.may_have_names(1));
+        linked.extend(latest.take_if(|version| version.may_have_names(2)));
+        fs::rename(draft_path, &self.file.0)?;
+        *latest = Some(draft);
 
         // Otherwise a power cut could undo the renaming.
-        File::open(path.with_file_name("."))?.sync_all()
+        File::open(self.file.0.with_file_name("."))?.sync_all()
     }
+}
+
+/// The system's lock on a file, which ends with the process, however that dies.
+struct Lock(File);
+
+impl Lock {
+    fn new(file: File) -> io::Result<Self> {
+        match file.try_lock() {
+            Ok(()) => Ok(Self(file)),
+            Err(TryLockError::WouldBlock) => {
+                Err(io::Error::new(ErrorKind::ResourceBusy, "another run is using it"))
+            }
+            Err(TryLockError::Error(error)) => Err(error),
+        }
+    }
+
+    fn may_have_names(&self, at_least: u64) -> bool {
+        self.0.metadata().map_or(true, |metadata| metadata.nlink() >= at_least)
+    }
+}
+
+/// Closing the file isn't enough while a child process that's being started has it open too.
+impl Drop for Lock {
+    fn drop(&mut self) {
+        let _ = self.0.unlock();
+    }
+}
+
+/// NFS locks only a file that's open for writing. Elsewhere, one that another user left will do.
+fn open_to_lock(path: &Path, may_create: bool) -> io::Result<File> {
+    let writable = File::options().write(true).create(may_create).truncate(false).open(path);
+    writable.or_else(|error| File::open(path).map_err(|_| error))
 }
 
 /// Returns the real path of a file, whether or not that exists yet.
