@@ -1,0 +1,57 @@
+//! Checks that the tool notices when part of the log is trimmed away before it has read it.
+
+mod common;
+
+use common::{try_run, try_run_held, wait_until, Memory};
+use migrator::application::merchants;
+use migrator::database::{Database, Faults};
+use stet_cutover::Order;
+
+/// Writes a merchant, and trims that from the log before the tool can read it.
+fn write_and_trim(database: &Database) {
+    let mut tables = database.tables();
+    tables.write_old(2, Some(999));
+    tables.log_start = tables.log.last().unwrap().position;
+    tables.log.clear();
+}
+
+fn assert_log_gone(outcome: migrator::Result<()>) {
+    let error = outcome.unwrap_err().to_string();
+    assert!(error.starts_with("the change log no longer reaches back to position"), "{error}");
+}
+
+#[test]
+fn a_write_that_is_trimmed_before_it_is_read_ends_the_tool_with_the_old_table_open() {
+    let database = Database::new(merchants(1000), Faults::default());
+    assert_log_gone(try_run_held(&database, &Memory::default(), || write_and_trim(&database)));
+    assert!(database.is_old_open() && !database.is_new_open());
+}
+
+#[test]
+fn a_write_that_is_trimmed_after_it_is_read_is_moved() {
+    let database = Database::new(merchants(1000), Faults::default());
+    let trim_once_read = || {
+        database.write(2, Some(999));
+        wait_until(|| database.tables().new[&2] == 999);
+        let mut tables = database.tables();
+        tables.log_start = 1;
+        tables.log.clear();
+    };
+    try_run_held(&database, &Memory::default(), trim_once_read).unwrap();
+    let tables = database.tables();
+    assert!(tables.is_new_open && tables.new == tables.old);
+}
+
+#[test]
+fn a_trim_between_the_switch_and_the_last_read_is_an_error_that_leaves_the_new_table_open() {
+    let database = Database::new(merchants(1000), Faults::default());
+    let trim_before_last_read = |order: &Order| {
+        if *order == Order::Done && database.log_start() == 0 {
+            write_and_trim(&database);
+        }
+        database.tables().is_log_blocked =
+            matches!(order, Order::Switch { .. } | Order::CancelSwitch(_));
+    };
+    assert_log_gone(try_run(&database, &Memory::default(), trim_before_last_read));
+    assert!(database.is_new_open() && !database.is_old_open());
+}
