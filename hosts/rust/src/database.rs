@@ -84,6 +84,8 @@ pub struct Faults {
     pub blocked_in_freeze: Option<Read>,
     /// Each read of the log takes this long to reach the database, and as long to come back.
     pub log_delay: Duration,
+    /// The log is trimmed as far as each read went, even before the answer has come back.
+    pub trims_log_once_read: bool,
 }
 
 #[derive(Default)]
@@ -229,9 +231,13 @@ impl Database {
     pub fn read_log(&self, after: u64) -> (Vec<Write>, u64) {
         let delay = self.tables().faults.log_delay;
         sleep(delay);
-        let tables = self.tables_for(Read::Log);
+        let mut tables = self.tables_for(Read::Log);
         let start = tables.log.partition_point(|write| write.position <= after);
         let answer = (tables.log[start..].to_vec(), tables.log_end);
+        if tables.faults.trims_log_once_read {
+            tables.log.clear();
+            tables.log_start = tables.log_end;
+        }
         drop(tables);
         sleep(delay);
         answer

@@ -5,6 +5,7 @@ mod common;
 use common::{try_run, try_run_held, wait_until, Memory};
 use migrator::application::merchants;
 use migrator::database::{Database, Faults};
+use std::time::Duration;
 use stet_cutover::Order;
 
 /// Writes a merchant, and trims that from the log before the tool can read it.
@@ -54,4 +55,52 @@ fn a_trim_between_the_switch_and_the_last_read_is_an_error_that_leaves_the_new_t
     };
     assert_log_gone(try_run(&database, &Memory::default(), trim_before_last_read));
     assert!(database.is_new_open() && !database.is_old_open());
+}
+
+#[test]
+fn wherever_an_unread_write_is_trimmed_the_tool_fails_and_does_not_switch() {
+    let moments: [fn(&Database, &Order) -> bool; 5] = [
+        |_, order| matches!(order, Order::CopyRows(_)),
+        |_, order| matches!(order, Order::CompareRows(_)),
+        |_, order| matches!(order, Order::Freeze { .. }),
+        |database, _| !database.is_old_open(),
+        |_, order| matches!(order, Order::Switch { .. }),
+    ];
+    // With a slow log, the switch is due before the next read has come back.
+    for log_delay in [0, 5, 50].map(Duration::from_millis) {
+        for is_due in moments {
+            let database = Database::new(merchants(10), Faults { log_delay, ..Faults::default() });
+            let mut trimmed_at = None;
+            let outcome = try_run(&database, &Memory::default(), |order| {
+                if trimmed_at.is_none() && is_due(&database, order) {
+                    trimmed_at = Some(order.clone());
+                    write_and_trim(&database);
+                }
+            });
+            assert!(database.is_old_open(), "after a trim at {trimmed_at:?}, got {outcome:?}");
+            assert_log_gone(outcome);
+        }
+    }
+}
+
+#[test]
+fn a_log_that_is_always_trimmed_as_far_as_it_has_been_read_does_no_harm() {
+    for log_delay in [0, 5, 50].map(Duration::from_millis) {
+        let faults = Faults { log_delay, trims_log_once_read: true, ..Faults::default() };
+        let database = Database::new(merchants(10), faults);
+        let mut expected = merchants(10);
+        let write = |order: &Order| {
+            if !matches!(order, Order::Wait(_)) {
+                let balance = expected[&2] + 1;
+                if database.write(2, Some(balance)) {
+                    expected.insert(2, balance);
+                }
+                database.write_elsewhere();
+            }
+        };
+        try_run(&database, &Memory::default(), write).unwrap();
+        let tables = database.tables();
+        assert!(tables.log.is_empty() && tables.is_new_open);
+        assert_eq!(tables.new, expected);
+    }
 }
