@@ -20,6 +20,9 @@ pub struct Write {
 /// A statement gave no answer. It's no longer running, but it may have taken effect.
 pub struct NoAnswer;
 
+/// The log no longer reaches back to the position that it was to be read from.
+pub struct LogTrimmed;
+
 /// Asks a running statement to stop, as `pg_cancel_backend` does. It may still take effect.
 #[derive(Clone, Default)]
 pub struct Interrupt(Arc<AtomicBool>);
@@ -227,13 +230,18 @@ impl Database {
         self.tables().log_end
     }
 
-    /// Returns the old table's writes after a position, and how far the log was read.
-    pub fn read_log(&self, after: u64) -> (Vec<Write>, u64) {
+    /// Returns the old table's writes after a position, and how far the log was read. The same
+    /// statement checks the log's start, or a trim could come between the check and the reading.
+    pub fn read_log(&self, after: u64) -> Result<(Vec<Write>, u64), LogTrimmed> {
         let delay = self.tables().faults.log_delay;
         sleep(delay);
         let mut tables = self.tables_for(Read::Log);
         let start = tables.log.partition_point(|write| write.position <= after);
-        let answer = (tables.log[start..].to_vec(), tables.log_end);
+        let answer = if tables.log_start <= after {
+            Ok((tables.log[start..].to_vec(), tables.log_end))
+        } else {
+            Err(LogTrimmed)
+        };
         if tables.faults.trims_log_once_read {
             tables.log.clear();
             tables.log_start = tables.log_end;

@@ -10,7 +10,7 @@ pub mod database;
 pub mod hold;
 pub mod storage;
 
-use database::{Database, Interrupt, Rows};
+use database::{Database, Interrupt, LogTrimmed, Rows};
 use hold::Hold;
 use std::sync::atomic::{AtomicBool, AtomicI64, Ordering};
 use std::sync::{Mutex, MutexGuard};
@@ -207,7 +207,10 @@ impl Tool<'_> {
                 }
             }
             Order::Switch { freeze, .. } => {
+                // The follower may not have met a trim yet. If one took anything unread, it never
+                // gets to the log's start, and its error interrupts this wait.
                 if self.wait_until_saved(freeze, interrupt)
+                    && self.wait_until_applied(self.database.log_start(), interrupt)?
                     && !self.is_called_off()?
                     && self.database.open_new(interrupt).is_ok()
                 {
@@ -296,6 +299,17 @@ impl Tool<'_> {
         false
     }
 
+    /// Returns false if it's interrupted first.
+    fn wait_until_applied(&self, position: u64, interrupt: &Interrupt) -> Result<bool> {
+        while !interrupt.is_sent() {
+            if self.director().applied()? >= position {
+                return Ok(true);
+            }
+            thread::sleep(POLL_INTERVAL);
+        }
+        Ok(false)
+    }
+
     fn measure_health(&self) -> Result<()> {
         let health = Health {
             measured_at: self.now(),
@@ -314,7 +328,9 @@ impl Tool<'_> {
 
             // A batch ends where the reading did. If it ended at this table's last change, the
             // other tables' entries would look like a backlog that never drains.
-            let (writes, through) = self.database.read_log(after);
+            let (writes, through) = self.database.read_log(after).map_err(|LogTrimmed| {
+                format!("the change log no longer reaches back to position {after}")
+            })?;
             let changes = writes
                 .iter()
                 .map(|write| Change { position: write.position, key: write.key })
@@ -378,11 +394,8 @@ impl Tool<'_> {
         let Some((old, coverage)) = self.read_chunk(job, interrupt) else {
             return self.report_failed(job);
         };
-        while self.director().applied()? < coverage.snapshot {
-            if interrupt.is_sent() {
-                return self.report_failed(job);
-            }
-            thread::sleep(POLL_INTERVAL);
+        if !self.wait_until_applied(coverage.snapshot, interrupt)? {
+            return self.report_failed(job);
         }
         let new = match self.database.read_new(job.first, coverage.last, interrupt) {
             Ok(new) if !interrupt.is_sent() => new,
