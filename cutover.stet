@@ -100,7 +100,7 @@ pub type Director {
   ] { @handover == old @handover }
   claim every pub method except [hold, release] { @handover.is_held == old @handover.is_held }
   // Only a comparison verifies a key, and only the tool's word applies a change.
-  claim every pub method except [report_compared] {
+  claim every pub method except [report_compared, report_compared_with_wait] {
     every key: Key { @is_verified(key) == (old self).is_verified(key) }
   }
   claim every pub method except [report_applied] { @log.applied == old @log.applied }
@@ -109,7 +109,12 @@ pub type Director {
     @log.reported == old @log.reported and @log.last_change == old @log.last_change
   }
   // Only a job's own report ends it, and its id is never used again.
-  claim every pub method except [report_copied, report_compared, report_job_failed] {
+  claim every pub method except [
+    report_copied,
+    report_compared,
+    report_compared_with_wait,
+    report_job_failed,
+  ] {
     if old @copier.open is some(before) {
       @copier.open is some(after) and after.job == before.job and after.task == before.task
     }
@@ -119,15 +124,18 @@ pub type Director {
   claim every pub method {
     every key in old @copier.differed { @copier.differed.has(key) }
   }
-  claim every pub method except [report_compared] {
+  claim every pub method except [report_compared, report_compared_with_wait] {
     identical(@copier.differed, old @copier.differed)
   }
   // Only a job's end wastes a try.
-  claim every pub method except [report_copied, report_compared, report_job_failed] {
-    @copier.tries == old @copier.tries
-  }
+  claim every pub method except [
+    report_copied,
+    report_compared,
+    report_compared_with_wait,
+    report_job_failed,
+  ] { @copier.tries == old @copier.tries }
   // Only a finished job moves its keys on.
-  claim every pub method except [report_copied, report_compared] {
+  claim every pub method except [report_copied, report_compared, report_compared_with_wait] {
     @copier.ranges == old @copier.ranges
   }
   // A write is remembered until its job ends, and only a copy clears a race.
@@ -535,9 +543,22 @@ export fn Director.report_copied(edit self, coverage: Coverage, now: Time) fails
   @pacer.job_finished(:copying, was_full, now)
 }
 
-// Reports a comparison, with the keys of the rows that differ or are in only one table.
+// Reports a comparison, with the keys of the rows that differ or are in only one table. All of its
+// time sizes the next one, so use `report_compared_with_wait` if it had to wait for the log.
 export fn Director.report_compared(edit self, coverage: Coverage, differing: [Key], now: Time)
     fails Refusal {
+  @report_compared_with_wait(coverage, differing, 0s, now)
+}
+
+// Reports a comparison that spent `log_wait` of its time waiting for `applied` to reach its
+// snapshot. A smaller chunk can't shorten that wait, so only the remaining time sizes the next one.
+export fn Director.report_compared_with_wait(
+  edit self,
+  coverage: Coverage,
+  differing: [Key],
+  log_wait: Interval,
+  now: Time,
+) fails Refusal {
   claim succeeds
     == (old @copier.open is some(open)
       and open.task == :comparing
@@ -562,6 +583,16 @@ export fn Director.report_compared(edit self, coverage: Coverage, differing: [Ke
         and open.task == :comparing
         and open.job.first <= key <= coverage.last
     }
+  }
+
+  // Only lag or slow work of its own makes the next comparison smaller.
+  spec took = now - old @pacer.job_started_at
+  claim if took >= 0s
+      and took - log_wait <= @pacer.pacing.chunk_time
+      and @pacer.pacing.chunk_time > 0s
+      and @pacer.health is some(health)
+      and health.replica_lag <= @pacer.pacing.slow_lag {
+    @pacer.chunk_rows(:comparing) >= (old @pacer).chunk_rows(:comparing)
   }
 
   was_full = @copier.open is some(open) and coverage.last < open.job.last

@@ -9,10 +9,11 @@ part proved/rests
 part proved/rows
 part proved/stuck
 part proved/tables
+part proved/waits
 
 import ./cutover {
-  Batch, Cause, Change, Coverage, Director, FreezeId, FreezeLimits, Health, Job, JobId, Key,
-  LogSpan, OpenTables, Order, Pacing, Position, ResumeRefusal, Setback, StuckKey, Time,
+  Batch, Cause, Change, Coverage, Director, FreezeId, FreezeLimits, Health, Interval, Job, JobId,
+  Key, LogSpan, OpenTables, Order, Pacing, Position, ResumeRefusal, Setback, StuckKey, Time,
 }
 import ./src/pacer { Pacer }
 
@@ -22,7 +23,7 @@ pub type Report =
   | applied(Position)
   | health(Health)
   | copied(Coverage)
-  | compared(coverage: Coverage, differing: List<Key>)
+  | compared(coverage: Coverage, differing: List<Key>, log_wait: Interval?)
   | job_failed(JobId)
   | frozen(freeze: FreezeId, frozen_at: Position)
   | switched(FreezeId)
@@ -40,7 +41,9 @@ fn deliver(edit director: Director, report: Report, now: Time) {
     :applied(through) => director.report_applied(through)
     :health(health) => director.report_health(health)
     :copied(coverage) => director.report_copied(coverage, now)
-    :compared(coverage, differing) => director.report_compared(coverage, differing, now)
+    :compared(coverage, differing, none) => director.report_compared(coverage, differing, now)
+    :compared(coverage, differing, some(log_wait)) =>
+      director.report_compared_with_wait(coverage, differing, log_wait, now)
     :job_failed(job) => director.report_job_failed(job, now)
     :frozen(freeze, frozen_at) => director.report_frozen(freeze, frozen_at)
     :switched(freeze) => director.report_switched(freeze)

@@ -26,7 +26,7 @@ test "a row gets through a race and a corrupted copy, and is switched with its l
   expect row.held == 100
 
   // The keys above it are compared before it's tried again.
-  row.report(:compared(row.next_job(101), []), 0s)
+  row.report(:compared(row.next_job(101), [], none), 0s)
   for is_corrupt in [true, false] {
     copied = row.next_job(101)
     row.overwrite(if is_corrupt { none } else { 101 })
@@ -34,7 +34,7 @@ test "a row gets through a race and a corrupted copy, and is switched with its l
     compared = row.next_job(101)
     row.compare(101)
     expect (row.matched_at is none) == is_corrupt
-    row.report(:compared(compared, if is_corrupt { [row.key] } else { [] }), 0s)
+    row.report(:compared(compared, if is_corrupt { [row.key] } else { [] }, none), 0s)
   }
 
   expect row.obey(0s) == :freeze(1, 2s)
@@ -53,7 +53,7 @@ test "a row goes back to an older write after a restart, and is switched with it
   row.report(:copied(copied), 0s)
   compared = row.next_job(100)
   row.compare(100)
-  row.report(:compared(compared, []), 0s)
+  row.report(:compared(compared, [], none), 0s)
   row.save()
   row.read_and_apply(101)
   row.read_and_apply(105)
@@ -91,7 +91,7 @@ test "a sound row that differs because it's written during its comparison has on
   sound.follow(102)
   sound.report(:applied(102), 0s)
   sound.compare(101)
-  sound.report(:compared(compared, [7]), 0s)
+  sound.report(:compared(compared, [7], none), 0s)
   expect sound.row.director.copier.ranges.state_of(7) == :raced
   expect sound.mismatched_keys().is_empty()
 }

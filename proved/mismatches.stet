@@ -78,7 +78,7 @@ pub fn SoundRow.compare(edit self, snapshot: Position) {
 pub fn SoundRow.report(edit self, report: Report, now: Time) {
   if not @row.is_truthful(report) or not @is_exact(report) { return }
   @row.report(report, now)
-  if report is :copied(_) | :compared(_, _) | :job_failed(_) {
+  if report is :copied(_) | :compared(_, _, _) | :job_failed(_) {
     @copied_at = none
     @differed_at = none
   }
@@ -89,7 +89,8 @@ fn SoundRow.is_exact(self, report: Report) -> Bool {
   match report {
     :copied(coverage) if @row.copying == coverage.job and @row.key <= coverage.last =>
       @copied_at == coverage.snapshot
-    :compared(coverage, differing) if differing.has(@row.key) => @differed_at == coverage.snapshot
+    :compared(coverage, differing, _) if differing.has(@row.key) =>
+      @differed_at == coverage.snapshot
     else => true
   }
 }

@@ -24,7 +24,7 @@ pub fn Workload.next_order(edit self, now: Time) -> Order {
 
 pub fn Workload.report(edit self, report: Report, now: Time) {
   deliver(edit @director, report, now)
-  if report is :copied(_) | :compared(_, _) | :job_failed(_)
+  if report is :copied(_) | :compared(_, _, _) | :job_failed(_)
       and @director.pacer.health is some(health)
       and health.replica_lag > @director.pacer.pacing.slow_lag {
     @rest_owed_until = max(@rest_owed_until, now + (now - @job_ordered_at))

@@ -141,7 +141,7 @@ pub fn Row.compare(edit self, snapshot: Position) {
 pub fn Row.report(edit self, report: Report, now: Time) {
   if not @is_truthful(report) { return }
   deliver(edit @director, report, now)
-  if report is :copied(_) | :compared(_, _) | :job_failed(_) {
+  if report is :copied(_) | :compared(_, _, _) | :job_failed(_) {
     @copying = none
     @comparing = none
     @matched_at = none
@@ -157,7 +157,7 @@ fn Row.is_truthful(self, report: Report) -> Bool {
     )
     :applied(through) => through <= @followed
     :frozen(_, frozen_at) => frozen_at >= @restarted_at
-    :compared(coverage, differing) if @comparing == coverage.job and @key <= coverage.last =>
+    :compared(coverage, differing, _) if @comparing == coverage.job and @key <= coverage.last =>
       differing.has(@key) or @matched_at == coverage.snapshot
     else => true
   }

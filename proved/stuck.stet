@@ -83,7 +83,7 @@ pub fn Tally.report(edit self, report: Report, now: Time) {
   match report {
     :changes(batch) => @report_changes(batch)
     :copied(coverage) => @report_copied(coverage, now)
-    :compared(coverage, differing) => @report_compared(coverage, differing, now)
+    :compared(coverage, differing, log_wait) => @report_compared(coverage, differing, log_wait, now)
     :job_failed(job) => @report_job_failed(job, now)
     else => deliver(edit @director, report, now)
   }
@@ -105,9 +105,15 @@ fn Tally.report_copied(edit self, coverage: Coverage, now: Time) {
   if is_covered and is_written_after(@changes, @key, coverage.snapshot) { @wasted.push(:raced) }
 }
 
-fn Tally.report_compared(edit self, coverage: Coverage, differing: [Key], now: Time) {
+fn Tally.report_compared(
+  edit self,
+  coverage: Coverage,
+  differing: [Key],
+  log_wait: Interval?,
+  now: Time,
+) {
   is_covered = @is_covered_by(coverage)
-  @director.report_compared(coverage, differing, now)
+  @director.report_compared_with_wait(coverage, differing, log_wait else 0s, now)
   @job = none
   if not is_covered { return }
 
