@@ -597,7 +597,7 @@ export fn Director.report_compared_with_wait(
 
   was_full = @copier.open is some(open) and coverage.last < open.job.last
   repeated = @copier.finish_comparison(coverage, differing, @log.applied)
-  @pacer.job_finished(:comparing, was_full, now)
+  @pacer.job_finished(:comparing, was_full, now, log_wait)
   if repeated is some(key) { @pacer.row_keeps_differing(key, now) }
 }
 

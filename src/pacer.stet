@@ -5,7 +5,7 @@ must only panic explicitly
 import ./change_log { Position }
 import ./copier { JobId, RowCount, Task }
 import ./order { Time, Wait }
-import ./policy { Pacing }
+import ./policy { Interval, Pacing }
 import ./ranges { Key }
 
 // A reading of how the database is doing. Of those with one date, the highest lag and the furthest
@@ -111,18 +111,30 @@ pub fn Pacer.wait_for_job(self, job: JobId, now: Time) -> Wait {
 }
 
 // If the clock has gone back, the job's time is unknown, and is assumed to be on target.
-fn Pacer.job_time(self, now: Time) -> Duration {
-  if now >= @job_started_at { now - @job_started_at } else { @pacing.chunk_time }
+fn Pacer.job_time(self, now: Time, excluding: Interval = 0s) -> Duration {
+  if now >= @job_started_at {
+    max(now - @job_started_at - excluding, 0s)
+  } else {
+    @pacing.chunk_time
+  }
 }
 
-// `was_full` says that the job stopped at its `max_rows`.
-pub fn Pacer.job_finished(edit self, task: Task, was_full: Bool, now: Time) {
+// `was_full` says that the job stopped at its `max_rows`. Its `log_wait` counts toward a rest, but
+// not toward the next chunk's size.
+pub fn Pacer.job_finished(
+  edit self,
+  task: Task,
+  was_full: Bool,
+  now: Time,
+  log_wait: Interval = 0s,
+) {
   took = @job_time(now)
+  worked = @job_time(now, excluding: log_wait)
   rows = @chunk_rows(task)
 
   // A short chunk that was quick says nothing about a larger one.
   ceiling = if was_full { i128(rows) * 2 } else { i128(rows) }
-  wanted = min(ceiling, rows_in(@pacing.chunk_time, rows, took))
+  wanted = min(ceiling, rows_in(@pacing.chunk_time, rows, worked))
 
   if @may_be_lagging() {
     @resize(task, min(wanted, i128(rows / 2)))

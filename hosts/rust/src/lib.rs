@@ -394,16 +394,18 @@ impl Tool<'_> {
         let Some((old, coverage)) = self.read_chunk(job, interrupt) else {
             return self.report_failed(job);
         };
+        let wait_began = Instant::now();
         if !self.wait_until_applied(coverage.snapshot, interrupt)? {
             return self.report_failed(job);
         }
+        let log_wait = wait_began.elapsed().into();
         let new = match self.database.read_new(job.first, coverage.last, interrupt) {
             Ok(new) if !interrupt.is_sent() => new,
             _ => return self.report_failed(job),
         };
         let keys = old.keys().chain(new.keys()).copied();
         let differing: Vec<i64> = keys.filter(|key| old.get(key) != new.get(key)).collect();
-        Ok(self.director().report_compared(&coverage, &differing, self.now())?)
+        Ok(self.director().report_compared_with_wait(&coverage, &differing, log_wait, self.now())?)
     }
 }
 
