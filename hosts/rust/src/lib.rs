@@ -405,7 +405,12 @@ impl Tool<'_> {
         };
         let keys = old.keys().chain(new.keys()).copied();
         let differing: Vec<i64> = keys.filter(|key| old.get(key) != new.get(key)).collect();
-        Ok(self.director().report_compared_with_wait(&coverage, &differing, log_wait, self.now())?)
+        Ok(self.director().report_compared_with_wait(
+            &coverage,
+            &differing,
+            log_wait,
+            self.now(),
+        )?)
     }
 }
 

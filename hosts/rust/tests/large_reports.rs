@@ -1,0 +1,121 @@
+//! Checks that a report with many keys is quick, since no other call can be made meanwhile.
+
+use std::time::{Duration, Instant};
+use stet_cutover::stet::Micros;
+use stet_cutover::*;
+
+fn limits() -> FreezeLimits {
+    FreezeLimits::with_defaults(Micros::from_secs(2), 100)
+}
+
+/// Calls the director with a simulated clock, and times its reports by the real one.
+struct Tool {
+    director: Director,
+    now: Duration,
+    slowest_report: Duration,
+}
+
+impl Tool {
+    fn new(pacing: &Pacing) -> Self {
+        let director = Director::new(0, pacing, &limits()).unwrap();
+        Self { director, now: Duration::ZERO, slowest_report: Duration::ZERO }
+    }
+
+    /// Waits out any pause first.
+    fn next_order(&mut self) -> Order {
+        self.now += Duration::from_secs(1);
+        let log_end = self.director.applied().unwrap();
+        let health = Health { measured_at: self.now.into(), replica_lag: Micros(0), log_end };
+        self.director.report_health(&health).unwrap();
+        self.director.next_order(self.now.into()).unwrap()
+    }
+
+    fn next_job(&mut self) -> Job {
+        match self.next_order() {
+            Order::CopyRows(job) | Order::CompareRows(job) => job,
+            order => panic!("{order:?} isn't a job"),
+        }
+    }
+
+    fn write(&mut self, keys: &[i64]) {
+        let after = self.director.applied().unwrap();
+        let changes = keys.iter().map(|&key| Change { position: after + 1, key }).collect();
+        let batch = Batch { after, through: after + 1, changes };
+        self.report(|director, _| director.report_changes(&batch).unwrap());
+        self.director.report_applied(batch.through).unwrap();
+    }
+
+    fn copied(&mut self, job: &Job, last: i64) {
+        let coverage = Coverage { job: job.id, last, snapshot: job.not_before };
+        self.report(|director, now| director.report_copied(&coverage, now).unwrap());
+    }
+
+    fn compared(&mut self, job: &Job, last: i64, differing: &[i64]) {
+        let coverage = Coverage { job: job.id, last, snapshot: job.not_before };
+        self.report(|director, now| director.report_compared(&coverage, differing, now).unwrap());
+    }
+
+    fn failed(&mut self, job: &Job) {
+        self.report(|director, now| director.report_job_failed(job.id, now).unwrap());
+    }
+
+    fn report(&mut self, call: impl FnOnce(&mut Director, Micros)) {
+        self.now += Duration::from_millis(10);
+        let started = Instant::now();
+        call(&mut self.director, self.now.into());
+        self.slowest_report = self.slowest_report.max(started.elapsed());
+    }
+
+    fn was_quick(&self) -> bool {
+        self.slowest_report < Duration::from_secs(2)
+    }
+}
+
+#[test]
+fn one_failed_comparison_slows_no_later_report() {
+    const ROWS: i64 = 2_000_000;
+    let keys_of = |job: &Job| {
+        let first = job.first.max(1);
+        let keys: Vec<i64> = (first..=job.last.min(ROWS)).take(job.max_rows as usize).collect();
+        let last = keys.get(job.max_rows as usize - 1).copied().unwrap_or(job.last);
+        (keys, last)
+    };
+    let mut copies = vec![0; ROWS as usize + 1];
+    let mut tool = Tool::new(&Pacing::default());
+    for _ in 0..190 {
+        match tool.next_order() {
+            Order::CopyRows(job) => {
+                let (keys, last) = keys_of(&job);
+                keys.iter().for_each(|&key| copies[key as usize] += 1);
+                tool.copied(&job, last);
+            }
+            Order::CompareRows(job) if job.id == 31 => {
+                assert_eq!((job.first, job.last), (76_701, 101_100));
+                tool.failed(&job);
+            }
+            Order::CompareRows(job) => {
+                let (mut keys, last) = keys_of(&job);
+                keys.retain(|&key| copies[key as usize] == 1);
+                tool.compared(&job, last, &keys);
+            }
+            order => panic!("{order:?} came early"),
+        }
+    }
+    assert!(matches!(tool.next_order(), Order::Freeze { .. }));
+    assert!(tool.was_quick(), "a report took {:?}", tool.slowest_report);
+}
+
+#[test]
+fn a_report_is_quick_although_raced_keys_lie_between_the_differing_ones() {
+    let differing: Vec<i64> = (1..=100_000).map(|number| number * 1000).collect();
+    let written: Vec<i64> = differing.iter().map(|key| key + 1).collect();
+    let mut tool = Tool::new(&Pacing { min_rows: 250_000, max_rows: 250_000, ..Pacing::default() });
+    let copy = tool.next_job();
+    tool.copied(&copy, copy.last);
+    let comparison = tool.next_job();
+    tool.write(&written);
+    tool.compared(&comparison, comparison.last, &differing);
+
+    assert!(tool.director.mismatched_keys().unwrap() == differing);
+    assert!(tool.was_quick(), "a report took {:?}", tool.slowest_report);
+}
