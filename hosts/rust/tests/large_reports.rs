@@ -66,8 +66,9 @@ impl Tool {
         self.slowest_report = self.slowest_report.max(started.elapsed());
     }
 
-    fn was_quick(&self) -> bool {
-        self.slowest_report < Duration::from_secs(2)
+    fn assert_was_quick(&self) {
+        let took = self.slowest_report;
+        assert!(took < Duration::from_secs(2), "a report took {took:?}");
     }
 }
 
@@ -102,7 +103,7 @@ fn one_failed_comparison_slows_no_later_report() {
         }
     }
     assert!(matches!(tool.next_order(), Order::Freeze { .. }));
-    assert!(tool.was_quick(), "a report took {:?}", tool.slowest_report);
+    tool.assert_was_quick();
 }
 
 #[test]
@@ -117,5 +118,75 @@ fn a_report_is_quick_although_raced_keys_lie_between_the_differing_ones() {
     tool.compared(&comparison, comparison.last, &differing);
 
     assert!(tool.director.mismatched_keys().unwrap() == differing);
-    assert!(tool.was_quick(), "a report took {:?}", tool.slowest_report);
+    tool.assert_was_quick();
+}
+
+/// Returns a checkpoint in which some positive keys have differed, and the sweep has come round to
+/// the keys up to 0, which need a copy.
+fn after_differences(differing: &[i64]) -> Vec<u8> {
+    let mut tool = Tool::new(&Pacing::default());
+    let job = tool.next_job();
+    tool.copied(&job, 0);
+    let job = tool.next_job();
+    tool.failed(&job);
+    let job = tool.next_job();
+    tool.copied(&job, job.last);
+    let job = tool.next_job();
+    tool.compared(&job, job.last, differing);
+    loop {
+        let job = tool.next_job();
+        if job.last == 0 {
+            return tool.director.checkpoint("").unwrap();
+        }
+        tool.failed(&job);
+    }
+}
+
+fn resumed(checkpoint: &[u8]) -> Tool {
+    let pacing = Pacing::default();
+    let tables = OpenTables { is_old_open: true, is_new_open: false };
+    let log = LogSpan { first: 0, last: 0 };
+    let director = Director::resume(checkpoint, "", &pacing, &limits(), Micros(0), &tables, &log);
+    Tool { director: director.unwrap(), ..Tool::new(&pacing) }
+}
+
+#[test]
+fn every_kind_of_report_is_quick_whatever_is_left_from_earlier_jobs() {
+    #[derive(Debug, PartialEq)]
+    enum Kind {
+        RacedCopy,
+        Raced,
+        Differing,
+        Both,
+    }
+
+    for earlier_gap in [1, 2] {
+        let earlier: Vec<i64> = (1..=300_000).map(|number| number * earlier_gap).collect();
+        let checkpoint = after_differences(&earlier);
+        for gap in [1, 2] {
+            for kind in [Kind::RacedCopy, Kind::Raced, Kind::Differing, Kind::Both] {
+                // They come in no order.
+                let keys = (0..50_000).map(|number| -(number * 7919 % 50_000) * gap);
+                let (written, differing): (Vec<i64>, Vec<i64>) = keys.partition(|key| match kind {
+                    Kind::RacedCopy | Kind::Raced => true,
+                    Kind::Differing => false,
+                    Kind::Both => key / gap % 2 == 0,
+                });
+
+                let mut tool = resumed(&checkpoint);
+                let copy = tool.next_job();
+                if kind == Kind::RacedCopy {
+                    tool.write(&written);
+                    tool.copied(&copy, 0);
+                } else {
+                    tool.copied(&copy, 0);
+                    let comparison = tool.next_job();
+                    tool.write(&written);
+                    tool.compared(&comparison, 0, &differing);
+                }
+                println!("{kind:?}, {gap} apart, after keys {earlier_gap} apart");
+                tool.assert_was_quick();
+            }
+        }
+    }
 }
