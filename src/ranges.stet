@@ -145,8 +145,8 @@ pub fn Ranges.mark(edit self, first: Key, last: Key, state: State) {
 
   at = @index_of(first)
   @replace(at, @index_of(last), state)
-  if at + 1 < @list.size and @list[at + 1].state == state { @replace(at, at + 1, state) }
-  if at > 0 and @list[at - 1].state == state { @replace(at - 1, at, state) }
+  @join_with_previous(at + 1)
+  @join_with_previous(at)
 }
 
 pub fn Ranges.mark_each(edit self, keys: [Key], state: State) {
@@ -154,14 +154,77 @@ pub fn Ranges.mark_each(edit self, keys: [Key], state: State) {
     @state_of(key) == if keys.has(key) { state } else { (old self).state_of(key) }
   }
 
-  // In rising order, no split has to shift the ranges that the earlier ones made.
   sorted = keys.sorted()
+  low = @index_of(sorted.first() else return)
+
+  // Each split shifts every range above it, and there may be millions. So the keys are marked in
+  // rising order, in a draft that gets each range only once they've reached it.
+  var draft = Ranges.new(), end = low
   for at, next in sorted {
-    invariant every key: Key {
-      @state_of(key) == if sorted[..at].has(key) { state } else { (old self).state_of(key) }
+    invariant low <= end <= @list.size
+    invariant if at > 0 { end > low and sorted[at - 1] <= @list[end - 1].last }
+    invariant @is_drafted(draft, low, end, sorted[..at], state)
+
+    while end < @list.size and @list[end].first <= next {
+      invariant low <= end <= @list.size
+      invariant if at > 0 { end > low and sorted[at - 1] <= @list[end - 1].last }
+      invariant @is_drafted(draft, low, end, sorted[..at], state)
+
+      draft.mark(@list[end].first, @list[end].last, @list[end].state)
+      end += 1
     }
 
-    @mark(next, next, state)
+    draft.mark(next, next, state)
+  }
+
+  @paste(low, end - 1, draft)
+}
+
+// The draft has the ranges from position `low` to just before `end`, with these keys marked.
+spec fn Ranges.is_drafted(
+  self,
+  draft: Ranges,
+  low: Int,
+  end: Int,
+  keys: [Key],
+  state: State,
+) -> Bool {
+  every key: Key {
+    if 0 <= low < end <= @list.size and @list[low].first <= key <= @list[end - 1].last {
+      draft.state_of(key) == if keys.has(key) { state } else { @state_of(key) }
+    }
+  }
+}
+
+// Gives the keys of the ranges at positions `low` to `high` the states that they have in `draft`.
+fn Ranges.paste(edit self, low: Size, high: Size, take draft: Ranges) {
+  proved require low <= high < @list.size
+  claim every key: Key {
+    @state_of(key)
+      == if old @list[low].first <= key <= old @list[high].last {
+        (old draft).state_of(key)
+      } else {
+        (old self).state_of(key)
+      }
+  }
+
+  first = @list[low].first
+  last = @list[high].last
+  draft.start_range_at(first)
+  if last < max_key { draft.start_range_at(last + 1) }
+
+  pasted = draft.list[draft.index_of(first)..draft.index_of(last) + 1]
+  @list.replace_range(low, high + 1, pasted)
+  @join_with_previous(low + pasted.size)
+  @join_with_previous(low)
+}
+
+// Does nothing unless there's a range on each side, and both are in the same state.
+fn Ranges.join_with_previous(edit self, at: Size) {
+  claim every key: Key { @state_of(key) == (old self).state_of(key) }
+
+  if 0 < at < @list.size and @list[at - 1].state == @list[at].state {
+    @replace(at - 1, at, @list[at].state)
   }
 }
 

@@ -47,3 +47,21 @@ test "unverified keys are counted across ranges, even when there are 2^64" {
   ranges.mark(max_key, max_key, :copied)
   expect ranges.has_few_unverified(4) and not ranges.has_few_unverified(3)
 }
+
+test "marking many keys at once gives the same ranges as marking them one by one" (
+  earlier: List<(Edge, Edge, State)>,
+  chosen: List<Edge>,
+  state: State,
+) {
+  var ranges = Ranges.new()
+  for (a, b, earlier_state) in earlier {
+    ranges.mark(edges[min(a, b)], edges[max(a, b)], earlier_state)
+  }
+
+  keys = chosen.map(edge => edges[edge])
+
+  var one_by_one = copy ranges
+  for key in keys { one_by_one.mark(key, key, state) }
+  ranges.mark_each(keys, state)
+  expect ranges.list == one_by_one.list
+}

@@ -85,21 +85,60 @@ pub fn Tries.waste(edit self, keys: [Key], cause: Cause) {
     }
   }
 
-  // In rising order, no new entry has to shift the earlier ones.
   sorted = keys.sorted()
+  low = @index_of(sorted.first() else return)
+
+  // Each new entry shifts every one above it, and there may be millions. So the keys are counted in
+  // rising order, in a draft that gets each entry only once they've reached it.
+  var draft = Tries.new(), end = low
   for at, next in sorted {
-    invariant every key: Key {
-      if sorted[..at].has(key) {
-        @has_one_more(old self, key, cause)
-      } else {
-        @get(key) == (old self).get(key)
-      }
+    invariant low <= end <= @list.size
+    invariant if at > 0 and end < @list.size { sorted[at - 1] < @list[end].key }
+    invariant @is_drafted(draft, low, end, sorted[..at], cause)
+
+    while end < @list.size and @list[end].key <= next {
+      invariant low <= end <= @list.size
+      invariant if at > 0 and end < @list.size { sorted[at - 1] < @list[end].key }
+      invariant @is_drafted(draft, low, end, sorted[..at], cause)
+
+      draft.put(@list[end])
+      end += 1
     }
 
-    if at > 0 and sorted[at - 1] == next { continue }
     var tries = @get(next)?.tries else 0
     tries += 1
-    @put(StuckKey { key: next, tries, cause })
+    draft.put(StuckKey { key: next, tries, cause })
+  }
+
+  // The draft fits between the entries that it didn't get.
+  prove every key in keys {
+    low <= @index_of(key) and (end == @list.size or key < @list[end].key)
+  }
+
+  prove every entry in draft.list {
+    draft.get(entry.key) == entry
+      and (low == 0 or @list[low - 1].key < entry.key)
+      and (end == @list.size or entry.key < @list[end].key)
+  }
+
+  @list.replace_range(low, end, draft.list)
+}
+
+// The draft has the entries from position `low` to just before `end`, with these keys' tries added.
+spec fn Tries.is_drafted(
+  self,
+  draft: Tries,
+  low: Int,
+  end: Int,
+  keys: [Key],
+  cause: Cause,
+) -> Bool {
+  every key: Key {
+    if keys.has(key) {
+      draft.has_one_more(self, key, cause)
+    } else {
+      draft.get(key) == if low <= @index_of(key) < end { @get(key) } else { none }
+    }
   }
 }
 
