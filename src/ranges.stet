@@ -166,8 +166,6 @@ pub fn Ranges.mark_each(edit self, keys: [Key], state: State) {
     invariant @is_drafted(draft, low, end, sorted[..at], state)
 
     while end < @list.size and @list[end].first <= next {
-      invariant low <= end <= @list.size
-      invariant if at > 0 { end > low and sorted[at - 1] <= @list[end - 1].last }
       invariant @is_drafted(draft, low, end, sorted[..at], state)
 
       draft.mark(@list[end].first, @list[end].last, @list[end].state)

@@ -92,7 +92,6 @@ pub fn Tries.waste(edit self, keys: [Key], cause: Cause) {
   // rising order, in a draft that gets each entry only once they've reached it.
   var draft = Tries.new(), end = low
   for at, next in sorted {
-    invariant low <= end <= @list.size
     invariant if at > 0 and end < @list.size { sorted[at - 1] < @list[end].key }
     invariant @is_drafted(draft, low, end, sorted[..at], cause)
 
