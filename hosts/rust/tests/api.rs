@@ -67,6 +67,9 @@ fn a_bad_call_is_an_error_that_leaves_the_director_usable() {
     let gap = director.report_changes(&Batch { after: 5, through: 6, changes: vec![] });
     assert!(matches!(gap, Err(Error::Failed(Refusal::BatchMustFollow(0)))));
     assert_eq!(director.next_order(Micros(-1)).unwrap_err().kind, ErrorKind::InvalidArgument);
+    let coverage = Coverage { job: 1, last: 0, snapshot: 0 };
+    let negative_wait = director.report_compared_with_wait(&coverage, &[], Micros(-1), START);
+    assert!(negative_wait.unwrap_err().to_string().contains("log_wait"));
     assert!(matches!(director.next_order(START), Ok(Order::CopyRows(_))));
 }
 

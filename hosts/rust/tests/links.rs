@@ -78,7 +78,7 @@ fn routes(length: usize) -> Vec<Vec<Hop>> {
         .collect()
 }
 
-/// Returns the path of a file that doesn't exist yet, and then links that each lead to the previous.
+/// Returns the path of a file that doesn't exist yet, and then a chain of links to it.
 fn lay_out(root: &Path, route: &[Hop]) -> Vec<CheckpointFile> {
     fs::create_dir(root.join("0")).unwrap();
     let mut files = vec![CheckpointFile(root.join("0/checkpoint"))];

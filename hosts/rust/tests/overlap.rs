@@ -2,7 +2,7 @@
 
 mod common;
 
-use common::{limits, new_file, new_folder, pacing, try_run, try_run_held, wait_until, NAME};
+use common::{first_checkpoint, new_file, new_folder, try_run, try_run_held, wait_until, NAME};
 use migrator::application::merchants;
 use migrator::database::{Database, Faults};
 use migrator::storage::{CheckpointFile, Storage};
@@ -14,7 +14,7 @@ use std::process::{Command, Stdio};
 use std::sync::atomic::{AtomicUsize, Ordering};
 use std::sync::Barrier;
 use std::{env, fs, thread};
-use stet_cutover::{Director, Order};
+use stet_cutover::Order;
 
 const REFUSAL: &str = "couldn't use the checkpoint: another run is using it";
 
@@ -96,6 +96,24 @@ fn a_run_in_another_process_has_its_file_until_it_is_killed() {
 }
 
 #[test]
+fn a_refused_run_touches_neither_the_tables_nor_the_checkpoint() {
+    let file = new_file("untouched");
+    let reserved = file.reserve().unwrap();
+    let database = Database::new(merchants(10), Faults::default());
+    assert_refused(&database, &file);
+    assert_eq!(file.load().unwrap(), None);
+
+    // The other run is in a freeze, and halfway through its second save.
+    reserved.save(&first_checkpoint(NAME)).unwrap();
+    fs::write(file.draft_path().unwrap(), "half").unwrap();
+    database.tables().is_old_open = false;
+    assert_refused(&database, &file);
+    assert_eq!(file.load().unwrap(), Some(first_checkpoint(NAME)));
+    assert_eq!(fs::read(file.draft_path().unwrap()).unwrap(), b"half");
+    assert!(!database.is_old_open() && database.tables().new.is_empty());
+}
+
+#[test]
 fn a_run_that_ended_in_any_way_does_not_block_the_next() {
     let file = new_file("ended");
     let database = Database::new(merchants(1000), Faults::default());
@@ -128,8 +146,7 @@ fn paths_to_one_file(root: &Path, has_checkpoint: bool) -> Vec<CheckpointFile> {
         "link-to-link",
     ];
     if has_checkpoint {
-        let director = Director::new(0, &pacing(), &limits()).unwrap();
-        fs::write(root.join(paths[0]), director.checkpoint(NAME).unwrap()).unwrap();
+        fs::write(root.join(paths[0]), first_checkpoint(NAME)).unwrap();
         fs::hard_link(root.join(paths[0]), root.join("hard-link")).unwrap();
         paths.push("hard-link");
     }

@@ -2,7 +2,10 @@
 
 mod common;
 
-use common::{limits, new_file, pacing, try_run, wait_until, Memory, Watched, NAME, PATIENCE};
+use common::{
+    first_checkpoint, limits, new_file, pacing, try_run, wait_until, Memory, Watched, NAME,
+    PATIENCE,
+};
 use migrator::application::{merchants, write_during};
 use migrator::crash::migrate_until_killed;
 use migrator::database::{Database, Death, Faults};
@@ -135,10 +138,6 @@ fn a_write_that_gets_past_the_freeze_while_the_switch_is_being_saved_is_moved() 
     };
     try_run(&database, &storage, watch_order).unwrap();
     assert_eq!(database.tables().new[&2], 999);
-}
-
-fn first_checkpoint(name: &str) -> Vec<u8> {
-    Director::new(0, &pacing(), &limits()).unwrap().checkpoint(name).unwrap()
 }
 
 #[test]

@@ -8,7 +8,7 @@ use std::sync::Mutex;
 use std::time::{Duration, Instant};
 use std::{fs, io, thread};
 use stet_cutover::stet::Micros;
-use stet_cutover::{FreezeLimits, Order, Pacing, Wait};
+use stet_cutover::{Director, FreezeLimits, Order, Pacing, Wait};
 
 pub const NAME: &str = "merchants";
 pub const PATIENCE: Duration = Duration::from_secs(60);
@@ -20,6 +20,10 @@ pub fn pacing() -> Pacing {
 pub fn limits() -> FreezeLimits {
     let cooldown = Micros::from_millis(10);
     FreezeLimits { cooldown, ..FreezeLimits::with_defaults(Micros::from_secs(2), 100) }
+}
+
+pub fn first_checkpoint(name: &str) -> Vec<u8> {
+    Director::new(0, &pacing(), &limits()).unwrap().checkpoint(name).unwrap()
 }
 
 pub fn try_run(
