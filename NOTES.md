@@ -30,6 +30,12 @@ None.
 20. A hold calls off the freeze that's under way, even if it's released before the next order.
 21. Only a hold brings the wait or the cause `Held`. A new or resumed director isn't held.
 22. A checkpoint that an earlier version stored still resumes.
+23. Two runs of the Rust tool never use one checkpoint file at once, whichever paths or links lead
+    to it. A run that has ended or been killed doesn't block the next.
+24. The Rust tool never reports success after missing part of the log.
+25. The Rust tool saves to the file that a symbolic link leads to, and keeps the link.
+26. Unless a comparison fails, its wait for the log never makes the Rust tool's next chunk smaller.
+27. A report is about as quick whatever happened before it.
 
 ## Other rules
 - Rule 4 outranks rule 5. If a freeze runs out after the switch was ordered, writes stay frozen
@@ -51,6 +57,7 @@ None.
 - A comparison has to read a snapshot that's no older than any copy's. `not_before` says which.
 - A chunk shrinks in proportion when it's slow, and halves when its job fails. It grows only after a
   full chunk, and at most doubles. Copies and comparisons are sized separately.
+- A wait for the log that's longer than its comparison isn't refused. The work counts as instant.
 - The health reading that counts is the one measured last. Of several with that date, the highest
   lag and the furthest `log_end` count, even if a reading dated ahead came between them. A negative
   lag counts as none.
@@ -68,6 +75,8 @@ None.
   start.
 - `Done` turns into `Diverged` if a write after the freeze is reported. The Rust tool reads the log
   once more after the switch, and doesn't notice a write to the old table that comes later.
+- A trim past where the Rust tool has read is an error even if it took only other tables' entries,
+  since the tool can't know that.
 - The Rust tool stops an overdue job, and reports it as failed once it has ended, even if its last
   statement worked after all.
 - The Rust tool shows its caller the stuck keys whenever that list changes, even to an empty one.

@@ -12,6 +12,7 @@ cargo run --manifest-path hosts/rust/Cargo.toml
 The demo moves 20,000 merchants in memory while another thread writes to them, and prints the orders
 as it gets through replica lag, a failed copy, a stalled freeze, a crash, a restart and a hold.
 [hosts/rust/src/lib.rs](hosts/rust/src/lib.rs) is the whole tool, and a good place to start yours.
+It needs Unix, and Rust 1.91 or later.
 
 ## Use it
 Add `stet_cutover = { path = "dist/rust" }` to your dependencies. Then ask for an order every few
@@ -47,7 +48,7 @@ fn main() -> Result<(), Box<dyn std::error::Error>> {
 | Order | What your tool does | Then it calls |
 |-|-|-|
 | `CopyRows` | Reads the chunk, and makes the new table hold just those rows for those keys | `report_copied` or `report_job_failed` |
-| `CompareRows` | Reads the chunk, waits for `applied()` to reach its snapshot, and lists the keys that differ in the new table | `report_compared` or `report_job_failed` |
+| `CompareRows` | Reads the chunk, waits for `applied()` to reach its snapshot, and lists the keys that differ in the new table | `report_compared_with_wait`, `report_compared` or `report_job_failed` |
 | `Freeze` | Closes the old table, lets its last writes finish, and reads where the log ends | `report_frozen` |
 | `Switch` | Stores a checkpoint, and then opens the new table | `report_switched` |
 | `CancelSwitch` | Makes sure that the switch can no longer happen | `report_switch_canceled`, or `report_switched` if it already has |
@@ -63,6 +64,13 @@ All the while, your tool has to:
   yet. Report empty batches too, when only other tables have moved the log on. Check `phase()`
   after reporting a batch: hold it back during `Switching` or `Canceling`, and drop it once
   `Switched`, since its changes could replace newer writes.
+- **Check that the log still reaches back to where you've read.** Every tool has to, since the
+  director can't tell a trimmed stretch from a quiet one. Check as part of each read, including the
+  one after `Done`, and again just before you open the new table. If it doesn't, end with an error
+  and don't switch. Reopen the old table, unless the switch was already made.
+- **Say how long each comparison waited for the log,** by `report_compared_with_wait`. That wait
+  counts toward `job_timeout` and any rest, but not toward the next comparison's size. With plain
+  `report_compared`, a log that's later than `chunk_time` keeps comparisons at `min_rows`.
 - **Report only a snapshot that the rows really had.** The log's end may not be one, since a commit
   can be logged before readers see it, as when PostgreSQL waits for a synchronous replica.
 - **Call `report_health`.** Outside a freeze, nothing starts without a recent reading. Date each one
@@ -154,9 +162,32 @@ The Rust tool's `migrate` takes a name and a `CheckpointFile`, and resumes whene
 there. It saves about once a second, and a failed save ends it with an error. If resuming is refused,
 it says why, and touches neither the tables nor the file, even if both tables are closed.
 
+The path may be a symbolic link. The tool follows it once, as it starts, and saves to the file that
+it leads to, whether or not that exists yet. A link that loops or leads into a missing folder is an
+error before the first order.
+
 Without a usable checkpoint, first stop any switch that's under way. If the new table is open, the
 migration is over. Otherwise reopen the old one, delete the checkpoint, and start afresh. A new
 director can't see the tables, so have your tool refuse to make one unless only the old one is open.
+
+### One run at a time
+Two runs at once can open both tables, and the library can't notice that. So while the Rust tool is
+using a checkpoint file, it refuses any other run on that file, from any process and by any path or
+link. That run fails at once with "another run is using it", and touches neither the tables nor the
+checkpoint. Start it again once the first has ended.
+
+The tool uses the system's file locks, which end with the run, even if it's killed. One is on an
+empty file beside the real checkpoint, with `.lock` added to its name. That file stays, and blocks
+nothing by being there.
+
+These overlaps still go unnoticed:
+- Runs with different files, even if one is a copy of the other. Each save makes a new file, so once
+  the run has ended, a hard link is just a stale copy. Share a checkpoint by symbolic links.
+- Runs on different machines, unless their file system shares its locks between them.
+- A run of another tool, or of a version from before the locks.
+- Runs on a `Storage` of your own, unless it implements `reserve`.
+- A run whose lock file or folder is removed or replaced under it.
+- A statement that the database goes on running after its run has died.
 
 ## Limits
 - A key is a signed 64-bit integer. A table with another primary key needs an integer column that is
@@ -171,6 +202,9 @@ director can't see the tables, so have your tool refuse to make one unless only 
   after its client has died.
 - Only the latest stored checkpoint may be used.
 - Starting afresh voids the stored checkpoint, and resuming can't tell that it has.
+- A trim that comes while the switch's own statement runs may only be reported once it's made.
+- A checkpoint is a little behind the run. Trimming what the run has read does that run no harm, but
+  resuming needs the log from the checkpoint's position.
 - A log that was rewound and has grown again goes unnoticed.
 - A checkpoint grows with the keys that have raced or differed, and `next_order` has to wait while
   one is taken. With 50,000 scattered keys, that's 1.5 MB and about 7 ms.
@@ -242,6 +276,9 @@ that was given out after the checkpoint may come again.
   the same orders whichever comes first.
 - If the latest reading is over `slow_lag` when a job ends or fails, no job or freeze is ordered for
   as long as that job took, except within a freeze ([proved/rests.stet](proved/rests.stet)).
+- If part of a comparison's time is reported as a wait for the log, the next chunks are as large as
+  if it had ended that much sooner, under the same lag ([proved/waits.stet](proved/waits.stet)).
+  That the Rust tool times and reports its wait is only tested.
 - Before a freeze, work waits only for a running job, a healthy reading or a pause, until just the
   leftover keys remain.
 - Jobs run one at a time, each with a new id, and a row limit from `min_rows` to `max_rows`.
@@ -256,8 +293,8 @@ that was given out after the checkpoint may come again.
 
 ### Where the proofs stop
 - They cover the Stet code, and not the generated Rust bindings, your tool or its database.
-- They assume that only one run of your tool is alive at a time. Neither the library nor the Rust
-  tool checks that, and two runs at once can open both tables.
+- They assume that only one run of your tool is alive at a time. The library doesn't check that,
+  and the Rust tool's locks are only tested.
 - What they say of real tables relies on your tool obeying orders and reporting truthfully:
   - A batch leaves out no change, and changes are applied in order, after they're reported.
   - A copy writes only its own keys, and stops before it's reported.
@@ -272,7 +309,9 @@ that was given out after the checkpoint may come again.
 
 ## What's only tested
 - When a pause begins, and how long it lasts. Only the minimum rest after lag is proved.
-- How chunks grow and shrink, how leftover keys' jobs are spaced, and which range gets the next job.
+- How much chunks grow and shrink, how leftover keys' jobs are spaced, and which range gets the next
+  job.
+- That a large report is quick whatever came before it, on tables of up to two million rows.
 - That a migration finishes. tests/simulation.tests runs whole ones under racing writes, corrupted
   copies, stalls, lost answers, crashes and holds.
 - That the checkpoints of the version before holds still resume.
@@ -283,8 +322,10 @@ that was given out after the checkpoint may come again.
   log blocked at the deadline, hang each of a job's statements, let a write past the freeze, and
   fail or hang a save. They hold it from the start, in a freeze and in a switch. They kill it in a
   copy, in a save, in a freeze and just after the switch, by cutting it off from the database and the
-  disk, and start it again. It has never run against a real database, or been through a power cut.
+  disk, and start it again. They overlap its runs, reach its checkpoint through links, trim its log,
+  and make that late. It has never run against a real database or on a network file system, or been
+  through a power cut.
 
 ## What's checked at run time
 Settings and times are checked on every call, before it runs. An impossible setting or a negative
-`now` or `measured_at` is an `InvalidArgument` error.
+`now`, `measured_at` or `log_wait` is an `InvalidArgument` error.
