@@ -110,7 +110,7 @@ pub struct Tables {
     pub log: Vec<Write>,
     /// The log can no longer be followed from before this position.
     pub log_start: u64,
-    log_end: u64,
+    pub log_end: u64,
     faults: Faults,
 }
 

@@ -92,6 +92,16 @@ fn a_quiet_table_is_moved_while_other_tables_fill_the_log() {
 }
 
 #[test]
+fn stray_rows_in_the_new_table_are_replaced_or_deleted() {
+    for rows in [1000, 0] {
+        let database = Database::new(merchants(rows), Faults::default());
+        database.tables().new = [i64::MIN, 2, 3, i64::MAX].map(|key| (key, 999)).into();
+        run(&database, |_| {});
+        assert!(database.is_new_open() && database.tables().new == merchants(rows));
+    }
+}
+
+#[test]
 fn nothing_starts_until_the_replicas_recover() {
     let orders = migrate(1000, Faults { lagging_readings: 20, ..Faults::default() });
     assert!(orders[..20].iter().all(|order| *order == Order::Wait(Wait::ReplicasLagging)));

@@ -2,9 +2,10 @@
 
 mod common;
 
-use common::{try_run, try_run_held, wait_until, Memory};
+use common::{new_file, try_run, try_run_held, wait_until, Memory};
 use migrator::application::merchants;
 use migrator::database::{Database, Faults};
+use std::fs;
 use std::time::Duration;
 use stet_cutover::Order;
 
@@ -26,6 +27,29 @@ fn a_write_that_is_trimmed_before_it_is_read_ends_the_tool_with_the_old_table_op
     let database = Database::new(merchants(1000), Faults::default());
     assert_log_gone(try_run_held(&database, &Memory::default(), || write_and_trim(&database)));
     assert!(database.is_old_open() && !database.is_new_open());
+}
+
+#[test]
+fn a_trim_of_only_other_tables_entries_ends_the_tool_which_then_has_to_start_afresh() {
+    let file = new_file("trimmed-elsewhere");
+    let database = Database::new(merchants(1000), Faults::default());
+    let write_elsewhere_and_trim = || {
+        let mut tables = database.tables();
+        tables.log_end = 1;
+        tables.log_start = 1;
+    };
+    assert_log_gone(try_run_held(&database, &file, write_elsewhere_and_trim));
+    assert!(database.is_old_open() && !database.is_new_open());
+
+    let error = try_run(&database, &file, |order| panic!("it got {order:?}")).unwrap_err();
+    assert_eq!(
+        error.to_string(),
+        "couldn't resume: the change log can no longer be followed from the checkpoint"
+    );
+
+    fs::remove_file(&file.0).unwrap();
+    try_run(&database, &file, |_| {}).unwrap();
+    assert!(database.is_new_open() && database.tables().new == merchants(1000));
 }
 
 #[test]
