@@ -1,10 +1,64 @@
-//! A database in memory. Each method stands for a statement or a transaction on a real one.
+//! The statements that the tool needs of a database.
 
 use std::collections::BTreeMap;
 use std::sync::atomic::{AtomicBool, Ordering};
-use std::sync::{Arc, Mutex, MutexGuard};
-use std::thread::sleep;
-use std::time::{Duration, Instant};
+use std::sync::Arc;
+use std::time::Duration;
+
+/// Each method stands for one statement or transaction. Several threads call them at once.
+pub trait Database: Sync {
+    /// The lag of the slowest replica.
+    fn replica_lag(&self) -> Duration;
+
+    /// How far the change log has been trimmed. It can't be followed from before this position.
+    fn log_start(&self) -> u64;
+
+    /// Where the change log ends, counting every table's entries.
+    fn log_end(&self) -> u64;
+
+    /// Returns the old table's writes after a position, and how far the log was read. The same
+    /// statement has to check the log's start, or a trim could come between the check and the read.
+    fn read_log(&self, after: u64) -> Result<(Vec<Write>, u64), LogTrimmed>;
+
+    /// Applies the writes to the new table in order, as whole-row upserts and deletes.
+    fn apply(&self, writes: &[Write]);
+
+    /// Returns the old table's first `max_rows` rows from `first` to `last`, and the position of
+    /// the snapshot that they came from.
+    fn read_old(
+        &self,
+        first: i64,
+        last: i64,
+        max_rows: usize,
+        interrupt: &Interrupt,
+    ) -> Result<(Rows, u64), NoAnswer>;
+
+    /// Returns all of the new table's rows from `first` to `last`.
+    fn read_new(&self, first: i64, last: i64, interrupt: &Interrupt) -> Result<Rows, NoAnswer>;
+
+    /// Makes `rows` the new table's only rows from `first` to `last`.
+    fn replace_new(
+        &self,
+        first: i64,
+        last: i64,
+        rows: Rows,
+        interrupt: &Interrupt,
+    ) -> Result<(), NoAnswer>;
+
+    /// Closes the old table to the application, and lets its last writes finish. Returns where the
+    /// change log then ends.
+    fn close_old(&self, interrupt: &Interrupt) -> Result<u64, NoAnswer>;
+
+    /// Opens the old table to the application, if it isn't open already.
+    fn reopen_old(&self);
+
+    /// Opens the new table to the application, if it isn't open already.
+    fn open_new(&self, interrupt: &Interrupt) -> Result<(), NoAnswer>;
+
+    fn is_old_open(&self) -> bool;
+
+    fn is_new_open(&self) -> bool;
+}
 
 /// Each merchant's balance, by the merchant's id.
 pub type Rows = BTreeMap<i64, i64>;
@@ -35,336 +89,4 @@ impl Interrupt {
     pub fn is_sent(&self) -> bool {
         self.0.load(Ordering::Relaxed)
     }
-}
-
-/// A kind of reading that a fault can block.
-#[derive(Clone, Copy, PartialEq)]
-pub enum Read {
-    Lag,
-    Log,
-    Chunk,
-}
-
-/// A moment at which the tool can be killed.
-#[derive(Clone, Copy, Debug, PartialEq)]
-pub enum Death {
-    /// With a chunk's rows deleted from the new table, and not yet replaced.
-    InCopy,
-    /// With half of a checkpoint written.
-    InSave,
-    /// Just after closing the old table.
-    InFreeze,
-    /// Just after opening the new table.
-    AfterSwitch,
-}
-
-/// How many times each thing should go wrong.
-#[derive(Default)]
-pub struct Faults {
-    pub lagging_readings: u32,
-    pub failed_copies: u32,
-    /// Copies that silently drop a row.
-    pub lossy_copies: u32,
-    /// This many of the jobs' statements run before the next two faults begin.
-    pub prompt_job_statements: u32,
-    /// Jobs' statements that block until they're interrupted, and do nothing.
-    pub stalled_job_statements: u32,
-    /// Jobs' statements that block until they're interrupted, and then work after all.
-    pub late_job_statements: u32,
-    /// Freezes that close the old table, block until they're interrupted, and give no answer.
-    pub stalled_freezes: u32,
-    /// Freezes that block until they're interrupted, and then work after all.
-    pub late_freezes: u32,
-    /// Switches that block until they're interrupted, and do nothing.
-    pub stalled_switches: u32,
-    /// Switches that block until they're interrupted, and then work after all.
-    pub late_switches: u32,
-    /// Switches that work, but give no answer.
-    pub unanswered_switches: u32,
-    /// Switches that begin just as a session that the freeze missed sets row 2 to 999.
-    pub stray_writes: u32,
-    /// These block during the first freeze, until the old table reopens.
-    pub blocked_in_freeze: Option<Read>,
-    /// Each read of the log takes this long to reach the database, and as long to come back.
-    pub log_delay: Duration,
-    /// The log is trimmed as far as each read went, even before the answer has come back.
-    pub trims_log_once_read: bool,
-}
-
-#[derive(Default)]
-pub struct Tables {
-    pub old: Rows,
-    pub new: Rows,
-    pub is_old_open: bool,
-    pub is_new_open: bool,
-    /// The tool has written to the new table while it was open to the application.
-    pub has_tool_written_while_open: bool,
-    /// How many statements a fault has stalled that haven't ended yet.
-    pub stalled_statements: u32,
-    /// Reads of the log block while this is set.
-    pub is_log_blocked: bool,
-    /// The tool is killed when it next gets here.
-    pub death: Option<Death>,
-    pub is_tool_dead: bool,
-    /// The old table's entries in the change log. The other positions belong to other tables.
-    pub log: Vec<Write>,
-    /// The log can no longer be followed from before this position.
-    pub log_start: u64,
-    pub log_end: u64,
-    faults: Faults,
-}
-
-impl Tables {
-    /// Writes to the old table even if it's closed, as a session that a freeze missed would.
-    pub fn write_old(&mut self, key: i64, balance: Option<i64>) {
-        set(&mut self.old, key, balance);
-        self.log_end += 1;
-        self.log.push(Write { position: self.log_end, key, balance });
-    }
-
-    pub fn kills_tool(&mut self, moment: Death) -> bool {
-        let is_due = self.death.take_if(|death| *death == moment).is_some();
-        self.is_tool_dead |= is_due;
-        is_due
-    }
-
-    /// The new table's rows, which the tool mustn't touch once they're the application's.
-    fn new_for_tool(&mut self) -> &mut Rows {
-        self.has_tool_written_while_open |= self.is_new_open;
-        &mut self.new
-    }
-}
-
-pub struct Database(Mutex<Tables>);
-
-impl Database {
-    pub fn new(old: Rows, faults: Faults) -> Self {
-        Self(Mutex::new(Tables { old, is_old_open: true, faults, ..Tables::default() }))
-    }
-
-    pub fn tables(&self) -> MutexGuard<'_, Tables> {
-        let tables = self.0.lock().unwrap();
-        assert!(!(tables.is_old_open && tables.is_new_open), "both tables are open");
-        tables
-    }
-
-    /// Blocks until something is true. The time limit turns a test's deadlock into a failure.
-    fn tables_once(&self, is_ready: impl Fn(&Tables) -> bool) -> MutexGuard<'_, Tables> {
-        let started = Instant::now();
-        while started.elapsed() < Duration::from_secs(60) {
-            let tables = self.tables();
-            if is_ready(&tables) {
-                return tables;
-            }
-            drop(tables);
-            sleep(Duration::from_millis(1));
-        }
-        panic!("a statement was left blocked");
-    }
-
-    fn tables_for(&self, read: Read) -> MutexGuard<'_, Tables> {
-        self.tables_once(|tables| {
-            (tables.is_old_open || tables.faults.blocked_in_freeze != Some(read))
-                && !(tables.is_log_blocked && read == Read::Log)
-        })
-    }
-
-    /// A dead tool can change nothing.
-    fn tables_to_change(&self) -> Result<MutexGuard<'_, Tables>, NoAnswer> {
-        Some(self.tables()).filter(|tables| !tables.is_tool_dead).ok_or(NoAnswer)
-    }
-
-    /// If a fault is due, blocks until a while after the interrupt, and returns true.
-    fn stalls(&self, fault: fn(&mut Faults) -> &mut u32, interrupt: &Interrupt) -> bool {
-        let is_due = strikes(fault(&mut self.tables().faults));
-        if is_due {
-            self.tables().stalled_statements += 1;
-            drop(self.tables_once(|_| interrupt.is_sent()));
-            // A tool that didn't wait for the statement would carry out its next order meanwhile.
-            sleep(Duration::from_millis(50));
-            self.tables().stalled_statements -= 1;
-        }
-        is_due
-    }
-
-    fn begin_job_statement(&self, interrupt: &Interrupt) -> Result<(), NoAnswer> {
-        if strikes(&mut self.tables().faults.prompt_job_statements) {
-            return Ok(());
-        }
-        if self.stalls(|faults| &mut faults.stalled_job_statements, interrupt) {
-            return Err(NoAnswer);
-        }
-        self.stalls(|faults| &mut faults.late_job_statements, interrupt);
-        Ok(())
-    }
-
-    /// The application's write, which goes to whichever table is open. Returns false in a freeze.
-    pub fn write(&self, key: i64, balance: Option<i64>) -> bool {
-        let mut tables = self.tables();
-        if tables.is_old_open {
-            tables.write_old(key, balance);
-        } else if tables.is_new_open {
-            set(&mut tables.new, key, balance);
-        }
-        tables.is_old_open || tables.is_new_open
-    }
-
-    /// A write to some other table, which moves the log on even in a freeze.
-    pub fn write_elsewhere(&self) {
-        self.tables().log_end += 1;
-    }
-
-    pub fn replica_lag(&self) -> Duration {
-        Duration::from_secs(if strikes(&mut self.tables_for(Read::Lag).faults.lagging_readings) {
-            60
-        } else {
-            0
-        })
-    }
-
-    pub fn log_start(&self) -> u64 {
-        self.tables().log_start
-    }
-
-    pub fn log_end(&self) -> u64 {
-        self.tables().log_end
-    }
-
-    /// Returns the old table's writes after a position, and how far the log was read. The same
-    /// statement checks the log's start, or a trim could come between the check and the reading.
-    pub fn read_log(&self, after: u64) -> Result<(Vec<Write>, u64), LogTrimmed> {
-        let delay = self.tables().faults.log_delay;
-        sleep(delay);
-        let mut tables = self.tables_for(Read::Log);
-        let start = tables.log.partition_point(|write| write.position <= after);
-        let answer = if tables.log_start <= after {
-            Ok((tables.log[start..].to_vec(), tables.log_end))
-        } else {
-            Err(LogTrimmed)
-        };
-        if tables.faults.trims_log_once_read {
-            tables.log.clear();
-            tables.log_start = tables.log_end;
-        }
-        drop(tables);
-        sleep(delay);
-        answer
-    }
-
-    pub fn apply(&self, writes: &[Write]) {
-        let Ok(mut tables) = self.tables_to_change() else { return };
-        for write in writes {
-            set(tables.new_for_tool(), write.key, write.balance);
-        }
-    }
-
-    /// Returns the rows, and the position of the snapshot that they came from.
-    pub fn read_old(
-        &self,
-        first: i64,
-        last: i64,
-        max_rows: usize,
-        interrupt: &Interrupt,
-    ) -> Result<(Rows, u64), NoAnswer> {
-        self.begin_job_statement(interrupt)?;
-        let tables = self.tables_for(Read::Chunk);
-        let rows = tables.old.range(first..=last).take(max_rows);
-        Ok((rows.map(|(&key, &balance)| (key, balance)).collect(), tables.log_end))
-    }
-
-    pub fn read_new(&self, first: i64, last: i64, interrupt: &Interrupt) -> Result<Rows, NoAnswer> {
-        self.begin_job_statement(interrupt)?;
-        Ok(self.tables().new.range(first..=last).map(|(&key, &balance)| (key, balance)).collect())
-    }
-
-    /// Makes `rows` the new table's only rows from `first` to `last`.
-    pub fn replace_new(
-        &self,
-        first: i64,
-        last: i64,
-        mut rows: Rows,
-        interrupt: &Interrupt,
-    ) -> Result<(), NoAnswer> {
-        self.begin_job_statement(interrupt)?;
-        // The trip to the database is what gives a write the chance to race.
-        sleep(Duration::from_millis(2));
-        let mut tables = self.tables_to_change()?;
-        if strikes(&mut tables.faults.failed_copies) {
-            return Err(NoAnswer);
-        }
-        if strikes(&mut tables.faults.lossy_copies) {
-            rows.pop_last();
-        }
-        if tables.kills_tool(Death::InCopy) {
-            rows.clear();
-        }
-        let new = tables.new_for_tool();
-        while let Some((&key, _)) = new.range(first..=last).next() {
-            new.remove(&key);
-        }
-        new.extend(rows);
-        Ok(())
-    }
-
-    /// Returns where the change log ends, now that writes have stopped.
-    pub fn close_old(&self, interrupt: &Interrupt) -> Result<u64, NoAnswer> {
-        self.stalls(|faults| &mut faults.late_freezes, interrupt);
-        self.tables_to_change()?.is_old_open = false;
-        self.tables().kills_tool(Death::InFreeze);
-        // This statement is logged too, so a freeze is never at one of the table's own writes.
-        self.write_elsewhere();
-        if self.stalls(|faults| &mut faults.stalled_freezes, interrupt) {
-            return Err(NoAnswer);
-        }
-        Ok(self.log_end())
-    }
-
-    pub fn reopen_old(&self) {
-        let Ok(mut tables) = self.tables_to_change() else { return };
-        tables.faults.blocked_in_freeze = None;
-        tables.is_old_open = true;
-    }
-
-    pub fn open_new(&self, interrupt: &Interrupt) -> Result<(), NoAnswer> {
-        if strikes(&mut self.tables().faults.stray_writes) {
-            self.tables().write_old(2, Some(999));
-        }
-        if self.stalls(|faults| &mut faults.stalled_switches, interrupt) {
-            return Err(NoAnswer);
-        }
-        self.stalls(|faults| &mut faults.late_switches, interrupt);
-        let mut tables = self.tables_to_change()?;
-        tables.is_new_open = true;
-        tables.kills_tool(Death::AfterSwitch);
-        if strikes(&mut tables.faults.unanswered_switches) {
-            return Err(NoAnswer);
-        }
-        Ok(())
-    }
-
-    pub fn is_tool_dead(&self) -> bool {
-        self.tables().is_tool_dead
-    }
-
-    pub fn is_old_open(&self) -> bool {
-        self.tables().is_old_open
-    }
-
-    pub fn is_new_open(&self) -> bool {
-        self.tables().is_new_open
-    }
-}
-
-pub fn set(rows: &mut Rows, key: i64, balance: Option<i64>) {
-    match balance {
-        Some(balance) => rows.insert(key, balance),
-        None => rows.remove(&key),
-    };
-}
-
-/// Uses up one fault, if any is left.
-fn strikes(remaining: &mut u32) -> bool {
-    let is_due = *remaining > 0;
-    *remaining -= u32::from(is_due);
-    is_due
 }

@@ -1,12 +1,11 @@
-//! A small migration tool. To make it a real one, put your connections behind `Database`.
+//! A small migration tool. To make it a real one, implement `Database` for your connections.
 //!
 //! One thread follows the change log, one runs jobs, one opens and closes the tables, one saves
 //! checkpoints, and the calling thread asks for orders. During a freeze that thread never waits for
 //! the database or the disk, so it notices the deadline whatever is blocked.
 
-pub mod application;
-pub mod crash;
 pub mod database;
+pub mod fake;
 pub mod hold;
 pub mod storage;
 
@@ -41,7 +40,7 @@ const SAVE_INTERVAL: Duration = Duration::from_secs(1);
 /// with the cutover held, call `hold.hold()` first.
 #[allow(clippy::too_many_arguments)]
 pub fn migrate(
-    database: &Database,
+    database: &dyn Database,
     storage: &dyn Storage,
     name: &str,
     pacing: &Pacing,
@@ -80,7 +79,7 @@ pub fn migrate(
     })
 }
 
-fn begin(database: &Database, pacing: &Pacing, limits: &FreezeLimits) -> Result<Director> {
+fn begin(database: &dyn Database, pacing: &Pacing, limits: &FreezeLimits) -> Result<Director> {
     // An earlier run may have switched already, or died in a freeze.
     if database.is_new_open() {
         return Err("the new table is already open, so a copy would undo its writes".into());
@@ -93,7 +92,7 @@ fn begin(database: &Database, pacing: &Pacing, limits: &FreezeLimits) -> Result<
 }
 
 fn resume(
-    database: &Database,
+    database: &dyn Database,
     checkpoint: &[u8],
     name: &str,
     pacing: &Pacing,
@@ -107,7 +106,7 @@ fn resume(
 }
 
 struct Tool<'a> {
-    database: &'a Database,
+    database: &'a dyn Database,
     storage: &'a dyn Storage,
     name: &'a str,
     hold: &'a Hold,

@@ -1,9 +1,7 @@
 //! Moves a busy merchant table through lag, a failed copy, a stalled freeze, a crash and a hold,
 //! and prints the orders.
 
-use migrator::application::{merchants, write_during};
-use migrator::crash::migrate_until_killed;
-use migrator::database::{Database, Death, Faults};
+use migrator::fake::{merchants, migrate_until_killed, write_during, Death, FakeDatabase, Faults};
 use migrator::hold::Hold;
 use migrator::storage::CheckpointFile;
 use std::time::UNIX_EPOCH;
@@ -16,7 +14,7 @@ const NAME: &str = "merchants";
 fn main() -> migrator::Result<()> {
     let faults =
         Faults { lagging_readings: 20, failed_copies: 1, stalled_freezes: 1, ..Faults::default() };
-    let database = Database::new(merchants(20_000), faults);
+    let database = FakeDatabase::new(merchants(20_000), faults);
     let pause = Micros::from_millis(100);
     let pacing = Pacing { min_rows: 2000, retry_pause: pause, ..Pacing::default() };
     let limits = FreezeLimits {

@@ -3,8 +3,8 @@
 mod common;
 
 use common::{Memory, Watched};
-use migrator::application::{merchants, write_during};
-use migrator::database::{Database, Faults};
+use migrator::database::Database;
+use migrator::fake::{merchants, write_during, FakeDatabase, Faults};
 use migrator::hold::Hold;
 use migrator::storage::Storage;
 use std::sync::{mpsc, Once};
@@ -31,7 +31,7 @@ fn limits() -> FreezeLimits {
 
 /// Runs the tool while the application writes, checks that nothing is lost, and returns the orders.
 fn migrate(
-    database: &Database,
+    database: &FakeDatabase,
     storage: &dyn Storage,
     hold: &Hold,
     mut on_order: impl FnMut(&Order),
@@ -56,7 +56,7 @@ fn migrate(
 
 #[test]
 fn a_tool_that_starts_held_leaves_the_old_table_open_until_another_thread_releases_it() {
-    let database = Database::new(merchants(5000), Faults::default());
+    let database = FakeDatabase::new(merchants(5000), Faults::default());
     let hold = Hold::default();
     hold.hold();
     let (waiting, waits) = mpsc::channel();
@@ -77,7 +77,7 @@ fn a_tool_that_starts_held_leaves_the_old_table_open_until_another_thread_releas
 }
 
 /// Gives the go-ahead once nothing else is missing.
-fn release_when_ready(database: &Database, hold: &Hold, order: &Order) {
+fn release_when_ready(database: &FakeDatabase, hold: &Hold, order: &Order) {
     if *order == HELD {
         assert!(hold.is_held() && database.is_old_open());
         hold.release();
@@ -87,7 +87,7 @@ fn release_when_ready(database: &Database, hold: &Hold, order: &Order) {
 #[test]
 fn a_tool_that_resumes_held_waits_with_the_old_table_open_even_if_it_died_in_a_freeze() {
     for is_old_open in [true, false] {
-        let database = Database::new(merchants(100), Faults::default());
+        let database = FakeDatabase::new(merchants(100), Faults::default());
         database.tables().is_old_open = is_old_open;
         let storage = Memory::default();
         let earlier = Director::new(0, &pacing(), &limits()).unwrap();
@@ -105,7 +105,7 @@ fn a_tool_that_resumes_held_waits_with_the_old_table_open_even_if_it_died_in_a_f
 
 /// Holds the cutover once a fault has stalled a statement, and returns the orders.
 fn hold_when_stalled(faults: Faults, releases_at_once: bool) -> Vec<Order> {
-    let database = Database::new(merchants(100), faults);
+    let database = FakeDatabase::new(merchants(100), faults);
     let hold = Hold::default();
     let mut has_held = false;
     migrate(&database, &Memory::default(), &hold, |order| {
@@ -145,7 +145,7 @@ fn a_switch_that_commits_despite_a_hold_leaves_the_old_table_closed() {
 #[test]
 fn a_hold_just_after_the_order_to_freeze_keeps_its_statement_from_beginning() {
     let database =
-        Database::new(merchants(100), Faults { stalled_freezes: 1, ..Faults::default() });
+        FakeDatabase::new(merchants(100), Faults { stalled_freezes: 1, ..Faults::default() });
     let hold = Hold::default();
     let mut first_to_stall = None;
     let mut latest_freeze = 0;
@@ -169,7 +169,7 @@ fn a_hold_just_after_the_order_to_freeze_keeps_its_statement_from_beginning() {
 fn a_hold_as_the_switch_is_being_saved_keeps_the_new_table_closed() {
     // The switch's thread races with the next order, so one try could pass by luck.
     for _ in 0..20 {
-        let database = Database::new(merchants(10), Faults::default());
+        let database = FakeDatabase::new(merchants(10), Faults::default());
         let hold = Hold::default();
         let first_switch = Once::new();
         let storage = Watched(Memory::default(), |checkpoint: &[u8]| {

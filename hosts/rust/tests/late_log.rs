@@ -3,8 +3,7 @@
 mod common;
 
 use common::{try_run_with_hold, Memory};
-use migrator::application::merchants;
-use migrator::database::{Database, Faults};
+use migrator::fake::{merchants, FakeDatabase, Faults};
 use migrator::hold::Hold;
 use std::time::Duration;
 use stet_cutover::{Order, Wait};
@@ -13,7 +12,7 @@ use stet_cutover::{Order, Wait};
 fn comparisons_go_on_growing_although_each_waits_longer_than_chunk_time_for_the_log() {
     // The delay comes twice in each read.
     let faults = Faults { log_delay: Duration::from_millis(300), ..Faults::default() };
-    let database = Database::new(merchants(20_000), faults);
+    let database = FakeDatabase::new(merchants(20_000), faults);
     let hold = Hold::default();
     hold.hold();
     let watch_order = |order: &Order| match order {

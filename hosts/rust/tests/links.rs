@@ -3,9 +3,8 @@
 mod common;
 
 use common::{limits, new_folder, pacing, try_run, NAME};
-use migrator::application::merchants;
-use migrator::crash::migrate_until_killed;
-use migrator::database::{Database, Death, Faults};
+use migrator::database::Database;
+use migrator::fake::{merchants, migrate_until_killed, Death, FakeDatabase, Faults};
 use migrator::storage::{CheckpointFile, Storage};
 use std::fs;
 use std::os::unix::fs::symlink;
@@ -28,7 +27,7 @@ fn the_next_release_resumes_from_the_file_that_both_link_to() {
         let between = release(&root, "between", "../shared/checkpoint");
         let [r1, r2] = ["r1", "r2"].map(|name| release(&root, name, target));
 
-        let database = Database::new(merchants(1000), Faults::default());
+        let database = FakeDatabase::new(merchants(1000), Faults::default());
         database.tables().death = Some(Death::InFreeze);
         migrate_until_killed(&database, &r1, NAME, &pacing(), &limits(), |_| {}, |_| {}).unwrap();
         assert!([&r1, &r2, &between].iter().all(|file| file.0.is_symlink()));
@@ -48,7 +47,7 @@ fn a_link_that_loops_or_leads_into_a_missing_folder_is_an_error_before_any_order
         let file = release(&root, "r1", target);
         release(&root, "r2", "../r1/checkpoint");
 
-        let database = Database::new(merchants(1000), Faults::default());
+        let database = FakeDatabase::new(merchants(1000), Faults::default());
         try_run(&database, &file, |order| panic!("{target} got {order:?}")).unwrap_err();
         assert_eq!(fs::read_link(&file.0).unwrap(), Path::new(target));
         assert!(!root.join("missing").exists());

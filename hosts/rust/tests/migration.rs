@@ -3,8 +3,8 @@
 mod common;
 
 use common::Memory;
-use migrator::application::{merchants, write_during};
-use migrator::database::{Database, Faults, Read, Rows};
+use migrator::database::{Database, Rows};
+use migrator::fake::{merchants, write_during, FakeDatabase, Faults, Read};
 use migrator::hold::Hold;
 use std::panic::catch_unwind;
 use std::time::{Duration, Instant};
@@ -20,7 +20,7 @@ fn pacing() -> Pacing {
 
 /// Runs the tool to its end with no checkpoint to resume from, and returns the orders.
 fn try_run_with(
-    database: &Database,
+    database: &FakeDatabase,
     pacing: &Pacing,
     mut on_order: impl FnMut(&Order),
     on_stuck_keys: impl FnMut(&[StuckKey]),
@@ -51,17 +51,17 @@ fn try_run_with(
     outcome.map(|()| orders)
 }
 
-fn try_run(database: &Database, on_order: impl FnMut(&Order)) -> migrator::Result<Vec<Order>> {
+fn try_run(database: &FakeDatabase, on_order: impl FnMut(&Order)) -> migrator::Result<Vec<Order>> {
     try_run_with(database, &pacing(), on_order, |_| {})
 }
 
-fn run(database: &Database, on_order: impl FnMut(&Order)) -> Vec<Order> {
+fn run(database: &FakeDatabase, on_order: impl FnMut(&Order)) -> Vec<Order> {
     try_run(database, on_order).unwrap()
 }
 
 /// Checks that the new table ends up open and with every write, and returns the orders.
 fn migrate(rows: i64, faults: Faults) -> Vec<Order> {
-    let database = Database::new(merchants(rows), faults);
+    let database = FakeDatabase::new(merchants(rows), faults);
     let (orders, expected) = write_during(&database, || run(&database, |_| {}));
 
     let tables = database.tables();
@@ -79,7 +79,7 @@ fn tables_of_any_size_are_moved_with_every_write() {
 
 #[test]
 fn a_quiet_table_is_moved_while_other_tables_fill_the_log() {
-    let database = Database::new(merchants(1000), Faults::default());
+    let database = FakeDatabase::new(merchants(1000), Faults::default());
     run(&database, |order| {
         if !matches!(order, Order::Wait(_)) {
             (0..500).for_each(|_| database.write_elsewhere());
@@ -94,7 +94,7 @@ fn a_quiet_table_is_moved_while_other_tables_fill_the_log() {
 #[test]
 fn stray_rows_in_the_new_table_are_replaced_or_deleted() {
     for rows in [1000, 0] {
-        let database = Database::new(merchants(rows), Faults::default());
+        let database = FakeDatabase::new(merchants(rows), Faults::default());
         database.tables().new = [i64::MIN, 2, 3, i64::MAX].map(|key| (key, 999)).into();
         run(&database, |_| {});
         assert!(database.is_new_open() && database.tables().new == merchants(rows));
@@ -144,7 +144,8 @@ fn a_switch_that_commits_after_its_deadline_leaves_the_old_table_closed() {
 
 #[test]
 fn a_freeze_that_commits_after_its_deadline_cannot_undo_the_reopening() {
-    let database = Database::new(merchants(10), Faults { late_freezes: 1, ..Faults::default() });
+    let database =
+        FakeDatabase::new(merchants(10), Faults { late_freezes: 1, ..Faults::default() });
     let mut states = Vec::new();
     let orders = run(&database, |order| {
         if matches!(order, Order::Freeze { freeze: 2, .. }) {
@@ -175,7 +176,7 @@ fn a_blocked_job_does_not_hold_the_freeze() {
     // The first chunk leaves only five keys, which are left for the freeze.
     let rows: Rows = (i64::MAX - 104..=i64::MAX).map(|key| (key, 1)).collect();
     let faults = Faults { blocked_in_freeze: Some(Read::Chunk), ..Faults::default() };
-    let database = Database::new(rows.clone(), faults);
+    let database = FakeDatabase::new(rows.clone(), faults);
     assert!(run(&database, |_| {}).contains(&FIRST_REOPENING));
     assert_eq!(database.tables().new, rows);
 }
@@ -187,7 +188,7 @@ fn a_panic_during_a_blocked_statement_leaves_exactly_one_table_open() {
         (Faults { stalled_switches: 1, ..Faults::default() }, false),
         (Faults { late_switches: 1, ..Faults::default() }, true),
     ] {
-        let database = Database::new(merchants(10), faults);
+        let database = FakeDatabase::new(merchants(10), faults);
         let outcome = catch_unwind(|| {
             run(&database, |order| {
                 if matches!(order, Order::CancelSwitch(_) | Order::Reopen { .. }) {
@@ -203,7 +204,7 @@ fn a_panic_during_a_blocked_statement_leaves_exactly_one_table_open() {
 
 #[test]
 fn running_the_tool_again_does_not_undo_the_writes_since_the_switch() {
-    let database = Database::new(merchants(10), Faults::default());
+    let database = FakeDatabase::new(merchants(10), Faults::default());
     run(&database, |_| {});
     database.write(2, Some(999));
 
@@ -216,7 +217,7 @@ fn running_the_tool_again_does_not_undo_the_writes_since_the_switch() {
 fn a_migration_begins_only_while_the_application_writes_to_the_old_table() {
     // These are all of the states that a tool can die in.
     for state in [(true, false), (false, false), (false, true)] {
-        let database = Database::new(merchants(10), Faults::default());
+        let database = FakeDatabase::new(merchants(10), Faults::default());
         database.tables().is_old_open = state.0;
         database.tables().is_new_open = state.1;
 
@@ -233,7 +234,7 @@ fn a_migration_begins_only_while_the_application_writes_to_the_old_table() {
 fn a_write_that_gets_past_the_freeze_is_reported_even_if_the_log_is_slow() {
     let faults =
         Faults { log_delay: Duration::from_millis(50), stray_writes: 1, ..Faults::default() };
-    let database = Database::new(merchants(10), faults);
+    let database = FakeDatabase::new(merchants(10), faults);
     let outcome = try_run(&database, |_| {});
     assert!(outcome.unwrap_err().to_string().starts_with("the old table was written after"));
 }
@@ -248,7 +249,7 @@ fn a_write_that_gets_past_the_freeze_is_moved_if_the_switch_is_canceled_and_else
             (Faults { late_switches: 1, ..slow() }, false),
             (Faults { stalled_switches: 1, ..slow() }, true),
         ] {
-            let database = Database::new(merchants(10), faults);
+            let database = FakeDatabase::new(merchants(10), faults);
             let outcome = try_run(&database, |_| {});
 
             let tables = database.tables();
@@ -261,7 +262,8 @@ fn a_write_that_gets_past_the_freeze_is_moved_if_the_switch_is_canceled_and_else
 
 #[test]
 fn the_caller_is_shown_each_change_to_the_stuck_keys() {
-    let database = Database::new(merchants(10), Faults { failed_copies: 11, ..Faults::default() });
+    let database =
+        FakeDatabase::new(merchants(10), Faults { failed_copies: 11, ..Faults::default() });
     let mut shown = Vec::new();
     try_run_with(&database, &pacing(), |_| {}, |keys| shown.push(keys.to_vec())).unwrap();
 
@@ -270,7 +272,7 @@ fn the_caller_is_shown_each_change_to_the_stuck_keys() {
 }
 
 /// Checks that a job is overdue, that it's reported as failed, and that the table is then moved.
-fn outlast_hung_job(database: &Database, on_order: impl FnMut(&Order)) {
+fn outlast_hung_job(database: &FakeDatabase, on_order: impl FnMut(&Order)) {
     let pacing = Pacing { job_timeout: Micros::from_millis(500), max_tries: 1, ..pacing() };
     let mut shown = Vec::new();
     let orders =
@@ -285,7 +287,7 @@ fn outlast_hung_job(database: &Database, on_order: impl FnMut(&Order)) {
 #[test]
 fn a_job_that_hangs_is_stopped_and_tried_again() {
     let faults = Faults { stalled_job_statements: 1, ..Faults::default() };
-    outlast_hung_job(&Database::new(merchants(10), faults), |_| {});
+    outlast_hung_job(&FakeDatabase::new(merchants(10), faults), |_| {});
 }
 
 #[test]
@@ -297,7 +299,7 @@ fn a_job_is_stopped_whichever_statement_hangs_and_fails_only_once_that_has_ended
             Faults { stalled_job_statements: 1, ..prompt() },
             Faults { late_job_statements: 1, ..prompt() },
         ] {
-            let database = Database::new(merchants(10), faults);
+            let database = FakeDatabase::new(merchants(10), faults);
             outlast_hung_job(&database, |order| {
                 if !matches!(order, Order::Wait(Wait::JobRunning | Wait::JobOverdue(_))) {
                     assert_eq!(database.tables().stalled_statements, 0, "at {order:?}");
@@ -309,7 +311,7 @@ fn a_job_is_stopped_whichever_statement_hangs_and_fails_only_once_that_has_ended
 
 #[test]
 fn a_comparison_that_waits_too_long_for_the_log_is_stopped() {
-    let database = Database::new(merchants(10), Faults::default());
+    let database = FakeDatabase::new(merchants(10), Faults::default());
     database.tables().is_log_blocked = true;
     outlast_hung_job(&database, |order| match order {
         Order::CopyRows(_) => database.write_elsewhere(),
@@ -321,7 +323,7 @@ fn a_comparison_that_waits_too_long_for_the_log_is_stopped() {
 #[test]
 fn a_panic_stops_a_job_that_hangs() {
     let faults = Faults { stalled_job_statements: 1, ..Faults::default() };
-    let database = Database::new(merchants(10), faults);
+    let database = FakeDatabase::new(merchants(10), faults);
     let outcome = catch_unwind(|| {
         run(&database, |order| {
             if *order == Order::Wait(Wait::JobRunning) {

@@ -3,8 +3,8 @@
 mod common;
 
 use common::{first_checkpoint, new_file, new_folder, try_run, try_run_held, wait_until, NAME};
-use migrator::application::merchants;
-use migrator::database::{Database, Faults};
+use migrator::database::Database;
+use migrator::fake::{merchants, FakeDatabase, Faults};
 use migrator::storage::{CheckpointFile, Storage};
 use std::io::{self, BufRead, BufReader};
 use std::os::unix::fs::symlink;
@@ -18,12 +18,12 @@ use stet_cutover::Order;
 
 const REFUSAL: &str = "couldn't use the checkpoint: another run is using it";
 
-fn assert_refused(database: &Database, file: &CheckpointFile) {
+fn assert_refused(database: &FakeDatabase, file: &CheckpointFile) {
     let outcome = try_run(database, file, |order| panic!("a run on {:?} got {order:?}", file.0));
     assert_eq!(outcome.unwrap_err().to_string(), REFUSAL);
 }
 
-fn wait_for_save(database: &Database, file: &CheckpointFile) {
+fn wait_for_save(database: &FakeDatabase, file: &CheckpointFile) {
     let before = file.load().unwrap();
     database.write_elsewhere();
     wait_until(|| file.load().unwrap() != before);
@@ -32,7 +32,8 @@ fn wait_for_save(database: &Database, file: &CheckpointFile) {
 #[test]
 fn a_run_that_starts_during_a_switch_does_not_reopen_the_old_table() {
     let file = new_file("in-switch");
-    let database = Database::new(merchants(1000), Faults { late_switches: 1, ..Faults::default() });
+    let database =
+        FakeDatabase::new(merchants(1000), Faults { late_switches: 1, ..Faults::default() });
     let mut has_overlapped = false;
     let overlap = |order: &Order| {
         if matches!(order, Order::Switch { .. }) && database.tables().stalled_statements > 0 {
@@ -50,7 +51,7 @@ fn a_run_through_a_link_does_not_make_the_switch_that_another_is_holding() {
     let file = new_file("beside-held");
     let link = CheckpointFile(file.0.with_file_name("link"));
     symlink("checkpoint", &link.0).unwrap();
-    let database = Database::new(merchants(1000), Faults::default());
+    let database = FakeDatabase::new(merchants(1000), Faults::default());
     let overlap = || {
         assert_refused(&database, &link);
         for _ in 0..3 {
@@ -66,7 +67,7 @@ fn a_run_through_a_link_does_not_make_the_switch_that_another_is_holding() {
 fn a_run_in_another_process_has_its_file_until_it_is_killed() {
     const THIS_TEST: &str = "a_run_in_another_process_has_its_file_until_it_is_killed";
     const CHILD_FILE: &str = "CHECKPOINT_TO_HOLD";
-    let database = Database::new(merchants(1000), Faults::default());
+    let database = FakeDatabase::new(merchants(1000), Faults::default());
     if let Some(path) = env::var_os(CHILD_FILE) {
         let wait_to_be_killed = || {
             eprintln!("held");
@@ -99,7 +100,7 @@ fn a_run_in_another_process_has_its_file_until_it_is_killed() {
 fn a_refused_run_touches_neither_the_tables_nor_the_checkpoint() {
     let file = new_file("untouched");
     let reserved = file.reserve().unwrap();
-    let database = Database::new(merchants(10), Faults::default());
+    let database = FakeDatabase::new(merchants(10), Faults::default());
     assert_refused(&database, &file);
     assert_eq!(file.load().unwrap(), None);
 
@@ -116,7 +117,7 @@ fn a_refused_run_touches_neither_the_tables_nor_the_checkpoint() {
 #[test]
 fn a_run_that_ended_in_any_way_does_not_block_the_next() {
     let file = new_file("ended");
-    let database = Database::new(merchants(1000), Faults::default());
+    let database = FakeDatabase::new(merchants(1000), Faults::default());
 
     // A folder in the draft's place makes the save fail.
     fs::create_dir(file.draft_path().unwrap()).unwrap();
@@ -157,7 +158,7 @@ fn paths_to_one_file(root: &Path, has_checkpoint: bool) -> Vec<CheckpointFile> {
 fn of_runs_that_start_together_by_every_path_exactly_one_goes_ahead() {
     for round in 0..20 {
         let files = paths_to_one_file(&new_folder("together"), round % 2 == 0);
-        let database = Database::new(merchants(10), Faults::default());
+        let database = FakeDatabase::new(merchants(10), Faults::default());
         let start = Barrier::new(files.len());
         let refusals = AtomicUsize::new(0);
         let are_others_refused = || refusals.load(Ordering::Relaxed) == files.len() - 1;
@@ -183,7 +184,7 @@ fn another_run_is_refused_by_every_path_at_every_order() {
         let root = new_folder("every-order");
         let files = paths_to_one_file(&root, has_checkpoint);
         let new_hard_link = CheckpointFile(root.join("new-hard-link"));
-        let database = Database::new(merchants(10), Faults::default());
+        let database = FakeDatabase::new(merchants(10), Faults::default());
         let overlap = |order: &Order| {
             if matches!(order, Order::CopyRows(job) if job.id == 1) {
                 fs::hard_link(&files[0].0, &new_hard_link.0).unwrap();
@@ -201,12 +202,12 @@ fn a_run_keeps_to_its_file_when_its_link_is_pointed_at_another() {
     let [link, first, second] =
         ["link", "checkpoint.1", "checkpoint.2"].map(|name| CheckpointFile(root.join(name)));
     symlink(&first.0, &link.0).unwrap();
-    let database = Database::new(merchants(10), Faults::default());
+    let database = FakeDatabase::new(merchants(10), Faults::default());
     let mut other_checkpoint = None;
     let repoint = || {
         fs::remove_file(&link.0).unwrap();
         symlink(&second.0, &link.0).unwrap();
-        try_run(&Database::new(merchants(10), Faults::default()), &link, |_| {}).unwrap();
+        try_run(&FakeDatabase::new(merchants(10), Faults::default()), &link, |_| {}).unwrap();
         other_checkpoint = second.load().unwrap();
         assert_refused(&database, &first);
         database.write_elsewhere();

@@ -6,9 +6,8 @@ use common::{
     first_checkpoint, limits, new_file, pacing, try_run, wait_until, Memory, Watched, NAME,
     PATIENCE,
 };
-use migrator::application::{merchants, write_during};
-use migrator::crash::migrate_until_killed;
-use migrator::database::{Database, Death, Faults};
+use migrator::database::Database;
+use migrator::fake::{merchants, migrate_until_killed, write_during, Death, FakeDatabase, Faults};
 use migrator::storage::{CheckpointFile, Storage};
 use std::sync::atomic::{AtomicBool, Ordering};
 use std::sync::Mutex;
@@ -44,7 +43,7 @@ fn the_file_holds_a_whole_checkpoint_at_every_moment_of_a_save() {
 #[test]
 fn the_tool_saves_before_its_first_order_and_then_about_once_a_second() {
     let faults = Faults { lagging_readings: u32::MAX, ..Faults::default() };
-    let database = Database::new(merchants(10), faults);
+    let database = FakeDatabase::new(merchants(10), faults);
     let times = Mutex::new(Vec::new());
     let storage = Watched(Memory::default(), |_: &[u8]| {
         let mut times = times.lock().unwrap();
@@ -63,7 +62,7 @@ fn the_tool_saves_before_its_first_order_and_then_about_once_a_second() {
 #[test]
 fn each_switch_is_saved_before_the_new_table_opens_and_the_last_is_saved_as_made() {
     let database =
-        Database::new(merchants(10), Faults { stalled_switches: 1, ..Faults::default() });
+        FakeDatabase::new(merchants(10), Faults { stalled_switches: 1, ..Faults::default() });
     let saved_switches = Mutex::new(Vec::new());
     let storage = Watched(Memory::default(), |checkpoint: &[u8]| {
         // A tool that didn't wait for the save would open the table meanwhile.
@@ -86,7 +85,7 @@ fn each_switch_is_saved_before_the_new_table_opens_and_the_last_is_saved_as_made
 #[test]
 fn a_failed_save_ends_the_tool_with_the_old_table_open() {
     for fails_at_once in [true, false] {
-        let database = Database::new(merchants(10), Faults::default());
+        let database = FakeDatabase::new(merchants(10), Faults::default());
         let storage = Watched(Memory::default(), |checkpoint: &[u8]| {
             if fails_at_once || resumed(checkpoint, &NEW_OPEN).is_some() {
                 return Err(io::Error::other("the disk is full"));
@@ -101,7 +100,7 @@ fn a_failed_save_ends_the_tool_with_the_old_table_open() {
 
 #[test]
 fn a_hung_save_does_not_hold_the_freeze() {
-    let database = Database::new(merchants(10), Faults::default());
+    let database = FakeDatabase::new(merchants(10), Faults::default());
     let has_hung = AtomicBool::new(false);
     let has_reopened = AtomicBool::new(false);
     let storage = Watched(Memory::default(), |_: &[u8]| {
@@ -122,7 +121,7 @@ fn a_hung_save_does_not_hold_the_freeze() {
 
 #[test]
 fn a_write_that_gets_past_the_freeze_while_the_switch_is_being_saved_is_moved() {
-    let database = Database::new(merchants(10), Faults::default());
+    let database = FakeDatabase::new(merchants(10), Faults::default());
     let is_reopening = AtomicBool::new(false);
     let storage = Watched(Memory::default(), |checkpoint: &[u8]| {
         if resumed(checkpoint, &NEW_OPEN).is_some() && !is_reopening.load(Ordering::Relaxed) {
@@ -142,7 +141,7 @@ fn a_write_that_gets_past_the_freeze_while_the_switch_is_being_saved_is_moved() 
 
 #[test]
 fn a_hung_save_does_not_delay_the_reopening_after_a_restart() {
-    let database = Database::new(merchants(10), Faults::default());
+    let database = FakeDatabase::new(merchants(10), Faults::default());
     database.tables().is_old_open = false;
     let has_reopened = AtomicBool::new(false);
     let storage = Watched(Memory::default(), |_: &[u8]| {
@@ -170,7 +169,7 @@ fn a_refusal_says_why_and_touches_neither_the_tables_nor_the_checkpoint() {
             "the change log can no longer be followed from the checkpoint",
         ),
     ] {
-        let database = Database::new(merchants(10), Faults::default());
+        let database = FakeDatabase::new(merchants(10), Faults::default());
         database.write_elsewhere();
         database.tables().log_start = 1;
         database.tables().is_old_open = false;
@@ -189,14 +188,14 @@ fn a_refusal_says_why_and_touches_neither_the_tables_nor_the_checkpoint() {
 fn a_checkpoint_that_cannot_be_read_is_not_taken_for_none() {
     let file = new_file("unreadable");
     fs::create_dir(&file.0).unwrap();
-    let database = Database::new(merchants(10), Faults::default());
+    let database = FakeDatabase::new(merchants(10), Faults::default());
     let error = try_run(&database, &file, |order| panic!("it got {order:?}")).unwrap_err();
     assert!(error.to_string().starts_with("couldn't read the checkpoint"));
 }
 
 #[test]
 fn resuming_a_finished_migration_changes_no_row_but_still_notices_a_stray_write() {
-    let database = Database::new(merchants(10), Faults::default());
+    let database = FakeDatabase::new(merchants(10), Faults::default());
     let storage = Memory::default();
     try_run(&database, &storage, |_| {}).unwrap();
     database.write(2, Some(999));
@@ -227,7 +226,7 @@ fn assert_no_recopy(verified: &[Range], order: &Order) {
 /// Kills the tool at each of these moments in turn, and then lets it finish.
 fn survive(deaths: &[Death]) {
     let file = new_file(&deaths.iter().map(|death| format!("{death:?}")).collect::<String>());
-    let database = Database::new(merchants(5000), Faults::default());
+    let database = FakeDatabase::new(merchants(5000), Faults::default());
     let ((), expected) = write_during(&database, || {
         for &death in deaths {
             run_until(death, &database, &file);
@@ -246,7 +245,7 @@ fn survive(deaths: &[Death]) {
     assert!(tables.new == expected, "the new table isn't what the application wrote");
 }
 
-fn run_until(death: Death, database: &Database, file: &CheckpointFile) {
+fn run_until(death: Death, database: &FakeDatabase, file: &CheckpointFile) {
     let verified = verified_in(file);
     let started = Instant::now();
     let mut copies = 0;

@@ -3,14 +3,14 @@
 mod common;
 
 use common::{new_file, try_run, try_run_held, wait_until, Memory};
-use migrator::application::merchants;
-use migrator::database::{Database, Faults};
+use migrator::database::Database;
+use migrator::fake::{merchants, FakeDatabase, Faults};
 use std::fs;
 use std::time::Duration;
 use stet_cutover::Order;
 
 /// Writes a merchant, and trims that from the log before the tool can read it.
-fn write_and_trim(database: &Database) {
+fn write_and_trim(database: &FakeDatabase) {
     let mut tables = database.tables();
     tables.write_old(2, Some(999));
     tables.log_start = tables.log.last().unwrap().position;
@@ -24,7 +24,7 @@ fn assert_log_gone(outcome: migrator::Result<()>) {
 
 #[test]
 fn a_write_that_is_trimmed_before_it_is_read_ends_the_tool_with_the_old_table_open() {
-    let database = Database::new(merchants(1000), Faults::default());
+    let database = FakeDatabase::new(merchants(1000), Faults::default());
     assert_log_gone(try_run_held(&database, &Memory::default(), || write_and_trim(&database)));
     assert!(database.is_old_open() && !database.is_new_open());
 }
@@ -32,7 +32,7 @@ fn a_write_that_is_trimmed_before_it_is_read_ends_the_tool_with_the_old_table_op
 #[test]
 fn a_trim_of_only_other_tables_entries_ends_the_tool_which_then_has_to_start_afresh() {
     let file = new_file("trimmed-elsewhere");
-    let database = Database::new(merchants(1000), Faults::default());
+    let database = FakeDatabase::new(merchants(1000), Faults::default());
     let write_elsewhere_and_trim = || {
         let mut tables = database.tables();
         tables.log_end = 1;
@@ -54,7 +54,7 @@ fn a_trim_of_only_other_tables_entries_ends_the_tool_which_then_has_to_start_afr
 
 #[test]
 fn a_write_that_is_trimmed_after_it_is_read_is_moved() {
-    let database = Database::new(merchants(1000), Faults::default());
+    let database = FakeDatabase::new(merchants(1000), Faults::default());
     let trim_once_read = || {
         database.write(2, Some(999));
         wait_until(|| database.tables().new[&2] == 999);
@@ -69,7 +69,7 @@ fn a_write_that_is_trimmed_after_it_is_read_is_moved() {
 
 #[test]
 fn a_trim_between_the_switch_and_the_last_read_is_an_error_that_leaves_the_new_table_open() {
-    let database = Database::new(merchants(1000), Faults::default());
+    let database = FakeDatabase::new(merchants(1000), Faults::default());
     let trim_before_last_read = |order: &Order| {
         if *order == Order::Done && database.log_start() == 0 {
             write_and_trim(&database);
@@ -83,7 +83,7 @@ fn a_trim_between_the_switch_and_the_last_read_is_an_error_that_leaves_the_new_t
 
 #[test]
 fn wherever_an_unread_write_is_trimmed_the_tool_fails_and_does_not_switch() {
-    let moments: [fn(&Database, &Order) -> bool; 5] = [
+    let moments: [fn(&FakeDatabase, &Order) -> bool; 5] = [
         |_, order| matches!(order, Order::CopyRows(_)),
         |_, order| matches!(order, Order::CompareRows(_)),
         |_, order| matches!(order, Order::Freeze { .. }),
@@ -93,7 +93,8 @@ fn wherever_an_unread_write_is_trimmed_the_tool_fails_and_does_not_switch() {
     // With a slow log, the switch is due before the next read has come back.
     for log_delay in [0, 5, 50].map(Duration::from_millis) {
         for is_due in moments {
-            let database = Database::new(merchants(10), Faults { log_delay, ..Faults::default() });
+            let database =
+                FakeDatabase::new(merchants(10), Faults { log_delay, ..Faults::default() });
             let mut trimmed_at = None;
             let outcome = try_run(&database, &Memory::default(), |order| {
                 if trimmed_at.is_none() && is_due(&database, order) {
@@ -111,7 +112,7 @@ fn wherever_an_unread_write_is_trimmed_the_tool_fails_and_does_not_switch() {
 fn a_log_that_is_always_trimmed_as_far_as_it_has_been_read_does_no_harm() {
     for log_delay in [0, 5, 50].map(Duration::from_millis) {
         let faults = Faults { log_delay, trims_log_once_read: true, ..Faults::default() };
-        let database = Database::new(merchants(10), faults);
+        let database = FakeDatabase::new(merchants(10), faults);
         let mut expected = merchants(10);
         let write = |order: &Order| {
             if !matches!(order, Order::Wait(_)) {

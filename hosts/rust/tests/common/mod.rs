@@ -1,6 +1,6 @@
 #![allow(dead_code)] // No test file uses all of this.
 
-use migrator::database::Database;
+use migrator::fake::FakeDatabase;
 use migrator::hold::Hold;
 use migrator::storage::{CheckpointFile, Storage};
 use std::path::{Path, PathBuf};
@@ -27,7 +27,7 @@ pub fn first_checkpoint(name: &str) -> Vec<u8> {
 }
 
 pub fn try_run(
-    database: &Database,
+    database: &FakeDatabase,
     storage: &dyn Storage,
     on_order: impl FnMut(&Order),
 ) -> migrator::Result<()> {
@@ -35,7 +35,7 @@ pub fn try_run(
 }
 
 pub fn try_run_with_hold(
-    database: &Database,
+    database: &FakeDatabase,
     storage: &dyn Storage,
     hold: &Hold,
     mut on_order: impl FnMut(&Order),
@@ -50,7 +50,7 @@ pub fn try_run_with_hold(
 
 /// Starts held, calls `when_held` at the first wait `Held`, and then releases the cutover.
 pub fn try_run_held(
-    database: &Database,
+    database: &FakeDatabase,
     storage: &dyn Storage,
     when_held: impl FnOnce(),
 ) -> migrator::Result<()> {

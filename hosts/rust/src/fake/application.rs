@@ -1,6 +1,7 @@
 //! Stands in for the payment processor, which never stops writing.
 
-use crate::database::{set, Database, Rows};
+use super::database::{set, FakeDatabase};
+use crate::database::Rows;
 use crate::SetOnDrop;
 use std::sync::atomic::{AtomicBool, Ordering};
 use std::thread;
@@ -13,7 +14,7 @@ pub fn merchants(count: i64) -> Rows {
 
 /// Inserts, updates and deletes rows while `work` runs. Returns its result, and the rows that the
 /// application expects to find afterward.
-pub fn write_during<T>(database: &Database, work: impl FnOnce() -> T) -> (T, Rows) {
+pub fn write_during<T>(database: &FakeDatabase, work: impl FnOnce() -> T) -> (T, Rows) {
     let mut expected = database.tables().old.clone();
     let ids = expected.len() as i64 * 2 + 1;
     let is_stopping = AtomicBool::new(false);

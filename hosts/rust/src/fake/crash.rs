@@ -1,7 +1,7 @@
 //! Stands in for `kill -9`, since the database lives in the tool's own process. From the moment
 //! that the tool dies, nothing that it does reaches the tables or the disk, not even its cleanup.
 
-use crate::database::{Database, Death};
+use super::{Death, FakeDatabase};
 use crate::hold::Hold;
 use crate::storage::{CheckpointFile, Storage};
 use crate::{migrate, Result};
@@ -12,7 +12,7 @@ use stet_cutover::{FreezeLimits, Order, Pacing, StuckKey};
 
 /// Runs the tool until the database's `death` strikes, and returns once nothing of it is running.
 pub fn migrate_until_killed(
-    database: &Database,
+    database: &FakeDatabase,
     file: &CheckpointFile,
     name: &str,
     pacing: &Pacing,
@@ -42,7 +42,7 @@ pub fn migrate_until_killed(
 }
 
 struct UntilKilled<'a> {
-    database: &'a Database,
+    database: &'a FakeDatabase,
     file: Box<dyn Storage + 'a>,
     draft_path: PathBuf,
 }
