@@ -89,7 +89,7 @@ and `mismatched_keys()` show the progress.
 If a migration stalls, `stuck_keys()` says which rows to look at. A key *wastes a try* when a job
 ends with it raced or differing, or when it's the `first` of a job that fails. Once it has wasted
 `max_tries`, it's listed with its count and the latest cause until it's verified. It's still
-retried. The Rust tool's `migrate` shows its caller each change to that list.
+retried. The Rust tool's `Migration::run` shows its caller each change to that list.
 
 ## Hold it
 To copy by day and cut over at night, call `hold()` at any time, and `release()` when you're ready.
@@ -107,9 +107,9 @@ After a release, a freeze begins as soon as the other rules allow. Releasing sta
 **Hold it again after a restart.** A checkpoint doesn't keep the hold, so a resumed director may
 freeze at its first order, unless you call `hold()` before that.
 
-The Rust tool's `migrate` takes a [`Hold`](hosts/rust/src/hold.rs), with the same three methods. Call
+The Rust tool's `Migration` takes a [`Hold`](hosts/rust/src/hold.rs), with the same three methods. Call
 them from any thread while it runs. To start or resume it already held, call `hold()` before
-`migrate`, as [the demo](hosts/rust/src/main.rs) does.
+`run`, as [the demo](hosts/rust/src/main.rs) does.
 
 ## Resume it
 `checkpoint(name)` returns bytes for your tool to store, at any moment, and changes nothing. Store
@@ -158,7 +158,7 @@ Resuming is refused with the first of these that fits:
 | `WrongTables` | Both are open. Or the new one is, and the checkpoint wasn't switching, canceling or switched. Or it isn't, and the checkpoint had switched |
 | `LogGone` | The checkpoint's applied position is outside the log's span |
 
-The Rust tool's `migrate` takes a name and a `CheckpointFile`, and resumes whenever that file is
+The Rust tool's `Migration` takes a name and a `CheckpointFile`, and resumes whenever that file is
 there. It saves about once a second, and a failed save ends it with an error. If resuming is refused,
 it says why, and touches neither the tables nor the file, even if both tables are closed.
 

@@ -2,13 +2,13 @@
 
 use crate::Result;
 use std::mem;
-use std::sync::{Mutex, MutexGuard};
+use std::sync::{Arc, Mutex, MutexGuard};
 use stet_cutover::Director;
 
-/// One migration's hold. Use it before `migrate` or during it, from any thread or from its
-/// callbacks. A new one isn't held.
-#[derive(Default)]
-pub struct Hold(Mutex<State>);
+/// One migration's hold. Use it before `Migration::run` or during it, from any thread or from its
+/// callbacks. A new one isn't held, and a clone is the same hold.
+#[derive(Clone, Default)]
+pub struct Hold(Arc<Mutex<State>>);
 
 #[derive(Default)]
 struct State {

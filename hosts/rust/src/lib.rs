@@ -32,77 +32,93 @@ pub type Result<T> = std::result::Result<T, Box<dyn std::error::Error + Send + S
 const POLL_INTERVAL: Duration = Duration::from_millis(1);
 const SAVE_INTERVAL: Duration = Duration::from_secs(1);
 
-/// Moves the table. It shows each order to `on_order`, and the stuck keys to `on_stuck_keys`
-/// whenever that list changes. Neither may block, or a freeze's deadline could go unnoticed.
-///
-/// It's refused while another run has reserved `storage`. If that has a checkpoint, it carries on
-/// from there. Every statement of the earlier run has to have ended by then. To start or resume
-/// with the cutover held, call `hold.hold()` first.
-#[allow(clippy::too_many_arguments)]
-pub fn migrate(
-    database: &dyn Database,
-    storage: &dyn Storage,
-    name: &str,
-    pacing: &Pacing,
-    limits: &FreezeLimits,
-    hold: &Hold,
-    on_order: impl FnMut(&Order),
-    on_stuck_keys: impl FnMut(&[StuckKey]),
-) -> Result<()> {
-    // This is dropped last, once the threads have ended and the tables have been put right.
-    let storage =
-        storage.reserve().map_err(|error| format!("couldn't use the checkpoint: {error}"))?;
-    let stored =
-        storage.load().map_err(|error| format!("couldn't read the checkpoint: {error}"))?;
-    let director = match &stored {
-        Some(checkpoint) => resume(database, checkpoint, name, pacing, limits)?,
-        None => begin(database, pacing, limits)?,
-    };
-    let tool = Tool {
-        database,
-        storage: &*storage,
-        name,
-        hold,
-        log_start: director.applied()?,
-        director: Mutex::new(director),
-        started: Instant::now(),
-        saved_switch: AtomicI64::new(0),
-        is_stopping: AtomicBool::new(false),
-    };
-    // Otherwise a crash in an early freeze would leave nothing to resume from.
-    if stored.is_none() {
-        tool.save()?;
-    }
-    thread::scope(|scope| {
-        let _stop = SetOnDrop(&tool.is_stopping);
-        tool.obey_orders(scope, on_order, on_stuck_keys)
-    })
+/// One table's migration: the database that it's in, where its checkpoint is kept, and its settings.
+pub struct Migration<'a, D, S> {
+    pub database: &'a D,
+    pub storage: &'a S,
+    /// Only this tells one migration's checkpoint from another's, so name the database in it too.
+    pub name: &'a str,
+    pub pacing: Pacing,
+    pub limits: FreezeLimits,
+    /// To start or resume with the cutover held, call `hold.hold()` before `run`.
+    pub hold: Hold,
 }
 
-fn begin(database: &dyn Database, pacing: &Pacing, limits: &FreezeLimits) -> Result<Director> {
-    // An earlier run may have switched already, or died in a freeze.
-    if database.is_new_open() {
-        return Err("the new table is already open, so a copy would undo its writes".into());
-    }
-    if !database.is_old_open() {
-        return Err("both tables are closed: stop any switch, and then reopen the old one".into());
+impl<D: Database, S: Storage> Migration<'_, D, S> {
+    /// Moves the table. It shows each order to `on_order`, and the stuck keys to `on_stuck_keys`
+    /// whenever that list changes. Neither may block, or a freeze's deadline could go unnoticed.
+    ///
+    /// It's refused while another run has reserved the storage. If that has a checkpoint, it
+    /// carries on from there. Every statement of the earlier run has to have ended by then.
+    pub fn run(
+        &self,
+        on_order: impl FnMut(&Order),
+        on_stuck_keys: impl FnMut(&[StuckKey]),
+    ) -> Result<()> {
+        let storage = self
+            .storage
+            .reserve()
+            .map_err(|error| format!("couldn't use the checkpoint: {error}"))?;
+        self.run_reserved(&*storage, on_order, on_stuck_keys)
     }
 
-    Ok(Director::new(database.log_end(), pacing, limits)?)
-}
+    /// Returns only once its threads have ended and the tables have been put right, so that the
+    /// reservation outlasts them.
+    fn run_reserved(
+        &self,
+        storage: &dyn Storage,
+        on_order: impl FnMut(&Order),
+        on_stuck_keys: impl FnMut(&[StuckKey]),
+    ) -> Result<()> {
+        let stored =
+            storage.load().map_err(|error| format!("couldn't read the checkpoint: {error}"))?;
+        let director = match &stored {
+            Some(checkpoint) => self.resume(checkpoint)?,
+            None => self.begin()?,
+        };
+        let tool = Tool {
+            database: self.database,
+            storage,
+            name: self.name,
+            hold: &self.hold,
+            log_start: director.applied()?,
+            director: Mutex::new(director),
+            started: Instant::now(),
+            saved_switch: AtomicI64::new(0),
+            is_stopping: AtomicBool::new(false),
+        };
+        // Otherwise a crash in an early freeze would leave nothing to resume from.
+        if stored.is_none() {
+            tool.save()?;
+        }
+        thread::scope(|scope| {
+            let _stop = SetOnDrop(&tool.is_stopping);
+            tool.obey_orders(scope, on_order, on_stuck_keys)
+        })
+    }
 
-fn resume(
-    database: &dyn Database,
-    checkpoint: &[u8],
-    name: &str,
-    pacing: &Pacing,
-    limits: &FreezeLimits,
-) -> Result<Director> {
-    let tables =
-        OpenTables { is_old_open: database.is_old_open(), is_new_open: database.is_new_open() };
-    let log = LogSpan { first: database.log_start(), last: database.log_end() };
-    Director::resume(checkpoint, name, pacing, limits, Micros(0), &tables, &log)
-        .map_err(|error| format!("couldn't resume: {error}").into())
+    fn begin(&self) -> Result<Director> {
+        // An earlier run may have switched already, or died in a freeze.
+        if self.database.is_new_open() {
+            return Err("the new table is already open, so a copy would undo its writes".into());
+        }
+        if !self.database.is_old_open() {
+            return Err(
+                "both tables are closed: stop any switch, and then reopen the old one".into()
+            );
+        }
+
+        Ok(Director::new(self.database.log_end(), &self.pacing, &self.limits)?)
+    }
+
+    fn resume(&self, checkpoint: &[u8]) -> Result<Director> {
+        let Self { database, name, pacing, limits, .. } = self;
+        let tables =
+            OpenTables { is_old_open: database.is_old_open(), is_new_open: database.is_new_open() };
+        let log = LogSpan { first: database.log_start(), last: database.log_end() };
+        Director::resume(checkpoint, name, pacing, limits, Micros(0), &tables, &log)
+            .map_err(|error| format!("couldn't resume: {error}").into())
+    }
 }
 
 struct Tool<'a> {

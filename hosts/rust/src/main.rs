@@ -1,15 +1,14 @@
 //! Moves a busy merchant table through lag, a failed copy, a stalled freeze, a crash and a hold,
 //! and prints the orders.
 
-use migrator::fake::{merchants, migrate_until_killed, write_during, Death, FakeDatabase, Faults};
+use migrator::fake::{merchants, write_during, Death, FakeDatabase, Faults};
 use migrator::hold::Hold;
 use migrator::storage::CheckpointFile;
+use migrator::Migration;
 use std::time::UNIX_EPOCH;
 use std::{env, fs};
 use stet_cutover::stet::Micros;
 use stet_cutover::{FreezeLimits, Job, Order, Pacing, StuckKey, Wait};
-
-const NAME: &str = "merchants";
 
 fn main() -> migrator::Result<()> {
     let faults =
@@ -25,7 +24,14 @@ fn main() -> migrator::Result<()> {
     // The database is new each time, so an earlier demo's checkpoint mustn't be found.
     let folder = env::temp_dir().join(format!("migrator-{}", UNIX_EPOCH.elapsed()?.as_nanos()));
     fs::create_dir(&folder)?;
-    let file = CheckpointFile(folder.join("checkpoint"));
+    let migration = Migration {
+        database: &database,
+        storage: &CheckpointFile(folder.join("checkpoint")),
+        name: "demo.merchants",
+        pacing,
+        limits,
+        hold: Hold::default(),
+    };
 
     let mut previous = None;
     let mut show_order = |order: &Order| {
@@ -43,35 +49,17 @@ fn main() -> migrator::Result<()> {
                 database.tables().death = Some(Death::InFreeze);
             }
         };
-        migrate_until_killed(
-            &database,
-            &file,
-            NAME,
-            &pacing,
-            &limits,
-            watch_order,
-            show_stuck_keys,
-        )?;
+        migration.run_until_killed(watch_order, show_stuck_keys)?;
         println!("KILLED   and started again from its checkpoint, with the cutover held");
-        let hold = Hold::default();
-        hold.hold();
+        migration.hold.hold();
         let release_when_ready = |order: &Order| {
             show_order(order);
             if *order == Order::Wait(Wait::Held) {
                 println!("RELEASED");
-                hold.release();
+                migration.hold.release();
             }
         };
-        migrator::migrate(
-            &database,
-            &file,
-            NAME,
-            &pacing,
-            &limits,
-            &hold,
-            release_when_ready,
-            show_stuck_keys,
-        )
+        migration.run(release_when_ready, show_stuck_keys)
     });
     fs::remove_dir_all(folder)?;
     outcome?;

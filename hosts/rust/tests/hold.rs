@@ -7,6 +7,7 @@ use migrator::database::Database;
 use migrator::fake::{merchants, write_during, FakeDatabase, Faults};
 use migrator::hold::Hold;
 use migrator::storage::Storage;
+use migrator::Migration;
 use std::sync::{mpsc, Once};
 use std::thread;
 use std::time::{Duration, Instant};
@@ -32,7 +33,7 @@ fn limits() -> FreezeLimits {
 /// Runs the tool while the application writes, checks that nothing is lost, and returns the orders.
 fn migrate(
     database: &FakeDatabase,
-    storage: &dyn Storage,
+    storage: &impl Storage,
     hold: &Hold,
     mut on_order: impl FnMut(&Order),
 ) -> Vec<Order> {
@@ -44,7 +45,15 @@ fn migrate(
         orders.push(order.clone());
     };
     let (outcome, expected) = write_during(database, || {
-        migrator::migrate(database, storage, NAME, &pacing(), &limits(), hold, keep_order, |_| {})
+        Migration {
+            database,
+            storage,
+            name: NAME,
+            pacing: pacing(),
+            limits: limits(),
+            hold: hold.clone(),
+        }
+        .run(keep_order, |_| {})
     });
     outcome.unwrap();
 

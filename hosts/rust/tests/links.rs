@@ -2,9 +2,9 @@
 
 mod common;
 
-use common::{limits, new_folder, pacing, try_run, NAME};
+use common::{migration, new_folder, try_run};
 use migrator::database::Database;
-use migrator::fake::{merchants, migrate_until_killed, Death, FakeDatabase, Faults};
+use migrator::fake::{merchants, Death, FakeDatabase, Faults};
 use migrator::storage::{CheckpointFile, Storage};
 use std::fs;
 use std::os::unix::fs::symlink;
@@ -29,7 +29,7 @@ fn the_next_release_resumes_from_the_file_that_both_link_to() {
 
         let database = FakeDatabase::new(merchants(1000), Faults::default());
         database.tables().death = Some(Death::InFreeze);
-        migrate_until_killed(&database, &r1, NAME, &pacing(), &limits(), |_| {}, |_| {}).unwrap();
+        migration(&database, &r1).run_until_killed(|_| {}, |_| {}).unwrap();
         assert!([&r1, &r2, &between].iter().all(|file| file.0.is_symlink()));
         assert!(root.join("shared/checkpoint").is_file());
 

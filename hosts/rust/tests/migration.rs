@@ -2,10 +2,10 @@
 
 mod common;
 
-use common::Memory;
+use common::{migration, Memory};
 use migrator::database::{Database, Rows};
 use migrator::fake::{merchants, write_during, FakeDatabase, Faults, Read};
-use migrator::hold::Hold;
+use migrator::Migration;
 use std::panic::catch_unwind;
 use std::time::{Duration, Instant};
 use stet_cutover::stet::Micros;
@@ -36,16 +36,8 @@ fn try_run_with(
         orders.push(order.clone());
     };
     let storage = Memory::default();
-    let outcome = migrator::migrate(
-        database,
-        &storage,
-        "merchants",
-        pacing,
-        &limits,
-        &Hold::default(),
-        keep_order,
-        on_stuck_keys,
-    );
+    let outcome = Migration { pacing: *pacing, limits, ..migration(database, &storage) }
+        .run(keep_order, on_stuck_keys);
     let has_overwritten = database.tables().has_tool_written_while_open;
     assert!(!has_overwritten, "the tool wrote to the new table while it was open");
     outcome.map(|()| orders)

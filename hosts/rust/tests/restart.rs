@@ -3,12 +3,13 @@
 mod common;
 
 use common::{
-    first_checkpoint, limits, new_file, pacing, try_run, wait_until, Memory, Watched, NAME,
-    PATIENCE,
+    first_checkpoint, limits, migration, new_file, pacing, try_run, wait_until, Memory, Watched,
+    NAME, PATIENCE,
 };
 use migrator::database::Database;
-use migrator::fake::{merchants, migrate_until_killed, write_during, Death, FakeDatabase, Faults};
+use migrator::fake::{merchants, write_during, Death, FakeDatabase, Faults};
 use migrator::storage::{CheckpointFile, Storage};
+use migrator::Migration;
 use std::sync::atomic::{AtomicBool, Ordering};
 use std::sync::Mutex;
 use std::time::{Duration, Instant};
@@ -268,7 +269,7 @@ fn run_until(death: Death, database: &FakeDatabase, file: &CheckpointFile) {
         database.tables().death = Some(death);
     }
     let pacing = Pacing { max_rows: 100, ..pacing() };
-    migrate_until_killed(database, file, NAME, &pacing, &limits(), on_order, |_| {}).unwrap();
+    Migration { pacing, ..migration(database, file) }.run_until_killed(on_order, |_| {}).unwrap();
 }
 
 #[test]

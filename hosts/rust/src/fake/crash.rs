@@ -2,42 +2,40 @@
 //! that the tool dies, nothing that it does reaches the tables or the disk, not even its cleanup.
 
 use super::{Death, FakeDatabase};
-use crate::hold::Hold;
 use crate::storage::{CheckpointFile, Storage};
-use crate::{migrate, Result};
+use crate::{Migration, Result};
 use std::panic::{catch_unwind, resume_unwind, AssertUnwindSafe};
 use std::path::PathBuf;
 use std::{fs, io, mem};
-use stet_cutover::{FreezeLimits, Order, Pacing, StuckKey};
+use stet_cutover::{Order, StuckKey};
 
-/// Runs the tool until the database's `death` strikes, and returns once nothing of it is running.
-pub fn migrate_until_killed(
-    database: &FakeDatabase,
-    file: &CheckpointFile,
-    name: &str,
-    pacing: &Pacing,
-    limits: &FreezeLimits,
-    mut on_order: impl FnMut(&Order),
-    on_stuck_keys: impl FnMut(&[StuckKey]),
-) -> Result<()> {
-    struct Killed;
-    let stop_if_dead = |order: &Order| {
-        if database.is_tool_dead() {
-            resume_unwind(Box::new(Killed));
+impl Migration<'_, FakeDatabase, CheckpointFile> {
+    /// Runs until the database's `death` strikes, and returns once nothing of the tool is running.
+    pub fn run_until_killed(
+        &self,
+        mut on_order: impl FnMut(&Order),
+        on_stuck_keys: impl FnMut(&[StuckKey]),
+    ) -> Result<()> {
+        struct Killed;
+        let Self { database, storage: file, .. } = self;
+        let stop_if_dead = |order: &Order| {
+            if database.is_tool_dead() {
+                resume_unwind(Box::new(Killed));
+            }
+            on_order(order);
+        };
+        let storage =
+            UntilKilled { database, file: file.reserve()?, draft_path: file.draft_path()? };
+        let outcome = catch_unwind(AssertUnwindSafe(|| {
+            self.run_reserved(&storage, stop_if_dead, on_stuck_keys)
+        }));
+
+        let has_died = mem::take(&mut database.tables().is_tool_dead);
+        match outcome {
+            Err(panic) if !panic.is::<Killed>() => resume_unwind(panic),
+            Ok(outcome) if !has_died => outcome.and(Err("the tool was never killed".into())),
+            _ => Ok(()),
         }
-        on_order(order);
-    };
-    let storage = UntilKilled { database, file: file.reserve()?, draft_path: file.draft_path()? };
-    let hold = Hold::default();
-    let outcome = catch_unwind(AssertUnwindSafe(|| {
-        migrate(database, &storage, name, pacing, limits, &hold, stop_if_dead, on_stuck_keys)
-    }));
-
-    let has_died = mem::take(&mut database.tables().is_tool_dead);
-    match outcome {
-        Err(panic) if !panic.is::<Killed>() => resume_unwind(panic),
-        Ok(outcome) if !has_died => outcome.and(Err("the tool was never killed".into())),
-        _ => Ok(()),
     }
 }
 

@@ -7,6 +7,5 @@ mod database;
 mod faults;
 
 pub use application::{merchants, write_during};
-pub use crash::migrate_until_killed;
 pub use database::{FakeDatabase, Tables};
 pub use faults::{Death, Faults, Read};

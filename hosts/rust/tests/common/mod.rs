@@ -3,6 +3,7 @@
 use migrator::fake::FakeDatabase;
 use migrator::hold::Hold;
 use migrator::storage::{CheckpointFile, Storage};
+use migrator::Migration;
 use std::path::{Path, PathBuf};
 use std::sync::Mutex;
 use std::time::{Duration, Instant};
@@ -26,9 +27,24 @@ pub fn first_checkpoint(name: &str) -> Vec<u8> {
     Director::new(0, &pacing(), &limits()).unwrap().checkpoint(name).unwrap()
 }
 
+/// A migration with the usual settings, which isn't held.
+pub fn migration<'a, S>(
+    database: &'a FakeDatabase,
+    storage: &'a S,
+) -> Migration<'a, FakeDatabase, S> {
+    Migration {
+        database,
+        storage,
+        name: NAME,
+        pacing: pacing(),
+        limits: limits(),
+        hold: Hold::default(),
+    }
+}
+
 pub fn try_run(
     database: &FakeDatabase,
-    storage: &dyn Storage,
+    storage: &impl Storage,
     on_order: impl FnMut(&Order),
 ) -> migrator::Result<()> {
     try_run_with_hold(database, storage, &Hold::default(), on_order)
@@ -36,7 +52,7 @@ pub fn try_run(
 
 pub fn try_run_with_hold(
     database: &FakeDatabase,
-    storage: &dyn Storage,
+    storage: &impl Storage,
     hold: &Hold,
     mut on_order: impl FnMut(&Order),
 ) -> migrator::Result<()> {
@@ -45,13 +61,13 @@ pub fn try_run_with_hold(
         assert!(started.elapsed() < PATIENCE, "stuck at {order:?}");
         on_order(order);
     };
-    migrator::migrate(database, storage, NAME, &pacing(), &limits(), hold, watch_order, |_| {})
+    Migration { hold: hold.clone(), ..migration(database, storage) }.run(watch_order, |_| {})
 }
 
 /// Starts held, calls `when_held` at the first wait `Held`, and then releases the cutover.
 pub fn try_run_held(
     database: &FakeDatabase,
-    storage: &dyn Storage,
+    storage: &impl Storage,
     when_held: impl FnOnce(),
 ) -> migrator::Result<()> {
     let hold = Hold::default();
