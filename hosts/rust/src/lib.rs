@@ -9,18 +9,25 @@ pub mod fake;
 pub mod hold;
 pub mod storage;
 
-use database::{Database, Interrupt, LogTrimmed, Rows};
+mod follower;
+mod saver;
+mod shared;
+mod threads;
+
+use database::{Database, Interrupt, Rows};
+use follower::follow_log;
 use hold::Hold;
-use std::sync::atomic::{AtomicBool, AtomicI64, Ordering};
-use std::sync::{Mutex, MutexGuard};
+use saver::Saver;
+use shared::Shared;
 use std::thread::{self, Scope, ScopedJoinHandle};
-use std::time::{Duration, Instant};
+use std::time::Instant;
 use stet_cutover::stet::{Error, Micros};
 use stet_cutover::{
-    Batch, Change, Coverage, Director, FreezeLimits, Health, Job, LogSpan, OpenTables, Order,
-    Pacing, Phase, Refusal, StuckKey, Wait,
+    Coverage, Director, FreezeLimits, Health, Job, LogSpan, OpenTables, Order, Pacing, Phase,
+    Refusal, StuckKey, Wait,
 };
 use storage::Storage;
+use threads::{join, join_finished, POLL_INTERVAL};
 
 /// Runs the README's example as a test.
 #[cfg(doctest)]
@@ -28,9 +35,6 @@ use storage::Storage;
 struct Readme;
 
 pub type Result<T> = std::result::Result<T, Box<dyn std::error::Error + Send + Sync>>;
-
-const POLL_INTERVAL: Duration = Duration::from_millis(1);
-const SAVE_INTERVAL: Duration = Duration::from_secs(1);
 
 /// One table's migration: the database that it's in, where its checkpoint is kept, and its settings.
 pub struct Migration<'a, D, S> {
@@ -76,23 +80,16 @@ impl<D: Database, S: Storage> Migration<'_, D, S> {
             Some(checkpoint) => self.resume(checkpoint)?,
             None => self.begin()?,
         };
-        let tool = Tool {
-            database: self.database,
-            storage,
-            name: self.name,
-            hold: &self.hold,
-            log_start: director.applied()?,
-            director: Mutex::new(director),
-            started: Instant::now(),
-            saved_switch: AtomicI64::new(0),
-            is_stopping: AtomicBool::new(false),
-        };
+        let shared = Shared::new(self.database, director);
+        let saver = Saver::new(&shared, storage, self.name);
+        let tool = Tool { shared: &shared, saver: &saver, hold: &self.hold };
+
         // Otherwise a crash in an early freeze would leave nothing to resume from.
         if stored.is_none() {
-            tool.save()?;
+            saver.save()?;
         }
         thread::scope(|scope| {
-            let _stop = SetOnDrop(&tool.is_stopping);
+            let _stop = shared.stop_on_drop();
             tool.obey_orders(scope, on_order, on_stuck_keys)
         })
     }
@@ -122,31 +119,16 @@ impl<D: Database, S: Storage> Migration<'_, D, S> {
 }
 
 struct Tool<'a> {
-    database: &'a dyn Database,
-    storage: &'a dyn Storage,
-    name: &'a str,
+    shared: &'a Shared<'a>,
+    saver: &'a Saver<'a>,
     hold: &'a Hold,
-    log_start: u64,
-    director: Mutex<Director>,
-    started: Instant,
-    /// The latest freeze whose switch this run has saved, or 0.
-    saved_switch: AtomicI64,
-    is_stopping: AtomicBool,
 }
 
 impl Tool<'_> {
-    fn director(&self) -> MutexGuard<'_, Director> {
-        self.director.lock().unwrap()
-    }
-
-    fn now(&self) -> Micros {
-        self.started.elapsed().into()
-    }
-
     fn next_order(&self) -> Result<Order> {
-        let mut director = self.director();
+        let mut director = self.shared.director();
         self.hold.tell(&mut director)?;
-        Ok(director.next_order(self.now())?)
+        Ok(director.next_order(self.shared.now())?)
     }
 
     fn obey_orders<'scope>(
@@ -156,7 +138,7 @@ impl Tool<'_> {
         mut on_stuck_keys: impl FnMut(&[StuckKey]),
     ) -> Result<()> {
         let mut threads =
-            vec![scope.spawn(|| self.follow_log()), scope.spawn(|| self.keep_saving())];
+            vec![scope.spawn(|| follow_log(self.shared)), scope.spawn(|| self.saver.keep_saving())];
         let mut table_orders = TableOrders { tool: self, running: None };
         let mut latest_job = LatestJob::default();
         let mut shown_keys = Vec::new();
@@ -165,14 +147,14 @@ impl Tool<'_> {
             table_orders.join_finished()?;
 
             // A freeze ignores lag, and a blocked reading would hide its deadline.
-            if self.director().phase()? == Phase::Live {
+            if self.shared.director().phase()? == Phase::Live {
                 self.measure_health()?;
             }
             let order = self.next_order()?;
 
             // Only a job's end changes the list.
             if !matches!(order, Order::Wait(Wait::JobRunning | Wait::JobOverdue(_))) {
-                let stuck_keys = self.director().stuck_keys()?;
+                let stuck_keys = self.shared.director().stuck_keys()?;
                 if stuck_keys != shown_keys {
                     on_stuck_keys(&stuck_keys);
                     shown_keys = stuck_keys;
@@ -213,8 +195,8 @@ impl Tool<'_> {
         match *order {
             Order::Freeze { .. } if self.is_called_off()? => {}
             Order::Freeze { freeze, .. } => {
-                if let Ok(frozen_at) = self.database.close_old(interrupt) {
-                    match self.director().report_frozen(freeze, frozen_at) {
+                if let Ok(frozen_at) = self.shared.database.close_old(interrupt) {
+                    match self.shared.director().report_frozen(freeze, frozen_at) {
                         // The freeze was given up while its statement ran.
                         Err(Error::Failed(Refusal::NoSuchOrder)) => {}
                         outcome => outcome?,
@@ -224,25 +206,27 @@ impl Tool<'_> {
             Order::Switch { freeze, .. } => {
                 // The follower may not have met a trim yet. If one took anything unread, it never
                 // gets to the log's start, and its error interrupts this wait.
-                if self.wait_until_saved(freeze, interrupt)
-                    && self.wait_until_applied(self.database.log_start(), interrupt)?
+                if self.saver.wait_until_switch_saved(freeze, interrupt)
+                    && self
+                        .shared
+                        .wait_until_applied(self.shared.database.log_start(), interrupt)?
                     && !self.is_called_off()?
-                    && self.database.open_new(interrupt).is_ok()
+                    && self.shared.database.open_new(interrupt).is_ok()
                 {
-                    self.director().report_switched(freeze)?;
+                    self.shared.director().report_switched(freeze)?;
                 }
             }
             // The switch's statement has ended by now, so the new table can't open any later.
             Order::CancelSwitch(freeze) => {
-                if self.database.is_new_open() {
-                    self.director().report_switched(freeze)?;
+                if self.shared.database.is_new_open() {
+                    self.shared.director().report_switched(freeze)?;
                 } else {
-                    self.director().report_switch_canceled(freeze)?;
+                    self.shared.director().report_switch_canceled(freeze)?;
                 }
             }
             Order::Reopen { freeze, .. } => {
-                self.database.reopen_old();
-                self.director().report_reopened(freeze, self.now())?;
+                self.shared.database.reopen_old();
+                self.shared.director().report_reopened(freeze, self.shared.now())?;
             }
             _ => unreachable!("{order:?} isn't about a table"),
         }
@@ -252,137 +236,24 @@ impl Tool<'_> {
     /// A hold counts from the moment that it's made, although its interrupt comes only after the
     /// next order. The lock keeps the director from being told between these two tests.
     fn is_called_off(&self) -> Result<bool> {
-        let director = self.director();
+        let director = self.shared.director();
         Ok(self.hold.is_untold()
             || matches!(director.phase()?, Phase::Canceling { .. } | Phase::Reopening { .. }))
     }
 
-    /// Ends once the switch has been saved as made. No other thread saves meanwhile, so an older
-    /// checkpoint never replaces a newer one.
-    fn keep_saving(&self) -> Result<()> {
-        let mut saved_at = Instant::now();
-        while !self.is_stopping.load(Ordering::Relaxed) {
-            if saved_at.elapsed() >= SAVE_INTERVAL || self.is_save_urgent()? {
-                saved_at = Instant::now();
-                if let Phase::Switched { .. } = self.save()? {
-                    break;
-                }
-            }
-            thread::sleep(POLL_INTERVAL);
-        }
-        Ok(())
-    }
-
-    fn is_save_urgent(&self) -> Result<bool> {
-        let director = self.director();
-        Ok(match director.phase()? {
-            Phase::Switching { .. } => !self.is_switch_saved(director.freezes()?),
-            Phase::Switched { .. } => true,
-            _ => false,
-        })
-    }
-
-    /// Returns the phase that was saved.
-    fn save(&self) -> Result<Phase> {
-        let director = self.director();
-        let checkpoint = director.checkpoint(self.name)?;
-        let (phase, freeze) = (director.phase()?, director.freezes()?);
-        // A save that hangs mustn't keep the director from the other threads.
-        drop(director);
-
-        self.storage
-            .save(&checkpoint)
-            .map_err(|error| format!("couldn't save the checkpoint: {error}"))?;
-        if let Phase::Switching { .. } = phase {
-            self.saved_switch.store(freeze, Ordering::Release);
-        }
-        Ok(phase)
-    }
-
-    fn is_switch_saved(&self, freeze: i64) -> bool {
-        self.saved_switch.load(Ordering::Acquire) == freeze
-    }
-
-    /// Returns false if the switch is called off first.
-    fn wait_until_saved(&self, freeze: i64, interrupt: &Interrupt) -> bool {
-        while !interrupt.is_sent() {
-            if self.is_switch_saved(freeze) {
-                return true;
-            }
-            thread::sleep(POLL_INTERVAL);
-        }
-        false
-    }
-
-    /// Returns false if it's interrupted first.
-    fn wait_until_applied(&self, position: u64, interrupt: &Interrupt) -> Result<bool> {
-        while !interrupt.is_sent() {
-            if self.director().applied()? >= position {
-                return Ok(true);
-            }
-            thread::sleep(POLL_INTERVAL);
-        }
-        Ok(false)
-    }
-
     fn measure_health(&self) -> Result<()> {
         let health = Health {
-            measured_at: self.now(),
-            replica_lag: self.database.replica_lag().into(),
-            log_end: self.database.log_end(),
+            measured_at: self.shared.now(),
+            replica_lag: self.shared.database.replica_lag().into(),
+            log_end: self.shared.database.log_end(),
         };
-        Ok(self.director().report_health(&health)?)
-    }
-
-    /// Ends once the log has been read as far as the switch.
-    fn follow_log(&self) -> Result<()> {
-        let mut after = self.log_start;
-        let mut is_last_read = false;
-        while !is_last_read && !self.is_stopping.load(Ordering::Relaxed) {
-            is_last_read = matches!(self.director().phase()?, Phase::Switched { .. });
-
-            // A batch ends where the reading did. If it ended at this table's last change, the
-            // other tables' entries would look like a backlog that never drains.
-            let (writes, through) = self.database.read_log(after).map_err(|LogTrimmed| {
-                format!("the change log no longer reaches back to position {after}")
-            })?;
-            let changes = writes
-                .iter()
-                .map(|write| Change { position: write.position, key: write.key })
-                .collect();
-
-            // The director has to hear of a change before it's applied.
-            self.director().report_changes(&Batch { after, through, changes })?;
-            if !writes.is_empty() && !self.wait_until_safe_to_apply()? {
-                break;
-            }
-            self.database.apply(&writes);
-            self.director().report_applied(through)?;
-            after = through;
-            thread::sleep(POLL_INTERVAL);
-        }
-        Ok(())
-    }
-
-    /// A write that got past the freeze could replace a newer one in a table that may be open.
-    /// Returns false if the reported changes are never to be applied.
-    fn wait_until_safe_to_apply(&self) -> Result<bool> {
-        while !self.is_stopping.load(Ordering::Relaxed) {
-            let phase = self.director().phase()?;
-            match phase {
-                Phase::Switching { .. } | Phase::Canceling { .. } => thread::sleep(POLL_INTERVAL),
-                Phase::Switched { .. } => break,
-                // No switch will be ordered until they're applied.
-                _ => return Ok(true),
-            }
-        }
-        Ok(false)
+        Ok(self.shared.director().report_health(&health)?)
     }
 
     fn read_chunk(&self, job: &Job, interrupt: &Interrupt) -> Option<(Rows, Coverage)> {
         let max_rows = job.max_rows as usize;
         let (rows, snapshot) =
-            self.database.read_old(job.first, job.last, max_rows, interrupt).ok()?;
+            self.shared.database.read_old(job.first, job.last, max_rows, interrupt).ok()?;
         let last = match rows.last_key_value() {
             Some((&key, _)) if rows.len() == max_rows => key,
             _ => job.last,
@@ -391,18 +262,18 @@ impl Tool<'_> {
     }
 
     fn report_failed(&self, job: &Job) -> Result<()> {
-        Ok(self.director().report_job_failed(job.id, self.now())?)
+        Ok(self.shared.director().report_job_failed(job.id, self.shared.now())?)
     }
 
     fn copy(&self, job: &Job, interrupt: &Interrupt) -> Result<()> {
         let Some((rows, coverage)) = self.read_chunk(job, interrupt) else {
             return self.report_failed(job);
         };
-        let written = self.database.replace_new(job.first, coverage.last, rows, interrupt);
+        let written = self.shared.database.replace_new(job.first, coverage.last, rows, interrupt);
         if written.is_err() || interrupt.is_sent() {
             return self.report_failed(job);
         }
-        Ok(self.director().report_copied(&coverage, self.now())?)
+        Ok(self.shared.director().report_copied(&coverage, self.shared.now())?)
     }
 
     fn compare(&self, job: &Job, interrupt: &Interrupt) -> Result<()> {
@@ -410,21 +281,21 @@ impl Tool<'_> {
             return self.report_failed(job);
         };
         let wait_began = Instant::now();
-        if !self.wait_until_applied(coverage.snapshot, interrupt)? {
+        if !self.shared.wait_until_applied(coverage.snapshot, interrupt)? {
             return self.report_failed(job);
         }
         let log_wait = wait_began.elapsed().into();
-        let new = match self.database.read_new(job.first, coverage.last, interrupt) {
+        let new = match self.shared.database.read_new(job.first, coverage.last, interrupt) {
             Ok(new) if !interrupt.is_sent() => new,
             _ => return self.report_failed(job),
         };
         let keys = old.keys().chain(new.keys()).copied();
         let differing: Vec<i64> = keys.filter(|key| old.get(key) != new.get(key)).collect();
-        Ok(self.director().report_compared_with_wait(
+        Ok(self.shared.director().report_compared_with_wait(
             &coverage,
             &differing,
             log_wait,
-            self.now(),
+            self.shared.now(),
         )?)
     }
 }
@@ -497,29 +368,8 @@ impl Drop for TableOrders<'_> {
             // The migration already has its outcome.
             let _ = running.thread.join();
         }
-        if !self.tool.database.is_new_open() {
-            self.tool.database.reopen_old();
+        if !self.tool.shared.database.is_new_open() {
+            self.tool.shared.database.reopen_old();
         }
-    }
-}
-
-/// Passes on the error of any thread that has ended with one.
-fn join_finished(threads: &mut Vec<ScopedJoinHandle<Result<()>>>) -> Result<()> {
-    while let Some(at) = threads.iter().position(|thread| thread.is_finished()) {
-        join(threads.swap_remove(at))?;
-    }
-    Ok(())
-}
-
-fn join(thread: ScopedJoinHandle<Result<()>>) -> Result<()> {
-    thread.join().map_err(|_| "a thread panicked")?
-}
-
-/// Tells a scope's threads to stop, even if the scope ends with a panic.
-struct SetOnDrop<'a>(&'a AtomicBool);
-
-impl Drop for SetOnDrop<'_> {
-    fn drop(&mut self) {
-        self.0.store(true, Ordering::Relaxed);
     }
 }

@@ -2,7 +2,7 @@
 
 use super::database::{set, FakeDatabase};
 use crate::database::Rows;
-use crate::SetOnDrop;
+use crate::threads::SetOnDrop;
 use std::sync::atomic::{AtomicBool, Ordering};
 use std::thread;
 use std::time::Duration;
