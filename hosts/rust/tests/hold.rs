@@ -2,65 +2,36 @@
 
 mod common;
 
-use common::{Memory, Watched};
+use common::{
+    first_checkpoint, limits, migration, pacing, run_under_load, switch_in, Memory, Watched, NAME,
+    PATIENCE,
+};
 use migrator::database::Database;
-use migrator::fake::{merchants, write_during, FakeDatabase, Faults};
+use migrator::fake::{merchants, FakeDatabase, Faults};
 use migrator::hold::Hold;
 use migrator::storage::Storage;
 use migrator::Migration;
 use std::sync::{mpsc, Once};
 use std::thread;
-use std::time::{Duration, Instant};
 use stet_cutover::stet::Micros;
-use stet_cutover::{Director, FreezeLimits, LogSpan, OpenTables, Order, Pacing, Setback, Wait};
+use stet_cutover::{FreezeLimits, Order, Pacing, Setback, Wait};
 
-const NAME: &str = "merchants";
-const PATIENCE: Duration = Duration::from_secs(60);
 const HELD: Order = Order::Wait(Wait::Held);
 const CALLED_OFF: Order = Order::Reopen { freeze: 1, cause: Setback::Held };
 
-/// The busy merchant's jobs leave gaps for the wait `Held`, even on a slow machine.
-fn pacing() -> Pacing {
-    Pacing { retry_pause: Micros::from_millis(200), ..Pacing::default() }
-}
-
-/// No freeze runs out here, so only a hold can end one that stalls.
-fn limits() -> FreezeLimits {
-    let cooldown = Micros::from_millis(10);
-    FreezeLimits { cooldown, ..FreezeLimits::with_defaults(PATIENCE.into(), 100) }
-}
-
-/// Runs the tool while the application writes, checks that nothing is lost, and returns the orders.
-fn migrate(
-    database: &FakeDatabase,
-    storage: &impl Storage,
+/// No freeze of this migration runs out, so only a hold can end one that stalls.
+fn unhurried<'a, S>(
+    database: &'a FakeDatabase,
+    storage: &'a S,
     hold: &Hold,
-    mut on_order: impl FnMut(&Order),
-) -> Vec<Order> {
-    let started = Instant::now();
-    let mut orders = Vec::new();
-    let keep_order = |order: &Order| {
-        assert!(started.elapsed() < PATIENCE, "stuck at {order:?}");
-        on_order(order);
-        orders.push(order.clone());
-    };
-    let (outcome, expected) = write_during(database, || {
-        Migration {
-            database,
-            storage,
-            name: NAME,
-            pacing: pacing(),
-            limits: limits(),
-            hold: hold.clone(),
-        }
-        .run(keep_order, |_| {})
-    });
-    outcome.unwrap();
-
-    let tables = database.tables();
-    assert!(tables.is_new_open && !tables.has_tool_written_while_open);
-    assert!(tables.new == expected, "the new table isn't what the application wrote");
-    orders
+) -> Migration<'a, FakeDatabase, S> {
+    Migration {
+        // The busy merchant's jobs leave gaps for the wait `Held`, even on a slow machine.
+        pacing: Pacing { retry_pause: Micros::from_millis(200), ..pacing() },
+        limits: FreezeLimits { max_freeze: PATIENCE.into(), ..limits() },
+        hold: hold.clone(),
+        ..migration(database, storage)
+    }
 }
 
 #[test]
@@ -79,7 +50,9 @@ fn a_tool_that_starts_held_leaves_the_old_table_open_until_another_thread_releas
         }
     };
     thread::scope(|scope| {
-        scope.spawn(|| migrate(&database, &Memory::default(), &hold, watch_order));
+        scope.spawn(|| {
+            run_under_load(&unhurried(&database, &Memory::default(), &hold), watch_order)
+        });
         (0..200).for_each(|_| waits.recv_timeout(PATIENCE).unwrap());
         hold.release();
     });
@@ -99,12 +72,11 @@ fn a_tool_that_resumes_held_waits_with_the_old_table_open_even_if_it_died_in_a_f
         let database = FakeDatabase::new(merchants(100), Faults::default());
         database.tables().is_old_open = is_old_open;
         let storage = Memory::default();
-        let earlier = Director::new(0, &pacing(), &limits()).unwrap();
-        storage.save(&earlier.checkpoint(NAME).unwrap()).unwrap();
+        storage.save(&first_checkpoint(NAME)).unwrap();
 
         let hold = Hold::default();
         hold.hold();
-        let orders = migrate(&database, &storage, &hold, |order| {
+        let orders = run_under_load(&unhurried(&database, &storage, &hold), |order| {
             release_when_ready(&database, &hold, order)
         });
         let freeze = orders.iter().position(|order| matches!(order, Order::Freeze { .. })).unwrap();
@@ -117,7 +89,7 @@ fn hold_when_stalled(faults: Faults, releases_at_once: bool) -> Vec<Order> {
     let database = FakeDatabase::new(merchants(100), faults);
     let hold = Hold::default();
     let mut has_held = false;
-    migrate(&database, &Memory::default(), &hold, |order| {
+    run_under_load(&unhurried(&database, &Memory::default(), &hold), |order| {
         if !has_held && database.tables().stalled_statements > 0 {
             has_held = true;
             hold.hold();
@@ -158,7 +130,7 @@ fn a_hold_just_after_the_order_to_freeze_keeps_its_statement_from_beginning() {
     let hold = Hold::default();
     let mut first_to_stall = None;
     let mut latest_freeze = 0;
-    migrate(&database, &Memory::default(), &hold, |order| {
+    run_under_load(&unhurried(&database, &Memory::default(), &hold), |order| {
         let is_stalled = database.tables().stalled_statements > 0;
         if let Order::Freeze { freeze, .. } = *order {
             latest_freeze = freeze;
@@ -182,20 +154,14 @@ fn a_hold_as_the_switch_is_being_saved_keeps_the_new_table_closed() {
         let hold = Hold::default();
         let first_switch = Once::new();
         let storage = Watched(Memory::default(), |checkpoint: &[u8]| {
-            if is_of_switch(checkpoint) {
+            if switch_in(checkpoint).is_some() {
                 first_switch.call_once(|| hold.hold());
             }
             Ok(())
         });
-        let orders = migrate(&database, &storage, &hold, |order| {
+        let orders = run_under_load(&unhurried(&database, &storage, &hold), |order| {
             release_when_ready(&database, &hold, order)
         });
         assert!(orders.contains(&CALLED_OFF));
     }
-}
-
-fn is_of_switch(checkpoint: &[u8]) -> bool {
-    let tables = OpenTables { is_old_open: false, is_new_open: true };
-    let log = LogSpan { first: 0, last: u64::MAX };
-    Director::resume(checkpoint, NAME, &pacing(), &limits(), Micros(0), &tables, &log).is_ok()
 }

@@ -1,12 +1,11 @@
 //! Checks that a report with many keys is quick, since no other call can be made meanwhile.
 
+mod common;
+
+use common::{limits, resumed, NAME, OLD_OPEN};
 use std::time::{Duration, Instant};
 use stet_cutover::stet::Micros;
 use stet_cutover::*;
-
-fn limits() -> FreezeLimits {
-    FreezeLimits::with_defaults(Micros::from_secs(2), 100)
-}
 
 /// Calls the director with a simulated clock, and times its reports by the real one.
 struct Tool {
@@ -17,7 +16,10 @@ struct Tool {
 
 impl Tool {
     fn new(pacing: &Pacing) -> Self {
-        let director = Director::new(0, pacing, &limits()).unwrap();
+        Self::of(Director::new(0, pacing, &limits()).unwrap())
+    }
+
+    fn of(director: Director) -> Self {
         Self { director, now: Duration::ZERO, slowest_report: Duration::ZERO }
     }
 
@@ -136,18 +138,10 @@ fn after_differences(differing: &[i64]) -> Vec<u8> {
     loop {
         let job = tool.next_job();
         if job.last == 0 {
-            return tool.director.checkpoint("").unwrap();
+            return tool.director.checkpoint(NAME).unwrap();
         }
         tool.failed(&job);
     }
-}
-
-fn resumed(checkpoint: &[u8]) -> Tool {
-    let pacing = Pacing::default();
-    let tables = OpenTables { is_old_open: true, is_new_open: false };
-    let log = LogSpan { first: 0, last: 0 };
-    let director = Director::resume(checkpoint, "", &pacing, &limits(), Micros(0), &tables, &log);
-    Tool { director: director.unwrap(), ..Tool::new(&pacing) }
 }
 
 #[test]
@@ -173,7 +167,8 @@ fn every_kind_of_report_is_quick_whatever_is_left_from_earlier_jobs() {
                     Kind::Both => key / gap % 2 == 0,
                 });
 
-                let mut tool = resumed(&checkpoint);
+                let empty_log = LogSpan { first: 0, last: 0 };
+                let mut tool = Tool::of(resumed(&checkpoint, OLD_OPEN, empty_log).unwrap());
                 let copy = tool.next_job();
                 if kind == Kind::RacedCopy {
                     tool.write(&written);

@@ -2,9 +2,8 @@
 
 mod common;
 
-use common::{try_run_with_hold, Memory};
+use common::{migration, try_run, Memory};
 use migrator::fake::{merchants, FakeDatabase, Faults};
-use migrator::hold::Hold;
 use std::time::Duration;
 use stet_cutover::{Order, Wait};
 
@@ -13,16 +12,17 @@ fn comparisons_go_on_growing_although_each_waits_longer_than_chunk_time_for_the_
     // The delay comes twice in each read.
     let faults = Faults { log_delay: Duration::from_millis(300), ..Faults::default() };
     let database = FakeDatabase::new(merchants(20_000), faults);
-    let hold = Hold::default();
-    hold.hold();
+    let storage = Memory::default();
+    let migration = migration(&database, &storage);
+    migration.hold.hold();
     let watch_order = |order: &Order| match order {
         Order::CopyRows(job) | Order::CompareRows(job) => {
             assert!(job.id < 30, "it's still at {order:?}");
             database.write_elsewhere();
         }
-        Order::Wait(Wait::Held) => hold.release(),
+        Order::Wait(Wait::Held) => migration.hold.release(),
         _ => {}
     };
-    try_run_with_hold(&database, &Memory::default(), &hold, watch_order).unwrap();
+    try_run(&migration, watch_order).unwrap();
     assert!(database.tables().new == merchants(20_000));
 }

@@ -33,8 +33,7 @@ fn the_next_release_resumes_from_the_file_that_both_link_to() {
         assert!([&r1, &r2, &between].iter().all(|file| file.0.is_symlink()));
         assert!(root.join("shared/checkpoint").is_file());
 
-        let mut orders = Vec::new();
-        try_run(&database, &r2, |order| orders.push(order.clone())).unwrap();
+        let orders = try_run(&migration(&database, &r2), |_| {}).unwrap();
         assert!(matches!(orders[0], Order::Reopen { cause: Setback::Restarted, .. }));
         assert!(database.is_new_open() && database.tables().new == merchants(1000));
     }
@@ -48,7 +47,8 @@ fn a_link_that_loops_or_leads_into_a_missing_folder_is_an_error_before_any_order
         release(&root, "r2", "../r1/checkpoint");
 
         let database = FakeDatabase::new(merchants(1000), Faults::default());
-        try_run(&database, &file, |order| panic!("{target} got {order:?}")).unwrap_err();
+        try_run(&migration(&database, &file), |order| panic!("{target} got {order:?}"))
+            .unwrap_err();
         assert_eq!(fs::read_link(&file.0).unwrap(), Path::new(target));
         assert!(!root.join("missing").exists());
         assert!(database.is_old_open() && database.tables().new.is_empty());

@@ -2,81 +2,46 @@
 
 mod common;
 
-use common::{migration, Memory};
+use common::{
+    limits, migration, pacing, run_under_load, try_run, try_run_showing_stuck_keys, Forgetful,
+};
 use migrator::database::{Database, Rows};
-use migrator::fake::{merchants, write_during, FakeDatabase, Faults, Read};
+use migrator::fake::{merchants, FakeDatabase, Faults, Read};
 use migrator::Migration;
 use std::panic::catch_unwind;
-use std::time::{Duration, Instant};
+use std::time::Duration;
 use stet_cutover::stet::Micros;
 use stet_cutover::{Cause, FreezeLimits, Order, Pacing, Setback, StuckKey, Wait};
 
 const FIRST_REOPENING: Order = Order::Reopen { freeze: 1, cause: Setback::OutOfTime };
-const PAUSE: Micros = Micros::from_millis(10);
 
-fn pacing() -> Pacing {
-    Pacing { retry_pause: PAUSE, ..Pacing::default() }
+/// A migration with no checkpoint to resume from. Its freezes are short, since many tests here wait
+/// for one to run out.
+fn afresh(database: &FakeDatabase) -> Migration<'_, FakeDatabase, Forgetful> {
+    let limits = FreezeLimits { max_freeze: Micros::from_secs(1), ..limits() };
+    Migration { limits, ..migration(database, &Forgetful) }
 }
 
-/// Runs the tool to its end with no checkpoint to resume from, and returns the orders.
-fn try_run_with(
-    database: &FakeDatabase,
-    pacing: &Pacing,
-    mut on_order: impl FnMut(&Order),
-    on_stuck_keys: impl FnMut(&[StuckKey]),
-) -> migrator::Result<Vec<Order>> {
-    let limits =
-        FreezeLimits { cooldown: PAUSE, ..FreezeLimits::with_defaults(Micros::from_secs(1), 100) };
-
-    let started = Instant::now();
-    let mut orders = Vec::new();
-    let keep_order = |order: &Order| {
-        assert!(started.elapsed() < Duration::from_secs(120), "stuck at {order:?}");
-        on_order(order);
-        orders.push(order.clone());
-    };
-    let storage = Memory::default();
-    let outcome = Migration { pacing: *pacing, limits, ..migration(database, &storage) }
-        .run(keep_order, on_stuck_keys);
-    let has_overwritten = database.tables().has_tool_written_while_open;
-    assert!(!has_overwritten, "the tool wrote to the new table while it was open");
-    outcome.map(|()| orders)
-}
-
-fn try_run(database: &FakeDatabase, on_order: impl FnMut(&Order)) -> migrator::Result<Vec<Order>> {
-    try_run_with(database, &pacing(), on_order, |_| {})
-}
-
-fn run(database: &FakeDatabase, on_order: impl FnMut(&Order)) -> Vec<Order> {
-    try_run(database, on_order).unwrap()
-}
-
-/// Checks that the new table ends up open and with every write, and returns the orders.
-fn migrate(rows: i64, faults: Faults) -> Vec<Order> {
-    let database = FakeDatabase::new(merchants(rows), faults);
-    let (orders, expected) = write_during(&database, || run(&database, |_| {}));
-
-    let tables = database.tables();
-    assert!(tables.is_new_open);
-    assert!(tables.new == expected, "the new table isn't what the application wrote");
-    orders
+fn move_busy_table(rows: i64, faults: Faults) -> Vec<Order> {
+    run_under_load(&afresh(&FakeDatabase::new(merchants(rows), faults)), |_| {})
 }
 
 #[test]
 fn tables_of_any_size_are_moved_with_every_write() {
     for rows in [0, 1, 100, 100_000] {
-        migrate(rows, Faults::default());
+        move_busy_table(rows, Faults::default());
     }
 }
 
 #[test]
 fn a_quiet_table_is_moved_while_other_tables_fill_the_log() {
     let database = FakeDatabase::new(merchants(1000), Faults::default());
-    run(&database, |order| {
+    try_run(&afresh(&database), |order| {
         if !matches!(order, Order::Wait(_)) {
             (0..500).for_each(|_| database.write_elsewhere());
         }
-    });
+    })
+    .unwrap();
 
     let tables = database.tables();
     assert!(tables.log.is_empty() && tables.is_new_open);
@@ -88,25 +53,25 @@ fn stray_rows_in_the_new_table_are_replaced_or_deleted() {
     for rows in [1000, 0] {
         let database = FakeDatabase::new(merchants(rows), Faults::default());
         database.tables().new = [i64::MIN, 2, 3, i64::MAX].map(|key| (key, 999)).into();
-        run(&database, |_| {});
+        try_run(&afresh(&database), |_| {}).unwrap();
         assert!(database.is_new_open() && database.tables().new == merchants(rows));
     }
 }
 
 #[test]
 fn nothing_starts_until_the_replicas_recover() {
-    let orders = migrate(1000, Faults { lagging_readings: 20, ..Faults::default() });
+    let orders = move_busy_table(1000, Faults { lagging_readings: 20, ..Faults::default() });
     assert!(orders[..20].iter().all(|order| *order == Order::Wait(Wait::ReplicasLagging)));
 }
 
 #[test]
 fn failed_and_lossy_copies_are_made_again() {
-    migrate(5000, Faults { failed_copies: 3, lossy_copies: 6, ..Faults::default() });
+    move_busy_table(5000, Faults { failed_copies: 3, lossy_copies: 6, ..Faults::default() });
 }
 
 #[test]
 fn a_stalled_freeze_reopens_the_old_table_and_is_tried_again() {
-    let orders = migrate(1000, Faults { stalled_freezes: 1, ..Faults::default() });
+    let orders = move_busy_table(1000, Faults { stalled_freezes: 1, ..Faults::default() });
     assert!(orders.contains(&FIRST_REOPENING));
 }
 
@@ -118,19 +83,20 @@ fn after_cancel(orders: &[Order]) -> &Order {
 
 #[test]
 fn a_stalled_switch_is_canceled_before_the_old_table_reopens() {
-    let orders = migrate(1000, Faults { stalled_switches: 1, ..Faults::default() });
+    let orders = move_busy_table(1000, Faults { stalled_switches: 1, ..Faults::default() });
     assert!(matches!(after_cancel(&orders), Order::Reopen { .. }));
 }
 
 #[test]
 fn a_switch_whose_answer_is_lost_leaves_the_old_table_closed() {
-    let orders = migrate(1000, Faults { unanswered_switches: u32::MAX, ..Faults::default() });
+    let orders =
+        move_busy_table(1000, Faults { unanswered_switches: u32::MAX, ..Faults::default() });
     assert_eq!(*after_cancel(&orders), Order::Done);
 }
 
 #[test]
 fn a_switch_that_commits_after_its_deadline_leaves_the_old_table_closed() {
-    let orders = migrate(1000, Faults { late_switches: 1, ..Faults::default() });
+    let orders = move_busy_table(1000, Faults { late_switches: 1, ..Faults::default() });
     assert_eq!(*after_cancel(&orders), Order::Done);
 }
 
@@ -139,13 +105,14 @@ fn a_freeze_that_commits_after_its_deadline_cannot_undo_the_reopening() {
     let database =
         FakeDatabase::new(merchants(10), Faults { late_freezes: 1, ..Faults::default() });
     let mut states = Vec::new();
-    let orders = run(&database, |order| {
+    let orders = try_run(&afresh(&database), |order| {
         if matches!(order, Order::Freeze { freeze: 2, .. }) {
             // Nothing else is written here, so the log counts the freezes that have committed.
             let committed = database.log_end();
             states.push((committed, database.tables().is_old_open));
         }
-    });
+    })
+    .unwrap();
     assert!(orders.contains(&FIRST_REOPENING));
     assert_eq!(states[0], (1, true));
 }
@@ -153,14 +120,14 @@ fn a_freeze_that_commits_after_its_deadline_cannot_undo_the_reopening() {
 #[test]
 fn a_blocked_log_does_not_hold_the_freeze() {
     let faults = Faults { blocked_in_freeze: Some(Read::Log), ..Faults::default() };
-    assert!(migrate(1000, faults).contains(&FIRST_REOPENING));
+    assert!(move_busy_table(1000, faults).contains(&FIRST_REOPENING));
 }
 
 #[test]
 fn a_blocked_lag_reading_does_not_hide_the_deadline() {
     let faults =
         Faults { stalled_freezes: 1, blocked_in_freeze: Some(Read::Lag), ..Faults::default() };
-    assert!(migrate(1000, faults).contains(&FIRST_REOPENING));
+    assert!(move_busy_table(1000, faults).contains(&FIRST_REOPENING));
 }
 
 #[test]
@@ -169,7 +136,7 @@ fn a_blocked_job_does_not_hold_the_freeze() {
     let rows: Rows = (i64::MAX - 104..=i64::MAX).map(|key| (key, 1)).collect();
     let faults = Faults { blocked_in_freeze: Some(Read::Chunk), ..Faults::default() };
     let database = FakeDatabase::new(rows.clone(), faults);
-    assert!(run(&database, |_| {}).contains(&FIRST_REOPENING));
+    assert!(try_run(&afresh(&database), |_| {}).unwrap().contains(&FIRST_REOPENING));
     assert_eq!(database.tables().new, rows);
 }
 
@@ -182,11 +149,12 @@ fn a_panic_during_a_blocked_statement_leaves_exactly_one_table_open() {
     ] {
         let database = FakeDatabase::new(merchants(10), faults);
         let outcome = catch_unwind(|| {
-            run(&database, |order| {
+            try_run(&afresh(&database), |order| {
                 if matches!(order, Order::CancelSwitch(_) | Order::Reopen { .. }) {
                     panic!("the tool broke");
                 }
             })
+            .unwrap()
         });
         assert_eq!(outcome.unwrap_err().downcast_ref(), Some(&"the tool broke"));
         let tables = database.tables();
@@ -197,10 +165,10 @@ fn a_panic_during_a_blocked_statement_leaves_exactly_one_table_open() {
 #[test]
 fn running_the_tool_again_does_not_undo_the_writes_since_the_switch() {
     let database = FakeDatabase::new(merchants(10), Faults::default());
-    run(&database, |_| {});
+    try_run(&afresh(&database), |_| {}).unwrap();
     database.write(2, Some(999));
 
-    let outcome = try_run(&database, |_| {});
+    let outcome = try_run(&afresh(&database), |_| {});
     assert_eq!(database.tables().new[&2], 999);
     assert!(outcome.is_err());
 }
@@ -214,7 +182,7 @@ fn a_migration_begins_only_while_the_application_writes_to_the_old_table() {
         database.tables().is_new_open = state.1;
 
         let mut has_begun = false;
-        let outcome = try_run(&database, |_| has_begun = true);
+        let outcome = try_run(&afresh(&database), |_| has_begun = true);
         assert_eq!((has_begun, outcome.is_ok()), (state.0, state.0), "from {state:?}");
         let tables = database.tables();
         let expected = if has_begun { (false, true) } else { state };
@@ -227,7 +195,7 @@ fn a_write_that_gets_past_the_freeze_is_reported_even_if_the_log_is_slow() {
     let faults =
         Faults { log_delay: Duration::from_millis(50), stray_writes: 1, ..Faults::default() };
     let database = FakeDatabase::new(merchants(10), faults);
-    let outcome = try_run(&database, |_| {});
+    let outcome = try_run(&afresh(&database), |_| {});
     assert!(outcome.unwrap_err().to_string().starts_with("the old table was written after"));
 }
 
@@ -242,7 +210,7 @@ fn a_write_that_gets_past_the_freeze_is_moved_if_the_switch_is_canceled_and_else
             (Faults { stalled_switches: 1, ..slow() }, true),
         ] {
             let database = FakeDatabase::new(merchants(10), faults);
-            let outcome = try_run(&database, |_| {});
+            let outcome = try_run(&afresh(&database), |_| {});
 
             let tables = database.tables();
             assert!(tables.is_new_open);
@@ -257,7 +225,8 @@ fn the_caller_is_shown_each_change_to_the_stuck_keys() {
     let database =
         FakeDatabase::new(merchants(10), Faults { failed_copies: 11, ..Faults::default() });
     let mut shown = Vec::new();
-    try_run_with(&database, &pacing(), |_| {}, |keys| shown.push(keys.to_vec())).unwrap();
+    try_run_showing_stuck_keys(&afresh(&database), |_| {}, |keys| shown.push(keys.to_vec()))
+        .unwrap();
 
     let failed = |tries| vec![StuckKey { key: i64::MIN, tries, cause: Cause::Failed }];
     assert_eq!(shown, [failed(10), failed(11), vec![]]);
@@ -267,8 +236,9 @@ fn the_caller_is_shown_each_change_to_the_stuck_keys() {
 fn outlast_hung_job(database: &FakeDatabase, on_order: impl FnMut(&Order)) {
     let pacing = Pacing { job_timeout: Micros::from_millis(500), max_tries: 1, ..pacing() };
     let mut shown = Vec::new();
-    let orders =
-        try_run_with(database, &pacing, on_order, |keys| shown.extend_from_slice(keys)).unwrap();
+    let keep_keys = |keys: &[StuckKey]| shown.extend_from_slice(keys);
+    let migration = Migration { pacing, ..afresh(database) };
+    let orders = try_run_showing_stuck_keys(&migration, on_order, keep_keys).unwrap();
 
     assert!(orders.iter().any(|order| matches!(order, Order::Wait(Wait::JobOverdue(_)))));
     assert_eq!(shown.first(), Some(&StuckKey { key: i64::MIN, tries: 1, cause: Cause::Failed }));
@@ -317,11 +287,12 @@ fn a_panic_stops_a_job_that_hangs() {
     let faults = Faults { stalled_job_statements: 1, ..Faults::default() };
     let database = FakeDatabase::new(merchants(10), faults);
     let outcome = catch_unwind(|| {
-        run(&database, |order| {
+        try_run(&afresh(&database), |order| {
             if *order == Order::Wait(Wait::JobRunning) {
                 panic!("the tool broke");
             }
         })
+        .unwrap()
     });
     assert_eq!(outcome.unwrap_err().downcast_ref(), Some(&"the tool broke"));
     assert_eq!(database.tables().stalled_statements, 0);

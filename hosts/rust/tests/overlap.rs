@@ -2,7 +2,9 @@
 
 mod common;
 
-use common::{first_checkpoint, new_file, new_folder, try_run, try_run_held, wait_until, NAME};
+use common::{
+    first_checkpoint, migration, new_file, new_folder, try_run, try_run_held, wait_until, NAME,
+};
 use migrator::database::Database;
 use migrator::fake::{merchants, FakeDatabase, Faults};
 use migrator::storage::{CheckpointFile, Storage};
@@ -19,7 +21,8 @@ use stet_cutover::Order;
 const REFUSAL: &str = "couldn't use the checkpoint: another run is using it";
 
 fn assert_refused(database: &FakeDatabase, file: &CheckpointFile) {
-    let outcome = try_run(database, file, |order| panic!("a run on {:?} got {order:?}", file.0));
+    let outcome =
+        try_run(&migration(database, file), |order| panic!("a run on {:?} got {order:?}", file.0));
     assert_eq!(outcome.unwrap_err().to_string(), REFUSAL);
 }
 
@@ -42,7 +45,7 @@ fn a_run_that_starts_during_a_switch_does_not_reopen_the_old_table() {
             has_overlapped = true;
         }
     };
-    try_run(&database, &file, overlap).unwrap();
+    try_run(&migration(&database, &file), overlap).unwrap();
     assert!(has_overlapped && database.is_new_open() && !database.is_old_open());
 }
 
@@ -60,7 +63,7 @@ fn a_run_through_a_link_does_not_make_the_switch_that_another_is_holding() {
         }
         assert!(database.is_old_open());
     };
-    try_run_held(&database, &file, overlap).unwrap();
+    try_run_held(&migration(&database, &file), overlap).unwrap();
 }
 
 #[test]
@@ -73,7 +76,9 @@ fn a_run_in_another_process_has_its_file_until_it_is_killed() {
             eprintln!("held");
             io::read_to_string(io::stdin()).unwrap();
         };
-        return try_run_held(&database, &CheckpointFile(path.into()), wait_to_be_killed).unwrap();
+        try_run_held(&migration(&database, &CheckpointFile(path.into())), wait_to_be_killed)
+            .unwrap();
+        return;
     }
 
     let file = new_file("other-process");
@@ -93,7 +98,7 @@ fn a_run_in_another_process_has_its_file_until_it_is_killed() {
     child.wait().unwrap();
     // The child copied these rows, but into a database of its own.
     database.tables().new = merchants(1000);
-    try_run(&database, &file, |_| {}).unwrap();
+    try_run(&migration(&database, &file), |_| {}).unwrap();
 }
 
 #[test]
@@ -121,15 +126,16 @@ fn a_run_that_ended_in_any_way_does_not_block_the_next() {
 
     // A folder in the draft's place makes the save fail.
     fs::create_dir(file.draft_path().unwrap()).unwrap();
-    let error = try_run(&database, &file, |_| {}).unwrap_err();
+    let error = try_run(&migration(&database, &file), |_| {}).unwrap_err();
     assert!(error.to_string().starts_with("couldn't save the checkpoint"));
     fs::remove_dir(file.draft_path().unwrap()).unwrap();
 
-    let outcome = catch_unwind(|| try_run_held(&database, &file, || panic!("the tool broke")));
+    let outcome =
+        catch_unwind(|| try_run_held(&migration(&database, &file), || panic!("the tool broke")));
     assert_eq!(outcome.unwrap_err().downcast_ref(), Some(&"the tool broke"));
 
     for _ in 0..2 {
-        try_run(&database, &file, |_| {}).unwrap();
+        try_run(&migration(&database, &file), |_| {}).unwrap();
     }
 }
 
@@ -166,7 +172,9 @@ fn of_runs_that_start_together_by_every_path_exactly_one_goes_ahead() {
             for file in &files {
                 scope.spawn(|| {
                     start.wait();
-                    let outcome = try_run_held(&database, file, || wait_until(are_others_refused));
+                    let outcome = try_run_held(&migration(&database, file), || {
+                        wait_until(are_others_refused)
+                    });
                     if let Err(error) = outcome {
                         assert_eq!(error.to_string(), REFUSAL);
                         refusals.fetch_add(1, Ordering::Relaxed);
@@ -192,7 +200,7 @@ fn another_run_is_refused_by_every_path_at_every_order() {
             }
             files.iter().chain([&new_hard_link]).for_each(|file| assert_refused(&database, file));
         };
-        try_run(&database, &files[0], overlap).unwrap();
+        try_run(&migration(&database, &files[0]), overlap).unwrap();
     }
 }
 
@@ -207,11 +215,12 @@ fn a_run_keeps_to_its_file_when_its_link_is_pointed_at_another() {
     let repoint = || {
         fs::remove_file(&link.0).unwrap();
         symlink(&second.0, &link.0).unwrap();
-        try_run(&FakeDatabase::new(merchants(10), Faults::default()), &link, |_| {}).unwrap();
+        try_run(&migration(&FakeDatabase::new(merchants(10), Faults::default()), &link), |_| {})
+            .unwrap();
         other_checkpoint = second.load().unwrap();
         assert_refused(&database, &first);
         database.write_elsewhere();
     };
-    try_run_held(&database, &link, repoint).unwrap();
+    try_run_held(&migration(&database, &link), repoint).unwrap();
     assert_eq!(second.load().unwrap(), other_checkpoint);
 }

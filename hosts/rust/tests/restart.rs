@@ -3,28 +3,18 @@
 mod common;
 
 use common::{
-    first_checkpoint, limits, migration, new_file, pacing, try_run, wait_until, Memory, Watched,
-    NAME, PATIENCE,
+    assert_no_write_lost, first_checkpoint, migration, new_file, pacing, resumed, switch_in,
+    try_run, wait_until, with_time_limit, Memory, Watched, NAME, NEW_OPEN, OLD_OPEN, WHOLE_LOG,
 };
 use migrator::database::Database;
-use migrator::fake::{merchants, write_during, Death, FakeDatabase, Faults};
+use migrator::fake::{merchants, Death, FakeDatabase, Faults};
 use migrator::storage::{CheckpointFile, Storage};
 use migrator::Migration;
 use std::sync::atomic::{AtomicBool, Ordering};
 use std::sync::Mutex;
 use std::time::{Duration, Instant};
 use std::{fs, io, thread};
-use stet_cutover::stet::Micros;
 use stet_cutover::*;
-
-const OLD_OPEN: OpenTables = OpenTables { is_old_open: true, is_new_open: false };
-const NEW_OPEN: OpenTables = OpenTables { is_old_open: false, is_new_open: true };
-
-/// Reads a checkpoint, if it fits those tables.
-fn resumed(checkpoint: &[u8], tables: &OpenTables) -> Option<Director> {
-    let log = LogSpan { first: 0, last: u64::MAX };
-    Director::resume(checkpoint, NAME, &pacing(), &limits(), Micros(0), tables, &log).ok()
-}
 
 #[test]
 fn the_file_holds_a_whole_checkpoint_at_every_moment_of_a_save() {
@@ -54,7 +44,8 @@ fn the_tool_saves_before_its_first_order_and_then_about_once_a_second() {
         }
         Ok(())
     });
-    try_run(&database, &storage, |_| assert!(storage.load().unwrap().is_some())).unwrap_err();
+    try_run(&migration(&database, &storage), |_| assert!(storage.load().unwrap().is_some()))
+        .unwrap_err();
 
     let times = times.lock().unwrap();
     assert!((3..6).contains(&(times[3] - times[0]).as_secs()));
@@ -69,15 +60,14 @@ fn each_switch_is_saved_before_the_new_table_opens_and_the_last_is_saved_as_made
         // A tool that didn't wait for the save would open the table meanwhile.
         thread::sleep(Duration::from_millis(100));
         if !database.is_new_open() {
-            let switch = resumed(checkpoint, &NEW_OPEN).map(|saved| saved.freezes().unwrap());
-            saved_switches.lock().unwrap().extend(switch);
+            saved_switches.lock().unwrap().extend(switch_in(checkpoint));
         }
         Ok(())
     });
-    try_run(&database, &storage, |_| {}).unwrap();
+    try_run(&migration(&database, &storage), |_| {}).unwrap();
 
     let last = storage.load().unwrap().unwrap();
-    assert!(resumed(&last, &NEW_OPEN).is_some() && resumed(&last, &OLD_OPEN).is_none());
+    assert!(switch_in(&last).is_some() && resumed(&last, OLD_OPEN, WHOLE_LOG).is_none());
     let mut saved_switches = saved_switches.lock().unwrap();
     saved_switches.dedup();
     assert_eq!(*saved_switches, [1, 2]);
@@ -88,12 +78,12 @@ fn a_failed_save_ends_the_tool_with_the_old_table_open() {
     for fails_at_once in [true, false] {
         let database = FakeDatabase::new(merchants(10), Faults::default());
         let storage = Watched(Memory::default(), |checkpoint: &[u8]| {
-            if fails_at_once || resumed(checkpoint, &NEW_OPEN).is_some() {
+            if fails_at_once || switch_in(checkpoint).is_some() {
                 return Err(io::Error::other("the disk is full"));
             }
             Ok(())
         });
-        let error = try_run(&database, &storage, |_| {}).unwrap_err();
+        let error = try_run(&migration(&database, &storage), |_| {}).unwrap_err();
         assert_eq!(error.to_string(), "couldn't save the checkpoint: the disk is full");
         assert!(database.is_old_open());
     }
@@ -116,7 +106,7 @@ fn a_hung_save_does_not_hold_the_freeze() {
             has_reopened.store(true, Ordering::Relaxed);
         }
     };
-    try_run(&database, &storage, watch_tables).unwrap();
+    try_run(&migration(&database, &storage), watch_tables).unwrap();
     assert!(has_reopened.load(Ordering::Relaxed) && database.is_new_open());
 }
 
@@ -125,7 +115,7 @@ fn a_write_that_gets_past_the_freeze_while_the_switch_is_being_saved_is_moved() 
     let database = FakeDatabase::new(merchants(10), Faults::default());
     let is_reopening = AtomicBool::new(false);
     let storage = Watched(Memory::default(), |checkpoint: &[u8]| {
-        if resumed(checkpoint, &NEW_OPEN).is_some() && !is_reopening.load(Ordering::Relaxed) {
+        if switch_in(checkpoint).is_some() && !is_reopening.load(Ordering::Relaxed) {
             database.tables().write_old(2, Some(999));
             wait_until(|| is_reopening.load(Ordering::Relaxed));
         }
@@ -136,7 +126,7 @@ fn a_write_that_gets_past_the_freeze_while_the_switch_is_being_saved_is_moved() 
             is_reopening.store(true, Ordering::Relaxed);
         }
     };
-    try_run(&database, &storage, watch_order).unwrap();
+    try_run(&migration(&database, &storage), watch_order).unwrap();
     assert_eq!(database.tables().new[&2], 999);
 }
 
@@ -153,7 +143,7 @@ fn a_hung_save_does_not_delay_the_reopening_after_a_restart() {
     let watch_tables = |_: &Order| {
         has_reopened.fetch_or(database.is_old_open(), Ordering::Relaxed);
     };
-    try_run(&database, &storage, watch_tables).unwrap();
+    try_run(&migration(&database, &storage), watch_tables).unwrap();
     assert_eq!(database.tables().new, merchants(10));
 }
 
@@ -177,7 +167,8 @@ fn a_refusal_says_why_and_touches_neither_the_tables_nor_the_checkpoint() {
         database.tables().is_new_open = is_new_open;
         file.save(&checkpoint).unwrap();
 
-        let error = try_run(&database, &file, |order| panic!("it got {order:?}")).unwrap_err();
+        let error =
+            try_run(&migration(&database, &file), |order| panic!("it got {order:?}")).unwrap_err();
         assert_eq!(error.to_string(), format!("couldn't resume: {reason}"));
         assert_eq!(file.load().unwrap(), Some(checkpoint));
         let tables = database.tables();
@@ -190,7 +181,8 @@ fn a_checkpoint_that_cannot_be_read_is_not_taken_for_none() {
     let file = new_file("unreadable");
     fs::create_dir(&file.0).unwrap();
     let database = FakeDatabase::new(merchants(10), Faults::default());
-    let error = try_run(&database, &file, |order| panic!("it got {order:?}")).unwrap_err();
+    let error =
+        try_run(&migration(&database, &file), |order| panic!("it got {order:?}")).unwrap_err();
     assert!(error.to_string().starts_with("couldn't read the checkpoint"));
 }
 
@@ -198,13 +190,13 @@ fn a_checkpoint_that_cannot_be_read_is_not_taken_for_none() {
 fn resuming_a_finished_migration_changes_no_row_but_still_notices_a_stray_write() {
     let database = FakeDatabase::new(merchants(10), Faults::default());
     let storage = Memory::default();
-    try_run(&database, &storage, |_| {}).unwrap();
+    try_run(&migration(&database, &storage), |_| {}).unwrap();
     database.write(2, Some(999));
-    try_run(&database, &storage, |order| assert_eq!(*order, Order::Done)).unwrap();
+    try_run(&migration(&database, &storage), |order| assert_eq!(*order, Order::Done)).unwrap();
 
     database.tables().write_old(2, Some(5));
     for _ in 0..2 {
-        let error = try_run(&database, &storage, |_| {}).unwrap_err();
+        let error = try_run(&migration(&database, &storage), |_| {}).unwrap_err();
         assert!(error.to_string().starts_with("the old table was written after"));
     }
     let tables = database.tables();
@@ -213,7 +205,8 @@ fn resuming_a_finished_migration_changes_no_row_but_still_notices_a_stray_write(
 
 fn verified_in(file: &CheckpointFile) -> Vec<Range> {
     let Some(checkpoint) = file.load().unwrap() else { return vec![] };
-    let saved = resumed(&checkpoint, &OLD_OPEN).or_else(|| resumed(&checkpoint, &NEW_OPEN));
+    let saved = resumed(&checkpoint, OLD_OPEN, WHOLE_LOG)
+        .or_else(|| resumed(&checkpoint, NEW_OPEN, WHOLE_LOG));
     let ranges = saved.unwrap().ranges().unwrap();
     ranges.into_iter().filter(|range| range.state == State::Verified).collect()
 }
@@ -228,7 +221,7 @@ fn assert_no_recopy(verified: &[Range], order: &Order) {
 fn survive(deaths: &[Death]) {
     let file = new_file(&deaths.iter().map(|death| format!("{death:?}")).collect::<String>());
     let database = FakeDatabase::new(merchants(5000), Faults::default());
-    let ((), expected) = write_during(&database, || {
+    assert_no_write_lost(&database, || {
         for &death in deaths {
             run_until(death, &database, &file);
             let is_live = matches!(death, Death::InCopy | Death::InSave);
@@ -238,20 +231,14 @@ fn survive(deaths: &[Death]) {
 
         let verified = verified_in(&file);
         assert!(!verified.is_empty());
-        try_run(&database, &file, |order| assert_no_recopy(&verified, order)).unwrap();
+        try_run(&migration(&database, &file), |order| assert_no_recopy(&verified, order)).unwrap();
     });
-
-    let tables = database.tables();
-    assert!(tables.is_new_open && !tables.has_tool_written_while_open);
-    assert!(tables.new == expected, "the new table isn't what the application wrote");
 }
 
 fn run_until(death: Death, database: &FakeDatabase, file: &CheckpointFile) {
     let verified = verified_in(file);
-    let started = Instant::now();
     let mut copies = 0;
-    let on_order = |order: &Order| {
-        assert!(started.elapsed() < PATIENCE, "stuck at {order:?}");
+    let on_order = with_time_limit(|order| {
         assert_no_recopy(&verified, order);
 
         // It saves some progress, and gets well past that before it dies.
@@ -264,7 +251,7 @@ fn run_until(death: Death, database: &FakeDatabase, file: &CheckpointFile) {
                 wait_until(|| death != Death::InSave || database.is_tool_dead());
             }
         }
-    };
+    });
     if matches!(death, Death::InFreeze | Death::AfterSwitch) {
         database.tables().death = Some(death);
     }

@@ -2,7 +2,7 @@
 
 mod common;
 
-use common::{new_file, try_run, try_run_held, wait_until, Memory};
+use common::{migration, new_file, try_run, try_run_held, wait_until, Memory};
 use migrator::database::Database;
 use migrator::fake::{merchants, FakeDatabase, Faults};
 use std::fs;
@@ -17,7 +17,7 @@ fn write_and_trim(database: &FakeDatabase) {
     tables.log.clear();
 }
 
-fn assert_log_gone(outcome: migrator::Result<()>) {
+fn assert_log_gone(outcome: migrator::Result<Vec<Order>>) {
     let error = outcome.unwrap_err().to_string();
     assert!(error.starts_with("the change log no longer reaches back to position"), "{error}");
 }
@@ -25,7 +25,9 @@ fn assert_log_gone(outcome: migrator::Result<()>) {
 #[test]
 fn a_write_that_is_trimmed_before_it_is_read_ends_the_tool_with_the_old_table_open() {
     let database = FakeDatabase::new(merchants(1000), Faults::default());
-    assert_log_gone(try_run_held(&database, &Memory::default(), || write_and_trim(&database)));
+    assert_log_gone(try_run_held(&migration(&database, &Memory::default()), || {
+        write_and_trim(&database)
+    }));
     assert!(database.is_old_open() && !database.is_new_open());
 }
 
@@ -38,17 +40,18 @@ fn a_trim_of_only_other_tables_entries_ends_the_tool_which_then_has_to_start_afr
         tables.log_end = 1;
         tables.log_start = 1;
     };
-    assert_log_gone(try_run_held(&database, &file, write_elsewhere_and_trim));
+    assert_log_gone(try_run_held(&migration(&database, &file), write_elsewhere_and_trim));
     assert!(database.is_old_open() && !database.is_new_open());
 
-    let error = try_run(&database, &file, |order| panic!("it got {order:?}")).unwrap_err();
+    let error =
+        try_run(&migration(&database, &file), |order| panic!("it got {order:?}")).unwrap_err();
     assert_eq!(
         error.to_string(),
         "couldn't resume: the change log can no longer be followed from the checkpoint"
     );
 
     fs::remove_file(&file.0).unwrap();
-    try_run(&database, &file, |_| {}).unwrap();
+    try_run(&migration(&database, &file), |_| {}).unwrap();
     assert!(database.is_new_open() && database.tables().new == merchants(1000));
 }
 
@@ -62,7 +65,7 @@ fn a_write_that_is_trimmed_after_it_is_read_is_moved() {
         tables.log_start = 1;
         tables.log.clear();
     };
-    try_run_held(&database, &Memory::default(), trim_once_read).unwrap();
+    try_run_held(&migration(&database, &Memory::default()), trim_once_read).unwrap();
     let tables = database.tables();
     assert!(tables.is_new_open && tables.new == tables.old);
 }
@@ -77,7 +80,7 @@ fn a_trim_between_the_switch_and_the_last_read_is_an_error_that_leaves_the_new_t
         database.tables().is_log_blocked =
             matches!(order, Order::Switch { .. } | Order::CancelSwitch(_));
     };
-    assert_log_gone(try_run(&database, &Memory::default(), trim_before_last_read));
+    assert_log_gone(try_run(&migration(&database, &Memory::default()), trim_before_last_read));
     assert!(database.is_new_open() && !database.is_old_open());
 }
 
@@ -96,7 +99,7 @@ fn wherever_an_unread_write_is_trimmed_the_tool_fails_and_does_not_switch() {
             let database =
                 FakeDatabase::new(merchants(10), Faults { log_delay, ..Faults::default() });
             let mut trimmed_at = None;
-            let outcome = try_run(&database, &Memory::default(), |order| {
+            let outcome = try_run(&migration(&database, &Memory::default()), |order| {
                 if trimmed_at.is_none() && is_due(&database, order) {
                     trimmed_at = Some(order.clone());
                     write_and_trim(&database);
@@ -123,7 +126,7 @@ fn a_log_that_is_always_trimmed_as_far_as_it_has_been_read_does_no_harm() {
                 database.write_elsewhere();
             }
         };
-        try_run(&database, &Memory::default(), write).unwrap();
+        try_run(&migration(&database, &Memory::default()), write).unwrap();
         let tables = database.tables();
         assert!(tables.log.is_empty() && tables.is_new_open);
         assert_eq!(tables.new, expected);
