@@ -185,7 +185,7 @@ These overlaps still go unnoticed:
   the run has ended, a hard link is just a stale copy. Share a checkpoint by symbolic links.
 - Runs on different machines, unless their file system shares its locks between them.
 - A run of another tool, or of a version from before the locks.
-- Runs on a `Storage` of your own, unless it implements `reserve`.
+- Runs on a `Storage` of your own, unless its `reserve` refuses them.
 - A run whose lock file or folder is removed or replaced under it.
 - A statement that the database goes on running after its run has died.
 

@@ -25,7 +25,7 @@ use shared::Shared;
 use std::thread;
 use stet_cutover::stet::Micros;
 use stet_cutover::{Director, FreezeLimits, LogSpan, OpenTables, Order, Pacing, StuckKey};
-use storage::Storage;
+use storage::{Reservation, Storage};
 
 /// Runs the README's example as a test.
 #[cfg(doctest)]
@@ -57,29 +57,29 @@ impl<D: Database, S: Storage> Migration<'_, D, S> {
         on_order: impl FnMut(&Order),
         on_stuck_keys: impl FnMut(&[StuckKey]),
     ) -> Result<()> {
-        let storage = self
+        let reservation = self
             .storage
             .reserve()
             .map_err(|error| format!("couldn't use the checkpoint: {error}"))?;
-        self.run_reserved(&*storage, on_order, on_stuck_keys)
+        self.run_reserved(&reservation, on_order, on_stuck_keys)
     }
 
     /// Returns only once its threads have ended and the tables have been put right, so that the
     /// reservation outlasts them.
     fn run_reserved(
         &self,
-        storage: &dyn Storage,
+        reservation: &dyn Reservation,
         on_order: impl FnMut(&Order),
         on_stuck_keys: impl FnMut(&[StuckKey]),
     ) -> Result<()> {
         let stored =
-            storage.load().map_err(|error| format!("couldn't read the checkpoint: {error}"))?;
+            reservation.load().map_err(|error| format!("couldn't read the checkpoint: {error}"))?;
         let director = match &stored {
             Some(checkpoint) => self.resume(checkpoint)?,
             None => self.begin()?,
         };
         let shared = Shared::new(self.database, director);
-        let saver = Saver::new(&shared, storage, self.name);
+        let saver = Saver::new(&shared, reservation, self.name);
         let dispatcher = Dispatcher { shared: &shared, saver: &saver, hold: &self.hold };
 
         // Otherwise a crash in an early freeze would leave nothing to resume from.

@@ -2,7 +2,7 @@
 
 use crate::database::Interrupt;
 use crate::shared::Shared;
-use crate::storage::Storage;
+use crate::storage::Reservation;
 use crate::threads::POLL_INTERVAL;
 use crate::Result;
 use std::sync::atomic::{AtomicI64, Ordering};
@@ -14,15 +14,15 @@ const SAVE_INTERVAL: Duration = Duration::from_secs(1);
 
 pub struct Saver<'a> {
     shared: &'a Shared<'a>,
-    storage: &'a dyn Storage,
+    reservation: &'a dyn Reservation,
     name: &'a str,
     /// The latest freeze whose switch this run has saved, or 0.
     saved_switch: AtomicI64,
 }
 
 impl<'a> Saver<'a> {
-    pub fn new(shared: &'a Shared, storage: &'a dyn Storage, name: &'a str) -> Self {
-        Self { shared, storage, name, saved_switch: AtomicI64::new(0) }
+    pub fn new(shared: &'a Shared, reservation: &'a dyn Reservation, name: &'a str) -> Self {
+        Self { shared, reservation, name, saved_switch: AtomicI64::new(0) }
     }
 
     /// Ends once the switch has been saved as made. No other thread saves meanwhile, so an older
@@ -58,7 +58,7 @@ impl<'a> Saver<'a> {
         // A save that hangs mustn't keep the director from the other threads.
         drop(director);
 
-        self.storage
+        self.reservation
             .save(&checkpoint)
             .map_err(|error| format!("couldn't save the checkpoint: {error}"))?;
         if let Phase::Switching { .. } = phase {

@@ -6,41 +6,32 @@ use std::os::unix::fs::MetadataExt;
 use std::path::{self, Path, PathBuf};
 use std::sync::Mutex;
 
-/// Holds one migration's latest checkpoint.
-pub trait Storage: Sync {
+/// Where one migration's latest checkpoint is kept.
+pub trait Storage {
+    /// Gives the checkpoint to one run. It has to refuse every other run until the reservation is
+    /// dropped or its process dies, since two runs at once can open both tables.
+    fn reserve(&self) -> io::Result<impl Reservation>;
+}
+
+/// One run's sole use of a `Storage`, which is the only way to save to it.
+pub trait Reservation: Sync {
     /// Returns `None` only if there's no checkpoint, and not if it can't be read.
     fn load(&self) -> io::Result<Option<Vec<u8>>>;
 
     /// Returns once the checkpoint would survive a crash. Until then, a crash leaves either it or
     /// the previous one.
     fn save(&self, checkpoint: &[u8]) -> io::Result<()>;
-
-    /// Returns the storage for one run to use, and refuses other runs until that's dropped or its
-    /// process dies. The default refuses nobody, so a wrapper has to pass this call on, unless
-    /// what it wraps is reserved already.
-    fn reserve(&self) -> io::Result<Box<dyn Storage + '_>> {
-        Ok(Box::new(self))
-    }
-}
-
-impl<S: Storage + ?Sized> Storage for &S {
-    fn load(&self) -> io::Result<Option<Vec<u8>>> {
-        S::load(self)
-    }
-
-    fn save(&self, checkpoint: &[u8]) -> io::Result<()> {
-        S::save(self, checkpoint)
-    }
-
-    fn reserve(&self) -> io::Result<Box<dyn Storage + '_>> {
-        S::reserve(self)
-    }
 }
 
 /// A file in a folder that exists already, or a symbolic link that leads to one.
 pub struct CheckpointFile(pub PathBuf);
 
 impl CheckpointFile {
+    /// Reads the latest checkpoint, if there is one. That's safe even while a run has the file.
+    pub fn load(&self) -> io::Result<Option<Vec<u8>>> {
+        unless_missing(fs::read(&self.0))
+    }
+
     /// Where a checkpoint is written until it's whole.
     pub fn draft_path(&self) -> io::Result<PathBuf> {
         Ok(follow_links(&self.0)?.with_added_extension("draft"))
@@ -48,23 +39,15 @@ impl CheckpointFile {
 }
 
 impl Storage for CheckpointFile {
-    fn load(&self) -> io::Result<Option<Vec<u8>>> {
-        unless_missing(fs::read(&self.0))
-    }
-
-    fn save(&self, checkpoint: &[u8]) -> io::Result<()> {
-        self.reserve()?.save(checkpoint)
-    }
-
-    fn reserve(&self) -> io::Result<Box<dyn Storage + '_>> {
+    fn reserve(&self) -> io::Result<impl Reservation> {
         let path = follow_links(&self.0)?;
         let name_lock = Lock::new(open_to_lock(&path.with_added_extension("lock"), true)?)?;
         let latest = unless_missing(open_to_lock(&path, false))?.map(Lock::new).transpose()?;
-        Ok(Box::new(ReservedFile {
+        Ok(ReservedFile {
             file: CheckpointFile(path),
             versions: Mutex::new(Versions { latest, linked: Vec::new() }),
             _name_lock: name_lock,
-        }))
+        })
     }
 }
 
@@ -84,7 +67,7 @@ struct Versions {
     linked: Vec<Lock>,
 }
 
-impl Storage for ReservedFile {
+impl Reservation for ReservedFile {
     fn load(&self) -> io::Result<Option<Vec<u8>>> {
         self.file.load()
     }
@@ -96,8 +79,10 @@ impl Storage for ReservedFile {
         draft.0.write_all(checkpoint)?;
         draft.0.sync_all()?;
 
-        linked.retain(|version| version.may_have_names(1));
-        linked.extend(latest.take_if(|version| version.may_have_names(2)));
+        // A version stays locked for as long as some name leads to it. The latest is about to lose
+        // the checkpoint's own name, so it takes a second one to keep it.
+        linked.retain(Lock::may_have_name);
+        linked.extend(latest.take_if(|version| version.may_have_second_name()));
         fs::rename(draft_path, &self.file.0)?;
         *latest = Some(draft);
 
@@ -120,8 +105,17 @@ impl Lock {
         }
     }
 
-    fn may_have_names(&self, at_least: u64) -> bool {
-        self.0.metadata().map_or(true, |metadata| metadata.nlink() >= at_least)
+    fn may_have_name(&self) -> bool {
+        self.name_count().is_none_or(|count| count > 0)
+    }
+
+    fn may_have_second_name(&self) -> bool {
+        self.name_count().is_none_or(|count| count > 1)
+    }
+
+    /// How many hard links the file has, if the system can say.
+    fn name_count(&self) -> Option<u64> {
+        Some(self.0.metadata().ok()?.nlink())
     }
 }
 

@@ -9,7 +9,7 @@ use common::{
 use migrator::database::Database;
 use migrator::fake::{merchants, FakeDatabase, Faults};
 use migrator::hold::Hold;
-use migrator::storage::Storage;
+use migrator::storage::Reservation;
 use migrator::Migration;
 use std::sync::{mpsc, Once};
 use std::thread;

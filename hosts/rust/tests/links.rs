@@ -5,7 +5,7 @@ mod common;
 use common::{migration, new_folder, try_run};
 use migrator::database::Database;
 use migrator::fake::{merchants, Death, FakeDatabase, Faults};
-use migrator::storage::{CheckpointFile, Storage};
+use migrator::storage::{CheckpointFile, Reservation, Storage};
 use std::fs;
 use std::os::unix::fs::symlink;
 use std::path::Path;
@@ -101,7 +101,7 @@ fn what_is_saved_by_any_path_to_a_file_is_loaded_by_every_other() {
     for route in (1..=3).flat_map(routes) {
         let files = lay_out(&new_folder("routes"), &route);
         for (version, saver) in (0..).zip(files.iter().rev()) {
-            saver.save(&[version]).unwrap();
+            saver.reserve().unwrap().save(&[version]).unwrap();
             for file in &files {
                 assert_eq!(file.load().unwrap(), Some(vec![version]), "by {route:?}");
             }

@@ -7,7 +7,7 @@ use common::{
 };
 use migrator::database::Database;
 use migrator::fake::{merchants, FakeDatabase, Faults};
-use migrator::storage::{CheckpointFile, Storage};
+use migrator::storage::{CheckpointFile, Reservation, Storage};
 use std::io::{self, BufRead, BufReader};
 use std::os::unix::fs::symlink;
 use std::panic::catch_unwind;

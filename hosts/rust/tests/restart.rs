@@ -8,7 +8,7 @@ use common::{
 };
 use migrator::database::Database;
 use migrator::fake::{merchants, Death, FakeDatabase, Faults};
-use migrator::storage::{CheckpointFile, Storage};
+use migrator::storage::{CheckpointFile, Reservation, Storage};
 use migrator::Migration;
 use std::sync::atomic::{AtomicBool, Ordering};
 use std::sync::Mutex;
@@ -21,9 +21,11 @@ fn the_file_holds_a_whole_checkpoint_at_every_moment_of_a_save() {
     let file = new_file("whole");
     assert_eq!(file.load().unwrap(), None);
     let versions = [vec![1; 1_000_000], vec![2; 500_000]];
-    file.save(&versions[0]).unwrap();
+    let reservation = file.reserve().unwrap();
+    reservation.save(&versions[0]).unwrap();
     thread::scope(|scope| {
-        let saver = scope.spawn(|| (0..20).for_each(|i| file.save(&versions[i % 2]).unwrap()));
+        let saver =
+            scope.spawn(|| (0..20).for_each(|i| reservation.save(&versions[i % 2]).unwrap()));
         while !saver.is_finished() {
             assert!(versions.contains(&file.load().unwrap().unwrap()));
         }
@@ -165,7 +167,7 @@ fn a_refusal_says_why_and_touches_neither_the_tables_nor_the_checkpoint() {
         database.tables().log_start = 1;
         database.tables().is_old_open = false;
         database.tables().is_new_open = is_new_open;
-        file.save(&checkpoint).unwrap();
+        file.reserve().unwrap().save(&checkpoint).unwrap();
 
         let error =
             try_run(&migration(&database, &file), |order| panic!("it got {order:?}")).unwrap_err();

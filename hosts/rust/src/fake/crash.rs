@@ -2,7 +2,7 @@
 //! that the tool dies, nothing that it does reaches the tables or the disk, not even its cleanup.
 
 use super::{Death, FakeDatabase};
-use crate::storage::{CheckpointFile, Storage};
+use crate::storage::{CheckpointFile, Reservation, Storage};
 use crate::{Migration, Result};
 use std::panic::{catch_unwind, resume_unwind, AssertUnwindSafe};
 use std::path::PathBuf;
@@ -24,10 +24,10 @@ impl Migration<'_, FakeDatabase, CheckpointFile> {
             }
             on_order(order);
         };
-        let storage =
-            UntilKilled { database, file: file.reserve()?, draft_path: file.draft_path()? };
+        let reservation =
+            UntilKilled { database, reservation: &file.reserve()?, draft_path: file.draft_path()? };
         let outcome = catch_unwind(AssertUnwindSafe(|| {
-            self.run_reserved(&storage, stop_if_dead, on_stuck_keys)
+            self.run_reserved(&reservation, stop_if_dead, on_stuck_keys)
         }));
 
         let has_died = mem::take(&mut database.tables().is_tool_dead);
@@ -41,13 +41,13 @@ impl Migration<'_, FakeDatabase, CheckpointFile> {
 
 struct UntilKilled<'a> {
     database: &'a FakeDatabase,
-    file: Box<dyn Storage + 'a>,
+    reservation: &'a dyn Reservation,
     draft_path: PathBuf,
 }
 
-impl Storage for UntilKilled<'_> {
+impl Reservation for UntilKilled<'_> {
     fn load(&self) -> io::Result<Option<Vec<u8>>> {
-        self.file.load()
+        self.reservation.load()
     }
 
     fn save(&self, checkpoint: &[u8]) -> io::Result<()> {
@@ -57,6 +57,6 @@ impl Storage for UntilKilled<'_> {
         if self.database.is_tool_dead() {
             return Err(io::Error::other("the tool is dead"));
         }
-        self.file.save(checkpoint)
+        self.reservation.save(checkpoint)
     }
 }

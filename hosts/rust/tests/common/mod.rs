@@ -2,10 +2,10 @@
 
 use migrator::fake::{write_during, FakeDatabase};
 use migrator::hold::Hold;
-use migrator::storage::{CheckpointFile, Storage};
+use migrator::storage::{CheckpointFile, Reservation, Storage};
 use migrator::Migration;
 use std::path::{Path, PathBuf};
-use std::sync::Mutex;
+use std::sync::{Arc, Mutex};
 use std::time::{Duration, Instant};
 use std::{fs, io, thread};
 use stet_cutover::stet::Micros;
@@ -143,11 +143,18 @@ pub fn new_file(test: &str) -> CheckpointFile {
     CheckpointFile(new_folder(test).join("checkpoint"))
 }
 
-/// Keeps a checkpoint in memory, so that a slow disk can't make a test's freeze run out.
-#[derive(Default)]
-pub struct Memory(Mutex<Option<Vec<u8>>>);
+/// Keeps a checkpoint in memory, so that a slow disk can't make a test's freeze run out. Like the
+/// other stand-ins below, it refuses no run, so it can serve as its own reservation.
+#[derive(Clone, Default)]
+pub struct Memory(Arc<Mutex<Option<Vec<u8>>>>);
 
 impl Storage for Memory {
+    fn reserve(&self) -> io::Result<impl Reservation> {
+        Ok(self.clone())
+    }
+}
+
+impl Reservation for Memory {
     fn load(&self) -> io::Result<Option<Vec<u8>>> {
         Ok(self.0.lock().unwrap().clone())
     }
@@ -162,6 +169,12 @@ impl Storage for Memory {
 pub struct Forgetful;
 
 impl Storage for Forgetful {
+    fn reserve(&self) -> io::Result<impl Reservation> {
+        Ok(Forgetful)
+    }
+}
+
+impl Reservation for Forgetful {
     fn load(&self) -> io::Result<Option<Vec<u8>>> {
         Ok(None)
     }
@@ -175,6 +188,12 @@ impl Storage for Forgetful {
 pub struct Watched<F>(pub Memory, pub F);
 
 impl<F: Fn(&[u8]) -> io::Result<()> + Sync> Storage for Watched<F> {
+    fn reserve(&self) -> io::Result<impl Reservation> {
+        Ok(Watched(self.0.clone(), &self.1))
+    }
+}
+
+impl<F: Fn(&[u8]) -> io::Result<()> + Sync> Reservation for Watched<F> {
     fn load(&self) -> io::Result<Option<Vec<u8>>> {
         self.0.load()
     }
