@@ -1,17 +1,13 @@
-import cutover { Batch, Health, Pacing, Range, StuckKey }
-import ./tool { Tool, all_of }
+import cutover { Pacing, Range, StuckKey }
+import ./tool { Tool, all_of, copy_job, in_freeze, verified }
 
-// Jobs 1 and 2 have verified everything, and the log is still at 0.
-fn verified(is_held: Bool) -> Tool {
+test "a new director isn't held, and its jobs go on as usual once it is" {
   var tool = Tool.new()
   expect not tool.director.is_held()
-  if is_held { tool.director.hold() }
-  :copy_rows(job) = tool.next_order() else panic("no copy was ordered")
-  tool.director.report_copied(all_of(job), 0s)
-  :compare_rows(comparison) = tool.next_order() else panic("no comparison was ordered")
+  if each(false, true) { tool.director.hold() }
+  tool.copy_rows()
+  expect tool.next_order() is :compare_rows(_)
   expect tool.next_order() == :wait(:job_running)
-  tool.director.report_compared(all_of(comparison), [], 0s)
-  tool
 }
 
 test "a held cutover waits for any length of time, and one release lets it go ahead" {
@@ -31,9 +27,9 @@ test "a held cutover waits for any length of time, and one release lets it go ah
 
 test "every other wait comes before the hold's" {
   var tool = verified(is_held: true)
-  tool.director.report_health(Health { measured_at: 1s, replica_lag: 6s, log_end: 0 })
+  tool.measure(6s, 1s)
   expect tool.director.next_order(1s) == :wait(:replicas_lagging)
-  tool.director.report_changes(Batch { after: 0, through: 101, changes: [] })
+  tool.report_log(101)
   expect tool.order_at(2s) == :wait(:catching_up)
   tool.director.report_applied(1)
   expect tool.order_at(2s) == :wait(:held)
@@ -52,7 +48,7 @@ fn freezing_with_busy_key() -> Tool {
   expect left == [Range { first: 7, last: 7, state: :raced }]
 
   expect tool.order_at(1s - 1us) == :wait(:held)
-  :copy_rows(job) = tool.order_at(1s) else panic("no copy was ordered")
+  job = copy_job(tool.order_at(1s))
   expect (job.first, job.last) == (7, 7)
   tool.write([7])
   tool.director.report_copied(all_of(job), 1s)
@@ -70,7 +66,7 @@ test "a leftover key gets a job each retry_pause while it's held, and doesn't de
 test "a hold reopens the old table without waiting for a job, whose report is still accepted" {
   var tool = freezing_with_busy_key()
   tool.director.report_frozen(1, tool.director.applied())
-  :copy_rows(job) = tool.next_order() else panic("no copy was ordered")
+  job = copy_job(tool.next_order())
   expect (job.first, job.last) == (7, 7)
   tool.director.hold()
   expect tool.order_at(1.5s) == :reopen(1, :held)
@@ -92,28 +88,9 @@ test "holding and releasing leave each key its state and its wasted tries" {
   ]
 }
 
-// The freeze runs from 10 s to 12 s.
-fn freezing() -> Tool {
-  var tool = verified(is_held: false)
-  expect tool.order_at(10s) == :freeze(1, 12s)
-  tool
-}
-
-fn draining() -> Tool {
-  var tool = freezing()
-  tool.director.report_frozen(1, tool.director.applied())
-  tool
-}
-
-fn switching() -> Tool {
-  var tool = draining()
-  expect tool.next_order() == :switch(1, 12s)
-  tool
-}
-
 test "a hold calls off the freeze even if it's released at once, and the usual cooldown follows" {
   is_released = each(true, false)
-  var tool = freezing()
+  var tool = in_freeze(:freezing, at: 10s)
   tool.director.hold()
   if is_released { tool.director.release() }
   if each(false, true) { tool.director.report_frozen(1, tool.director.applied()) }
@@ -128,18 +105,18 @@ test "a hold calls off the freeze even if it's released at once, and the usual c
 }
 
 test "another cause that applies by the next order comes before the hold" {
-  var tool = freezing()
+  var tool = in_freeze(:freezing, at: 10s)
   tool.director.hold()
   expect tool.order_at(each(12s, 9s)) == :reopen(1, :out_of_time)
 
-  tool = draining()
+  tool = in_freeze(:draining, at: 10s)
   tool.director.hold()
   tool.write([7])
   expect tool.order_at(11s) == :reopen(1, :write_after_freeze)
 }
 
 test "a hold cancels a switch before it reopens the old table, however long that takes" {
-  var tool = switching()
+  var tool = in_freeze(:switching, at: 10s)
   tool.director.hold()
   if each(false, true) { tool.director.release() }
   for now in [11s, 13s] { expect tool.order_at(now) == :cancel_switch(1) }
@@ -148,7 +125,7 @@ test "a hold cancels a switch before it reopens the old table, however long that
 }
 
 test "a switch that was made stands, whenever the hold came" {
-  var tool = switching()
+  var tool = in_freeze(:switching, at: 10s)
   if each(false, true) { tool.director.hold() }
   if each(false, true) { _ = tool.next_order() }
   tool.director.report_switched(1)
@@ -157,7 +134,7 @@ test "a switch that was made stands, whenever the hold came" {
 }
 
 test "a hold after a freeze was given up changes neither its cause nor the next freeze" {
-  var tool = freezing()
+  var tool = in_freeze(:freezing, at: 10s)
   expect tool.order_at(12s) == :reopen(1, :out_of_time)
   tool.director.hold()
   expect tool.next_order() == :reopen(1, :out_of_time)

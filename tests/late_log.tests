@@ -1,22 +1,16 @@
-import cutover { Coverage, Health, Interval, Job, Order }
-import ./tool { Tool, all_of }
+import cutover { Coverage, Interval, Job, Order }
+import ./tool { Tool, chunk_of, comparison_job }
 
 const rows = 1_000_000
-
-// The table has the keys from 1 to `rows`.
-fn chunk_of(job: Job) -> Coverage {
-  end = max(job.first, 1) + job.max_rows - 1
-  Coverage { ..all_of(job), last: if end <= rows { min(end, job.last) } else { job.last } }
-}
 
 // Returns the next order, and carries it out if it's a job. Its own work takes 10 ms.
 fn Tool.work(edit self, log_wait: Interval) -> Order {
   order = @next_order()
   @now += 10ms
-  if order is :copy_rows(job) { @director.report_copied(chunk_of(job), @now) }
+  if order is :copy_rows(job) { @director.report_copied(chunk_of(job, rows), @now) }
   if order is :compare_rows(job) {
     @now += log_wait
-    @director.report_compared_with_wait(chunk_of(job), [], log_wait, @now)
+    @director.report_compared_with_wait(chunk_of(job, rows), [], log_wait, @now)
   }
 
   order
@@ -32,23 +26,14 @@ test "a million rows take 65 jobs, however long each comparison waits for the lo
   expect tool.next_order() is :freeze(_, _)
 }
 
-fn Tool.next_comparison(edit self) -> Job {
-  loop {
-    match @next_order() {
-      :copy_rows(job) => @director.report_copied(all_of(job), @now)
-      :compare_rows(job) => return job
-      else => panic("no job was ordered")
-    }
-  }
-}
-
 // Returns a comparison that has just been ordered, at 0s.
 fn Tool.grow_to_800_rows(edit self) -> Job {
+  @copy_rows()
   for _ in 0..3 {
-    @director.report_compared(chunk_of(@next_comparison()), [], 0s)
+    @director.report_compared(chunk_of(comparison_job(@next_order()), rows), [], 0s)
   }
 
-  job = @next_comparison()
+  job = comparison_job(@next_order())
   expect job.max_rows == 800
   job
 }
@@ -59,27 +44,27 @@ test "only a comparison's own work sizes the next, if the director is told of it
   var untold = copy tool
 
   tool.now = 3s
-  tool.director.report_compared_with_wait(chunk_of(job), [], 2s, 3s)
-  expect tool.next_comparison().max_rows == 400
+  tool.director.report_compared_with_wait(chunk_of(job, rows), [], 2s, 3s)
+  expect comparison_job(tool.next_order()).max_rows == 400
 
   untold.now = 3s
-  untold.director.report_compared(chunk_of(job), [], 3s)
-  expect untold.next_comparison().max_rows == 133
+  untold.director.report_compared(chunk_of(job, rows), [], 3s)
+  expect comparison_job(untold.next_order()).max_rows == 133
 }
 
 test "a wait that's as long as its job, or longer, leaves no time for the work" {
   var tool = Tool.new()
   job = tool.grow_to_800_rows()
   tool.now = 3s
-  tool.director.report_compared_with_wait(chunk_of(job), [], each(3s, 1000h), 3s)
-  expect tool.next_comparison().max_rows == 1600
+  tool.director.report_compared_with_wait(chunk_of(job, rows), [], each(3s, 1000h), 3s)
+  expect comparison_job(tool.next_order()).max_rows == 1600
 }
 
 test "the rest that lag calls for includes the wait for the log" {
   var tool = Tool.new()
   job = tool.grow_to_800_rows()
-  tool.director.report_health(Health { measured_at: 3s, replica_lag: 2s, log_end: 0 })
-  tool.director.report_compared_with_wait(chunk_of(job), [], 2s, 3s)
+  tool.measure(2s, 3s)
+  tool.director.report_compared_with_wait(chunk_of(job, rows), [], 2s, 3s)
   expect tool.order_at(6s - 1us) == :wait(:resting)
   expect tool.order_at(6s) is :compare_rows(Job { max_rows: 400, .. })
 }
@@ -87,7 +72,7 @@ test "the rest that lag calls for includes the wait for the log" {
 test "a comparison that's still waiting for the log is overdue after job_timeout" {
   var tool = Tool.new()
   job = tool.grow_to_800_rows()
-  ahead = Coverage { ..chunk_of(job), snapshot: 1 }
+  ahead = Coverage { ..chunk_of(job, rows), snapshot: 1 }
   expect tool.director.report_compared_with_wait(ahead, [], 59s, 59s) fails :applied_only_to(0)
   expect tool.order_at(60s - 1us) == :wait(:job_running)
   expect tool.order_at(60s) == :wait(:job_overdue(job.id))

@@ -1,10 +1,10 @@
 import cutover { Pacing }
-import ./tool { Tool, all_of }
+import ./tool { Tool, all_of, copy_job }
 
 test "a job is overdue once job_timeout has passed, and its report is still accepted" {
   var tool = Tool.new()
   tool.now = 5s
-  :copy_rows(job) = tool.next_order() else panic("no copy was ordered")
+  job = copy_job(tool.next_order())
   tool.now = 65s - 1us
   expect tool.next_order() == :wait(:job_running)
   for now in [65s, 500s] {

@@ -1,16 +1,4 @@
-import cutover { Health, Position, Time }
-import ./tool { Tool, all_of }
-
-fn verified() -> Tool {
-  var tool = Tool.new()
-  tool.copy_rows()
-  tool.compare_rows()
-  tool
-}
-
-fn Tool.measure(edit self, replica_lag: Duration, measured_at: Time, log_end: Position = 0) {
-  @director.report_health(Health { measured_at, replica_lag, log_end })
-}
+import ./tool { Tool, all_of, copy_job, verified }
 
 test "a healthy replica doesn't hide a lagging one that was measured with it" {
   var tool = verified()
@@ -32,7 +20,7 @@ test "the furthest log_end of one date counts, even if another reading has more 
 
 test "a healthy replica doesn't cost a slow one its rest" {
   var tool = Tool.new()
-  :copy_rows(job) = tool.next_order() else panic("no copy was ordered")
+  job = copy_job(tool.next_order())
   for lag in each([2s, 0s], [0s, 2s]) { tool.measure(lag, 4s) }
   tool.director.report_copied(all_of(job), 4s)
   expect tool.director.next_order(7s) == :wait(:resting)

@@ -1,36 +1,15 @@
 import codec
 import cutover {
-  Batch, Change, Coverage, Director, FreezeLimits, Health, Job, LogSpan, OpenTables, Order, Pacing,
-  Range, StuckKey, Time,
+  Batch, Coverage, Director, FreezeLimits, Job, LogSpan, OpenTables, Pacing, Range, StuckKey, Time,
 }
-import ./tool { Tool, all_of }
+import ./tool { Stage, Tool, all_of, comparison_job, copy_job, in_freeze, usual_limits, verified }
 
 const name = "merchants"
-const usual_limits = FreezeLimits { max_freeze: 2s, max_backlog: 100 }
 
 const old_open = OpenTables { is_old_open: true, is_new_open: false }
 const new_open = OpenTables { is_old_open: false, is_new_open: true }
 const neither_open = OpenTables { is_old_open: false, is_new_open: false }
 const both_open = OpenTables { is_old_open: true, is_new_open: true }
-
-// Carries out an order on a quiet table with the keys `0..rows`.
-fn obey(edit tool: Tool, order: Order, rows: Int) {
-  match order {
-    :copy_rows(job) | :compare_rows(job) => {
-      end = max(job.first, 0) + job.max_rows
-      last = if end <= rows { min(job.last, end - 1) } else { job.last }
-      coverage = Coverage { ..all_of(job), last }
-      if order is :copy_rows(_) {
-        tool.director.report_copied(coverage, tool.now)
-      } else {
-        tool.director.report_compared(coverage, [], tool.now)
-      }
-    }
-    :freeze(freeze, _) => tool.director.report_frozen(freeze, tool.director.applied())
-    :switch(freeze, _) => tool.director.report_switched(freeze)
-    else => panic("a quiet table needs no other order")
-  }
-}
 
 test "checkpoints of 5 million quiet rows are small, and change no order" {
   var tool = Tool.new(), unsaved = Tool.new()
@@ -40,8 +19,8 @@ test "checkpoints of 5 million quiet rows are small, and change no order" {
     expect tool.director.checkpoint(name).size < 1000
     expect order == unsaved.next_order()
     if order is :done { break }
-    obey(edit tool, order, 5_000_000)
-    obey(edit unsaved, order, 5_000_000)
+    tool.obey(order, 5_000_000)
+    unsaved.obey(order, 5_000_000)
   }
 }
 
@@ -56,7 +35,7 @@ fn Tool.restarted(
 ) -> Tool {
   span = log else LogSpan { first: 0, last: @director.applied() }
   stored = @director.checkpoint(name)
-  Tool { director: Director.resume(stored, name, pacing, limits, now, tables, span), now }
+  Tool.of(Director.resume(stored, name, pacing, limits, now, tables, span), now)
 }
 
 // The keys up to 999 are verified, and job 4 is comparing 1000 to 1999. The log is reported to 700,
@@ -64,14 +43,13 @@ fn Tool.restarted(
 fn part_way() -> Tool {
   var tool = Tool.new()
   for last in [999, 1999] {
-    :copy_rows(job) = tool.next_order() else panic("no copy was ordered")
+    job = copy_job(tool.next_order())
     tool.director.report_copied(Coverage { ..all_of(job), last }, 0s)
-    :compare_rows(comparison) = tool.next_order() else panic("no comparison was ordered")
+    comparison = comparison_job(tool.next_order())
     if last == 999 { tool.director.report_compared(all_of(comparison), [], 0s) }
   }
 
-  changes: List<Change> = [Change { position: 700, key: 1500 }]
-  tool.director.report_changes(Batch { after: 0, through: 700, changes })
+  tool.report_log(700, [1500])
   tool.director.report_applied(500)
   tool
 }
@@ -101,7 +79,7 @@ test "stuck keys stay stuck, and new settings can give them their freeze" {
   for _ in 0..1000 {
     order = tool.next_order()
     tool.write(keys)
-    obey(edit tool, order, 0)
+    tool.obey(order)
   }
 
   var resumed = tool.restarted(limits: FreezeLimits { ..usual_limits, max_leftover_keys: 17 })
@@ -129,42 +107,11 @@ test "a row that differed twice still bars the freeze after a restart" {
   expect tool.next_order() is :copy_rows(Job { first: 7, last: 7, .. })
 }
 
-// Everything is verified, the log is applied to 40, and freeze 1 was ordered at 100 s.
-fn freezing() -> Tool {
-  var tool = Tool.new()
-  tool.copy_rows()
-  tool.compare_rows()
-  while tool.director.applied() < 40 { tool.write([7]) }
-  expect tool.order_at(100s) == :freeze(1, 102s)
-  tool
-}
-
-fn draining() -> Tool {
-  var tool = freezing()
-  tool.director.report_frozen(1, 40)
-  tool
-}
-
-fn switching() -> Tool {
-  var tool = draining()
-  expect tool.next_order() == :switch(1, 102s)
-  tool
-}
-
-fn canceling() -> Tool {
-  var tool = switching()
-  expect tool.order_at(102s) == :cancel_switch(1)
-  tool
-}
-
-fn reopening() -> Tool {
-  var tool = draining()
-  expect tool.order_at(102s) == :reopen(1, :out_of_time)
-  tool
-}
+// An earlier run, whose clock and log had both got well past 0.
+fn died_while(stage: Stage) -> Tool { in_freeze(stage, at: 100s, frozen_at: 40) }
 
 test "a restart in a freeze reopens the old table, under that freeze's id" {
-  earlier = each(freezing(), draining(), switching(), canceling(), reopening())
+  earlier = died_while(each(Stage.all))
   var tool = earlier.restarted(neither_open)
   if each(false, true) { tool = tool.restarted(neither_open) }
   expect tool.director.report_reopened(1, 0s) fails :no_such_order
@@ -177,14 +124,14 @@ test "a restart in a freeze reopens the old table, under that freeze's id" {
 
 test "a restart that finds the old table reopened starts a whole cooldown" {
   now = each(0s, 1h)
-  earlier = each(freezing(), draining(), switching(), canceling(), reopening())
+  earlier = died_while(each(Stage.all))
   var tool = each(earlier, earlier.restarted()).restarted(now: now)
   expect tool.order_at(now + 30s - 1us) == :wait(:cooling_down)
   expect tool.order_at(now + 30s) == :freeze(2, now + 32s)
 }
 
 test "a restart that finds the new table open is done, until a write gets past the freeze" {
-  var tool = each(switching(), canceling()).restarted(new_open)
+  var tool = each(died_while(:switching), died_while(:canceling)).restarted(new_open)
   expect tool.next_order() == :done
   tool.write([7])
   expect tool.next_order() == :diverged(40)
@@ -195,28 +142,28 @@ test "a restart that finds the new table open is done, until a write gets past t
 }
 
 test "a restart doesn't hide a write past the freeze that was held back, even if the log lost it" {
-  var tool = switching()
-  changes: List<Change> = [Change { position: 41, key: 7 }]
-  tool.director.report_changes(Batch { after: 40, through: 41, changes })
+  var tool = died_while(:switching)
+  tool.report_log(41, [7])
   tool = tool.restarted(new_open, LogSpan { first: 0, last: each(40, 41) })
   expect tool.next_order() == :diverged(40)
 }
 
 test "a freeze that began after the checkpoint is reopened under the next id, whatever the lag" {
   var tool = part_way().restarted(neither_open, log_to_900)
-  tool.director.report_health(Health { measured_at: 0s, replica_lag: 60s, log_end: 900 })
+  tool.measure(60s, 0s, log_end: 900)
   expect tool.director.next_order(0s) == :reopen(1, :restarted)
   tool.director.report_reopened(1, 1s)
   expect tool.order_at(1s) == :copy_rows(fifth_job)
 
-  tool = switching().restarted().restarted(neither_open)
+  tool = died_while(:switching).restarted().restarted(neither_open)
   expect tool.next_order() == :reopen(2, :restarted)
 }
 
 test "the new table can't be open before a checkpoint of the switch, or together with the old" {
-  earlier = each(part_way(), freezing(), draining(), reopening())
+  earlier = each(part_way(), died_while(:freezing), died_while(:draining), died_while(:reopening))
   expect earlier.restarted(each(new_open, both_open)) fails :wrong_tables
-  expect switching().restarted(both_open, LogSpan { first: 41, last: 41 }) fails :wrong_tables
+  expect died_while(:switching)
+    .restarted(both_open, LogSpan { first: 41, last: 41 }) fails :wrong_tables
 }
 
 test "the log has to reach from the applied position" {
@@ -228,7 +175,7 @@ test "the log has to reach from the applied position" {
   var tool = part_way().restarted(log: LogSpan { first: 500, last: 500 })
   for _ in 0..4 {
     order = tool.next_order()
-    obey(edit tool, order, 0)
+    tool.obey(order)
   }
 
   expect tool.next_order() == :done
@@ -278,10 +225,7 @@ test "a range whose job failed doesn't get the next turn back by a restart" {
 }
 
 test "a checkpoint doesn't keep the hold, so a resumed director has to be held again" {
-  var earlier = Tool.new()
-  earlier.director.hold()
-  earlier.copy_rows()
-  earlier.compare_rows()
+  var earlier = verified(is_held: true)
   expect earlier.next_order() == :wait(:held)
 
   var tool = earlier.restarted()
@@ -298,7 +242,7 @@ test "a checkpoint doesn't keep the hold, so a resumed director has to be held a
 }
 
 test "a checkpoint of a freeze that a hold called off resumes like any other" {
-  var earlier = each(freezing(), draining(), switching())
+  var earlier = each(died_while(:freezing), died_while(:draining), died_while(:switching))
   stored = earlier.director.checkpoint(name)
   earlier.director.hold()
   expect earlier.director.checkpoint(name) == stored
@@ -321,7 +265,7 @@ const stored_freeze = "86df3065374e8550e178e8e8fd496d65726368616e747301866e39146
 
 fn resume_hex(hex: Str, tables: OpenTables) -> Tool {
   stored = codec.from_hex(hex) else panic("that isn't hex")
-  Tool { director: Director.resume(stored, name, Pacing {}, usual_limits, 0s, tables, log_to_900) }
+  Tool.of(Director.resume(stored, name, Pacing {}, usual_limits, 0s, tables, log_to_900))
 }
 
 test "an earlier version's checkpoint keeps its progress" {

@@ -1,5 +1,5 @@
-import cutover { Coverage, Key, Pacing, StuckKey }
-import ./tool { Tool, all_of }
+import cutover { Coverage, Pacing, StuckKey }
+import ./tool { Tool, all_of, copy_job }
 
 test "each of 17 rows that are written during every job is listed from its tenth race on" {
   keys = List.filled_by(17, i => 10 * (i + 1))
@@ -8,11 +8,7 @@ test "each of 17 rows that are written during every job is listed from its tenth
     order = tool.next_order()
     :copy_rows(job) | :compare_rows(job) = order else panic("no job was ordered")
     tool.write(keys.reversed())
-    if order is :copy_rows(_) {
-      tool.director.report_copied(all_of(job), 0s)
-    } else {
-      tool.director.report_compared(all_of(job), [], 0s)
-    }
+    tool.obey(order)
 
     for key in keys {
       if job.first <= key <= job.last { races.increment(key) }
@@ -29,7 +25,7 @@ test "each of 17 rows that are written during every job is listed from its tenth
 
 test "the first key of a copy that keeps failing is listed until it's verified" {
   var tool = Tool.new()
-  :copy_rows(job) = tool.next_order() else panic("no copy was ordered")
+  job = copy_job(tool.next_order())
   tool.director.report_copied(Coverage { ..all_of(job), last: 999 }, 0s)
   tool.compare_rows()
 
@@ -124,4 +120,17 @@ test "a row that differs again in the freeze isn't switched, and bars the next f
   tool.now = 1h
   tool.compare_rows(written: [7])
   expect tool.next_order() is :copy_rows(_)
+}
+
+test "other tables' writes during a job waste no try, and leave no key unverified" {
+  var tool = Tool.new(Pacing { max_tries: 1 })
+  for _ in 0..2 {
+    order = tool.next_order()
+    tool.report_log(tool.reported + 1)
+    tool.director.report_applied(tool.reported)
+    tool.obey(order)
+    expect tool.director.stuck_keys().is_empty()
+  }
+
+  expect tool.director.ranges().map(range => range.state) == [:verified]
 }
