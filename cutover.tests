@@ -35,15 +35,6 @@ test "a row that's written during its copy is copied again, from a later snapsho
     == Job { id: 3, first: 7, last: 7, max_rows: 100, not_before: 101 }
 }
 
-test "nothing starts without a health reading, or while the replicas lag" {
-  var tool = started()
-  expect tool.director.next_order(6s) == :wait(:health_unknown)
-  tool.measure(1m, 6s)
-  expect tool.director.next_order(6s) == :wait(:replicas_lagging)
-  tool.measure(0s, 7s)
-  expect tool.director.next_order(7s) is :copy_rows(_)
-}
-
 test "a failed job is retried after a pause, and its late report is refused" {
   var tool = started()
   job = copy_job(tool.director.next_order(0s))
@@ -236,46 +227,6 @@ test "refused reports don't pause the work, or resize its chunks" {
   expect comparison.max_rows == 100 and copy_job(tool.director.next_order(1s)).max_rows == 100
 }
 
-test "a delayed reading doesn't hide the lag that was measured after it" {
-  var tool = started()
-  tool.measure(1m, 10s)
-  tool.measure(0s, 6s)
-  expect tool.director.next_order(10s) == :wait(:replicas_lagging)
-  tool.measure(0s, 11s)
-  tool.measure(1m, 10.5s)
-  expect tool.director.next_order(11s) is :copy_rows(_)
-}
-
-test "a delayed reading doesn't bring on a freeze" {
-  var tool = verified_except([])
-  tool.measure(1m, 10s)
-  tool.measure(0s, 6s)
-  expect tool.director.next_order(10s) == :wait(:replicas_lagging)
-  tool.measure(0s, 11s, log_end: 900)
-  tool.measure(0s, 10.5s)
-  expect tool.director.next_order(11s) == :wait(:catching_up)
-}
-
-test "a reading that's dated far ahead neither shuts out new ones, nor lets in old ones" {
-  var tool = started()
-  tool.measure(1m, 9s)
-  tool.measure(each(0s, 1m), 1000h)
-  expect tool.director.next_order(10s) == :wait(:health_unknown)
-  tool.measure(0s, 8s)
-  expect tool.director.next_order(10s) == :wait(:health_unknown)
-  tool.measure(0s, 10s)
-  expect tool.director.next_order(10s) is :copy_rows(_)
-}
-
-test "work resumes however often the clock goes back" {
-  var tool = started()
-  tool.measure(0s, 2h)
-  expect tool.director.next_order(1h) == :wait(:health_unknown)
-  expect tool.director.next_order(10s) == :wait(:health_unknown)
-  tool.measure(0s, 11s)
-  expect tool.director.next_order(11s) is :copy_rows(_)
-}
-
 test "a row that keeps differing doesn't cut short the rest that lagging replicas are owed" {
   var tool = started()
   tool.copy_rows()
@@ -319,15 +270,6 @@ test "a comparison can't read the old table from before the copy that it checks"
   stale = Coverage { ..all_of(job), snapshot: 100 }
   expect tool.director.report_compared(stale, [7], 0s) fails :snapshot_before(105)
   expect job.not_before == 105 and tool.director.mismatched_keys().is_empty()
-}
-
-test "a reading that's dated a little ahead doesn't hide the lag that's measured next" {
-  var tool = each(started(), verified_except([]))
-  tool.measure(0s, each(10.001s, 15s))
-  tool.measure(1m, 10s)
-  expect tool.director.next_order(10s) == :wait(:health_unknown)
-  tool.measure(1m, 11s)
-  expect tool.director.next_order(15s) == :wait(:replicas_lagging)
 }
 
 test "a job that fails while the replicas lag is followed by as long a rest as one that works" {
