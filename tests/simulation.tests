@@ -18,7 +18,18 @@ type Worker =
   | has_copied(Coverage)
   | has_compared(coverage: Coverage, differing: List<Key>)
 
+// A migration's pacing, and what befalls it besides the trouble that every one has.
+type Scenario {
+  pacing: Pacing = patient,
+  corrupts_copies: Bool = false,
+  // The follower sometimes sits out enough of its steps for whole jobs to run ahead of it.
+  stalls_follower: Bool = false,
+  has_crashes: Bool = false,
+  has_holds: Bool = false,
+}
+
 type World {
+  scenario: Scenario,
   director: Director,
   rng: random.Rng,
   now: Time = 0s,
@@ -37,9 +48,6 @@ type World {
   is_done: Bool = false,
   // While this is set, time jumps, replicas lag, jobs fail and orders are slow.
   is_troubled: Bool = true,
-  corrupts_copies: Bool,
-  // The follower sometimes sits out enough of its steps for whole jobs to run ahead of it.
-  stalls_follower: Bool,
   follower_stall: Size = 0,
   // The latest checkpoint that the tool has saved.
   stored: List<u8> = [],
@@ -48,11 +56,11 @@ type World {
   is_called_off: Bool = false,
   // What has happened, so that a test can check that the hard cases come up.
   seen: Set<Event> = Set(),
-  restarts: Set<Restart> = Set(),
-  holds: Set<Hold> = Set(),
 }
 
-type Event =
+type Event = hard_case(HardCase) | restart(Restart) | hold(Hold)
+
+type HardCase =
   | race
   | mismatch
   | frozen_job
@@ -70,15 +78,14 @@ const limits = FreezeLimits { max_freeze, max_backlog: 3, max_leftover_keys: 3, 
 const patient = Pacing { min_rows: 1, max_rows: 4, retry_pause: 10ms }
 const impatient = Pacing { ..patient, max_tries: 2, job_timeout: 1s }
 
-fn World.new(seed: Int, corrupts_copies: Bool, stalls_follower: Bool, pacing: Pacing) -> World {
+fn World.new(seed: Int, scenario: Scenario) -> World {
   World {
-    director: Director.new(0, pacing, limits),
+    scenario,
+    director: Director.new(0, scenario.pacing, limits),
     rng: random.new(seed),
     history: [Map.of(keys, key => (key, 0))],
     // An earlier attempt left this row behind.
     new_rows: Map.of_pairs([(77, 0)]),
-    corrupts_copies,
-    stalls_follower,
   }
 }
 
@@ -100,7 +107,7 @@ fn World.step_application(edit self) {
 fn World.step_follower(edit self) {
   if @follower_stall > 0 {
     @follower_stall -= 1
-  } else if @stalls_follower and @has_trouble(10) {
+  } else if @scenario.stalls_follower and @has_trouble(10) {
     @follower_stall = @rng.below(40)
   } else if @applied < @reported {
     key = @written[@applied]
@@ -131,7 +138,7 @@ fn World.step_worker(edit self) {
     :ordered(job, is_copy) => :has_read(job, is_copy, @read_chunk(job))
     :has_read(job, true, coverage) => {
       overwrite(edit @new_rows, @history[Int(coverage.snapshot)], job.first, coverage.last)
-      if @corrupts_copies and @has_trouble(4) { @new_rows[coverage.last] = -1 }
+      if @scenario.corrupts_copies and @has_trouble(4) { @new_rows[coverage.last] = -1 }
       :has_copied(coverage)
     }
     :has_read(job, false, coverage) => {
@@ -173,12 +180,12 @@ fn World.step_director(edit self) {
 
   if @freeze_began_at is some(began_at) {
     if @now >= began_at + max_freeze { expect order is :reopen(_, _) | :cancel_switch(_) | :done }
-    if order is :copy_rows(_) { @seen.add(:frozen_job) }
+    if order is :copy_rows(_) { @seen.add(:hard_case(:frozen_job)) }
   } else {
     if replica_lag > 5s { expect order is :wait(_) }
     if order is :freeze(_, _) {
       @freeze_began_at = @now
-      if not @director.mismatched_keys().is_empty() { @seen.add(:frozen_with_mismatch) }
+      if not @director.mismatched_keys().is_empty() { @seen.add(:hard_case(:frozen_with_mismatch)) }
     }
   }
 
@@ -190,7 +197,7 @@ fn World.step_director(edit self) {
     :freeze(_, _) | :switch(_, _) | :cancel_switch(_) | :reopen(_, _) => @pending = order
     // A job that sat through many jumps in time earns a rest that the calm steps wouldn't outlast.
     :wait(:resting | :job_failed | :row_keeps_differing(_)) if not @is_troubled => @now += 100ms
-    :wait(:job_overdue(_)) => @seen.add(:overdue_job)
+    :wait(:job_overdue(_)) => @seen.add(:hard_case(:overdue_job))
     :wait(_) => {}
     :done => @is_done = true
     :diverged(_) => panic("no write gets past a freeze here")
@@ -209,14 +216,15 @@ fn World.check_hold(edit self, order: Order) {
   match order {
     :wait(:held) => {
       expect @is_held and @is_old_open
-      @holds.add(:kept_waiting)
+      @seen.add(:hold(:kept_waiting))
     }
     :reopen(_, :held) => {
       expect @is_called_off
-      @holds.add(if @worker is :idle { :reopened } else { :reopened_in_job })
+      @seen.add(:hold(if @worker is :idle { :reopened } else { :reopened_in_job }))
     }
-    :cancel_switch(_) if @director.phase() is :canceling(_, :held) => @holds.add(:canceled_switch)
-    :done if @is_called_off => @holds.add(:too_late)
+    :cancel_switch(_) if @director.phase() is :canceling(_, :held) =>
+      @seen.add(:hold(:canceled_switch))
+    :done if @is_called_off => @seen.add(:hold(:too_late))
     else => {}
   }
 }
@@ -250,17 +258,17 @@ fn World.step_tables(edit self) {
     :switch(freeze, _) => @director.report_switched(freeze)
     :cancel_switch(freeze) if @is_new_open => {
       @director.report_switched(freeze)
-      @seen.add(:switch_beat_cancel)
+      @seen.add(:hard_case(:switch_beat_cancel))
     }
     :cancel_switch(freeze) => {
       @director.report_switch_canceled(freeze)
-      @seen.add(:switch_canceled)
+      @seen.add(:hard_case(:switch_canceled))
     }
     :reopen(freeze, _) => {
       @director.report_reopened(freeze, @now)
       @freeze_began_at = none
       @is_called_off = false
-      @seen.add(:reopened)
+      @seen.add(:hard_case(:reopened))
     }
     else => panic("not an order about a table")
   }
@@ -273,17 +281,7 @@ fn World.restart(edit self) {
   log = LogSpan { first: 0, last: @log_end() }
   @now = @rng.below(100) * 1s
   @director = Director.resume(@stored, "merchants", pacing, limits, @now, tables, log)
-  @restarts.add(
-    if @is_new_open {
-      :after_switch
-    } else if not @is_old_open {
-      :in_freeze
-    } else if @director.applied() < @applied {
-      :with_changes_to_repeat
-    } else {
-      :up_to_date
-    }
-  )
+  @seen.add(:restart(@kind_of_restart()))
 
   @applied = Size(Int(@director.applied()))
   @reported = @applied
@@ -292,6 +290,12 @@ fn World.restart(edit self) {
   @is_held = false
   @is_called_off = false
   @freeze_began_at = if @is_old_open { none } else { @now }
+}
+
+fn World.kind_of_restart(self) -> Restart {
+  if @is_new_open { return :after_switch }
+  if not @is_old_open { return :in_freeze }
+  if @director.applied() < @applied { :with_changes_to_repeat } else { :up_to_date }
 }
 
 fn World.step_checkpoints(edit self) {
@@ -303,22 +307,14 @@ fn World.step_checkpoints(edit self) {
   if @has_trouble(if @is_old_open { 80 } else { 20 }) { @restart() }
 }
 
-fn migrate(
-  seed: Int,
-  corrupts_copies: Bool,
-  stalls_follower: Bool = false,
-  pacing: Pacing = patient,
-) -> Set<Event> {
-  run(World.new(seed, corrupts_copies, stalls_follower, pacing)).seen
-}
-
 // The trouble stops after a while, but the writes go on, and the migration then has to finish.
-fn run(take world: World, has_crashes: Bool = false, has_holds: Bool = false) -> World {
+fn migrate(seed: Int, scenario: Scenario) -> Set<Event> {
+  var world = World.new(seed, scenario)
   for step in 0..20_000 {
     world.is_troubled = step < 2000
     world.now += if world.has_trouble(30) { 1s } else { 1ms }
-    if has_crashes { world.step_checkpoints() }
-    if has_holds { world.step_operator() }
+    if scenario.has_crashes { world.step_checkpoints() }
+    if scenario.has_holds { world.step_operator() }
     match world.rng.below(10) {
       0 => world.step_application()
       1..=3 => world.step_follower()
@@ -328,52 +324,57 @@ fn run(take world: World, has_crashes: Bool = false, has_holds: Bool = false) ->
     }
 
     expect not (world.is_old_open and world.is_new_open)
-    if world.director.ranges().any(range => range.state == :raced) { world.seen.add(:race) }
-    if not world.director.mismatched_keys().is_empty() { world.seen.add(:mismatch) }
+    if world.director.ranges().any(range => range.state == :raced) {
+      world.seen.add(:hard_case(:race))
+    }
+
+    if not world.director.mismatched_keys().is_empty() { world.seen.add(:hard_case(:mismatch)) }
     if world.is_done { break }
   }
 
   expect world.is_done and world.is_new_open
   expect world.new_rows == world.history[world.written.size]
   expect world.director.stuck_keys().is_empty()
-  world
+  world.seen
+}
+
+fn seen_in(migrations: Int, scenario: Scenario) -> Set<Event> {
+  var seen = Set<Event>()
+  for seed in 0..migrations { seen.add_all(migrate(seed, scenario)) }
+  seen
 }
 
 test "a migration finishes with every write, and notices each race before it causes a mismatch" (
   seed: Int,
 ) {
-  expect not migrate(seed, corrupts_copies: false).has(:mismatch)
+  expect not migrate(seed, Scenario {}).has(:hard_case(:mismatch))
 }
 
 test "a migration finishes with every write, even if copies are corrupted" (seed: Int) {
-  _ = migrate(seed, corrupts_copies: true)
+  _ = migrate(seed, Scenario { corrupts_copies: true })
 }
 
 test "no good copy is taken for a mismatch, however far behind the log is read" (seed: Int) {
-  expect not migrate(seed, corrupts_copies: false, stalls_follower: true).has(:mismatch)
+  expect not migrate(seed, Scenario { stalls_follower: true }).has(:hard_case(:mismatch))
 }
 
 test "a migration finishes with every write, however soon keys are stuck and jobs overdue" (
   seed: Int,
 ) {
-  _ = migrate(seed, corrupts_copies: true, pacing: impatient)
+  _ = migrate(seed, Scenario { corrupts_copies: true, pacing: impatient })
 }
 
 test "a migration finishes after a rest that outlasts the trouble" {
-  _ = migrate(30_538, corrupts_copies: true, stalls_follower: true)
+  _ = migrate(30_538, Scenario { corrupts_copies: true, stalls_follower: true })
 }
 
 test "the simulation reaches every hard case" {
-  var seen = Set<Event>()
-  for seed in 0..200 { seen.add_all(migrate(seed, corrupts_copies: true)) }
-  expect Event.all.all(event => seen.has(event) or event is :overdue_job | :frozen_with_mismatch)
-
-  seen.clear()
-  for seed in 0..200 {
-    seen.add_all(migrate(seed, corrupts_copies: true, pacing: impatient))
+  when_patient = seen_in(200, Scenario { corrupts_copies: true })
+  when_impatient = seen_in(200, Scenario { corrupts_copies: true, pacing: impatient })
+  for kind in HardCase.all {
+    expect when_patient.has(:hard_case(kind)) or kind is :overdue_job | :frozen_with_mismatch
+    expect when_impatient.has(:hard_case(kind))
   }
-
-  expect seen == Set.of(Event.all)
 }
 
 test "a migration finishes with every write and no false mismatch, however often the tool dies" (
@@ -381,18 +382,13 @@ test "a migration finishes with every write and no false mismatch, however often
   corrupts_copies: Bool,
   stalls_follower: Bool,
 ) {
-  world = run(World.new(seed, corrupts_copies, stalls_follower, patient), has_crashes: true)
-  expect corrupts_copies or not world.seen.has(:mismatch)
+  seen = migrate(seed, Scenario { corrupts_copies, stalls_follower, has_crashes: true })
+  expect corrupts_copies or not seen.has(:hard_case(:mismatch))
 }
 
 test "the simulation reaches every kind of restart" {
-  var seen = Set<Restart>()
-  for seed in 0..100 {
-    world = World.new(seed, corrupts_copies: false, stalls_follower: false, patient)
-    seen.add_all(run(world, has_crashes: true).restarts)
-  }
-
-  expect seen == Set.of(Restart.all)
+  seen = seen_in(100, Scenario { has_crashes: true })
+  for kind in Restart.all { expect seen.has(:restart(kind)) }
 }
 
 test "a migration finishes with every write, however it's held and released" (
@@ -400,17 +396,11 @@ test "a migration finishes with every write, however it's held and released" (
   corrupts_copies: Bool,
   has_crashes: Bool,
 ) {
-  world = World.new(seed, corrupts_copies, stalls_follower: false, patient)
-  seen = run(world, has_crashes, has_holds: true).seen
-  expect corrupts_copies or not seen.has(:mismatch)
+  seen = migrate(seed, Scenario { corrupts_copies, has_crashes, has_holds: true })
+  expect corrupts_copies or not seen.has(:hard_case(:mismatch))
 }
 
 test "the simulation reaches every kind of hold" {
-  var seen = Set<Hold>()
-  for seed in 0..100 {
-    world = World.new(seed, corrupts_copies: false, stalls_follower: false, patient)
-    seen.add_all(run(world, has_holds: true).holds)
-  }
-
-  expect seen == Set.of(Hold.all)
+  seen = seen_in(100, Scenario { has_holds: true })
+  for kind in Hold.all { expect seen.has(:hold(kind)) }
 }
