@@ -1,6 +1,7 @@
 // Checks which health reading counts, whenever each was measured and reported.
 
-import ./tool { Tool, all_of, copy_job, verified }
+import cutover { Coverage, Job }
+import ./tool { Tool, all_of, comparison_job, copy_job, verified }
 
 // Has a healthy reading from 0 s, and hasn't been given an order yet.
 fn measured() -> Tool {
@@ -103,4 +104,14 @@ test "a reading that's dated ahead doesn't part two that have one date" {
   // The one that was dropped doesn't count when its date comes.
   tool.measure(0s, 11s)
   expect tool.director.next_order(11s) == :freeze(1, 13s)
+}
+
+test "a negative lag counts as none" {
+  var tool = Tool.new()
+  tool.measure(-60s, 0s)
+  first = copy_job(tool.director.next_order(0s))
+  tool.director.report_copied(Coverage { ..all_of(first), last: 100 }, 10ms)
+  comparison = comparison_job(tool.director.next_order(10ms))
+  tool.director.report_compared(all_of(comparison), [], 20ms)
+  expect tool.director.next_order(20ms) is :copy_rows(Job { id: 3, first: 101, max_rows: 200, .. })
 }

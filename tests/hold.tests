@@ -63,6 +63,23 @@ test "a leftover key gets a job each retry_pause while it's held, and doesn't de
   _ = freezing_with_busy_key()
 }
 
+test "a busy leftover key comes to be stuck while it's held, and still gets its freeze" {
+  var tool = Tool.new()
+  tool.director.hold()
+  tool.copy_rows()
+  tool.compare_rows(written: [7])
+  for second in 1..=9 {
+    expect tool.director.stuck_keys().is_empty()
+    tool.now = second * 1s
+    tool.copy_rows(written: [7])
+    expect tool.next_order() == :wait(:held)
+  }
+
+  expect tool.director.stuck_keys() == [StuckKey { key: 7, tries: 10, cause: :raced }]
+  tool.director.release()
+  expect tool.next_order() == :freeze(1, 11s)
+}
+
 test "a hold reopens the old table without waiting for a job, whose report is still accepted" {
   var tool = freezing_with_busy_key()
   tool.director.report_frozen(1, tool.director.applied())

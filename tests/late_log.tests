@@ -60,6 +60,18 @@ test "a wait that's as long as its job, or longer, leaves no time for the work" 
   expect comparison_job(tool.next_order()).max_rows == 1600
 }
 
+test "a comparison that's reported by a clock that has gone back keeps its size, despite its wait" {
+  var tool = Tool.new()
+  tool.copy_rows()
+  first = comparison_job(tool.next_order())
+  tool.director.report_compared(chunk_of(first, rows), [], 0s)
+
+  job = comparison_job(tool.order_at(10s))
+  expect job is Job { id: 3, first: 101, max_rows: 200, .. }
+  tool.director.report_compared_with_wait(chunk_of(job, rows), [], 400ms, 9s)
+  expect tool.order_at(10s) is :compare_rows(Job { id: 4, first: 301, max_rows: 200, .. })
+}
+
 test "the rest that lag calls for includes the wait for the log" {
   var tool = Tool.new()
   job = tool.grow_to_800_rows()

@@ -159,6 +159,17 @@ test "a freeze that began after the checkpoint is reopened under the next id, wh
   expect tool.next_order() == :reopen(2, :restarted)
 }
 
+test "the id that a restart's reopening takes counts as a freeze, even after another restart" {
+  var tool = verified().restarted(neither_open)
+  expect tool.next_order() == :reopen(1, :restarted)
+  tool.director.report_reopened(1, 0s)
+  expect tool.director.freezes() == 1
+
+  tool = tool.restarted()
+  for now in [0s, 30s - 1us] { expect tool.order_at(now) == :wait(:cooling_down) }
+  expect tool.order_at(30s) == :freeze(2, 32s)
+}
+
 test "the new table can't be open before a checkpoint of the switch, or together with the old" {
   earlier = each(part_way(), died_while(:freezing), died_while(:draining), died_while(:reopening))
   expect earlier.restarted(each(new_open, both_open)) fails :wrong_tables

@@ -1,4 +1,4 @@
-import cutover { Coverage, Pacing, StuckKey }
+import cutover { Coverage, Job, Pacing, StuckKey }
 import ./tool { Tool, all_of, copy_job }
 
 test "each of 17 rows that are written during every job is listed from its tenth race on" {
@@ -60,6 +60,24 @@ test "a failed job of either kind wastes a try of just its first key, whatever w
   first = Int.min_value()
   tool.fail_job(written: [first, 7])
   expect tool.director.stuck_keys() == [StuckKey { key: first, tries: 1, cause: :failed }]
+}
+
+test "a job that fails in a freeze is tried again with no pause" {
+  var tool = Tool.new()
+  tool.copy_rows()
+  tool.compare_rows(written: [7])
+  expect tool.next_order() == :freeze(1, 2s)
+  tool.director.report_frozen(1, 1)
+
+  failed = copy_job(tool.next_order())
+  expect failed is Job { id: 3, first: 7, last: 7, .. }
+  tool.director.report_job_failed(3, 500ms)
+  retry = copy_job(tool.order_at(500ms))
+  expect retry == Job { ..failed, id: 4 }
+
+  tool.director.report_copied(all_of(retry), 500ms)
+  tool.compare_rows()
+  expect tool.next_order() == :switch(1, 2s)
 }
 
 // Key 7 has differed once, and everything else is verified.
