@@ -6,6 +6,8 @@ pub module
 // A panic would cost the tool its director, perhaps while writes are frozen.
 must only panic explicitly
 
+part src/rules
+
 import ./src/change_log { ChangeLog }
 import ./src/checkpoint { Checkpoint }
 import ./src/copier { Copier }
@@ -154,76 +156,6 @@ pub type Director {
     }
   }
 
-// A freeze ends only by a switch or an ordered reopening, and its `frozen_at` never moves.
-spec fn may_follow(before: Phase, after: Phase) -> Bool {
-  after == before or match before {
-    :live => after is :freezing
-    :freezing => after is :draining(_) | :reopening(_)
-    :draining(frozen_at) => after == :switching(frozen_at) or after is :reopening(_)
-    :switching(frozen_at) => after is :switched(at) | :canceling(at, _) and at == frozen_at
-    :canceling(frozen_at, cause) => after == :switched(frozen_at) or after == :reopening(cause)
-    :reopening(_) => after is :live
-    :switched(_) => false
-  }
-}
-
-internal spec fn Director.is_verified(self, key: Key) -> Bool {
-  @copier.ranges.state_of(key) == :verified
-}
-
-spec fn Director.has_raced(self, key: Key) -> Bool { @copier.ranges.state_of(key) == :raced }
-
-// One of the open job's keys is known to have been written after a snapshot.
-internal spec fn Director.job_missed(self, key: Key, snapshot: Position) -> Bool {
-  @copier.open is some(open)
-    and open.job.first <= key <= open.job.last
-    and open.missed_write(key, snapshot)
-}
-
-spec fn Director.has_marked_races(self, before: Director, coverage: Coverage) -> Bool {
-  every key: Key {
-    if key <= coverage.last and before.job_missed(key, coverage.snapshot) { @has_raced(key) }
-  }
-}
-
-spec fn Director.is_complete_to(self, frozen_at: Position) -> Bool {
-  (every range in @ranges() { range.state == :verified })
-    and @log.applied >= frozen_at
-    and @copier.open is none
-}
-
-spec fn Director.differs_only_by_hold(self, before: Director) -> Bool {
-  identical(self, Director { ..before, handover: @handover })
-    and @handover.differs_only_by_hold(before.handover)
-}
-
-// A freeze is under way, no hold has called it off, and no write is known to have got past it.
-spec fn Director.is_freeze_intact(self) -> Bool {
-  not @handover.was_held and match @handover.phase {
-    :freezing => true
-    :draining(frozen_at) | :switching(frozen_at) => @log.last_change <= frozen_at
-    :live | :canceling(_, _) | :reopening(_) | :switched(_) => false
-  }
-}
-
-internal spec fn Director.is_freeze_barred_by(self, key: Key) -> Bool {
-  is_only_busy = @copier.tries.get(key) is some(entry)
-    and entry.tries >= @pacer.pacing.max_tries
-    and entry.cause == :raced
-    and not @copier.differed_again.has(key)
-  @copier.differed.has(key) and not @is_verified(key) and not is_only_busy
-}
-
-// Whether what's left is within the operator's limits for a freeze.
-spec fn Director.is_fit_to_freeze(self, now: Time) -> Bool {
-  @copier.open is none
-    and ranges.unverified_keys(@copier.ranges.list) <= @limits.max_leftover_keys
-    and (every key in @copier.differed { not @is_freeze_barred_by(key) })
-    and @log.reported - @log.applied <= @limits.max_backlog
-    and (@pacer.health is some(health) and health.log_end - @log.applied <= @limits.max_backlog)
-    and if @handover.reopened_at is some(at) { now >= at + @limits.cooldown } else { true }
-}
-
 // Begins a migration. The old table has to be open to the application, and the new one closed.
 // `start` is where the change log ends now, and the tool follows it from there.
 export fn Director.new(start: Position, pacing: Pacing, limits: FreezeLimits) -> Director {
@@ -291,119 +223,19 @@ export fn Director.resume(
 export fn Director.next_order(edit self, now: Time) -> Order {
   claim terminates
 
-  // The switch is ordered only when it's safe, and as soon as it is.
-  claim if result is :switch(_, _) {
-    old @handover.phase is :draining(frozen_at) | :switching(frozen_at)
-      and @is_complete_to(frozen_at)
-      and @log.last_change <= frozen_at
-  }
-
-  claim if old @handover.phase is :draining(frozen_at)
-      and (old self).is_complete_to(frozen_at)
-      and @log.last_change <= frozen_at
-      and @handover.began_at <= now < @handover.deadline
-      and not old @handover.was_held {
-    result is :switch(_, _)
-  }
-
-  claim if @is_held() { result is not :freeze(_, _) | :switch(_, _) }
-
-  // A freeze is timed from its first order, and an overlong one is given up.
-  spec is_overlong = now >= old (@handover.began_at + @limits.max_freeze)
-  claim match old @handover.phase {
-    :live => @handover.phase is :live or (result is :freeze(_, _) and @handover.began_at == now)
-    :freezing | :draining(_) => not is_overlong or result is :reopen(_, _)
-    :switching(_) => not is_overlong or result is :cancel_switch(_)
-    :canceling(_, _) => result is :cancel_switch(_)
-    :reopening(_) => result is :reopen(_, _)
-    :switched(_) => result is :done | :diverged(_)
-  }
-
-  // A freeze that's intact is given all of its time.
-  claim if old @handover.phase is :live and result is :freeze(_, deadline) {
-    deadline == now + @limits.max_freeze
-  }
-
-  claim if @handover.began_at <= now < @handover.deadline and (old self).is_freeze_intact() {
-    @is_freeze_intact()
-  }
-
-  // The tool is always told what the phase is waiting for, with the id that confirms it.
-  claim match @handover.phase {
-    :live | :draining(_) => result is :copy_rows(_) | :compare_rows(_) | :wait(_)
-    :freezing => result == :freeze(@handover.freeze, @handover.deadline)
-    :switching(_) => result == :switch(@handover.freeze, @handover.deadline)
-    :canceling(_, _) => result == :cancel_switch(@handover.freeze)
-    :reopening(cause) => result == :reopen(@handover.freeze, cause) and not @handover.owes_reopening
-    :switched(frozen_at) if @log.last_change > frozen_at => result == :diverged(frozen_at)
-    :switched(_) => result is :done
-  }
-
-  // Each freeze has a new id, so a late confirmation can't be taken for the next one's.
-  spec begins_freeze = old @handover.phase is :live and result is :freeze(_, _)
-  claim @handover.freeze == old @handover.freeze + if begins_freeze { 1 } else { 0 }
-
-  // A freeze begins only when it's likely to be brief, and as soon as the pacing and the hold
-  // allow.
-  spec was_fit = old @handover.phase is :live and (old self).is_fit_to_freeze(now)
-  claim begins_freeze == (was_fit and @pacer.reason_to_wait(now) is none and not @is_held())
-
-  // A hold puts its wait in that freeze's place, unless a leftover key is due its next job.
-  spec is_job_due = old (@pacer.is_retry_due(now) and not @copier.ranges.are_verified())
-  claim (result is :wait(:held))
-    == (was_fit and @pacer.reason_to_wait(now) is none and @is_held() and not is_job_due)
-  claim if was_fit and @pacer.reason_to_wait(now) is none and @is_held() and is_job_due {
-    result is :copy_rows(_) | :compare_rows(_)
-  }
-
-  // While the application writes, it takes a recent reading of low lag to order anything.
-  claim if old @handover.phase is :live and result is not :wait(_) {
-    @pacer.health is some(health)
-      and health.replica_lag <= @pacer.pacing.max_lag
-      and old @pacer.health == health
-      and 0s <= now - health.measured_at <= @pacer.pacing.max_health_age
-  }
-
-  // Only a reading that's dated ahead is dropped, and then any new measurement is accepted.
-  claim if old @pacer.readings_from > now {
-    @pacer.health is none and @pacer.readings_from == now
-  } else {
-    @pacer.health == old @pacer.health and @pacer.readings_from == old @pacer.readings_from
-  }
-
-  // Work is never held back without a reason, least of all while the application is waiting.
-  claim if result is :wait(_) and @copier.open is none {
-    if @handover.phase is :draining(frozen_at) {
-      @log.applied < frozen_at
-    } else {
-      @pacer.reason_to_wait(now) is not none
-        or @copier.is_nearly_done(@limits.max_leftover_keys, @pacer.pacing.max_tries)
-    }
-  }
-
-  // A wait for a job says whether it has had its `job_timeout`, and no other wait blames a job.
-  claim if result is :wait(reason) {
-    is_late = now - @pacer.job_started_at >= @pacer.pacing.job_timeout
-    match @copier.open {
-      some(open) if is_late => reason == :job_overdue(open.job.id)
-      some(_) => reason is :job_running
-      none => reason is not :job_running | :job_overdue(_)
-    }
-  }
-
-  // A job's snapshot has to include every write that was reported before it.
-  claim if result is :copy_rows(job) | :compare_rows(job) {
-    @copier.open?.job == job and job.not_before >= @log.last_change
-  }
-
-  claim if result is :copy_rows(job) | :compare_rows(job) { job.not_before >= @log.resumed_at }
-
-  // Jobs run one at a time, each under a new id and within the chunk limits.
-  claim if result is :copy_rows(job) | :compare_rows(job) {
-    old @copier.open is none
-      and old @copier.last_id < job.id <= @copier.last_id
-      and @pacer.pacing.min_rows <= job.max_rows <= @pacer.pacing.max_rows
-  }
+  // src/rules.stet says what each of these means.
+  claim @switches_just_when_safe(old self, now, result)
+  claim @freezes_just_when_due(old self, now, result)
+  claim @numbers_each_freeze(old self, result)
+  claim @gives_up_overlong_freeze(old self, now, result)
+  claim @gives_intact_freeze_its_time(old self, now, result)
+  claim @orders_what_phase_awaits(result)
+  claim @honors_hold(old self, now, result)
+  claim @spares_lagging_database(old self, now, result)
+  claim @drops_only_misdated_health(old self, now)
+  claim @waits_only_for_a_reason(now, result)
+  claim @says_when_job_is_overdue(now, result)
+  claim @orders_only_sound_jobs(old self, result)
 
   @pacer.drop_misdated_health(now)
   @handover.review(now, @log.last_change)
