@@ -62,12 +62,7 @@ pub type Director {
   internal readonly pacer: Pacer,
   internal readonly handover: Handover,
 }
-  // Whenever the new table may be open, it's complete, and no job can still write to it.
-  claim if @handover.phase is :switching(frozen_at)
-      | :canceling(frozen_at, _)
-      | :switched(frozen_at) {
-        @is_complete_to(frozen_at)
-      }
+  claim @is_complete_if_new_table_may_be_open()
   claim @handover.deadline <= @handover.began_at + @limits.max_freeze
   // A refused report changes nothing.
   claim every pub method { succeeds or identical(self, old self) }
@@ -90,7 +85,7 @@ pub type Director {
   claim every pub method except [report_reopened] {
     @handover.reopened_at == old @handover.reopened_at
   }
-  // Only an order or its confirmation moves the cutover on.
+  // Only an order, its confirmation, a hold or a release changes the handover.
   claim every pub method except [
     next_order,
     report_frozen,
@@ -198,7 +193,7 @@ export fn Director.resume(
 ) -> Director fails ResumeRefusal {
   saved = Checkpoint.decode(checkpoint) else fail :damaged
   resumed = Copier.resume(saved.progress) else fail :damaged
-  if saved.phase is :switching(frozen_at) | :canceling(frozen_at, _) | :switched(frozen_at)
+  if saved.phase.may_have_switched_at() is some(frozen_at)
       and not (resumed.ranges.are_verified() and saved.applied >= frozen_at) {
     fail :damaged
   }
@@ -379,6 +374,7 @@ export fn Director.report_copied(edit self, coverage: Coverage, now: Time) fails
 // time sizes the next one, so use `report_compared_with_wait` if it had to wait for the log.
 export fn Director.report_compared(edit self, coverage: Coverage, differing: [Key], now: Time)
     fails Refusal {
+  // proved/waits.stet proves that this equals the call below, whose claims therefore cover it too.
   @report_compared_with_wait(coverage, differing, 0s, now)
 }
 

@@ -42,6 +42,14 @@ pub type Phase =
   // The application writes to the new table.
   | switched(frozen_at: Position)
 
+// Returns the freeze's position if the new table may be open, and none if it's surely closed.
+pub fn Phase.may_have_switched_at(self) -> Position? {
+  match self {
+    :switching(frozen_at) | :canceling(frozen_at, _) | :switched(frozen_at) => frozen_at
+    :live | :freezing | :draining(_) | :reopening(_) => none
+  }
+}
+
 pub type Handover {
   pub readonly phase: Phase = :live,
   // These three describe the latest freeze.
@@ -72,7 +80,7 @@ pub fn Handover.resume(phase: Phase, freeze: FreezeId, tables: OpenTables, now: 
 
   var handover = Handover { freeze }
   if tables.is_new_open {
-    :switching(frozen_at) | :canceling(frozen_at, _) | :switched(frozen_at) = phase else never
+    frozen_at = phase.may_have_switched_at() else never
     handover.phase = :switched(frozen_at)
   } else if tables.is_old_open {
     if freeze > 0 { handover.reopened_at = now }

@@ -41,6 +41,15 @@ spec fn Director.is_complete_to(self, frozen_at: Position) -> Bool {
     and @copier.open is none
 }
 
+// Whenever the new table may be open, it's complete, and no job can still write to it.
+spec fn Director.is_complete_if_new_table_may_be_open(self) -> Bool {
+  match @handover.phase {
+    :switching(frozen_at) | :canceling(frozen_at, _) | :switched(frozen_at) =>
+      @is_complete_to(frozen_at)
+    :live | :freezing | :draining(_) | :reopening(_) => true
+  }
+}
+
 spec fn Director.differs_only_by_hold(self, before: Director) -> Bool {
   identical(self, Director { ..before, handover: @handover })
     and @handover.differs_only_by_hold(before.handover)
