@@ -232,8 +232,8 @@ export fn Director.next_order(edit self, now: Time) -> Order {
   claim @says_when_job_is_overdue(now, result)
   claim @orders_only_sound_jobs(old self, result)
 
-  @pacer.drop_misdated_health(now)
-  @handover.review(now, @log.last_change)
+  @pacer.drop_misdated_and_old_readings(now)
+  @handover.give_up_on_setback(now, @log.last_change)
 
   match @handover.phase {
     :live => @order_while_live(now)
@@ -241,7 +241,10 @@ export fn Director.next_order(edit self, now: Time) -> Order {
     :draining(frozen_at) => @order_while_draining(frozen_at, now)
     :switching(_) => :switch(@handover.freeze, @handover.deadline)
     :canceling(_, _) => :cancel_switch(@handover.freeze)
-    :reopening(cause) => :reopen(@handover.freeze, cause)
+    :reopening(cause) => {
+      @handover.reopening_ordered()
+      :reopen(@handover.freeze, cause)
+    }
     :switched(frozen_at) if @log.last_change > frozen_at => :diverged(frozen_at)
     :switched(_) => :done
   }

@@ -23,7 +23,7 @@ test "a row gets through a race and a corrupted copy, and is switched with its l
   row.read_and_apply(101)
   row.overwrite(100)
   row.report(:copied(raced), 0s)
-  expect row.held == 100
+  expect row.version == 100
 
   // The keys above it are compared before it's tried again.
   row.report(:compared(row.next_job(101), [], none), 0s)
@@ -42,7 +42,7 @@ test "a row gets through a race and a corrupted copy, and is switched with its l
   expect row.obey(0s) == :wait(:catching_up)
   row.read_and_apply(105)
   expect row.obey(0s) == :switch(1, 2s)
-  expect row.held == 105
+  expect row.version == 105
 }
 
 test "a row goes back to an older write after a restart, and is switched with its last one" {
@@ -62,7 +62,7 @@ test "a row goes back to an older write after a restart, and is switched with it
   log = LogSpan { first: 100, last: 105 }
   row.restart(Restart { name: "merchants", pacing: Pacing {}, limits, now: 0s, tables, log })
   row.read_and_apply(101)
-  expect row.held == 101
+  expect row.version == 101
 
   row.report(:health(calm), 0s)
   expect row.obey(0s) == :freeze(1, 2s)
@@ -70,7 +70,7 @@ test "a row goes back to an older write after a restart, and is switched with it
   expect row.obey(0s) == :wait(:catching_up)
   row.read_and_apply(105)
   expect row.obey(0s) == :switch(1, 2s)
-  expect row.held == 105
+  expect row.version == 105
 }
 
 fn SoundRow.next_job(edit self, snapshot: Position) -> Coverage {

@@ -12,9 +12,9 @@ pub type Operator {
   claim @director.is_held() == @is_holding
   // This is why. The director remembers a hold until the next freeze begins.
   claim if @held_after is some(freeze) { freeze <= @director.freezes() }
-  claim @director.handover.was_held == (@held_after == @director.freezes())
+  claim @director.handover.was_held_since_freeze_began == (@held_after == @director.freezes())
   claim if @director.phase() is :canceling(_, :held) | :reopening(:held) {
-    @director.handover.was_held
+    @director.handover.was_held_since_freeze_began
   }
 
 pub fn Operator.new(start: Position, pacing: Pacing, limits: FreezeLimits) -> Operator {

@@ -20,13 +20,13 @@ pub type SoundRow {
   }
   claim if @row.director.copier.ranges.state_of(@row.key) == :copied { @row.is_fit_to_compare() }
   claim if @copied_at is some(snapshot) {
-    @row.copying is not none and (@row.held == snapshot or @row.is_as_of(@row.followed))
+    @row.copying is not none and (@row.version == snapshot or @row.is_as_of(@row.followed))
   }
 
 // The row has every write that's been applied, and only writes that a comparison will know of.
 spec fn Row.is_fit_to_compare(self) -> Bool {
-  @held is some(held) and every write in @writes {
-    if write <= held {
+  @version is some(version) and every write in @writes {
+    if write <= version {
       write <= max(@director.log.reported, @director.copier.copied_through)
     } else {
       write > @followed

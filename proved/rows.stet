@@ -14,7 +14,7 @@ pub type Row {
   // Where the row is inserted, updated or deleted in the change log, both so far and later.
   writes: List<Position>,
   // The new table has the row as it was at this position. It's none if the row is anything else.
-  held: Position? = none,
+  version: Position? = none,
   // How far the tool has really applied the change log.
   followed: Position,
   // The job that the tool is running, if the key is one of its keys.
@@ -65,7 +65,7 @@ pub type Row {
 
 // The new table has the row just as the old one had it at a position.
 spec fn Row.is_as_of(self, position: Position) -> Bool {
-  @held is some(held) and every write in @writes { (write <= held) == (write <= position) }
+  @version is some(version) and every write in @writes { (write <= version) == (write <= position) }
 }
 
 pub fn Row.new(
@@ -116,13 +116,13 @@ pub fn Row.obey(edit self, now: Time) -> Order {
 // Applies more of the change log. Each change replaces the whole row.
 pub fn Row.follow(edit self, through: Position) {
   if not @followed <= through <= @director.log.reported { return }
-  if @writes.any(write => @followed < write <= through) { @held = through }
+  if @writes.any(write => @followed < write <= through) { @version = through }
   @followed = through
 }
 
-pub fn Row.overwrite(edit self, held: Position?) {
+pub fn Row.overwrite(edit self, version: Position?) {
   if @copying is none { return }
-  @held = held
+  @version = version
 }
 
 // A comparison reads a snapshot that its job allows, and waits until that has been applied.
@@ -134,7 +134,8 @@ fn Row.may_compare(self, snapshot: Position) -> Bool {
 
 pub fn Row.compare(edit self, snapshot: Position) {
   if not @may_compare(snapshot) { return }
-  is_same = @held is some(held) and @writes.all(write => (write <= held) == (write <= snapshot))
+  is_same =
+    @version is some(version) and @writes.all(write => (write <= version) == (write <= snapshot))
   @matched_at = if is_same { snapshot } else { none }
 }
 

@@ -61,14 +61,18 @@ pub type Handover {
   // When the old table was last reopened, or a restart found that it had been.
   pub readonly reopened_at: Time? = none,
   pub readonly is_held: Bool = false,
-  // There has been a hold since the latest freeze began, even if it has been released.
-  pub readonly was_held: Bool = false,
+  // A release doesn't clear this. Before the first freeze, it says whether there has been any hold.
+  pub readonly was_held_since_freeze_began: Bool = false,
 }
   claim if @owes_reopening { @phase is :reopening(_) }
-  claim if @is_held { @was_held }
+  claim if @is_held { @was_held_since_freeze_began }
 
 pub spec fn Handover.differs_only_by_hold(self, before: Handover) -> Bool {
-  self == Handover { ..before, is_held: @is_held, was_held: @was_held }
+  self == Handover {
+    ..before,
+    is_held: @is_held,
+    was_held_since_freeze_began: @was_held_since_freeze_began,
+  }
 }
 
 pub fn Handover.new() -> Handover { Handover {} }
@@ -96,7 +100,7 @@ pub fn Handover.resume(phase: Phase, freeze: FreezeId, tables: OpenTables, now: 
 
 pub fn Handover.hold(edit self) {
   @is_held = true
-  @was_held = true
+  @was_held_since_freeze_began = true
 }
 
 pub fn Handover.release(edit self) { @is_held = false }
@@ -108,7 +112,7 @@ pub fn Handover.begin_freeze(edit self, now: Time, max_freeze: Interval) {
   @freeze += 1
   @began_at = now
   @deadline = now + max_freeze
-  @was_held = false
+  @was_held_since_freeze_began = false
 }
 
 pub fn Handover.begin_switch(edit self) {
@@ -118,10 +122,8 @@ pub fn Handover.begin_switch(edit self) {
   @phase = :switching(frozen_at)
 }
 
-// Gives up the freeze if a write got past it, it has run out of time, or a hold called it off. The
-// tool then has to be given the order that the phase is waiting for.
-pub fn Handover.review(edit self, now: Time, last_change: Position) {
-  @owes_reopening = false
+// Gives up the freeze if a write got past it, it has run out of time, or a hold called it off.
+pub fn Handover.give_up_on_setback(edit self, now: Time, last_change: Position) {
   cause = @setback(now, last_change) else return
   match @phase {
     :freezing | :draining(_) => @phase = :reopening(cause)
@@ -137,8 +139,11 @@ fn Handover.setback(self, now: Time, last_change: Position) -> Setback? {
 
   // If the clock has gone back past the freeze's start, there's no telling how long it has lasted.
   if not @began_at <= now < @deadline { return :out_of_time }
-  if @was_held { :held } else { none }
+  if @was_held_since_freeze_began { :held } else { none }
 }
+
+// The tool is being given the order to reopen, so it may confirm that from now on.
+pub fn Handover.reopening_ordered(edit self) { @owes_reopening = false }
 
 pub fn Handover.confirm_frozen(edit self, freeze: FreezeId, frozen_at: Position) fails Refusal {
   if freeze != @freeze or @phase is not :freezing { fail :no_such_order }

@@ -19,9 +19,9 @@ fn switching() -> Handover {
 
 test "a freeze is given up at its deadline, whether or not it has taken hold" {
   var handover = each(freezing(), draining())
-  handover.review(11.999s, 100)
+  handover.give_up_on_setback(11.999s, 100)
   expect handover.phase is :freezing | :draining(_)
-  handover.review(12s, 100)
+  handover.give_up_on_setback(12s, 100)
   expect handover.phase == :reopening(:out_of_time)
   handover.confirm_reopened(1, 13s)
   expect handover.phase == :live
@@ -29,24 +29,24 @@ test "a freeze is given up at its deadline, whether or not it has taken hold" {
 
 test "a freeze is given up if the clock goes back past its start" {
   var handover = draining()
-  handover.review(9s, 100)
+  handover.give_up_on_setback(9s, 100)
   expect handover.phase == :reopening(:out_of_time)
 }
 
 test "a write after the freeze ends it" {
   var handover = draining()
-  handover.review(11s, 101)
+  handover.give_up_on_setback(11s, 101)
   expect handover.phase == :reopening(:write_after_freeze)
 
   handover = switching()
-  handover.review(11s, 101)
+  handover.give_up_on_setback(11s, 101)
   expect handover.phase == :canceling(100, :write_after_freeze)
 }
 
 test "a late switch has to be canceled before the old table reopens" {
   var handover = switching()
-  handover.review(12s, 100)
-  handover.review(1h, 100)
+  handover.give_up_on_setback(12s, 100)
+  handover.give_up_on_setback(1h, 100)
   expect handover.confirm_reopened(1, 1h) fails :no_such_order
   handover.confirm_canceled(1)
   expect handover.phase == :reopening(:out_of_time)
@@ -55,16 +55,16 @@ test "a late switch has to be canceled before the old table reopens" {
 
 test "a switch that beats its cancellation stands" {
   var handover = switching()
-  handover.review(12s, 100)
+  handover.give_up_on_setback(12s, 100)
   handover.confirm_switched(1)
-  handover.review(1h, 101)
+  handover.give_up_on_setback(1h, 101)
   expect handover.confirm_canceled(1) fails :no_such_order
   expect handover.phase == :switched(100)
 }
 
 test "a report about an earlier freeze is refused" {
   var handover = freezing()
-  handover.review(12s, 100)
+  handover.give_up_on_setback(12s, 100)
   expect handover.confirm_frozen(1, 100) fails :no_such_order
   handover.confirm_reopened(1, 12s)
 
@@ -73,9 +73,9 @@ test "a report about an earlier freeze is refused" {
   handover.confirm_frozen(2, 200)
   handover.begin_switch()
   expect handover.confirm_switched(1) fails :no_such_order
-  handover.review(22s, 200)
+  handover.give_up_on_setback(22s, 200)
   expect handover.confirm_canceled(1) fails :no_such_order
   handover.confirm_canceled(2)
-  handover.review(22s, 200)
+  handover.reopening_ordered()
   expect handover.confirm_reopened(1, 22s) fails :no_such_order
 }

@@ -15,7 +15,8 @@ pub type Order =
   // keys that were covered, deleting any others, and call `report_copied`.
   | copy_rows(Job)
   // Read the job's rows from the old table, and wait until the changes up to that snapshot are
-  // applied. Then read the same keys from the new table, and call `report_compared`.
+  // applied. Then read the same keys from the new table, and call `report_compared_with_wait`.
+  // Plain `report_compared` takes the wait for work, so a late log would keep the chunks small.
   | compare_rows(Job)
   // Close the old table to the application, and let the writes that are under way finish. Then
   // call `report_frozen`.

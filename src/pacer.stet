@@ -71,9 +71,9 @@ pub fn Pacer.note_health(edit self, health: Health) {
   @readings_from = health.measured_at
 }
 
-// A reading that's dated ahead of the clock would shut out every true one until that date. It may
-// have hidden a reading of lag already, so only a new measurement can take its place.
-pub fn Pacer.drop_misdated_health(edit self, now: Time) {
+pub fn Pacer.drop_misdated_and_old_readings(edit self, now: Time) {
+  // A reading that's dated ahead of the clock would shut out every true one until that date. It may
+  // have hidden a reading of lag already, so only a new measurement can take its place.
   if @readings_from > now {
     @health = none
     @readings_from = now

@@ -77,7 +77,7 @@ test "a failed job halves the chunk, and is followed by a pause" {
 
 test "a job that seems to end before it began still gets its rest" {
   var pacer = working()
-  pacer.drop_misdated_health(1s)
+  pacer.drop_misdated_and_old_readings(1s)
   pacer.measure(2s, 1s)
   pacer.job_finished(:copying, true, 1s)
   expect pacer.reason_to_wait(1.499s) == :resting
@@ -87,7 +87,7 @@ test "a job that seems to end before it began still gets its rest" {
 test "dropping a misdated reading doesn't cancel the rest that it called for" {
   var pacer = working()
   pacer.measure(2s, 11s)
-  pacer.drop_misdated_health(10.1s)
+  pacer.drop_misdated_and_old_readings(10.1s)
   pacer.job_finished(:copying, true, 10.2s)
   pacer.measure(2s, 10.2s)
   expect pacer.chunk_rows(:copying) == 500 and pacer.reason_to_wait(10.399s) == :resting

@@ -57,7 +57,7 @@ spec fn Director.differs_only_by_hold(self, before: Director) -> Bool {
 
 // A freeze is under way, no hold has called it off, and no write is known to have got past it.
 spec fn Director.is_freeze_intact(self) -> Bool {
-  not @handover.was_held and match @handover.phase {
+  not @handover.was_held_since_freeze_began and match @handover.phase {
     :freezing => true
     :draining(frozen_at) | :switching(frozen_at) => @log.last_change <= frozen_at
     :live | :canceling(_, _) | :reopening(_) | :switched(_) => false
@@ -105,7 +105,7 @@ spec fn Director.switches_just_when_safe(self, before: Director, now: Time, orde
     and before.is_complete_to(frozen_at)
     and @log.last_change <= frozen_at
     and @handover.began_at <= now < @handover.deadline
-    and not before.handover.was_held
+    and not before.handover.was_held_since_freeze_began
   if order is :switch(_, _) { is_safe } else { not is_due }
 }
 
