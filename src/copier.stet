@@ -9,7 +9,7 @@ must only panic explicitly
 import ./change_log { Change, Position }
 import ./ranges { Key, Range, Ranges, State, max_key, min_key, unverified_keys }
 import ./refusal { Refusal }
-import ./tries { StuckKey, Tries, TryCount }
+import ./tries { KeyTries, Tries, TryCount }
 
 pub type JobId = Int
 pub type RowCount = Int where it >= 1
@@ -79,7 +79,7 @@ pub data Progress {
   ranges: List<Range>,
   differed: List<Key>,
   differed_again: List<Key>,
-  tries: List<StuckKey>,
+  tries: List<KeyTries>,
   cursor: Key,
   last_id: JobId,
 }

@@ -18,11 +18,14 @@ pub type Cause =
 // How many tries a key has wasted, and the cause of the latest.
 pub data StuckKey { key: Key, tries: TryCount, cause: Cause }
 
+// The same record, for a key that may have wasted too few tries to be stuck.
+pub type KeyTries = StuckKey
+
 // The list is in key order, so that a comparison visits only its own keys' entries.
-pub type Tries { pub readonly list: List<StuckKey> = [] }
+pub type Tries { pub readonly list: List<KeyTries> = [] }
   claim is_in_key_order(@list)
 
-spec fn is_in_key_order(list: [StuckKey]) -> Bool {
+spec fn is_in_key_order(list: [KeyTries]) -> Bool {
   every i in 0..list.size {
     every j in i + 1..list.size { list[i].key < list[j].key }
   }
@@ -30,7 +33,7 @@ spec fn is_in_key_order(list: [StuckKey]) -> Bool {
 
 pub fn Tries.new() -> Tries { Tries {} }
 
-pub fn Tries.resume(saved: [StuckKey]) -> Tries {
+pub fn Tries.resume(saved: [KeyTries]) -> Tries {
   claim if is_in_key_order(saved) { result.list == saved }
 
   var tries = Tries.new()
@@ -47,7 +50,7 @@ fn Tries.index_of(self, key: Key) -> Size {
 }
 
 // Returns none if the key hasn't wasted a try.
-pub fn Tries.get(self, key: Key) -> StuckKey? {
+pub fn Tries.get(self, key: Key) -> KeyTries? {
   claim if result is some(entry) { entry.key == key and @list.has(entry) }
   claim every entry in @list {
     if entry.key == key { result == entry }
@@ -104,9 +107,11 @@ pub fn Tries.waste(edit self, keys: [Key], cause: Cause) {
       end += 1
     }
 
+    // Stet takes `+= 1` for a count, which needs no proof that it can't overflow. A plain `+ 1`
+    // would need one, and nothing limits a key's tries.
     var tries = @get(next)?.tries else 0
     tries += 1
-    draft.put(StuckKey { key: next, tries, cause })
+    draft.put(KeyTries { key: next, tries, cause })
   }
 
   // The draft fits between the entries that it didn't get.
@@ -156,12 +161,10 @@ pub fn Tries.forget_verified(edit self, first: Key, last: Key, ranges: Ranges) {
   low = @index_of(first)
   high = @list.partition_point(entry => entry.key <= last)
   kept = @list[low..high].filter(entry => ranges.state_of(entry.key) != :verified)
-  @list[low..low + kept.size].copy_from(kept)
-  @list.remove_range(low + kept.size, high)
-  prove @list == (old @list)[..low] + kept + (old @list)[high..]
+  @list.replace_range(low, high, kept)
 }
 
-fn Tries.put(edit self, entry: StuckKey) {
+fn Tries.put(edit self, entry: KeyTries) {
   claim every key: Key {
     @get(key) == if key == entry.key { entry } else { (old self).get(key) }
   }

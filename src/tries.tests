@@ -4,12 +4,12 @@ type FewKeys = Int where 0 <= it < 8
 test "each job adds one try to each of its keys, among those of earlier jobs" (
   jobs: List<(List<FewKeys>, Cause)>,
 ) {
-  var tries = Tries.new(), model = Map<Key, StuckKey>()
+  var tries = Tries.new(), model = Map<Key, KeyTries>()
   for (keys, cause) in jobs {
     tries.waste(keys.map(key => Int(key)), cause)
     for key in 0..8 {
       if keys.has(key) {
-        model[key] = StuckKey { key, tries: (model.get(key)?.tries else 0) + 1, cause }
+        model[key] = KeyTries { key, tries: (model.get(key)?.tries else 0) + 1, cause }
       }
     }
 
