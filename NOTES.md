@@ -45,8 +45,8 @@ None.
 - A job wastes at most one try for each key, and a key that both raced and differed counts as raced.
   A failed job wastes a try of just its `first`, as failed, whatever was written meanwhile.
 - A comparison has to read a snapshot that's no older than any copy's. `not_before` says which.
-- The director never gives up on a migration. Jobs and freezes are retried without limit, and what
-  was verified stays verified, unless a restart goes back to a checkpoint from before that.
+- The director never gives up on a migration. Jobs are retried without limit, and what was verified
+  stays verified, unless a restart goes back to a checkpoint from before that.
 
 ### Pacing
 - A chunk shrinks in proportion when it's slow, and halves when its job fails. It grows only after a
@@ -81,8 +81,6 @@ None.
   doesn't wait for `retry_pause`.
 
 ### The sample tool
-- It reads the log once more after the switch, and doesn't notice a write to the old table that
-  comes later.
 - A trim past where it has read is an error even if that took only other tables' entries, since the
   tool can't know that.
 - It stops an overdue job, and reports it as failed once it has ended, even if its last statement

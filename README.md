@@ -190,26 +190,64 @@ These overlaps still go unnoticed:
 - A statement that the database goes on running after its run has died.
 
 ## Limits
-- A key is a signed 64-bit integer. A table with another primary key needs an integer column that is
-  unique and indexed.
-- A row that's spoiled after it's verified goes unnoticed.
-- Each scattered key that races costs two jobs, so 50,000 that race with one copy take 100,000.
+
+### Limits that can lose rows
+- **Only the name tells migrations apart,** so it should name the database as well as the table. A
+  rehearsal's checkpoint with the same name can switch another database to a nearly empty table.
+- **A row that's spoiled after it's verified goes unnoticed,** even if the new table is emptied. A
+  hold can leave hours for that to happen.
+- **Only the latest stored checkpoint may be used.** Starting afresh voids even that one, and
+  resuming can't tell that it has.
+- **A log that was rewound and has grown again goes unnoticed,** as it may be after a failover.
+- **A write to the old table after the tool's last read of the log isn't moved or noticed.**
+- **An open new table doesn't show that all went well.** Once the log is trimmed, `LogGone` can hide
+  `Diverged`. A trim during the switch's own statement may only be reported once the switch is made.
+- **The earlier run's statements must have ended before you resume.** A database may go on running
+  one after its client has died, and nothing notices that.
+- **Two runs at once can open both tables,** and the library can't notice that. The sample tool's
+  locks don't keep these runs apart:
+  - Runs with different files, even if one is a copy of the other. Each save makes a new file, so
+    once a run has ended, a hard link is just a stale copy. Share a checkpoint by symbolic links.
+  - Runs on different machines, unless their file system shares its locks between them.
+  - A run of another tool, or of a version from before the locks.
+  - Runs on a `Storage` of your own, unless its `reserve` refuses them.
+  - A run whose lock file or folder is removed or replaced under it.
+
+### Limits that can leave payments frozen
+- **A refused restart can leave both tables closed.** If the tool died in a freeze, they stay closed
+  until a person reopens the old one, and the error doesn't say so.
+- **A rollback can bring such a refusal.** A version from before holds takes a checkpoint for damaged
+  if it was saved while a freeze was being given up with the cause `Held`.
+- **A freeze outlasts `max_freeze` if your tool is slow** to ask for an order, cancel a switch or
+  reopen the table. An unanswered `CancelSwitch` keeps it going for good.
+- **Freezes are retried without limit.** If a leftover key's jobs always fail, or saves take longer
+  than `max_freeze`, payments are frozen for all of `max_freeze` after every `cooldown`.
+- **A restart forgets the hold,** so an automatic one can freeze and switch in the middle of the day.
+
+### Limits that can stall a migration
+- A row that can't be copied stops those after it. `stuck_keys()` lists the failed job's first key,
+  so the bad row may lie further on.
+- More busy keys than `max_leftover_keys` bar the freeze, and so does one busy key that has differed
+  twice. They're retried with no pause.
+- A leftover key's job comes before the wait `Held`, and so does the pause after a failed job or a
+  rest. If its jobs fail, or with their rests take `retry_pause` or longer, you may never see `Held`.
+  So don't count on that wait alone to tell you when to release.
+- Each scattered key that races or differs costs two jobs, so 50,000 of them take 100,000, and the
+  director's own time grows faster than their number. Differing rows whose ids have gaps are
+  scattered keys, even if no other row lies between them.
 - A report that's dated far ahead can pause work until then.
-- A failed job's bad row may lie after the key that `stuck_keys()` lists.
-- A leftover key's job comes before the wait `Held`. If a busy key's jobs each take `retry_pause` or
-  longer, you won't see that wait, although a release would bring the freeze.
-- Before you resume, the earlier run's statements must have ended. A database may go on running one
-  after its client has died.
-- Only the latest stored checkpoint may be used.
-- Starting afresh voids the stored checkpoint, and resuming can't tell that it has.
-- A trim that comes while the switch's own statement runs may only be reported once it's made.
 - A checkpoint is a little behind the run. Trimming what the run has read does that run no harm, but
   resuming needs the log from the checkpoint's position.
-- A log that was rewound and has grown again goes unnoticed.
 - A checkpoint grows with the keys that have raced or differed, and `next_order` has to wait while
   one is taken. With 50,000 scattered keys, that's 1.5 MB and about 7 ms.
-- A version from before holds takes a checkpoint for damaged if it was saved while a freeze was being
-  given up with the cause `Held`.
+
+### Other limits
+- A key is a signed 64-bit integer. A table with another primary key needs an integer column that is
+  unique and indexed.
+- An error during a run makes the sample tool reopen the old table even if someone else closed it,
+  unless the new one is open.
+- The sample tool first writes each checkpoint to a draft, with `.draft` added to its name. A link at
+  that path is followed, and its target is overwritten, so don't let others write to that folder.
 - Damage to a checkpoint is found by a CRC-32, which is no defense against a forgery.
 
 ## What's proved
