@@ -33,7 +33,8 @@ None.
     to it. A run that has ended or been killed doesn't block the next.
 21. The sample tool never reports success after missing part of the log.
 22. The sample tool saves to the file that a symbolic link leads to, and keeps the link.
-23. Unless a comparison fails, its wait for the log never makes the sample tool's next chunk smaller.
+23. Unless a comparison fails, its wait for the log never makes the sample tool's next chunk
+    smaller.
 
 ## Other rules
 
@@ -61,14 +62,12 @@ None.
   Then the next range gets its turn.
 
 ### Freezes and holds
-- A freeze may start with up to `max_leftover_keys` keys unverified. They're verified in the freeze.
 - Lag and pauses are ignored during a freeze, since the application is waiting.
 - A freeze is timed from when it's first ordered. At the deadline exactly, it's given up, even if a
   job is overdue too.
 - A reopening's cause is settled by the order that gives the freeze up, even if that's
   `CancelSwitch`. A write after the freeze comes first, then running out of time, and then a hold.
 - A confirmation is accepted once, and only after its order. A repeat is refused.
-- `Done` turns into `Diverged` if a write after the freeze is reported.
 - Once the switch is made, a hold is still accepted and shown, but changes no order.
 - A leftover key goes on wasting tries while the cutover is held, so a busy one comes to be stuck.
 
@@ -85,7 +84,6 @@ None.
   tool can't know that.
 - It stops an overdue job, and reports it as failed once it has ended, even if its last statement
   worked after all.
-- It shows its caller the stuck keys whenever that list changes, even to an empty one.
 - It also saves before a new migration's first order, and once it has switched. It leaves that last
   checkpoint in place, so running it again copies nothing.
 - While a save hangs, it goes on working, but each freeze runs out and is reopened. It doesn't

@@ -24,7 +24,8 @@ pub trait Database: Sync {
     fn apply(&self, writes: &[Write]);
 
     /// Returns the old table's first `max_rows` rows from `first` to `last`, and the position of
-    /// the snapshot that they came from.
+    /// the snapshot that they came from. That mustn't be older than a position which the database
+    /// has already returned, or the director may refuse the job's report, which ends the run.
     fn read_old(
         &self,
         first: i64,
