@@ -318,22 +318,17 @@ id that was given out after the checkpoint may come again.
 
 **Holds** ([proved/holds.stet](proved/holds.stet))
 - While the cutover is held, the order is never `Freeze` or `Switch`.
-- A hold calls off the freeze that's under way, even if you release it at once. The next order is
-  `Reopen` or `CancelSwitch`, with the cause `Held` unless another applies by then. But a switch
-  that was already ordered may still be made, and then it stands.
-- Outside a freeze, a hold changes the next order only if it would have been `Freeze`. It's then the
-  wait `Held`, or a leftover key's job.
-- Holding and releasing change nothing but the hold, so each key keeps its state and its wasted
-  tries. Repeating either changes nothing at all.
+- A hold calls off the freeze that's under way, [as described above](#hold-the-cutover). Outside a
+  freeze, it changes the next order only if that would have been `Freeze`.
+- Holding and releasing change nothing but the hold, and repeating either changes nothing at all.
 - A new or resumed director isn't held. Until it is, it gives neither the wait nor the cause `Held`.
 
 **Restarts** ([proved/restarts.stet](proved/restarts.stet))
 - An undamaged checkpoint is refused only, and always, for another name, wrong tables or a log
   that's gone, in that order.
-- On resuming, each key has the state that it had at the checkpoint, except that one which was only
-  copied has to be copied again. Tries, differences, ids and the applied position carry over, and
-  the open table decides the phase as above.
-- After that, no job may read a snapshot from before where the log ended at resuming.
+- A resumed director has the key states, tries, differences, ids, applied position and phase
+  [described above](#resume-after-a-restart). No job may then read a snapshot from before where the
+  log ended at resuming.
 
 **Pacing**
 - Outside a freeze, a job or a freeze is ordered only on a recent reading with a lag within

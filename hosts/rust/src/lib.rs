@@ -34,7 +34,7 @@ struct Readme;
 
 pub type Result<T> = std::result::Result<T, Box<dyn std::error::Error + Send + Sync>>;
 
-/// One table's migration: the database that it's in, where its checkpoint is kept, and its settings.
+/// One table's migration: its database, where its checkpoint is kept, and its settings.
 pub struct Migration<'a, D, S> {
     pub database: &'a D,
     pub storage: &'a S,
